@@ -1,0 +1,29 @@
+# Shared by the scripts in this folder, which start in an empty one.
+export XDG_STATE_HOME="$PWD/state"
+
+fail() {
+  echo "$*"
+  exit 1
+}
+
+# Runs a command, saves what it prints in the files out and err, and checks its exit code.
+expect_exit() {
+  expected_code=$1
+  shift
+  code=0
+  "$@" > out 2> err || code=$?
+  [ "$code" = "$expected_code" ] || fail "$*: exit code $code, not $expected_code: $(cat err)"
+}
+
+expect_text() {
+  grep -qE -- "$2" "$1" || fail "expected '$2' in $1, but got: $(cat "$1")"
+}
+
+# Waits for up to 20 seconds until a command succeeds.
+eventually() {
+  for _ in $(seq 400); do
+    "$@" && return
+    sleep 0.05
+  done
+  fail "this never came true: $*"
+}
