@@ -6,8 +6,9 @@ import system
 import unix { SignalKind }
 import ./procfs
 
-// The signals that ask a program to stop. They're the command's to answer.
-pub const stop_requests: [SignalKind] = [:int, :term, :hup, :quit]
+// SIGCHLD says that a child may have ended. The rest ask a program to stop, and are the command's
+// to answer.
+pub const caught_signals: [SignalKind] = [:chld, :int, :term, :hup, :quit]
 
 pub type Ending = exited(u8) | killed(Int)
 
@@ -27,9 +28,14 @@ pub data Outcome {
 
 pub data NotStarted { exit_code: u8, reason: Text }
 
-pub unique type Running { child: exec.ChildId }
+pub unique type Running { child: exec.ChildId, orphans_mark: Size = 0 }
 
 pub fn start(program: Setting, arguments: [Text]) -> Running {
+  // Otherwise a process whose parent ends would drop out of sight.
+  if Exec.adopt_orphans() is :failed(cause) {
+    fail NotStarted { exit_code: 125, reason: "its orphans can't be followed: {cause}" }
+  }
+
   options = exec.Start {
     input: :inherit,
     output: :inherit,
@@ -48,13 +54,25 @@ pub fn start(program: Setting, arguments: [Text]) -> Running {
 }
 
 // Waits for up to `time`, and returns whether the command is still running.
-pub fn Running.wait(self, signals: sockets.SignalQueue, time: Duration) -> Bool {
-  if signals.next(wait: time) is some(signal) and not came_from_keyboard(signal) {
-    // This only fails if the command has ended or become another user's.
-    _ = Exec.signal(@child, signal, false)
+pub fn Running.wait(edit self, signals: sockets.SignalQueue, time: Duration) -> Bool {
+  match signals.next(wait: time) {
+    none => {}
+    some(:chld) => @reap_orphans()
+    // Sending only fails if the command has ended or become another user's.
+    some(signal) => if not came_from_keyboard(signal) { _ = Exec.signal(@child, signal, false) }
   }
 
   not Exec.has_ended(@child)
+}
+
+// One that's missed here is still listed at the next call.
+fn Running.reap_orphans(edit self) {
+  :ok(pids) = Exec.unreaped() else return
+  for pid in pids {
+    :ok(orphan) = Exec.take_adopted(pid) else continue
+    @orphans_mark = max(@orphans_mark, high_water_mark(orphan))
+    _ = exec.wait_for_end(orphan)
+  }
 }
 
 // A terminal sends Ctrl-C and Ctrl-\ to its whole foreground group, so the command has them
@@ -67,7 +85,8 @@ fn came_from_keyboard(signal: SignalKind) -> Bool {
 
 // Call this once `wait` has returned false.
 pub fn Running.finish(take self) -> Outcome {
-  kernel_mark = high_water_mark(@child)
+  @reap_orphans()
+  kernel_mark = max(high_water_mark(@child), @orphans_mark)
   ending: Ending = match exec.wait_for_end(@child) {
     :exited(code) => :exited(u8(code))
     :killed(signal) => :killed(signal)

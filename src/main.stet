@@ -6,28 +6,49 @@ import sockets
 import system
 import unix
 import ./command
+import ./linux { Linux }
+import ./processes { Processes }
+import ./watch
 
 // Runs a command, and shows what its memory consisted of at its peak.
 data Options { program: cli.Setting, arguments: cli.Rest }
 
 Options is cli.Cli { program as "COMMAND", arguments as "ARG" }
 
+// As with env and timeout, this code says that the fault wasn't the command's.
+const own_failure: u8 = 125
+
 fn run(options: Options, signals: sockets.SignalQueue) -> command.Ending {
-  running = command.start(options.program.setting(), options.arguments.texts())
-  while running.wait(signals, 10ms) {}
+  machine = Linux.new()
+  var running = command.start(options.program.setting(), options.arguments.texts())
+  record = with Processes = machine {
+    watch.watch(time => running.wait(signals, time)) catch e {
+      // The command's work matters more than the report on it.
+      while running.wait(signals, 1s) {}
+      fail e
+    }
+  }
+
   outcome = running.finish()
-  io.print_error("Kernel's high-water mark: {printf.format_size(outcome.kernel_mark, :binary)}")
+  mark = max(record.kernel_mark, outcome.kernel_mark)
+  io.print_error("Highest total: {printf.format_size(record.highest_total, :binary)}")
+  io.print_error("Kernel's high-water mark: {printf.format_size(mark, :binary)}")
   outcome.ending
 }
 
 fn main() -> u8 {
   options = cli.read<Options>("peak") catch e { return cli.report(e) }
   ending = sockets.receive_signals(
-    command.stop_requests,
+    command.caught_signals,
     signals => run(options, signals),
   ) catch e {
-    reason = system.unquoted_line(e.reason)
-    return io.report(e.exit_code, "peak: can't run {options.program.text()}: {reason}")
+    return match e {
+      command.NotStarted(refusal) => {
+        reason = system.unquoted_line(refusal.reason)
+        io.report(refusal.exit_code, "peak: can't run {options.program.text()}: {reason}")
+      }
+      io.Error(cause) => io.report(own_failure, "peak: {cause}")
+    }
   }
 
   // A shell only leaves its loop at Ctrl-C if the program ends by that signal.

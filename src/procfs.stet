@@ -33,3 +33,30 @@ pub fn parse_stat(stat: [u8]) -> Stat? {
     is_in_foreground: group == foreground_group,
   }
 }
+
+// In bytes. `mark` is the kernel's high-water mark: the most that has been resident at once.
+pub data Totals { mapped: Size, resident: Size, mark: Size }
+
+// Parses /proc/PID/status. Returns none for a thread that has ended, which has no memory.
+pub fn parse_status(status: [u8]) -> Totals? {
+  Totals {
+    mapped: try kibibytes(try field(status, "VmSize")),
+    resident: try kibibytes(try field(status, "VmRSS")),
+    mark: try kibibytes(try field(status, "VmHWM")),
+  }
+}
+
+// Finds the value on the line "NAME: value".
+fn field(lines: [u8], name: Str) -> [u8]? {
+  for line in lines.split('\n') {
+    if line.cut(':') is (key, some(value)) and key == name.bytes { return value.trim() }
+  }
+
+  none
+}
+
+// Converts "12 kB" to bytes.
+fn kibibytes(value: [u8]) -> Size? {
+  count = try (try value.trim().strip_suffix(" kB")).to_int()
+  Size.of(try count.checked_mul(1024))
+}

@@ -13,3 +13,10 @@ test "a stopped job in the background" {
 
 expect parse_stat("") is none
 expect parse_stat("80 (cat) S 77 80 1423 0 -1") is none
+
+test "the totals are read from a status file" {
+  status = "Name:\tVmRSS: 9 kB\nVmSize:\t  3060 kB\nVmHWM:\t  1736 kB\nVmRSS:\t  1500 kB\n"
+  expect parse_status(status) == Totals { mapped: 3_133_440, resident: 1_536_000, mark: 1_777_664 }
+}
+
+expect parse_status("Name:\tcat\nState:\tZ (zombie)\nThreads:\t1\n") is none

@@ -1,0 +1,114 @@
+// Finds the command's processes through /proc.
+import io
+import unix
+import ./processes { Id, Member, Processes }
+import ./procfs
+
+pub type Linux {
+  own_pid: Int,
+  // Children of this program that aren't the command's, such as a shell's `2> >(tee log)`.
+  outsiders: List<Id>,
+}
+
+// Call this just before the command starts.
+pub fn Linux.new() -> Linux {
+  own_pid = Process.pid()
+
+  // A kernel without these files would otherwise show every command as having no processes.
+  _ = io.read("/proc/{own_pid}/task/{own_pid}/children")
+  var outsiders = List<Id>()
+  for pid in children(own_pid, threads(own_pid)) {
+    if read_stat(pid, pid) is some(stat) { outsiders.push(Id { pid, start_time: stat.start_time }) }
+  }
+
+  Linux { own_pid, outsiders }
+}
+
+pub Linux is Processes {
+  fn list(self) -> Processes.list {
+    :ok(@walk() catch e { return :failed(e) })
+  }
+}
+
+// A process that has yet to be visited, with the memory of the one that listed it.
+data Pending { pid: Int, parent_totals: procfs.Totals? }
+
+// Orphans are adopted by this program (see src/command), so the walk finds them too.
+fn Linux.walk(self) -> List<Member> {
+  var found = List<Member>(), visited = Set<Int>(), queue = Deque<Pending>()
+  for pid in children(@own_pid, threads(@own_pid)) {
+    queue.push_back(Pending { pid, parent_totals: none })
+  }
+
+  while queue.pop_front() is some(Pending { pid, parent_totals }) {
+    // A process is listed twice if it gets a new parent during the walk.
+    if not visited.add(pid) { continue }
+    stat = read_stat(pid, pid) else continue
+    id = Id { pid, start_time: stat.start_time }
+    if @outsiders.has(id) { continue }
+
+    thread_ids = threads(pid)
+    totals = read_totals(pid, thread_ids)
+    for child in children(pid, thread_ids) {
+      queue.push_back(Pending { pid: child, parent_totals: totals })
+    }
+
+    own = totals else continue
+    found.push(Member {
+      id,
+      parent: stat.parent,
+      name: stat.name,
+      resident: own.resident,
+      mark: own.mark,
+      mirrors_parent: parent_totals?.mapped == own.mapped
+        and parent_totals?.resident == own.resident,
+    })
+  }
+
+  found
+}
+
+// The main thread may have ended before the others, and then only they show the memory.
+fn read_totals(pid: Int, thread_ids: [Int]) -> procfs.Totals? {
+  for thread in thread_ids {
+    totals = procfs.parse_status(read_if_there("/proc/{pid}/task/{thread}/status"))
+    if totals is not none { return totals }
+  }
+
+  none
+}
+
+fn read_stat(pid: Int, thread: Int) -> procfs.Stat? {
+  procfs.parse_stat(read_if_there("/proc/{pid}/task/{thread}/stat"))
+}
+
+fn threads(pid: Int) -> List<Int> { numbered_entries("/proc/{pid}/task") }
+
+fn children(pid: Int, thread_ids: [Int]) -> List<Int> {
+  var pids = List<Int>()
+  for thread in thread_ids {
+    listed = read_if_there("/proc/{pid}/task/{thread}/children")
+    pids.append(listed.words().filter_map(word => word.to_int()))
+  }
+
+  pids
+}
+
+fn numbered_entries(folder: Path) -> List<Int> {
+  names = io.list_names(folder) catch e {
+    if is_out_of_reach(e) { return [] } else { fail e }
+  }
+
+  names.filter_map(name => name.to_int())
+}
+
+// Returns no bytes for a file that's out of reach.
+fn read_if_there(file: Path) -> List<u8> {
+  io.read(file) catch e {
+    if is_out_of_reach(e) { [] } else { fail e }
+  }
+}
+
+// A process may end at any moment, or become another user's. If it ends once its file is open, the
+// error is ESRCH, which arrives as :other.
+fn is_out_of_reach(error: io.Error) -> Bool { error.reason is :missing | :denied | :other }

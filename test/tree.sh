@@ -1,0 +1,27 @@
+#!/bin/sh
+# All of the command's processes are found, and only memory that's held together is added up.
+set -eu
+. "$(dirname "$0")/helpers.sh"
+
+# hold NAME [OTHER]: holds 100 MiB for a second, from when OTHER holds its own.
+cat > hold <<'PYTHON'
+import os, sys, time
+block = b"x" * (100 << 20)
+open(sys.argv[1], "w").close()
+while not os.path.exists(sys.argv[-1]): time.sleep(0.01)
+time.sleep(1)
+PYTHON
+
+# One after the other.
+expect_exit 0 "$PROGRAM" sh -c 'python3 hold a; python3 hold b'
+expect_text err 'Highest total: 1[01][0-9]\.. MiB'
+expect_text err 'high-water mark: 1[01][0-9]\.. MiB'
+
+# Together, where one is an orphan in a session of its own.
+expect_exit 0 "$PROGRAM" sh -c '(setsid python3 hold c d &); python3 hold d c'
+expect_text err 'Highest total: 2[0-3][0-9]\.. MiB'
+expect_text err 'high-water mark: 1[01][0-9]\.. MiB'
+
+# A child that this program inherits isn't the command's.
+expect_exit 0 sh -c 'python3 hold e f & exec "$PROGRAM" python3 hold f e'
+expect_text err 'Highest total: 1[01][0-9]\.. MiB'
