@@ -5,6 +5,7 @@ import printf
 import sockets
 import system
 import unix
+import ./chart { Chart }
 import ./command
 import ./linux { Linux }
 import ./processes { Processes }
@@ -21,7 +22,7 @@ const own_failure: u8 = 125
 fn run(options: Options, signals: sockets.SignalQueue) -> command.Ending {
   machine = Linux.new()
   var running = command.start(options.program.setting(), options.arguments.texts())
-  record = with Processes = machine {
+  var record = with Processes = machine {
     watch.watch(time => running.wait(signals, time)) catch e {
       // The command's work matters more than the report on it.
       while running.wait(signals, 1s) {}
@@ -30,9 +31,12 @@ fn run(options: Options, signals: sockets.SignalQueue) -> command.Ending {
   }
 
   outcome = running.finish()
-  mark = max(record.kernel_mark, outcome.kernel_mark)
-  io.print_error("Highest total: {printf.format_size(record.highest_total, :binary)}")
-  io.print_error("Kernel's high-water mark: {printf.format_size(mark, :binary)}")
+  record.finish(outcome.kernel_mark)
+  picture = Chart.new(record.curve.points, record.length)
+  io.print_error(picture.lines().join("\n"))
+  io.print_error("Highest total: {printf.format_size(picture.top, :binary)}")
+  io.print_error("Usual total: {printf.format_size(record.levels.usual(), :binary)}")
+  io.print_error("Kernel's high-water mark: {printf.format_size(record.kernel_mark, :binary)}")
   outcome.ending
 }
 
