@@ -1,4 +1,4 @@
-// Finds the command's processes through /proc.
+// Reads the command's processes through /proc, and pauses them with signals.
 import io
 import unix
 import ./processes { Id, Member, Processes }
@@ -26,7 +26,30 @@ pub fn Linux.new() -> Linux {
 
 pub Linux is Processes {
   fn list(self) -> Processes.list {
-    :ok(@walk() catch e { return :failed(e) })
+    members = @walk() catch e { return :failed(e) }
+    :ok(members)
+  }
+
+  fn activity(self, id: Id) -> Processes.activity {
+    activity = busiest_activity(id.pid) catch e { return :failed(e) }
+    :ok(activity)
+  }
+
+  fn smaps(self, id: Id) -> Processes.smaps {
+    smaps = read_smaps(id.pid) catch e { return :failed(e) }
+    :ok(smaps)
+  }
+
+  fn stop(self, id: Id) -> Processes.stop {
+    match ProcessControl.signal_exact(id.pid, id.start_time, :stop) {
+      :done => :sent
+      :failed(_) => :refused
+    }
+  }
+
+  // Whoever may stop a process may resume it, so this only fails if it has ended.
+  fn resume(self, id: Id) {
+    _ = ProcessControl.signal_exact(id.pid, id.start_time, :cont)
   }
 }
 
@@ -76,6 +99,20 @@ fn read_totals(pid: Int, thread_ids: [Int]) -> procfs.Totals? {
   }
 
   none
+}
+
+fn read_smaps(pid: Int) -> List<u8> {
+  for thread in threads(pid) {
+    smaps = read_if_there("/proc/{pid}/task/{thread}/smaps")
+    if not smaps.is_empty() { return smaps }
+  }
+
+  []
+}
+
+fn busiest_activity(pid: Int) -> procfs.Activity {
+  activities = threads(pid).filter_map(thread => read_stat(pid, thread)?.activity)
+  activities.max_by(activity => Int(activity)) else :ended
 }
 
 fn read_stat(pid: Int, thread: Int) -> procfs.Stat? {

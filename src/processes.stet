@@ -1,5 +1,6 @@
 // The command's processes, as the rest of the program sees them. src/linux provides the real ones.
 import io
+import ./procfs { Activity }
 
 // A process ID can be reused, but not with the same start time.
 pub data Id { pid: Int, start_time: Int } where pid > 1
@@ -18,13 +19,39 @@ pub data Member {
 pub port Processes {
   // Lists the command and all its living descendants, each after its parent.
   list() within forever -> ok(List<Member>) | failed(io.Error)
+
+  // What the most active of its threads is doing.
+  activity(id: Id) within forever -> ok(Activity) | failed(io.Error)
+
+  // Its smaps file, which is empty if it can't be read. This is the costly call.
+  smaps(id: Id) within forever -> ok(List<u8>) | failed(io.Error)
+
+  // Asks it to stop, which takes a moment. Refused if it has ended or is another user's.
+  stop(id: Id) within forever -> sent | refused
+  resume(id: Id)
 }
 
 // Nothing cancels a watch or gives it a deadline, so a call that waits always gets its answer.
-pub fn unanswered() -> never { panic("a call to the system was cut short") }
+fn unanswered() -> never { panic("a call to the system was cut short") }
 
 pub fn members() -> List<Member> {
   match Processes.list() {
+    :ok(found) => found
+    :failed(cause) => fail cause
+    :timed_out | :canceled | :malformed => unanswered()
+  }
+}
+
+pub fn activity(id: Id) -> Activity {
+  match Processes.activity(id) {
+    :ok(found) => found
+    :failed(cause) => fail cause
+    :timed_out | :canceled | :malformed => unanswered()
+  }
+}
+
+pub fn smaps(id: Id) -> List<u8> {
+  match take Processes.smaps(id) {
     :ok(found) => found
     :failed(cause) => fail cause
     :timed_out | :canceled | :malformed => unanswered()

@@ -1,6 +1,8 @@
 // Parses the files that Linux keeps for each process in /proc. See proc(5).
+import ./snapshot { Kind, Region }
 
-// What a thread is doing. A blocked one is in a wait that signals don't interrupt, as for a disk.
+// What a thread is doing, from least to most active. A blocked one is in a wait that signals don't
+// interrupt, as for a disk.
 pub type Activity = ended | stopped | blocked | running
 
 pub data Stat {
@@ -59,4 +61,52 @@ fn field(lines: [u8], name: Str) -> [u8]? {
 fn kibibytes(value: [u8]) -> Size? {
   count = try (try value.trim().strip_suffix(" kB")).to_int()
   Size.of(try count.checked_mul(1024))
+}
+
+// Parses /proc/PID/smaps, and leaves out the mappings that have nothing in memory.
+pub fn parse_smaps(smaps: [u8]) -> List<Region>? {
+  var regions = List<Region>()
+  for line in smaps.split('\n') {
+    if line.strip_prefix("Rss:") is some(value) {
+      (try regions.last()).resident = try kibibytes(value)
+    } else if line.strip_prefix("Pss:") is some(value) {
+      (try regions.last()).proportional = try kibibytes(value)
+    } else if line.first() is some('0'..='9' | 'a'..='f') {
+      regions.push(try parse_mapping(line))
+    }
+  }
+
+  regions.retain(region => region.resident > 0)
+  regions
+}
+
+// Parses "START-END PERMISSIONS OFFSET DEVICE INODE   NAME", where the name may have spaces in it.
+fn parse_mapping(line: [u8]) -> Region? {
+  (addresses, some(after_addresses)) = line.cut(' ') else return none
+  (start, some(end)) = addresses.cut('-') else return none
+  var rest = after_addresses
+  for _ in 0..4 { rest = rest.cut(' ').1 else [] }
+  name = rest.trim_start().utf8_lossy()
+  Region { kind: kind_of(name), name, start: try parse_address(start), end: try parse_address(end) }
+}
+
+// The kernel's own addresses don't fit in an Int.
+fn parse_address(digits: [u8]) -> u64? {
+  var address: u64 = 0
+  for digit in digits {
+    address = (try address.checked_mul(16)) | u64(try digit.to_digit(16))
+  }
+
+  address
+}
+
+// Shared memory is shown as a file with one of these names.
+const shared_prefixes: [Str] = ["/dev/shm/", "/dev/zero", "/memfd:", "/SYSV", "[anon_shmem:"]
+
+fn kind_of(name: Str) -> Kind {
+  if name.is_empty() or name.starts_with("[anon:") { return :anonymous }
+  if name == "[heap]" { return :heap }
+  if name == "[stack]" { return :stack }
+  if shared_prefixes.any(prefix => name.starts_with(prefix)) { return :shared }
+  if name.starts_with("/") { :file } else { :kernel }
 }

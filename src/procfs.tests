@@ -20,3 +20,49 @@ test "the totals are read from a status file" {
 }
 
 expect parse_status("Name:\tcat\nState:\tZ (zombie)\nThreads:\t1\n") is none
+
+const smaps = """
+  55d3000-55d5000 r--p 00000000 fe:00 247278                     /data/north face.dem (deleted)
+  Size:                  8 kB
+  Rss:                   8 kB
+  Pss:                   4 kB
+  Pss_Dirty:             0 kB
+  VmFlags: rd mr mw me
+  7f00000-7f80000 rw-p 00000000 00:00 0
+  Rss:                 400 kB
+  Pss:                 400 kB
+  SwapPss:              12 kB
+  ffffffffff600000-ffffffffff601000 --xp 00000000 00:00 0        [vsyscall]
+  Rss:                   0 kB
+  """
+
+test "the regions that have memory are read from smaps" {
+  file = Region {
+    kind: :file,
+    name: "/data/north face.dem (deleted)",
+    start: 0x55d3000,
+    end: 0x55d5000,
+    resident: 8192,
+    proportional: 4096,
+  }
+
+  block = Region {
+    kind: :anonymous,
+    start: 0x7f00000,
+    end: 0x7f80000,
+    resident: 409_600,
+    proportional: 409_600,
+  }
+
+  expect parse_smaps(smaps) == some([file, block])
+}
+
+expect parse_smaps("Rss: 8 kB\n") is none
+expect kind_of("[heap]") == :heap and kind_of("[stack]") == :stack and kind_of("[vdso]") == :kernel
+expect kind_of("/memfd:tiles (deleted)") == :shared and kind_of("[anon:arena]") == :anonymous
+
+test "damaged files are parsed without a panic" (position: u16, new_byte: u8) {
+  var damaged = copy each(smaps, "80 (cat) S 77 77 {stat_tail}").bytes
+  damaged[Int(position) % damaged.size] = new_byte
+  _ = (parse_smaps(damaged), parse_stat(damaged), parse_status(damaged))
+}

@@ -1,0 +1,108 @@
+// A stand-in for the command's processes, in simulated time.
+import io
+import ./processes { Id, Member, Processes }
+import ./procfs { Activity }
+
+pub const mib = 1 << 20
+
+pub type Quirk =
+  | ordinary
+  | slow_to_stop
+  | never_stops
+  | blocked
+  | already_stopped
+  | another_users
+  | forks_as_it_stops
+  | resumed_while_read
+  | fails_when_read
+
+pub data FakeProcess {
+  pid: Int,
+  parent: Int = 1,
+  resident: Size = 0,
+  mark: Size = 0,
+  mirrors_parent: Bool = false,
+  quirk: Quirk = :ordinary,
+  stop_sent_at: MonotonicTime? = none,
+}
+
+pub fn FakeProcess.activity(self) -> Activity {
+  if @quirk == :already_stopped { return :stopped }
+  if @quirk == :blocked { return :blocked }
+  sent_at = @stop_sent_at else return :running
+  match @quirk {
+    :never_stops => :running
+    :slow_to_stop if Clock.monotonic() - sent_at < 20ms => :running
+    else => :stopped
+  }
+}
+
+pub data FakeProcesses {
+  all: List<FakeProcess>,
+  // Whether any process that could have been stopped was running when a reading was made.
+  was_read_in_motion: Bool = false,
+  was_stop_seen_by_parent: Bool = false,
+}
+
+pub fn id_of(pid: Int) -> Id { Id { pid, start_time: 0 } }
+
+fn FakeProcesses.index_of(self, id: Id) -> Int {
+  @all.find_where(process => process.pid == id.pid) else panic("it was listed")
+}
+
+fn FakeProcesses.is_running(self, pid: Int) -> Bool {
+  @all.any(process => {
+    process.pid == pid and process.activity() == :running and process.quirk != :another_users
+  })
+}
+
+pub fn FakeProcesses.is_any_held(self) -> Bool {
+  @all.any(process => process.stop_sent_at is not none)
+}
+
+pub FakeProcesses is Processes {
+  fn list(self) -> Processes.list {
+    :ok(@all.map(process => Member {
+      id: id_of(process.pid),
+      parent: process.parent,
+      name: "job{process.pid}",
+      resident: process.resident,
+      mark: max(process.mark, process.resident),
+      mirrors_parent: process.mirrors_parent,
+    }))
+  }
+
+  fn activity(self, id: Id) -> Processes.activity { :ok(@all[@index_of(id)].activity()) }
+
+  fn smaps(edit self, id: Id) -> Processes.smaps {
+    if @all.any(process => @is_running(process.pid)) { @was_read_in_motion = true }
+    edit process = @all[@index_of(id)]
+    match process.quirk {
+      :another_users => return :ok([])
+      :fails_when_read => return :failed(io.error("/proc", :too_many))
+      :resumed_while_read => process.stop_sent_at = none
+      else => {}
+    }
+
+    size = process.resident / 1024
+    :ok(copy "1000-2000 rw-p 0 00:00 0 [heap]\nRss: {size} kB\nPss: {size} kB\n".bytes)
+  }
+
+  fn stop(edit self, id: Id) -> Processes.stop {
+    at = @index_of(id)
+    if @all[at].quirk == :another_users { return :refused }
+    if @is_running(@all[at].parent) { @was_stop_seen_by_parent = true }
+    @all[at].stop_sent_at = Clock.monotonic()
+    if @all[at].quirk == :forks_as_it_stops {
+      @all.push(FakeProcess { pid: id.pid + 10_000, parent: id.pid, resident: mib })
+    }
+
+    :sent
+  }
+
+  fn resume(edit self, id: Id) {
+    edit process = @all[@index_of(id)]
+    process.stop_sent_at = none
+    if process.quirk == :already_stopped { process.quirk = :ordinary }
+  }
+}

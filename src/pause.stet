@@ -1,0 +1,142 @@
+// Stops all the command's processes, reads their memory, and resumes them.
+import io
+import tasks
+import ./processes { Id, Member, Processes }
+import ./procfs
+import ./snapshot { ProcessMemory, Region, Snapshot }
+
+const poll_interval = 100us
+
+// A blocked process can't stop until its wait ends, but it can't run either. It's given this long,
+// which lets a parent that waits in vfork stop properly.
+const blocked_patience = 50ms
+
+// If the processes haven't all come to rest by now, the pause is given up.
+const settle_limit = 500ms
+
+// Pauses the command once. Returns none if its processes weren't all at rest for the whole reading,
+// since that would mix different moments.
+pub fn take_snapshot() -> Snapshot? {
+  // Every process that's stopped is then resumed, even if the reading fails, and no other one is.
+  claim after Processes.stop(id) returned :sent { Processes.resume(id) called }
+  claim before Processes.resume(id) { Processes.stop(id) returned :sent }
+
+  var held = List<Id>(), failure: io.Error? = none
+  dumps = stop_and_read(edit held) catch e {
+    failure = e
+    none
+  }
+
+  // Children go first. A parent such as a shell then never finds one of them stopped.
+  for at, id in reverse held {
+    invariant every i in at..held.size { Processes.resume(held[i]) called }
+
+    Processes.resume(id)
+  }
+
+  if failure is some(cause) { fail cause }
+
+  // Parsing waits until now, to keep the pause short.
+  Snapshot { processes: (try dumps).map(dump => dump.parse()) }
+}
+
+data Dump { member: Member, smaps: List<u8> }
+
+// Adds each process that it stops to `held`, parents first.
+fn stop_and_read(edit held: List<Id>) -> List<Dump>? {
+  claim every Processes.stop(id) returned answer {
+    if answer is :sent { held.has(id) }
+  }
+
+  claim every id in held { (old held).has(id) or Processes.stop(id) returned :sent }
+
+  deadline = Clock.monotonic() + settle_limit
+  var attempts = Attempts {}
+  loop {
+    members = processes.members()
+    survey = attempts.survey(members)
+    for id in survey.to_stop {
+      is_sent = Processes.stop(id) is :sent
+      if is_sent { held.push(id) }
+      attempts.note(id, is_sent)
+    }
+
+    // A process may have forked just before it stopped, so the list is checked again.
+    if survey.is_at_rest and is_complete(members) { return read_memory(attempts) }
+    if Clock.monotonic() > deadline { return none }
+    _ = tasks.sleep(poll_interval)
+  }
+}
+
+fn read_memory(attempts: Attempts) -> List<Dump>? {
+  members = processes.members()
+  var dumps = List<Dump>()
+  for member in members {
+    if not borrows_memory(member, members) {
+      dumps.push(Dump { member, smaps: processes.smaps(member.id) })
+    }
+  }
+
+  // Someone else may have resumed or killed a process meanwhile.
+  if attempts.survey(members).is_at_rest and is_complete(members) { dumps } else { none }
+}
+
+// Whether these are still exactly the command's processes.
+fn is_complete(members: [Member]) -> Bool {
+  Set.of(processes.members().map(member => member.id)) == Set.of(members.map(member => member.id))
+}
+
+// A child of vfork uses its parent's memory, and its parent is blocked meanwhile.
+fn borrows_memory(child: Member, members: [Member]) -> Bool {
+  if not child.mirrors_parent { return false }
+  parent = members.first_where(member => member.id.pid == child.parent) else return false
+  processes.activity(parent.id) == :blocked
+}
+
+// A process that hides its regions, as one under sudo does, still counts with its total.
+fn Dump.parse(self) -> ProcessMemory {
+  Member { id, name, resident, .. } = @member
+  regions = match procfs.parse_smaps(@smaps) {
+    some(found) if not found.is_empty() => found
+    else => [Region { kind: :unreadable, resident, proportional: resident }]
+  }
+
+  ProcessMemory { id, name, regions }
+}
+
+type Attempt = sent(at: MonotonicTime) | refused
+
+// The processes that this pause has tried to stop.
+data Attempts { by_id: Map<Id, Attempt> = Map() }
+
+fn Attempts.note(edit self, id: Id, is_sent: Bool) {
+  @by_id[id] = if is_sent { :sent(Clock.monotonic()) } else { :refused }
+}
+
+data Survey { is_at_rest: Bool, to_stop: List<Id> }
+
+// A process is only stopped once its parent is at rest, so that the parent doesn't notice. One that
+// somebody else has stopped is left alone.
+fn Attempts.survey(self, members: [Member]) -> Survey {
+  var moving = Set<Int>(), to_stop = List<Id>()
+  for member in members {
+    if moving.has(member.parent) {
+      moving.add(member.id.pid)
+    } else if not @is_at_rest(member.id) {
+      moving.add(member.id.pid)
+      if not @by_id.has(member.id) { to_stop.push(member.id) }
+    }
+  }
+
+  Survey { is_at_rest: moving.is_empty(), to_stop }
+}
+
+fn Attempts.is_at_rest(self, id: Id) -> Bool {
+  match (processes.activity(id), @by_id.get(id)) {
+    (:stopped | :ended, _) => true
+    (:blocked, some(:sent(at))) => Clock.monotonic() - at >= blocked_patience
+    // Another user's process can't be stopped, and only its total is read, in a single instant.
+    (_, some(:refused)) => true
+    else => false
+  }
+}

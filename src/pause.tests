@@ -1,0 +1,63 @@
+import ./fakes { FakeProcess, FakeProcesses, Quirk, mib }
+
+// Each process takes one of those before it as its parent.
+fn family(shape: [(Quirk, u8)]) -> FakeProcesses {
+  var all = List<FakeProcess>()
+  for at, (quirk, choice) in shape {
+    parent = if at == 0 { 1 } else { 100 + choice % at }
+    all.push(FakeProcess { pid: 100 + at, parent, resident: Size((at + 1) * mib), quirk })
+  }
+
+  FakeProcesses { all }
+}
+
+type Shape = List<(Quirk, u8)> where it.size <= 8
+
+test "whatever the processes do, all are resumed, and a snapshot is of one moment" (shape: Shape) {
+  var fake = family(shape)
+  taken = with Processes = edit fake {
+    take_snapshot() catch _ { none }
+  }
+
+  expect not fake.is_any_held() and not fake.was_stop_seen_by_parent
+
+  // A process that somebody else stopped stays so.
+  for at, (quirk, _) in shape { expect fake.all[at].quirk == quirk }
+
+  is_spoiled = shape.any(((quirk, _)) => {
+    quirk is :never_stops | :resumed_while_read | :fails_when_read
+  })
+
+  expect (taken is none) == is_spoiled
+  if taken is some(moment) {
+    expect not fake.was_read_in_motion
+    expect moment.resident() == fake.all.sum(process => process.resident)
+  }
+}
+
+test "parents stop first and resume last"
+    with Processes = family([(:ordinary, 0), (:ordinary, 0)]) {
+  expect take_snapshot() is not none
+
+  // One round for each generation, one to find them at rest, and three lists around the reading.
+  expect Processes.list.calls.size == 6
+  expect Processes.stop.calls.map(call => call.args.id.pid) == [100, 101]
+  expect Processes.resume.calls.map(call => call.args.id.pid) == [101, 100]
+}
+
+test "a failure is passed on after the resume" with Processes = family([(:fails_when_read, 0)]) {
+  expect take_snapshot() fails io.Error { reason: :too_many, .. }
+  expect not Processes.is_any_held()
+}
+
+test "another user's process counts with its total" with Processes = family([(:another_users, 0)]) {
+  taken = take_snapshot() else panic("nothing spoils it")
+  expect taken.processes[0].regions
+    == [Region { kind: :unreadable, resident: mib, proportional: mib }]
+}
+
+test "memory that a vfork child borrows is counted once" {
+  var fake = family([(:blocked, 0)])
+  fake.all.push(FakeProcess { pid: 101, parent: 100, resident: mib, mirrors_parent: true })
+  with Processes = take fake { expect take_snapshot()?.resident() == mib }
+}

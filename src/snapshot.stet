@@ -1,0 +1,36 @@
+// What the command's memory consisted of at one moment.
+import ./processes { Id }
+
+pub table Kind | title: Str {
+  anonymous    | "anonymous"
+  heap         | "heap"
+  stack        | "stack"
+  file         | "mapped files"
+  shared       | "shared memory"
+  kernel       | "kernel's own pages"
+  unreadable   | "not readable"
+}
+
+// One mapping. Sizes are in bytes.
+pub data Region {
+  kind: Kind,
+  // A path, a tag such as [heap], or nothing.
+  name: Text = "",
+  start: u64 = 0,
+  end: u64 = 0,
+  resident: Size = 0,
+  // The same, with each page divided among the processes that share it (PSS).
+  proportional: Size = 0,
+}
+
+pub data ProcessMemory { id: Id, name: Text, regions: List<Region> }
+
+pub data Snapshot { processes: List<ProcessMemory> }
+
+pub fn ProcessMemory.resident(self) -> Int { @regions.sum(region => region.resident) }
+
+pub fn Snapshot.resident(self) -> Int { @processes.sum(process => process.resident()) }
+
+pub fn Snapshot.proportional(self) -> Int {
+  @processes.sum(process => process.regions.sum(region => region.proportional))
+}
