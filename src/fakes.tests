@@ -20,7 +20,8 @@ pub data FakeProcess {
   pid: Int,
   parent: Int = 1,
   resident: Size = 0,
-  mark: Size = 0,
+  // What it has resident from each of these times on.
+  changes: List<(MonotonicTime, Size)> = [],
   mirrors_parent: Bool = false,
   quirk: Quirk = :ordinary,
   stop_sent_at: MonotonicTime? = none,
@@ -61,13 +62,19 @@ pub fn FakeProcesses.is_any_held(self) -> Bool {
 }
 
 pub FakeProcesses is Processes {
-  fn list(self) -> Processes.list {
+  fn list(edit self) -> Processes.list {
+    now = Clock.monotonic()
+    for edit process in @all {
+      change = process.changes.last_where(((from, _)) => from <= now) else continue
+      if process.stop_sent_at is none { process.resident = change.1 }
+    }
+
     :ok(@all.map(process => Member {
       id: id_of(process.pid),
       parent: process.parent,
       name: "job{process.pid}",
       resident: process.resident,
-      mark: max(process.mark, process.resident),
+      mark: process.resident,
       mirrors_parent: process.mirrors_parent,
     }))
   }

@@ -8,13 +8,29 @@ import unix
 import ./chart { Chart }
 import ./command
 import ./linux { Linux }
+import ./pause
 import ./processes { Processes }
 import ./watch
 
-// Runs a command, and shows what its memory consisted of at its peak.
-data Options { program: cli.Setting, arguments: cli.Rest }
+// Processes are only ever stopped by a single watch, which is given the user's allowance.
+claim before watch.watch(allowance, _) {
+  watch.watch.calls.size == 0
+    and any cli.read<Options>(_, _, _, _, _) returned options { allowance == options.pauses }
+}
 
-Options is cli.Cli { program as "COMMAND", arguments as "ARG" }
+claim never uses pause.take_snapshot except [watch.watch]
+claim never uses Processes.stop except [pause.take_snapshot]
+
+// Runs a command, and shows what its memory consisted of at its peak.
+data Options {
+  pauses: Size = 10,  // pause the command at most N times
+  program: cli.Setting,
+  arguments: cli.Rest,
+}
+
+Options is cli.Cli {
+  pauses as "-n --pauses N", program as "COMMAND", arguments as "ARG"
+}
 
 // As with env and timeout, this code says that the fault wasn't the command's.
 const own_failure: u8 = 125
@@ -23,7 +39,7 @@ fn run(options: Options, signals: sockets.SignalQueue) -> command.Ending {
   machine = Linux.new()
   var running = command.start(options.program.setting(), options.arguments.texts())
   var record = with Processes = machine {
-    watch.watch(time => running.wait(signals, time)) catch e {
+    watch.watch(options.pauses, time => running.wait(signals, time)) catch e {
       // The command's work matters more than the report on it.
       while running.wait(signals, 1s) {}
       fail e
@@ -37,6 +53,7 @@ fn run(options: Options, signals: sockets.SignalQueue) -> command.Ending {
   io.print_error("Highest total: {printf.format_size(picture.top, :binary)}")
   io.print_error("Usual total: {printf.format_size(record.levels.usual(), :binary)}")
   io.print_error("Kernel's high-water mark: {printf.format_size(record.kernel_mark, :binary)}")
+  io.print_error("Pauses: {record.pauses.size} of {options.pauses} allowed")
   outcome.ending
 }
 

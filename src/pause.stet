@@ -14,13 +14,17 @@ const blocked_patience = 50ms
 // If the processes haven't all come to rest by now, the pause is given up.
 const settle_limit = 500ms
 
-// Pauses the command once. Returns none if its processes weren't all at rest for the whole reading,
-// since that would mix different moments.
-pub fn take_snapshot() -> Snapshot? {
+// There's no snapshot unless the processes were all at rest for the whole reading, since it would
+// mix different moments.
+pub data Pause { length: Duration, snapshot: Snapshot? }
+
+// Pauses the command once.
+pub fn take_snapshot() -> Pause {
   // Every process that's stopped is then resumed, even if the reading fails, and no other one is.
   claim after Processes.stop(id) returned :sent { Processes.resume(id) called }
   claim before Processes.resume(id) { Processes.stop(id) returned :sent }
 
+  start = Clock.monotonic()
   var held = List<Id>(), failure: io.Error? = none
   dumps = stop_and_read(edit held) catch e {
     failure = e
@@ -37,7 +41,8 @@ pub fn take_snapshot() -> Snapshot? {
   if failure is some(cause) { fail cause }
 
   // Parsing waits until now, to keep the pause short.
-  Snapshot { processes: (try dumps).map(dump => dump.parse()) }
+  length = Clock.monotonic() - start
+  Pause { length, snapshot: dumps.map(all => parse_all(all)) }
 }
 
 data Dump { member: Member, smaps: List<u8> }
@@ -91,6 +96,13 @@ fn borrows_memory(child: Member, members: [Member]) -> Bool {
   if not child.mirrors_parent { return false }
   parent = members.first_where(member => member.id.pid == child.parent) else return false
   processes.activity(parent.id) == :blocked
+}
+
+fn parse_all(dumps: [Dump]) -> Snapshot {
+  Snapshot {
+    processes: dumps.map(dump => dump.parse()),
+    quick_total: processes.total_resident(dumps.map(dump => dump.member)),
+  }
 }
 
 // A process that hides its regions, as one under sudo does, still counts with its total.

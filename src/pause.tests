@@ -16,7 +16,7 @@ type Shape = List<(Quirk, u8)> where it.size <= 8
 test "whatever the processes do, all are resumed, and a snapshot is of one moment" (shape: Shape) {
   var fake = family(shape)
   taken = with Processes = edit fake {
-    take_snapshot() catch _ { none }
+    take_snapshot().snapshot catch _ { none }
   }
 
   expect not fake.is_any_held() and not fake.was_stop_seen_by_parent
@@ -37,7 +37,7 @@ test "whatever the processes do, all are resumed, and a snapshot is of one momen
 
 test "parents stop first and resume last"
     with Processes = family([(:ordinary, 0), (:ordinary, 0)]) {
-  expect take_snapshot() is not none
+  expect take_snapshot().snapshot is not none
 
   // One round for each generation, one to find them at rest, and three lists around the reading.
   expect Processes.list.calls.size == 6
@@ -51,7 +51,7 @@ test "a failure is passed on after the resume" with Processes = family([(:fails_
 }
 
 test "another user's process counts with its total" with Processes = family([(:another_users, 0)]) {
-  taken = take_snapshot() else panic("nothing spoils it")
+  taken = take_snapshot().snapshot else panic("nothing spoils it")
   expect taken.processes[0].regions
     == [Region { kind: :unreadable, resident: mib, proportional: mib }]
 }
@@ -59,5 +59,5 @@ test "another user's process counts with its total" with Processes = family([(:a
 test "memory that a vfork child borrows is counted once" {
   var fake = family([(:blocked, 0)])
   fake.all.push(FakeProcess { pid: 101, parent: 100, resident: mib, mirrors_parent: true })
-  with Processes = take fake { expect take_snapshot()?.resident() == mib }
+  with Processes = take fake { expect take_snapshot().snapshot?.resident() == mib }
 }

@@ -25,7 +25,11 @@ pub data Region {
 
 pub data ProcessMemory { id: Id, name: Text, regions: List<Region> }
 
-pub data Snapshot { processes: List<ProcessMemory> }
+pub data Snapshot {
+  processes: List<ProcessMemory>,
+  // What the kernel's cheap counters said at the same moment, which may be slightly off.
+  quick_total: Size,
+}
 
 pub fn ProcessMemory.resident(self) -> Int { @regions.sum(region => region.resident) }
 

@@ -1,15 +1,16 @@
 // Follows the command from start to end.
 import ./curve { Curve, Levels, Point }
+import ./pause
+import ./plan { Plan, Reason, Sample }
 import ./processes
-import ./trend { Trend }
+import ./snapshot { Snapshot }
 
 const slow_interval = 10ms
 const fast_interval = 1ms
 
-// Memory often rests on its way up, so the fast pace outlasts a climb by this long.
-const fast_after_climb = 50ms
+pub data Capture { time: Duration, reason: Reason, snapshot: Snapshot }
 
-// All that was learned about one run.
+// All that was learned about one run. Its times leave out the pauses.
 pub data Record {
   length: Duration = 0s,
   samples: Int = 0,
@@ -17,6 +18,9 @@ pub data Record {
   levels: Levels = Levels.new(),
   // The highest high-water mark of any one process.
   kernel_mark: Size = 0,
+  // The length of each pause, including those that gave no capture.
+  pauses: List<Duration> = [],
+  captures: List<Capture> = [],
 }
 
 fn Record.add_sample(edit self, time: Duration, total: Size, mark: Size) {
@@ -36,17 +40,30 @@ pub fn Record.finish(edit self, mark: Size) {
 }
 
 // `wait` waits for about the given time, and returns whether the command is still running.
-pub fn watch(wait: fn(Duration) -> Bool) -> Record {
-  start = Clock.monotonic()
-  var record = Record {}, memory = Trend.new()
+pub fn watch(allowance: Size, wait: fn(Duration) -> Bool) -> Record {
+  // The allowance is never exceeded, whatever the plan proposes, and every pause is reported.
+  claim pause.take_snapshot.calls.size <= allowance
+  claim if succeeds { result.pauses.size == pause.take_snapshot.calls.size }
+
+  var record = Record {}, planner = Plan.new(), start = Clock.monotonic()
   loop {
     members = processes.members()
     time = Clock.monotonic() - start
     total = processes.total_resident(members)
-    memory.add(time, total)
     record.add_sample(time, total, processes.highest_mark(members))
+    planner.add_sample(Sample { time, total })
 
-    is_alert = memory.is_climbing(time, fast_after_climb)
-    if not wait(if is_alert { fast_interval } else { slow_interval }) { return record }
+    left = allowance - record.pauses.size
+    if left > 0 and planner.decide(left, record.levels) is some(reason) {
+      pause.Pause { length, snapshot } = pause.take_snapshot()
+      start += length
+      record.pauses.push(length)
+      planner.add_pause(reason, snapshot?.quick_total)
+      if snapshot is some(taken) {
+        record.captures.push(Capture { time, reason, snapshot: taken })
+      }
+    }
+
+    if not wait(if planner.is_alert() { fast_interval } else { slow_interval }) { return record }
   }
 }

@@ -1,0 +1,37 @@
+import tasks
+import ./fakes { FakeProcess, FakeProcesses, Quirk, mib }
+import ./processes { Processes }
+
+type Totals = List<u16> where it.size <= 6
+type Allowance = Int where 0 <= it <= 4
+
+test "pauses stay within the allowance, and each is resumed" (
+  totals: Totals,
+  allowance: Allowance,
+) {
+  quirk: Quirk = each(:ordinary, :never_stops)
+  start = Clock.monotonic()
+  changes = List.filled_by(totals.size, at => (start + at * 300ms, Size(Int(totals[at]) * mib)))
+  with Processes = FakeProcesses { all: [FakeProcess { pid: 100, quirk, changes }] } {
+    record = watch(allowance, time => {
+      _ = tasks.sleep(time)
+      Clock.monotonic() - start < totals.size * 300ms
+    })
+
+    expect Processes.stop.calls.size == record.pauses.size <= allowance
+    expect Processes.resume.calls.size == record.pauses.size
+    expect record.captures.size == if quirk == :ordinary { record.pauses.size } else { 0 }
+    if allowance > 0 and totals.any(total => total > 0) { expect record.pauses.size > 0 }
+  }
+}
+
+test "a peak between two samples is put on the curve from the kernel's mark" {
+  var record = Record {}
+  record.add_sample(10ms, 40, 40)
+  record.add_sample(20ms, 40, 400)
+  record.add_sample(30ms, 40, 400)
+  record.finish(400)
+  expect record.curve.points.map(point => point.bytes) == [40, 400, 40]
+  record.finish(500)
+  expect record.kernel_mark == 500 and record.curve.points.last()?.bytes == 500
+}

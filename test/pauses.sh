@@ -1,0 +1,40 @@
+#!/bin/sh
+# The command itself counts its resumes, and checks what a pause must leave alone.
+set -eu
+. "$(dirname "$0")/helpers.sh"
+
+cat > stairs <<'PYTHON'
+import os, signal, time
+reader, writer = os.pipe()
+os.set_blocking(writer, False)
+signal.signal(signal.SIGCONT, lambda *_: None)
+signal.set_wakeup_fd(writer)
+blocks = []
+for size in (40, 40, 80, 160):
+    blocks.append(b"x" * (size << 20))
+    time.sleep(0.4)
+signal.set_wakeup_fd(-1)
+os.close(writer)
+print(len(os.read(reader, 1000)))
+PYTHON
+
+for allowance in 0 1 3; do
+  expect_exit 0 "$PROGRAM" --pauses $allowance python3 stairs
+  expect_text err "Pauses: $allowance of $allowance"
+  # A slow start may be paused before the counting begins.
+  [ "$(cat out)" -le $allowance ] || fail "$(cat out) resumes, where $allowance were allowed"
+done
+[ "$(cat out)" -gt 0 ] || fail "the command was never paused"
+
+expect_exit 2 "$PROGRAM" --pauses -1 true
+
+# A process that the command has stopped stays stopped.
+expect_exit 0 "$PROGRAM" sh -c '
+  sleep 30 & kill -STOP $!
+  python3 stairs
+  grep State /proc/$!/status
+  kill -KILL $!'
+expect_text out 'T \(stopped\)'
+
+# A shell with job control doesn't take a pause for Ctrl-Z.
+expect_exit 0 "$PROGRAM" bash -m -c 'python3 stairs; exit $?'
