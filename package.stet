@@ -5,4 +5,4 @@ limits src/main.stet
   may read /proc
   may run anything
   only src/command may use exec.any_program
-  only src/linux may use ProcessControl
+  only src/linux, src/guardian may use ProcessControl

@@ -107,9 +107,10 @@ pub FakeProcesses is Processes {
     :sent
   }
 
-  fn resume(edit self, id: Id) {
+  fn resume(edit self, id: Id) -> Processes.resume {
     edit process = @all[@index_of(id)]
     process.stop_sent_at = none
     if process.quirk == :already_stopped { process.quirk = :ordinary }
+    :done
   }
 }

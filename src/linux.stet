@@ -1,12 +1,15 @@
 // Reads the command's processes through /proc, and pauses them with signals.
 import io
 import unix
+import ./guardian { Guardian }
 import ./processes { Id, Member, Processes }
 import ./procfs
 
 pub type Linux {
   own_pid: Int,
-  // Children of this program that aren't the command's, such as a shell's `2> >(tee log)`.
+  guardian: Guardian,
+  // Children of this program that aren't the command's, such as the guardian, or a shell's
+  // `2> >(tee log)`.
   outsiders: List<Id>,
 }
 
@@ -16,12 +19,13 @@ pub fn Linux.new() -> Linux {
 
   // A kernel without these files would otherwise show every command as having no processes.
   _ = io.read("/proc/{own_pid}/task/{own_pid}/children")
+  guardian = Guardian.start()
   var outsiders = List<Id>()
   for pid in children(own_pid, threads(own_pid)) {
     if read_stat(pid, pid) is some(stat) { outsiders.push(Id { pid, start_time: stat.start_time }) }
   }
 
-  Linux { own_pid, outsiders }
+  Linux { own_pid, guardian, outsiders }
 }
 
 pub Linux is Processes {
@@ -41,15 +45,17 @@ pub Linux is Processes {
   }
 
   fn stop(self, id: Id) -> Processes.stop {
-    match ProcessControl.signal_exact(id.pid, id.start_time, :stop) {
-      :done => :sent
-      :failed(_) => :refused
-    }
+    @guardian.will_stop(id)
+    if ProcessControl.signal_exact(id.pid, id.start_time, :stop) is :done { return :sent }
+    @guardian.has_resumed(id)
+    :refused
   }
 
-  // Whoever may stop a process may resume it, so this only fails if it has ended.
-  fn resume(self, id: Id) {
+  fn resume(self, id: Id) -> Processes.resume {
+    // Whoever may stop a process may resume it, so this only fails if it has ended.
     _ = ProcessControl.signal_exact(id.pid, id.start_time, :cont)
+    @guardian.has_resumed(id)
+    :done
   }
 }
 

@@ -7,6 +7,7 @@ import system
 import unix
 import ./chart { Chart }
 import ./command
+import ./guardian
 import ./linux { Linux }
 import ./pause
 import ./processes { Processes }
@@ -58,6 +59,11 @@ fn run(options: Options, signals: sockets.SignalQueue) -> command.Ending {
 }
 
 fn main() -> u8 {
+  if Env.args() is [only] and only == guardian.argument {
+    guardian.serve()
+    return 0
+  }
+
   options = cli.read<Options>("peak") catch e { return cli.report(e) }
   ending = sockets.receive_signals(
     command.caught_signals,

@@ -35,7 +35,7 @@ pub fn take_snapshot() -> Pause {
   for at, id in reverse held {
     invariant every i in at..held.size { Processes.resume(held[i]) called }
 
-    Processes.resume(id)
+    _ = Processes.resume(id)
   }
 
   if failure is some(cause) { fail cause }

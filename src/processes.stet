@@ -28,7 +28,7 @@ pub port Processes {
 
   // Asks it to stop, which takes a moment. Refused if it has ended or is another user's.
   stop(id: Id) within forever -> sent | refused
-  resume(id: Id)
+  resume(id: Id) within forever -> done
 }
 
 // Nothing cancels a watch or gives it a deadline, so a call that waits always gets its answer.

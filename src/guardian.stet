@@ -1,0 +1,63 @@
+// A second copy of this program, which resumes the command if the first is killed during a pause.
+// It's told of each stop before the signal is sent, and acts when its input ends.
+import exec
+import io
+import net
+import unix
+import ./command { NotStarted }
+import ./processes { Id }
+
+// The argument that makes this program the guardian.
+pub const argument = "--be-guardian"
+
+pub unique type Guardian { child: exec.ChildId, pipe: net.ConnId } cleanup dismiss(child, pipe)
+
+pub fn Guardian.start() -> Guardian {
+  // In a session of its own, it's spared by a signal to this program's group.
+  options = exec.Start { input: :pipe, input_permit: exec.any_input(), group: :new_session }
+  :started(child) = exec.start_detached("/proc/self/exe --be-guardian", options)
+    else fail NotStarted { exit_code: 125, reason: "the guardian of its pauses didn't start" }
+  Guardian { child, pipe: Exec.stream(child, :input) else panic("the input is a pipe") }
+}
+
+fn dismiss(child: exec.ChildId, pipe: net.ConnId) {
+  Net.close(pipe)
+  _ = exec.wait_for_end(child)
+}
+
+pub fn Guardian.will_stop(self, id: Id) { @send("stop {id.pid} {id.start_time}\n") }
+
+pub fn Guardian.has_resumed(self, id: Id) { @send("resumed {id.pid} {id.start_time}\n") }
+
+// If someone has killed the guardian, this program still resumes what it stops.
+fn Guardian.send(self, line: Str) {
+  @pipe.add(line) catch _ {}
+}
+
+// The guardian's own work.
+pub fn serve() {
+  var held = List<Id>()
+
+  // However the input ends, what's still held has to be resumed.
+  io.each_stdin_line(line => note(edit held, line)) catch _ {}
+  for id in reverse held {
+    _ = ProcessControl.signal_exact(id.pid, id.start_time, :cont)
+  }
+}
+
+fn note(edit held: List<Id>, line: [u8]) {
+  [verb, pid_text, start_text] = line.words().list() else return
+  (some(pid), some(start_time)) = (pid_text.to_int(), start_text.to_int()) else return
+  if pid <= 1 { return }
+  id = Id { pid, start_time }
+  if verb == "stop".bytes { held.push(id) } else { held.retain(other => other != id) }
+}
+
+test "only a process that's still stopped is held" {
+  var held = List<Id>()
+  for line in ["stop 10 5", "stop 11 6", "resumed 11 6", "resumed 10 4", "stop 1 0", "stop 12"] {
+    note(edit held, line)
+  }
+
+  expect held == [Id { pid: 10, start_time: 5 }]
+}
