@@ -1,16 +1,15 @@
 // peak [OPTION...] COMMAND [ARG...]
 import cli
 import io
-import printf
 import sockets
 import system
 import unix
-import ./chart { Chart }
 import ./command
 import ./guardian
 import ./linux { Linux }
 import ./pause
 import ./processes { Processes }
+import ./report
 import ./watch
 
 // Processes are only ever stopped by a single watch, which is given the user's allowance.
@@ -25,12 +24,18 @@ claim never uses Processes.stop except [pause.take_snapshot]
 // Runs a command, and shows what its memory consisted of at its peak.
 data Options {
   pauses: Size = 10,  // pause the command at most N times
+  top: Size = 8,      // list the N largest processes and regions
+  report: cli.File?,  // write the report here, and not to standard error
   program: cli.Setting,
   arguments: cli.Rest,
 }
 
 Options is cli.Cli {
-  pauses as "-n --pauses N", program as "COMMAND", arguments as "ARG"
+  pauses as "-n --pauses N",
+  top as "--top N",
+  report as "-o --report FILE",
+  program as "COMMAND",
+  arguments as "ARG"
 }
 
 // As with env and timeout, this code says that the fault wasn't the command's.
@@ -49,13 +54,25 @@ fn run(options: Options, signals: sockets.SignalQueue) -> command.Ending {
 
   outcome = running.finish()
   record.finish(outcome.kernel_mark)
-  picture = Chart.new(record.curve.points, record.length)
-  io.print_error(picture.lines().join("\n"))
-  io.print_error("Highest total: {printf.format_size(picture.top, :binary)}")
-  io.print_error("Usual total: {printf.format_size(record.levels.usual(), :binary)}")
-  io.print_error("Kernel's high-water mark: {printf.format_size(record.kernel_mark, :binary)}")
-  io.print_error("Pauses: {record.pauses.size} of {options.pauses} allowed")
+  finished = report.Run {
+    command_line: "{options.program.text()} {options.arguments.texts().join(" ")}".trim_end(),
+    ending: outcome.ending,
+    allowance: options.pauses,
+    record,
+  }
+
+  deliver(report.text(finished, options.top), options.report?.path())
   outcome.ending
+}
+
+// Standard output is the command's, so the report goes to standard error unless a file is named.
+fn deliver(text: Str, file: Path?) {
+  if file is none { return io.print_error(text.trim_end()) }
+  io.save_or_print(file, add => add(text)) catch e {
+    // The run may have taken hours, so its report isn't thrown away.
+    io.print_error(text.trim_end())
+    fail e
+  }
 }
 
 fn main() -> u8 {

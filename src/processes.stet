@@ -62,11 +62,3 @@ pub fn smaps(id: Id) -> List<u8> {
 pub fn total_resident(all: [Member]) -> Size {
   Size(all.sum(member => if member.mirrors_parent { 0 } else { member.resident }))
 }
-
-// Each process reached its mark at a moment of its own, so marks are compared and never added.
-pub fn highest_mark(all: [Member]) -> Size {
-  claim every member in all { member.mark <= result }
-  claim result == 0 or any member in all { member.mark == result }
-
-  all.max_by(member => member.mark)?.mark else 0
-}

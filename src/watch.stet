@@ -2,7 +2,7 @@
 import ./curve { Curve, Levels, Point }
 import ./pause
 import ./plan { Plan, Reason, Sample }
-import ./processes
+import ./processes { Member }
 import ./snapshot { Snapshot }
 
 const slow_interval = 10ms
@@ -16,27 +16,44 @@ pub data Record {
   samples: Int = 0,
   curve: Curve = Curve.new(),
   levels: Levels = Levels.new(),
-  // The highest high-water mark of any one process.
+  // The highest high-water mark of any one process. Each reached its own at a different moment.
   kernel_mark: Size = 0,
+  // That process's name, if it was seen near its mark.
+  mark_owner: Text? = none,
   // The length of each pause, including those that gave no capture.
   pauses: List<Duration> = [],
   captures: List<Capture> = [],
 }
 
-fn Record.add_sample(edit self, time: Duration, total: Size, mark: Size) {
+fn Record.add_sample(edit self, time: Duration, members: [Member]) {
+  // The mark is the highest of any one process so far, and never a sum.
+  claim @kernel_mark >= old @kernel_mark and every member in members { member.mark <= @kernel_mark }
+  claim @kernel_mark == old @kernel_mark or any member in members { member.mark == @kernel_mark }
+
+  total = processes.total_resident(members)
   @samples += 1
   @levels.add(total, time - @length)
   @length = time
-
-  // A mark that has risen shows a peak since the last sample, even if it's already over.
-  @curve.add(Point { time, bytes: if mark > @kernel_mark { max(total, mark) } else { total } })
-  @kernel_mark = max(@kernel_mark, mark)
+  @curve.add(Point { time, bytes: total })
+  if members.max_by(member => member.mark) is some(holder) and holder.mark > @kernel_mark {
+    @raise_mark(holder.mark)
+    @mark_owner = "{holder.name} ({holder.id.pid})"
+  }
 }
 
-// Takes in the mark that the kernel gives when the command has ended.
+// A mark that has risen shows a peak since the last sample, even if it's already over.
+fn Record.raise_mark(edit self, mark: Size) {
+  @kernel_mark = mark
+  @curve.add(Point { time: @length, bytes: mark })
+}
+
+// Takes in the mark that the kernel gives when the command has ended, which doesn't say whose it
+// is.
 pub fn Record.finish(edit self, mark: Size) {
-  if mark > @kernel_mark { @curve.add(Point { time: @length, bytes: mark }) }
-  @kernel_mark = max(@kernel_mark, mark)
+  claim @kernel_mark == max(old @kernel_mark, mark)
+
+  if mark > @kernel_mark + @kernel_mark / 20 { @mark_owner = none }
+  if mark > @kernel_mark { @raise_mark(mark) }
 }
 
 // `wait` waits for about the given time, and returns whether the command is still running.
@@ -49,9 +66,8 @@ pub fn watch(allowance: Size, wait: fn(Duration) -> Bool) -> Record {
   loop {
     members = processes.members()
     time = Clock.monotonic() - start
-    total = processes.total_resident(members)
-    record.add_sample(time, total, processes.highest_mark(members))
-    planner.add_sample(Sample { time, total })
+    record.add_sample(time, members)
+    planner.add_sample(Sample { time, total: processes.total_resident(members) })
 
     left = allowance - record.pauses.size
     if left > 0 and planner.decide(left, record.levels) is some(reason) {

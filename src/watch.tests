@@ -25,13 +25,26 @@ test "pauses stay within the allowance, and each is resumed" (
   }
 }
 
+fn member(pid: Int, resident: Size, mark: Size) -> Member {
+  Member { id: fakes.id_of(pid), parent: 1, name: "job", resident, mark }
+}
+
+test "the marks of two processes aren't added" {
+  var record = Record {}
+  record.add_sample(10ms, [member(100, 300, 300), member(101, 10, 10)])
+  record.add_sample(20ms, [member(100, 10, 300), member(101, 400, 400)])
+  expect record.kernel_mark == 400 and record.mark_owner == "job (101)"
+  expect record.curve.points.map(point => point.bytes) == [310, 410]
+}
+
 test "a peak between two samples is put on the curve from the kernel's mark" {
   var record = Record {}
-  record.add_sample(10ms, 40, 40)
-  record.add_sample(20ms, 40, 400)
-  record.add_sample(30ms, 40, 400)
+  record.add_sample(10ms, [member(100, 40, 40)])
+  record.add_sample(20ms, [member(100, 40, 400)])
+  record.add_sample(30ms, [member(100, 40, 400)])
   record.finish(400)
   expect record.curve.points.map(point => point.bytes) == [40, 400, 40]
   record.finish(500)
   expect record.kernel_mark == 500 and record.curve.points.last()?.bytes == 500
+  expect record.mark_owner is none
 }

@@ -14,14 +14,14 @@ PYTHON
 
 # One after the other.
 expect_exit 0 "$PROGRAM" sh -c 'python3 hold a; python3 hold b'
-expect_text err 'Highest total: 1[01][0-9]\.. MiB'
+expect_text err 'Highest capture \(H\): 1[01][0-9]\.. MiB'
 expect_text err 'high-water mark: 1[01][0-9]\.. MiB'
 
 # Together, where one is an orphan in a session of its own.
 expect_exit 0 "$PROGRAM" sh -c '(setsid python3 hold c d &); python3 hold d c'
-expect_text err 'Highest total: 2[0-3][0-9]\.. MiB'
+expect_text err 'Highest capture \(H\): 2[0-3][0-9]\.. MiB'
 expect_text err 'high-water mark: 1[01][0-9]\.. MiB'
 
 # A child that this program inherits isn't the command's.
 expect_exit 0 sh -c 'python3 hold e f & exec "$PROGRAM" python3 hold f e'
-expect_text err 'Highest total: 1[01][0-9]\.. MiB'
+expect_text err 'Highest capture \(H\): 1[01][0-9]\.. MiB'

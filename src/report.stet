@@ -1,0 +1,180 @@
+// Words the report.
+import printf
+import unicode
+import ./chart { Chart }
+import ./command { Ending }
+import ./comparison { Row }
+import ./findings { Companion, Findings }
+import ./snapshot { Snapshot }
+import ./watch { Capture, Record }
+
+pub data Run { command_line: Text, ending: Ending, allowance: Size, record: Record }
+
+// Lists at most `top` processes and regions.
+pub fn text(run: Run, top: Size) -> Text {
+  record = run.record
+  found = findings.find(record.captures, record.kernel_mark)
+  beside: Companion = match found.highest {
+    some(highest) => findings.companion(record.captures, highest, record.levels.usual())
+    none => :nothing
+  }
+
+  var sections = List<Text>()
+  sections.push(heading(run))
+  sections.push(picture(record, found, beside))
+  sections.push(moments(record, found, beside) + what_was_missed(record, found))
+  if found.highest is some(highest) { sections.push(tables(highest, beside, top)) }
+  sections.join("\n")
+}
+
+fn size(bytes: Int) -> Text { printf.format_size(bytes, :binary) }
+
+fn seconds(time: Duration) -> Text { "{time.float_seconds().to_fixed(2)} s" }
+
+fn milliseconds(time: Duration) -> Text { "{(time.float_seconds() * 1000.0).to_fixed(1)} ms" }
+
+fn heading(run: Run) -> Text {
+  ending = match run.ending {
+    :exited(code) => "exited with {code}"
+    :killed(signal) => "was killed by signal {signal}"
+  }
+
+  samples = run.record.samples.with_noun("time", "times")
+  "peak: {printf.replace_control_chars(run.command_line)}\n"
+    + "It ran for {seconds(run.record.length)}, was sampled {samples}, and {ending}.\n"
+    + pauses(run.record, run.allowance)
+}
+
+fn pauses(record: Record, allowance: Size) -> Text {
+  var line = "Pauses: {record.pauses.size} of {allowance} allowed"
+  if record.pauses.max() is some(longest) {
+    var whole = 0s
+    for length in record.pauses { whole += length }
+    line += ", {milliseconds(whole)} in all, and {milliseconds(longest)} at the longest"
+  }
+
+  spoiled = record.pauses.size - record.captures.size
+  if spoiled > 0 {
+    line += ". {spoiled} gave no reading, as the processes didn't hold still"
+  }
+
+  line + ".\n"
+}
+
+fn picture(record: Record, found: Findings, beside: Companion) -> Text {
+  var symbols = List<(Duration, Str)>()
+  for capture in record.captures { symbols.push((capture.time, "+")) }
+  if beside is :typical(capture) { symbols.push((capture.time, "T")) }
+  if found.highest is some(capture) { symbols.push((capture.time, "H")) }
+
+  drawn = Chart.new(record.curve.points, record.length)
+  var lines = ""
+  for at, line in drawn.lines() {
+    scale = if at == 0 { size(drawn.top) } else { "" }
+    lines += "{scale.pad_start(10)} │{line.trim_end()}\n"
+  }
+
+  lines + "{"".pad_start(10)} └{drawn.axis(symbols)} {seconds(record.length)}\n"
+}
+
+fn moment(capture: Capture) -> Text {
+  "{size(capture.snapshot.resident())} at {seconds(capture.time)}"
+}
+
+fn moments(record: Record, found: Findings, beside: Companion) -> Text {
+  highest = found.highest else return "Nothing was captured.\n"
+  usual = size(record.levels.usual())
+  "Highest capture (H): {moment(highest)}.\n" + match beside {
+    :typical(capture) => "Typical capture (T): {moment(capture)}.\n"
+    :highest_is_typical => "That's also typical: the usual level was {usual}.\n"
+    :nearest(capture) =>
+      "No capture is typical of the usual level, {usual}. The nearest other: {moment(capture)}.\n"
+    :nothing => "No capture is typical of the usual level, {usual}.\n"
+  }
+}
+
+fn what_was_missed(record: Record, found: Findings) -> Text {
+  mark = record.kernel_mark
+  if mark == 0 {
+    return "The kernel gave no high-water mark, as the command ended too soon.\n"
+  }
+
+  owner = if record.mark_owner is some(name) {
+    ", in {printf.replace_control_chars(name)}"
+  } else {
+    ""
+  }
+
+  var lines = "Kernel's high-water mark: {size(mark)}{owner}. " + match found.missed {
+    some(bytes) => "Missed: {size(bytes)} ({(F64(bytes) * 100.0 / F64(mark)).to_fixed(1)}%).\n"
+    none => "It doesn't beat the capture.\n"
+  }
+
+  if found.missed is none and found.highest is some(highest) {
+    largest = highest.snapshot.processes.map(process => process.resident()).max() else 0
+    if largest < mark - mark / 10 {
+      lines += "That process peaked at another moment: none in the capture is over {size(largest)}.\n"
+    }
+  }
+
+  // The mark is of one process, so several together may have gone higher than it shows.
+  known = max(mark, found.highest?.snapshot.quick_total else 0)
+  if record.curve.points.max_by(point => point.bytes) is some(top)
+      and top.bytes > known + known / 50 {
+    lines += "Between captures, the processes together reached {size(top.bytes)} at {seconds(top.time)}.\n"
+  }
+
+  lines
+}
+
+fn tables(highest: Capture, beside: Companion, top: Size) -> Text {
+  (title, other): (Str?, Snapshot) = match beside {
+    :typical(capture) => (some("Typical"), copy capture.snapshot)
+    :nearest(capture) => (some("Other"), copy capture.snapshot)
+    :highest_is_typical | :nothing => (none, Snapshot { processes: [], quick_total: 0 })
+  }
+
+  compared = comparison.compare(highest.snapshot, other, top)
+  var processes = copy compared.processes
+  processes.push(Row {
+    label: "total",
+    highest: highest.snapshot.resident(),
+    other: other.resident(),
+  })
+
+  if highest.snapshot.processes.size > 1 or other.processes.size > 1 {
+    processes.push(Row {
+      label: "total, dividing each shared page among its users",
+      highest: highest.snapshot.proportional(),
+      other: other.proportional(),
+    })
+  }
+
+  var cells = List<List<Text>>()
+  for (name, rows) in [
+    ("Processes", processes),
+    ("Kinds", compared.kinds),
+    ("Regions", compared.regions),
+  ] {
+    if not cells.is_empty() { cells.push([]) }
+    cells.push(
+      if title is some(shown) { ["Highest", shown, "Change", name] } else { ["Highest", name] }
+    )
+    for row in rows { cells.push(row_cells(row, has_other: title is not none)) }
+  }
+
+  alignments: List<unicode.Align> = if title is none { [:right] } else { [:right, :right, :right] }
+  unicode.format_table(cells, alignments)
+}
+
+// The label comes last, since a path can be long.
+fn row_cells(row: Row, has_other: Bool) -> List<Text> {
+  if not has_other { return [cell(row.highest), row.label] }
+  change = row.highest - row.other
+  sign = if change > 0 { "+" } else if change < 0 { "-" } else { "" }
+  [cell(row.highest), cell(row.other), "{sign}{cell(change.abs())}", row.label]
+}
+
+fn cell(bytes: Int) -> Text {
+  if bytes == 0 { "-" } else { size(bytes) }
+}

@@ -1,0 +1,95 @@
+import ./curve { Point }
+import ./fakes { id_of, mib }
+import ./snapshot { ProcessMemory, Region }
+
+// A capture of processes whose heaps have these sizes, in MiB.
+fn capture_of(time: Duration, sizes: [Int]) -> Capture {
+  processes = List.filled_by(sizes.size, at => {
+    resident = Size(sizes[at] * mib)
+    heap = Region { kind: :heap, name: "[heap]", resident, proportional: resident / 2 }
+    ProcessMemory { id: id_of(100 + at), name: "job", regions: [heap] }
+  })
+
+  snapshot = Snapshot { processes, quick_total: Size(sizes.sum() * mib) }
+  Capture { time, reason: :crest, snapshot }
+}
+
+// A run of six seconds that's usually at 40 MiB.
+fn run_of(take captures: List<Capture>, top: Int, mark: Int) -> Run {
+  pauses = captures.map(_ => 2ms)
+  var record = Record { length: 6s, samples: 700, kernel_mark: Size(mark * mib), pauses, captures }
+  record.levels.add(40 << 20, 6s)
+  for (time, total) in [(0s, 40), (3s, top), (4s, 40)] {
+    record.curve.add(Point { time, bytes: Size(total * mib) })
+  }
+
+  Run { command_line: "convert north.dem", ending: :exited(0), allowance: 3, record }
+}
+
+test "the whole report" {
+  run = run_of([capture_of(1s, [40]), capture_of(3.5s, [290, 10])], top: 400, mark: 400)
+  expect text(run, 8) == """
+    peak: convert north.dem
+    It ran for 6.00 s, was sampled 700 times, and exited with 0.
+    Pauses: 2 of 3 allowed, 4.0 ms in all, and 2.0 ms at the longest.
+
+     400.0 MiB │                              ██████████
+               │                              ██████████
+               │                              ██████████
+               │                              ██████████
+               │▄▄▄▄▄▄▄▄▄▄▄▄▄▄▄▄▄▄▄▄▄▄▄▄▄▄▄▄▄▄██████████▄▄▄▄▄▄▄▄▄▄▄▄▄▄▄▄▄▄▄▄
+               └──────────T────────────────────────H──────────────────────── 6.00 s
+
+    Highest capture (H): 300.0 MiB at 3.50 s.
+    Typical capture (T): 40.0 MiB at 1.00 s.
+    Kernel's high-water mark: 400.0 MiB. Missed: 100.0 MiB (25.0%).
+
+      Highest   Typical      Change  Processes
+    290.0 MiB  40.0 MiB  +250.0 MiB  job (100)
+     10.0 MiB         -   +10.0 MiB  job (101)
+    300.0 MiB  40.0 MiB  +260.0 MiB  total
+    150.0 MiB  20.0 MiB  +130.0 MiB  total, dividing each shared page among its users
+
+      Highest   Typical      Change  Kinds
+    300.0 MiB  40.0 MiB  +260.0 MiB  heap
+
+      Highest   Typical      Change  Regions
+    290.0 MiB  40.0 MiB  +250.0 MiB  job (100): [heap]
+     10.0 MiB         -   +10.0 MiB  job (101): [heap]
+
+    """
+}
+
+test "with no capture, all of the mark is missed" {
+  var run = run_of([], top: 400, mark: 400)
+  run.record.pauses.push(500ms)
+  report = text(run, 8)
+  expect report.contains("1 gave no reading")
+  expect report.ends_with(
+    "Nothing was captured.\nKernel's high-water mark: 400.0 MiB. Missed: 400.0 MiB (100.0%).\n"
+  )
+}
+
+test "a miss is reported even where the mark doesn't show it" {
+  report = text(run_of([capture_of(3s, [200, 200])], top: 600, mark: 300), 8)
+  expect report.contains("It doesn't beat the capture.")
+  expect report.contains(
+    "That process peaked at another moment: none in the capture is over 200.0 MiB."
+  )
+  expect report.contains("the processes together reached 600.0 MiB at 3.00 s.")
+}
+
+test "a capture that isn't typical isn't called that" {
+  report = text(run_of([capture_of(1s, [200]), capture_of(3s, [400])], top: 400, mark: 400), 8)
+  expect report.contains("No capture is typical of the usual level, 40.0 MiB.")
+  expect report.contains("Other") and not report.contains("Typical")
+}
+
+test "a process's name can't control the terminal" {
+  var capture = capture_of(3s, [400])
+  capture.snapshot.processes[0].name = "\u{1b}[2J"
+  var run = run_of([capture], top: 400, mark: 400)
+  run.command_line = "\u{1b}[2J"
+  run.record.mark_owner = "\u{1b}[2J"
+  expect not text(run, 8).contains("\u{1b}")
+}
