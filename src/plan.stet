@@ -81,10 +81,11 @@ fn Plan.patience(self) -> Duration {
   trend.least_patience * (1 << min(crests, 6))
 }
 
-// With no idea how far a climb will go, a reading is taken each time that memory has doubled.
+// With no idea how far a climb will go, a reading is taken each time that memory has doubled, or
+// tripled once pauses are scarce.
 fn Plan.has_climbed_a_rung(self, left: Int) -> Bool {
-  factor = if left >= 5 { 2 } else { 4 }
-  @now.total >= max(small_total, @best_total() * factor)
+  factor = if left >= 4 { 2 } else { 3 }
+  @now.total >= max(small_total, @best_total()) * factor
 }
 
 // Whether memory is nearly back at the top of a peak that was largely missed.
@@ -109,7 +110,9 @@ table crest_margin_percent(left: Int) -> Int {
 }
 
 fn Plan.is_new_crest(self, left: Int) -> Bool {
-  if @now.total < small_total and @trend.held_for(@now.time) < settled_time { return false }
+  // A process that's freeing a large block doesn't stop until it's gone, so a fall is sat out.
+  least_hold = if @now.total < small_total { settled_time } else { trend.least_patience }
+  if @trend.held_for(@now.time) < least_hold { return false }
   best = @best_total()
 
   // A reading from the way up was only a precaution, and is replaced at the top for a small gain.

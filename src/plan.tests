@@ -75,6 +75,11 @@ test "a peak that never rests is caught near its top when it comes again" {
   expect play(course, 10).percent_caught >= 88
 }
 
+test "no pause is spent on the way down" {
+  expect play(sharp_peak, 10).readings.is_sorted()
+  expect play(sharp_peak, 2).readings == [40 << 20]
+}
+
 test "a long staircase doesn't use up the pauses at its foot" {
   course = start + repeated(60, step => [(5, 50 + step * 10), (30, 50 + step * 10)]) + [(1000, 640)]
   expect play(course, 10).percent_caught == 100
