@@ -1,8 +1,9 @@
 // A run's memory over time, in a space that doesn't grow with the run.
+import ./input { Place }
 
 const max_points = 256
 
-pub data Point { time: Duration, bytes: Size }
+pub data Point { time: Duration, bytes: Size, place: Place = Place {} }
 
 // Time is cut into slices, and the highest point of each is kept, so that no peak is smoothed away.
 pub type Curve { pub readonly points: List<Point> = [], slice: Duration = 1ms }

@@ -23,6 +23,7 @@ pub data FakeProcess {
   // What it has resident from each of these times on.
   changes: List<(MonotonicTime, Size)> = [],
   mirrors_parent: Bool = false,
+  offsets: List<Size> = [],
   quirk: Quirk = :ordinary,
   stop_sent_at: MonotonicTime? = none,
 }
@@ -94,6 +95,8 @@ pub FakeProcesses is Processes {
     size = process.resident / 1024
     :ok(copy "1000-2000 rw-p 0 00:00 0 [heap]\nRss: {size} kB\nPss: {size} kB\n".bytes)
   }
+
+  fn offsets(self, id: Id, _inode: Int) -> Processes.offsets { :ok(@all[@index_of(id)].offsets) }
 
   fn stop(edit self, id: Id) -> Processes.stop {
     at = @index_of(id)

@@ -44,6 +44,11 @@ pub Linux is Processes {
     :ok(smaps)
   }
 
+  fn offsets(self, id: Id, inode: Int) -> Processes.offsets {
+    offsets = read_offsets(id.pid, inode) catch e { return :failed(e) }
+    :ok(offsets)
+  }
+
   fn stop(self, id: Id) -> Processes.stop {
     @guardian.will_stop(id)
     if ProcessControl.signal_exact(id.pid, id.start_time, :stop) is :done { return :sent }
@@ -114,6 +119,12 @@ fn read_smaps(pid: Int) -> List<u8> {
   }
 
   []
+}
+
+fn read_offsets(pid: Int, inode: Int) -> List<Size> {
+  numbered_entries("/proc/{pid}/fdinfo").filter_map(descriptor => {
+    procfs.read_offset(read_if_there("/proc/{pid}/fdinfo/{descriptor}"), inode)
+  })
 }
 
 fn busiest_activity(pid: Int) -> procfs.Activity {

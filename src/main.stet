@@ -6,6 +6,7 @@ import system
 import unix
 import ./command
 import ./guardian
+import ./input { InputFile }
 import ./linux { Linux }
 import ./pause
 import ./processes { Processes }
@@ -13,7 +14,7 @@ import ./report
 import ./watch
 
 // Processes are only ever stopped by a single watch, which is given the user's allowance.
-claim before watch.watch(allowance, _) {
+claim before watch.watch(allowance, _, _) {
   watch.watch.calls.size == 0
     and any cli.read<Options>(_, _, _, _, _) returned options { allowance == options.pauses }
 }
@@ -24,6 +25,7 @@ claim never uses Processes.stop except [pause.take_snapshot]
 // Runs a command, and shows what its memory consisted of at its peak.
 data Options {
   pauses: Size = 10,  // pause the command at most N times
+  input: cli.File?,   // follow the command's position in this file
   top: Size = 8,      // list the N largest processes and regions
   report: cli.File?,  // write the report here, and not to standard error
   program: cli.Setting,
@@ -32,6 +34,7 @@ data Options {
 
 Options is cli.Cli {
   pauses as "-n --pauses N",
+  input as "-i --input FILE",
   top as "--top N",
   report as "-o --report FILE",
   program as "COMMAND",
@@ -41,11 +44,14 @@ Options is cli.Cli {
 // As with env and timeout, this code says that the fault wasn't the command's.
 const own_failure: u8 = 125
 
+data ReportIsInput {}
+
 fn run(options: Options, signals: sockets.SignalQueue) -> command.Ending {
+  file = find_input(options)
   machine = Linux.new()
   var running = command.start(options.program.setting(), options.arguments.texts())
   var record = with Processes = machine {
-    watch.watch(options.pauses, time => running.wait(signals, time)) catch e {
+    watch.watch(options.pauses, file, time => running.wait(signals, time)) catch e {
       // The command's work matters more than the report on it.
       while running.wait(signals, 1s) {}
       fail e
@@ -54,6 +60,10 @@ fn run(options: Options, signals: sockets.SignalQueue) -> command.Ending {
 
   outcome = running.finish()
   record.finish(outcome.kernel_mark)
+  if file is not none and not record.was_input_seen {
+    io.print_error("peak: the command was never seen with its input open")
+  }
+
   finished = report.Run {
     command_line: "{options.program.text()} {options.arguments.texts().join(" ")}".trim_end(),
     ending: outcome.ending,
@@ -63,6 +73,13 @@ fn run(options: Options, signals: sockets.SignalQueue) -> command.Ending {
 
   deliver(report.text(finished, options.top), options.report?.path())
   outcome.ending
+}
+
+fn find_input(options: Options) -> InputFile? {
+  path = (try options.input).path()
+  if options.report is some(out) and io.is_same_file(path, out.path()) { fail ReportIsInput {} }
+
+  InputFile.find(path)
 }
 
 // Standard output is the command's, so the report goes to standard error unless a file is named.
@@ -91,6 +108,7 @@ fn main() -> u8 {
         reason = system.unquoted_line(refusal.reason)
         io.report(refusal.exit_code, "peak: can't run {options.program.text()}: {reason}")
       }
+      ReportIsInput(_) => cli.report(cli.invalid("peak", "--report would overwrite the input"))
       io.Error(cause) => io.report(own_failure, "peak: {cause}")
     }
   }

@@ -26,6 +26,9 @@ pub port Processes {
   // Its smaps file, which is empty if it can't be read. This is the costly call.
   smaps(id: Id) within forever -> ok(List<u8>) | failed(io.Error)
 
+  // The offset of each descriptor that it has open to read the file with this inode.
+  offsets(id: Id, inode: Int) within forever -> ok(List<Size>) | failed(io.Error)
+
   // Asks it to stop, which takes a moment. Refused if it has ended or is another user's.
   stop(id: Id) within forever -> sent | refused
   resume(id: Id) within forever -> done
@@ -52,6 +55,14 @@ pub fn activity(id: Id) -> Activity {
 
 pub fn smaps(id: Id) -> List<u8> {
   match take Processes.smaps(id) {
+    :ok(found) => found
+    :failed(cause) => fail cause
+    :timed_out | :canceled | :malformed => unanswered()
+  }
+}
+
+pub fn offsets(id: Id, inode: Int) -> List<Size> {
+  match Processes.offsets(id, inode) {
     :ok(found) => found
     :failed(cause) => fail cause
     :timed_out | :canceled | :malformed => unanswered()

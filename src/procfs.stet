@@ -110,3 +110,11 @@ fn kind_of(name: Str) -> Kind {
   if shared_prefixes.any(prefix => name.starts_with(prefix)) { return :shared }
   if name.starts_with("/") { :file } else { :kernel }
 }
+
+// Parses /proc/PID/fdinfo/FD, and returns the offset if it's open to read the file with this inode.
+pub fn read_offset(fdinfo: [u8], inode: Int) -> Size? {
+  access_mode = (try (try field(fdinfo, "flags")).parse_digits(8)) & 3
+  is_write_only = access_mode == 1
+  if is_write_only or (try field(fdinfo, "ino")).to_int() != inode { return none }
+  Size.of(try (try field(fdinfo, "pos")).to_int())
+}

@@ -66,3 +66,10 @@ test "damaged files are parsed without a panic" (position: u16, new_byte: u8) {
   damaged[Int(position) % damaged.size] = new_byte
   _ = (parse_smaps(damaged), parse_stat(damaged), parse_status(damaged))
 }
+
+test "only a descriptor that reads the input gives an offset" {
+  expect read_offset("pos:\t4096\nflags:\t02100000\nmnt_id:\t32\nino:\t77\n", 77) == 4096
+  expect read_offset("pos:\t4096\nflags:\t02100000\nmnt_id:\t32\nino:\t78\n", 77) is none
+  expect read_offset("pos:\t4096\nflags:\t0100001\nmnt_id:\t32\nino:\t77\n", 77) is none
+  expect read_offset("", 77) is none
+}

@@ -77,18 +77,22 @@ fn picture(record: Record, found: Findings, beside: Companion) -> Text {
   lines + "{"".pad_start(10)} └{drawn.axis(symbols)} {seconds(record.length)}\n"
 }
 
-fn moment(capture: Capture) -> Text {
-  "{size(capture.snapshot.resident())} at {seconds(capture.time)}"
+fn moment(capture: Capture, record: Record) -> Text {
+  when = "{size(capture.snapshot.resident())} at {seconds(capture.time)}"
+  if record.was_input_seen {
+    "{when}, {capture.place.position / 10}% through the input"
+  } else {
+    when
+  }
 }
 
 fn moments(record: Record, found: Findings, beside: Companion) -> Text {
   highest = found.highest else return "Nothing was captured.\n"
   usual = size(record.levels.usual())
-  "Highest capture (H): {moment(highest)}.\n" + match beside {
-    :typical(capture) => "Typical capture (T): {moment(capture)}.\n"
+  "Highest capture (H): {moment(highest, record)}.\n" + match beside {
+    :typical(capture) => "Typical capture (T): {moment(capture, record)}.\n"
     :highest_is_typical => "That's also typical: the usual level was {usual}.\n"
-    :nearest(capture) =>
-      "No capture is typical of the usual level, {usual}. The nearest other: {moment(capture)}.\n"
+    :nearest(capture) => "No capture is typical of the usual level, {usual}. The nearest other: {moment(capture, record)}.\n"
     :nothing => "No capture is typical of the usual level, {usual}.\n"
   }
 }

@@ -1,5 +1,6 @@
 // Follows the command from start to end.
 import ./curve { Curve, Levels, Point }
+import ./input { InputFile, Place, Tracker }
 import ./pause
 import ./plan { Plan, Reason, Sample }
 import ./processes { Member }
@@ -8,12 +9,14 @@ import ./snapshot { Snapshot }
 const slow_interval = 10ms
 const fast_interval = 1ms
 
-pub data Capture { time: Duration, reason: Reason, snapshot: Snapshot }
+pub data Capture { time: Duration, place: Place = Place {}, reason: Reason, snapshot: Snapshot }
 
 // All that was learned about one run. Its times leave out the pauses.
 pub data Record {
   length: Duration = 0s,
   samples: Int = 0,
+  last_place: Place = Place {},
+  was_input_seen: Bool = false,
   curve: Curve = Curve.new(),
   levels: Levels = Levels.new(),
   // The highest high-water mark of any one process. Each reached its own at a different moment.
@@ -25,7 +28,7 @@ pub data Record {
   captures: List<Capture> = [],
 }
 
-fn Record.add_sample(edit self, time: Duration, members: [Member]) {
+fn Record.add_sample(edit self, time: Duration, place: Place, members: [Member]) {
   // The mark is the highest of any one process so far, and never a sum.
   claim @kernel_mark >= old @kernel_mark and every member in members { member.mark <= @kernel_mark }
   claim @kernel_mark == old @kernel_mark or any member in members { member.mark == @kernel_mark }
@@ -34,7 +37,8 @@ fn Record.add_sample(edit self, time: Duration, members: [Member]) {
   @samples += 1
   @levels.add(total, time - @length)
   @length = time
-  @curve.add(Point { time, bytes: total })
+  @last_place = place
+  @curve.add(Point { time, bytes: total, place })
   if members.max_by(member => member.mark) is some(holder) and holder.mark > @kernel_mark {
     @raise_mark(holder.mark)
     @mark_owner = "{holder.name} ({holder.id.pid})"
@@ -44,7 +48,7 @@ fn Record.add_sample(edit self, time: Duration, members: [Member]) {
 // A mark that has risen shows a peak since the last sample, even if it's already over.
 fn Record.raise_mark(edit self, mark: Size) {
   @kernel_mark = mark
-  @curve.add(Point { time: @length, bytes: mark })
+  @curve.add(Point { time: @length, bytes: mark, place: @last_place })
 }
 
 // Takes in the mark that the kernel gives when the command has ended, which doesn't say whose it
@@ -57,16 +61,19 @@ pub fn Record.finish(edit self, mark: Size) {
 }
 
 // `wait` waits for about the given time, and returns whether the command is still running.
-pub fn watch(allowance: Size, wait: fn(Duration) -> Bool) -> Record {
+pub fn watch(allowance: Size, file: InputFile?, wait: fn(Duration) -> Bool) -> Record {
   // The allowance is never exceeded, whatever the plan proposes, and every pause is reported.
   claim pause.take_snapshot.calls.size <= allowance
   claim if succeeds { result.pauses.size == pause.take_snapshot.calls.size }
 
   var record = Record {}, planner = Plan.new(), start = Clock.monotonic()
+  var tracker = Tracker.new(file)
   loop {
     members = processes.members()
     time = Clock.monotonic() - start
-    record.add_sample(time, members)
+    place = tracker.place(time, members)
+    record.was_input_seen = tracker.was_seen
+    record.add_sample(time, place, members)
     planner.add_sample(Sample { time, total: processes.total_resident(members) })
 
     left = allowance - record.pauses.size
@@ -76,7 +83,7 @@ pub fn watch(allowance: Size, wait: fn(Duration) -> Bool) -> Record {
       record.pauses.push(length)
       planner.add_pause(reason, snapshot?.quick_total)
       if snapshot is some(taken) {
-        record.captures.push(Capture { time, reason, snapshot: taken })
+        record.captures.push(Capture { time, place, reason, snapshot: taken })
       }
     }
 
