@@ -1,0 +1,62 @@
+import ./input { Position }
+
+fn at(position: Position, dwell: Duration) -> Place { Place { position, dwell } }
+
+fn run_with(input_size: Size, points: [(Place, Size)]) -> EarlierRun {
+  curve = points.map(((place, bytes)) => Point { time: 0s, bytes, place })
+  EarlierRun { input_size, usual: 40, curve }
+}
+
+fn peak_at_60_percent(input_size: Size, top: Size) -> EarlierRun {
+  run_with(input_size, [(at(0, 0s), 40), (at(590, 0s), 40), (at(600, 1s), top), (at(700, 0s), 40)])
+}
+
+test "a peak is expected at its position in the input, however long that takes" {
+  expected = predict([peak_at_60_percent(1000, 440)], 1000) else panic("there's a run")
+  expect expected.is_exact and expected.height == 440
+  expect expected.phase(at(300, 1h)) == :before
+  expect expected.phase(at(590, 0s)) == :due and expected.phase(at(600, 2s)) == :due
+  expect expected.phase(at(600, 4s)) == :past and expected.phase(at(700, 0s)) == :past
+}
+
+test "a peak after the input has been read, or with no input, is expected by time" {
+  position: Position = each(0, 1000)
+  run = run_with(0, [(at(position, 10s), 40), (at(position, 11s), 440), (at(position, 12s), 40)])
+  expected = predict([run], 0) else panic("there's a run")
+  expect [5s, 8s, 20s, 30s].map(dwell => expected.phase(at(position, dwell)))
+    == [Phase.before, :due, :due, :past]
+}
+
+test "the latest run with the nearest input is used, and scaled to this one" {
+  runs = [
+    peak_at_60_percent(1000, 900),
+    peak_at_60_percent(1000, 440),
+    peak_at_60_percent(9000, 5000),
+  ]
+  expect predict(runs, 1005)?.height == 440
+  expect predict(runs, 2000)?.height == 840 and predict(runs, 2000)?.is_exact == false
+  expect predict([], 1000) is none
+}
+
+test "whatever the history holds, its own top is due" (
+  points: List<(Position, u32, Size)>,
+  usual: Size,
+  sizes: (Size, Size),
+) {
+  curve = points.map(((position, ms, bytes)) => Point {
+    time: 0s,
+    bytes,
+    place: at(position, Int(ms) * 1ms),
+  })
+
+  run = EarlierRun { input_size: sizes.0, usual, curve }
+  _ = predict([run], sizes.1)
+  expected = predict([run], sizes.0) else return
+  top = run.curve.max_by(point => point.bytes) else panic("there's a forecast")
+  expect expected.height == top.bytes and expected.phase(top.place) == :due
+}
+
+test "a command that comes back to a position is still due there" {
+  run = run_with(0, [(at(0, 5s), 40), (at(0, 0s), 440)])
+  expect predict([run], 0)?.phase(at(0, 0s)) == :due
+}
