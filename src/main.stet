@@ -14,7 +14,7 @@ import ./report
 import ./watch
 
 // Processes are only ever stopped by a single watch, which is given the user's allowance.
-claim before watch.watch(allowance, _, _) {
+claim before watch.watch(allowance, _, _, _) {
   watch.watch.calls.size == 0
     and any cli.read<Options>(_, _, _, _, _) returned options { allowance == options.pauses }
 }
@@ -51,7 +51,7 @@ fn run(options: Options, signals: sockets.SignalQueue) -> command.Ending {
   machine = Linux.new()
   var running = command.start(options.program.setting(), options.arguments.texts())
   var record = with Processes = machine {
-    watch.watch(options.pauses, file, time => running.wait(signals, time)) catch e {
+    watch.watch(options.pauses, file, none, time => running.wait(signals, time)) catch e {
       // The command's work matters more than the report on it.
       while running.wait(signals, 1s) {}
       fail e

@@ -1,5 +1,7 @@
 // Decides, at each sample, whether to spend a pause. It only proposes: src/watch keeps the count.
 import ./curve { Levels }
+import ./forecast { Forecast, Phase }
+import ./input { Place }
 import ./trend { Trend }
 
 // Programs pass through small totals as they start, so those only count once they have held.
@@ -17,11 +19,14 @@ pub type Reason =
   | crest    // It has stopped rising, above all earlier readings.
   | typical  // It's resting at its usual level.
 
-pub data Sample { time: Duration, total: Size }
+pub data Sample { time: Duration, total: Size, place: Place = Place {} }
 
 data Taken { sample: Sample, reason: Reason }
 
 pub type Plan {
+  allowance: Size,
+  // Dropped if this run turns out to go much higher.
+  forecast: Forecast?,
   trend: Trend = Trend.new(),
   now: Sample = Sample { time: 0s, total: 0 },
   // How much the total rose since the sample before.
@@ -33,13 +38,14 @@ pub type Plan {
   not_before: Duration = 0s,
 }
 
-pub fn Plan.new() -> Plan { Plan {} }
+pub fn Plan.new(allowance: Size, forecast: Forecast?) -> Plan { Plan { allowance, forecast } }
 
 pub fn Plan.add_sample(edit self, sample: Sample) {
   @trend.add(sample.time, sample.total)
   @last_rise = Size(max(sample.total - @now.total, 0))
   @highest_total = max(@highest_total, sample.total)
   if sample.total < percent(@highest_total, 75) { @earlier_top = @highest_total }
+  if @forecast is some(expected) and sample.total > expected.ceiling { @forecast = none }
   @now = sample
 }
 
@@ -53,12 +59,25 @@ pub fn Plan.add_pause(edit self, reason: Reason, total: Size?) {
 }
 
 // Whether to sample quickly. Memory often rests on its way up, so this outlasts a climb.
-pub fn Plan.is_alert(self) -> Bool { @trend.is_climbing(@now.time, max(@patience(), 50ms)) }
+pub fn Plan.is_alert(self) -> Bool {
+  is_expected =
+    @forecast is some(expected) and @phase(expected) == :due and not @has_caught(expected)
+  is_expected or @trend.is_climbing(@now.time, max(@patience(), 50ms))
+}
 
 // `left` is the number of pauses that the allowance still has.
 pub fn Plan.decide(self, left: Int, levels: Levels) -> Reason? {
   if @now.time < @not_before { return none }
-  if @trend.is_climbing(@now.time, @patience()) {
+  match @forecast {
+    some(expected) if expected.is_exact => @decide_by_height(expected, left, levels)
+    some(expected) => @decide_by_place(expected, left, levels)
+    none => @decide_blind(left, levels)
+  }
+}
+
+// For a first run.
+fn Plan.decide_blind(self, left: Int, levels: Levels) -> Reason? {
+  if @is_climbing() {
     // The last two pauses are kept for crests.
     is_due = left >= 3 and (@has_climbed_a_rung(left) or @is_about_to_repeat())
     return if is_due { :climb } else { none }
@@ -66,6 +85,73 @@ pub fn Plan.decide(self, left: Int, levels: Levels) -> Reason? {
 
   if @is_new_crest(left) { return :crest }
   if left >= 2 and @needs_typical(levels) { :typical } else { none }
+}
+
+// For an input of a new size, where the peak's place is known but its height is only estimated.
+fn Plan.decide_by_place(self, expected: Forecast, left: Int, levels: Levels) -> Reason? {
+  if left >= 3 and @is_closing_in(expected, 90) { return :climb }
+  if @phase(expected) != :before { return @decide_blind(left, levels) }
+  @decide_spare(left - @reserve(), levels)
+}
+
+// For a run that should go just as an earlier one did.
+fn Plan.decide_by_height(self, expected: Forecast, left: Int, levels: Levels) -> Reason? {
+  phase = @phase(expected)
+  for_peak = left - @owed_to_typical(levels)
+
+  // With pauses to spare, the first is taken early, in case this peak is a little lower.
+  if for_peak >= 1 and @is_closing_in(expected, if for_peak >= 3 { 90 } else { 97 }) {
+    return :climb
+  }
+
+  is_at_top = @now.total >= percent(expected.height, if phase == :due { 90 } else { 97 })
+  if for_peak >= 1 and is_at_top and @is_resting(trend.least_patience) and @beats_best_by(1) {
+    return :crest
+  }
+
+  if @best_total() >= percent(expected.height, 90) { return @decide_spare(left, levels) }
+  if phase == :past {
+    @decide_blind(left, levels)
+  } else {
+    @decide_spare(left - @reserve(), levels)
+  }
+}
+
+// Pauses that the expected peak doesn't need go to a typical moment, and to other crests in case
+// the forecast is wrong.
+fn Plan.decide_spare(self, spare: Int, levels: Levels) -> Reason? {
+  if spare < 1 or @is_climbing() { return none }
+  for_crests = spare - @owed_to_typical(levels)
+  if for_crests >= 1 and @is_new_crest(for_crests) { return :crest }
+  if @needs_typical(levels) { :typical } else { none }
+}
+
+// The pauses that are kept for the expected peak.
+fn Plan.reserve(self) -> Int { @allowance.ceil_div(2) }
+
+fn Plan.owed_to_typical(self, levels: Levels) -> Int {
+  if @allowance >= 2 and not @has_typical(@usual(levels)) { 1 } else { 0 }
+}
+
+fn Plan.phase(self, expected: Forecast) -> Phase { expected.phase(@now.place) }
+
+fn Plan.has_caught(self, expected: Forecast) -> Bool {
+  @best_total() >= percent(expected.height, 98)
+}
+
+fn Plan.is_closing_in(self, expected: Forecast, share: Int) -> Bool {
+  @is_climbing() and not @has_caught(expected) and @is_nearing(expected.height, share)
+}
+
+fn Plan.is_climbing(self) -> Bool { @trend.is_climbing(@now.time, @patience()) }
+
+// A process that's freeing a large block doesn't stop until it's gone, so a fall is sat out too.
+fn Plan.is_resting(self, time: Duration) -> Bool {
+  not @is_climbing() and @trend.held_for(@now.time) >= time
+}
+
+fn Plan.beats_best_by(self, margin: Int) -> Bool {
+  @now.total - @best_total() >= max(least_gain, percent(@best_total(), margin))
 }
 
 fn percent(bytes: Size, share: Int) -> Int { bytes / 100 * share }
@@ -110,27 +196,31 @@ table crest_margin_percent(left: Int) -> Int {
 }
 
 fn Plan.is_new_crest(self, left: Int) -> Bool {
-  // A process that's freeing a large block doesn't stop until it's gone, so a fall is sat out.
   least_hold = if @now.total < small_total { settled_time } else { trend.least_patience }
-  if @trend.held_for(@now.time) < least_hold { return false }
-  best = @best_total()
 
   // A reading from the way up was only a precaution, and is replaced at the top for a small gain.
   margin = if @best()?.reason == :climb and left >= 2 { 1 } else { crest_margin_percent(left) }
-  @now.total - best >= max(least_gain, percent(best, margin))
+  @is_resting(least_hold) and @beats_best_by(margin)
 }
 
 // The usual level can move as the run goes on, so a typical reading may be taken again, but only
 // once the run is four times as old.
 fn Plan.needs_typical(self, levels: Levels) -> Bool {
-  if @now.total == 0 or @trend.held_for(@now.time) < settled_time { return false }
+  if @now.total == 0 or not @is_resting(settled_time) { return false }
   last = @taken.last_where(taken => taken.reason == :typical)
   if last is some(earlier) and @now.time < earlier.sample.time * 4 { return false }
-  usual = levels.usual()
+  usual = @usual(levels)
+  is_typical(@now.total, usual) and not @has_typical(usual)
+}
 
-  // A climb that passed through this level was doing something else.
-  has_one = @taken.any(taken => taken.reason != :climb and is_typical(taken.sample.total, usual))
-  is_typical(@now.total, usual) and not has_one
+// An earlier run knows the usual level of the whole, and this one only of the part so far.
+fn Plan.usual(self, levels: Levels) -> Size {
+  if @forecast is some(expected) and expected.is_exact { expected.usual } else { levels.usual() }
+}
+
+// A climb that passed through the usual level was doing something else.
+fn Plan.has_typical(self, usual: Size) -> Bool {
+  @taken.any(taken => taken.reason != :climb and is_typical(taken.sample.total, usual))
 }
 
 pub fn is_typical(total: Size, usual: Size) -> Bool {

@@ -1,4 +1,8 @@
 // These play made-up memory curves to the plan, and see how near to the top its readings get.
+import ./curve { Curve, Point }
+import ./forecast { EarlierRun }
+import ./input { Position }
+
 const mib = 1 << 20
 
 // Memory goes in a straight line to each of these totals, in MiB, in so many milliseconds.
@@ -18,17 +22,32 @@ fn total_at(course: Course, time: Duration) -> Size? {
   none
 }
 
-data Played { readings: List<Size>, samples: Int, percent_caught: Int }
+data Played { readings: List<Size>, samples: Int, percent_caught: Int, run: EarlierRun }
 
-fn play(course: Course, allowance: Int) -> Played {
-  var plan = Plan.new(), levels = Levels.new(), readings = List<Size>()
+// If there's an input, it's read at an even pace throughout.
+fn play(
+  course: Course,
+  allowance: Size,
+  earlier: [EarlierRun] = [],
+  input_size: Size = 0,
+) -> Played {
+  var plan = Plan.new(allowance, forecast.predict(earlier, input_size))
+  var levels = Levels.new(), drawn = Curve.new(), readings = List<Size>()
   var time = 0s, interval = 0s, samples = 0
+  length = course.sum(((ms, _)) => ms) * 1ms
   while total_at(course, time) is some(total) {
+    place = if input_size == 0 {
+      Place { dwell: time }
+    } else {
+      Place { position: Position(time * 1000 / length) }
+    }
+
     samples += 1
     levels.add(total, interval)
-    plan.add_sample(Sample { time, total })
-    if readings.size < allowance
-        and plan.decide(allowance - readings.size, levels) is some(reason) {
+    drawn.add(Point { time, bytes: total, place })
+    plan.add_sample(Sample { time, total, place })
+    left = allowance - readings.size
+    if left > 0 and plan.decide(left, levels) is some(reason) {
       readings.push(total)
       plan.add_pause(reason, total)
     }
@@ -38,7 +57,9 @@ fn play(course: Course, allowance: Int) -> Played {
   }
 
   top = (course.map(((_, to)) => to).max() else 0) * mib
-  Played { samples, percent_caught: ((readings.max() else 0) * 100 + top / 2) / top, readings }
+  percent_caught = ((readings.max() else 0) * 100 + top / 2) / top
+  run = EarlierRun { input_size, usual: levels.usual(), curve: drawn.points }
+  Played { readings, samples, percent_caught, run }
 }
 
 fn repeated(count: Int, part: fn(Int) -> Course) -> Course {
@@ -51,7 +72,7 @@ const one_second_peak: Course = start + [(300, 440), (1000, 440)] + finish
 const sharp_peak: Course = start + [(300, 440)] + finish
 
 test "a peak that lasts a second is caught on the first run, beside a typical moment" {
-  played = play(one_second_peak, each(2..=12))
+  played = play(one_second_peak, Size(each(2..=12)))
   expect played.percent_caught == 100
   expect played.readings.any(total => is_typical(total, 40 << 20))
 }
@@ -99,7 +120,7 @@ test "a typical reading follows the usual level down" {
 }
 
 test "a pause that gave no reading isn't tried again at once" {
-  var plan = Plan.new()
+  var plan = Plan.new(5, none)
   plan.add_sample(Sample { time: 0s, total: 100 << 20 })
   plan.add_sample(Sample { time: 1s, total: 100 << 20 })
   expect plan.decide(5, Levels.new()) == :crest
@@ -107,4 +128,55 @@ test "a pause that gave no reading isn't tried again at once" {
   expect plan.decide(4, Levels.new()) is none
   plan.add_sample(Sample { time: 2s, total: 100 << 20 })
   expect plan.decide(4, Levels.new()) == :crest
+}
+
+// Three lesser peaks, each higher than the last, and then the real one.
+fn decoys_then(top: Int, scale: Int) -> Course {
+  lesser = repeated(3, at => {
+    height = (80 << at) * scale
+    [(100 * scale, height), (200 * scale, height), (20, 40), (1000 * scale, 40)]
+  })
+
+  start + lesser + [(300 * scale, top), (200 * scale, top)] + finish
+}
+
+test "a later run catches a peak that never rests, with even one pause" {
+  allowance = Size(each(1..=10))
+  played = play(sharp_peak, allowance, [play(sharp_peak, 0).run])
+  expect played.percent_caught >= 96
+  expect played.readings.any(total => is_typical(total, 40 << 20)) == (allowance >= 2)
+}
+
+test "a later run saves its pauses for the peak that the first had none left for" {
+  course = decoys_then(440, 1)
+  first = play(course, 2)
+  expect first.percent_caught < 25
+  expect play(course, 2, [first.run]).percent_caught >= 96
+}
+
+test "on an input of another size, the position says when to spend them" {
+  small = decoys_then(440, 1)
+  large = decoys_then(each(700, 1000, 2000), 2)
+  expect play(large, 2, input_size: 2000).percent_caught < 25
+  expect play(large, 2, [play(small, 0, input_size: 1000).run], 2000).percent_caught == 100
+}
+
+test "a pause is kept for a typical moment that comes after the peak" {
+  course: Course = [(300, 440)] + finish
+  played = play(course, Size(each(2..=5)), [play(course, 0).run])
+  expect played.percent_caught >= 96 and played.readings.last() == 40 << 20
+}
+
+test "a forecast that's too high, too low or early doesn't lose the peak" {
+  stale = start + [(300, each(100, 400, 480, 2000)), (100, 40), (3000, 40)]
+  course = start + [(each(1, 8000), 40), (300, 440), (1000, 440)] + finish
+  expect play(course, 10, [play(stale, 0).run]).percent_caught == 100
+}
+
+test "sampling speeds up ahead of an expected peak" {
+  var plan = Plan.new(1, forecast.predict([play(sharp_peak, 0).run], 0))
+  for (time, is_alert) in [(10ms, true), (500ms, false), (1900ms, true), (9s, false)] {
+    plan.add_sample(Sample { time, total: 40 << 20, place: Place { dwell: time } })
+    expect plan.is_alert() == is_alert
+  }
 }

@@ -1,5 +1,6 @@
 // Follows the command from start to end.
 import ./curve { Curve, Levels, Point }
+import ./forecast { Forecast }
 import ./input { InputFile, Place, Tracker }
 import ./pause
 import ./plan { Plan, Reason, Sample }
@@ -61,12 +62,17 @@ pub fn Record.finish(edit self, mark: Size) {
 }
 
 // `wait` waits for about the given time, and returns whether the command is still running.
-pub fn watch(allowance: Size, file: InputFile?, wait: fn(Duration) -> Bool) -> Record {
+pub fn watch(
+  allowance: Size,
+  file: InputFile?,
+  expected: Forecast?,
+  wait: fn(Duration) -> Bool,
+) -> Record {
   // The allowance is never exceeded, whatever the plan proposes, and every pause is reported.
   claim pause.take_snapshot.calls.size <= allowance
   claim if succeeds { result.pauses.size == pause.take_snapshot.calls.size }
 
-  var record = Record {}, planner = Plan.new(), start = Clock.monotonic()
+  var record = Record {}, planner = Plan.new(allowance, expected), start = Clock.monotonic()
   var tracker = Tracker.new(file)
   loop {
     members = processes.members()
@@ -74,7 +80,7 @@ pub fn watch(allowance: Size, file: InputFile?, wait: fn(Duration) -> Bool) -> R
     place = tracker.place(time, members)
     record.was_input_seen = tracker.was_seen
     record.add_sample(time, place, members)
-    planner.add_sample(Sample { time, total: processes.total_resident(members) })
+    planner.add_sample(Sample { time, total: processes.total_resident(members), place })
 
     left = allowance - record.pauses.size
     if left > 0 and planner.decide(left, record.levels) is some(reason) {

@@ -13,7 +13,7 @@ test "pauses stay within the allowance, and each is resumed" (
   start = Clock.monotonic()
   changes = List.filled_by(totals.size, at => (start + at * 300ms, Size(Int(totals[at]) * mib)))
   with Processes = FakeProcesses { all: [FakeProcess { pid: 100, quirk, changes }] } {
-    record = watch(allowance, none, time => {
+    record = watch(allowance, none, none, time => {
       _ = tasks.sleep(time)
       Clock.monotonic() - start < totals.size * 300ms
     })
