@@ -15,6 +15,8 @@ pub data Forecast {
   height: Size,
   // A run that goes above this is unlike the earlier one, and the forecast no longer applies.
   ceiling: Size,
+  // Halfway from the usual level up to the lowest that the peak is likely to be.
+  halfway: Size,
   usual: Size,
   // The peak is expected between these two places.
   from: Place,
@@ -40,6 +42,7 @@ pub fn predict(runs: [EarlierRun], input_size: Size) -> Forecast? {
     is_exact,
     height: if is_exact { top } else { height },
     ceiling: Size(min(max(top, height) / 10 * 11, Size.largest())),
+    halfway: Size((base + min(top, height)) / 2),
     usual: run.usual,
     // Speed varies from run to run, so the stretch is widened.
     from: Place { ..from, dwell: scaled(from.dwell, min(scale, 1.0) * 0.7) - 100ms },

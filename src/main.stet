@@ -5,7 +5,9 @@ import sockets
 import system
 import unix
 import ./command
+import ./forecast { EarlierRun, Forecast }
 import ./guardian
+import ./history
 import ./input { InputFile }
 import ./linux { Linux }
 import ./pause
@@ -24,19 +26,22 @@ claim never uses Processes.stop except [pause.take_snapshot]
 
 // Runs a command, and shows what its memory consisted of at its peak.
 data Options {
-  pauses: Size = 10,  // pause the command at most N times
-  input: cli.File?,   // follow the command's position in this file
-  top: Size = 8,      // list the N largest processes and regions
-  report: cli.File?,  // write the report here, and not to standard error
+  pauses: Size = 10,   // pause the command at most N times
+  input: cli.File?,    // follow the command's position in this file
+  top: Size = 8,       // list the N largest processes and regions
+  report: cli.File?,   // write the report here, and not to standard error
+  history: cli.File?,  // keep earlier runs here, and not in ~/.local/state/peak
+  no_history: Bool,    // neither use earlier runs nor save this one
   program: cli.Setting,
   arguments: cli.Rest,
-}
+} where history is none or not no_history, "--history and --no-history don't go together"
 
 Options is cli.Cli {
   pauses as "-n --pauses N",
   input as "-i --input FILE",
   top as "--top N",
   report as "-o --report FILE",
+  history as "--history FILE",
   program as "COMMAND",
   arguments as "ARG"
 }
@@ -46,12 +51,52 @@ const own_failure: u8 = 125
 
 data ReportIsInput {}
 
-fn run(options: Options, signals: sockets.SignalQueue) -> command.Ending {
+fn run(options: Options) -> command.Ending {
+  words = List.filled(1, copy options.program.text()) + options.arguments.texts()
   file = find_input(options)
+  input_size = file?.size else 0
+  past = open_history(options, words) catch e {
+    io.print_error("peak: earlier runs aren't used: {e}")
+    none
+  }
+
+  expected = if past is some(known) { forecast.predict(known.runs, input_size) } else { none }
+  (record, ending) = sockets.receive_signals(command.caught_signals, signals => {
+    observe(options, file, expected, signals)
+  })
+
+  if file is not none and not record.was_input_seen {
+    io.print_error("peak: the command was never seen with its input open")
+  }
+
+  learned = EarlierRun { input_size, usual: record.levels.usual(), curve: record.curve.points }
+  if past is some(known) and history.is_worth_keeping(learned, ending == :exited(0), expected) {
+    history.add(known.file, learned) catch e { io.print_error("peak: this run wasn't saved: {e}") }
+  }
+
+  finished = report.Run {
+    command_line: words.join(" "),
+    ending,
+    allowance: options.pauses,
+    expected,
+    record,
+  }
+
+  deliver(report.text(finished, options.top), options.report?.path())
+  ending
+}
+
+// Runs the command to its end.
+fn observe(
+  options: Options,
+  file: InputFile?,
+  expected: Forecast?,
+  signals: sockets.SignalQueue,
+) -> (watch.Record, command.Ending) {
   machine = Linux.new()
   var running = command.start(options.program.setting(), options.arguments.texts())
   var record = with Processes = machine {
-    watch.watch(options.pauses, file, none, time => running.wait(signals, time)) catch e {
+    watch.watch(options.pauses, file, expected, time => running.wait(signals, time)) catch e {
       // The command's work matters more than the report on it.
       while running.wait(signals, 1s) {}
       fail e
@@ -60,19 +105,15 @@ fn run(options: Options, signals: sockets.SignalQueue) -> command.Ending {
 
   outcome = running.finish()
   record.finish(outcome.kernel_mark)
-  if file is not none and not record.was_input_seen {
-    io.print_error("peak: the command was never seen with its input open")
-  }
+  (record, outcome.ending)
+}
 
-  finished = report.Run {
-    command_line: "{options.program.text()} {options.arguments.texts().join(" ")}".trim_end(),
-    ending: outcome.ending,
-    allowance: options.pauses,
-    record,
-  }
+data Past { file: Path, runs: List<EarlierRun> }
 
-  deliver(report.text(finished, options.top), options.report?.path())
-  outcome.ending
+fn open_history(options: Options, words: [Text]) -> Past? {
+  if options.no_history { return none }
+  file = try (options.history?.path() else history.default_file(words, options.input?.text()))
+  Past { runs: history.load(file), file }
 }
 
 fn find_input(options: Options) -> InputFile? {
@@ -99,10 +140,7 @@ fn main() -> u8 {
   }
 
   options = cli.read<Options>("peak") catch e { return cli.report(e) }
-  ending = sockets.receive_signals(
-    command.caught_signals,
-    signals => run(options, signals),
-  ) catch e {
+  ending = run(options) catch e {
     return match e {
       command.NotStarted(refusal) => {
         reason = system.unquoted_line(refusal.reason)

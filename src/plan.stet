@@ -90,8 +90,13 @@ fn Plan.decide_blind(self, left: Int, levels: Levels) -> Reason? {
 // For an input of a new size, where the peak's place is known but its height is only estimated.
 fn Plan.decide_by_place(self, expected: Forecast, left: Int, levels: Levels) -> Reason? {
   if left >= 3 and @is_closing_in(expected, 90) { return :climb }
-  if @phase(expected) != :before { return @decide_blind(left, levels) }
-  @decide_spare(left - @reserve(), levels)
+  is_waiting = match @phase(expected) {
+    :before => true
+    :due => max(@now.total, @best_total()) < expected.halfway
+    :past => false
+  }
+
+  if is_waiting { @decide_spare(left - @reserve(), levels) } else { @decide_blind(left, levels) }
 }
 
 // For a run that should go just as an earlier one did.

@@ -161,6 +161,11 @@ test "on an input of another size, the position says when to spend them" {
   expect play(large, 2, [play(small, 0, input_size: 1000).run], 2000).percent_caught == 100
 }
 
+test "the rest just before an expected peak doesn't get its pause" {
+  earlier = play(one_second_peak, 0, input_size: 1000).run
+  expect play(one_second_peak, 1, [earlier], each(300, 3000)).percent_caught == 100
+}
+
 test "a pause is kept for a typical moment that comes after the peak" {
   course: Course = [(300, 440)] + finish
   played = play(course, Size(each(2..=5)), [play(course, 0).run])

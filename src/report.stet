@@ -5,10 +5,17 @@ import ./chart { Chart }
 import ./command { Ending }
 import ./comparison { Row }
 import ./findings { Companion, Findings }
+import ./forecast { Forecast }
 import ./snapshot { Snapshot }
 import ./watch { Capture, Record }
 
-pub data Run { command_line: Text, ending: Ending, allowance: Size, record: Record }
+pub data Run {
+  command_line: Text,
+  ending: Ending,
+  allowance: Size,
+  expected: Forecast? = none,
+  record: Record,
+}
 
 // Lists at most `top` processes and regions.
 pub fn text(run: Run, top: Size) -> Text {
@@ -42,7 +49,17 @@ fn heading(run: Run) -> Text {
   samples = run.record.samples.with_noun("time", "times")
   "peak: {printf.replace_control_chars(run.command_line)}\n"
     + "It ran for {seconds(run.record.length)}, was sampled {samples}, and {ending}.\n"
+    + aim(run.expected)
     + pauses(run.record, run.allowance)
+}
+
+fn aim(expected: Forecast?) -> Text {
+  known = expected else return "There was no earlier run to aim by.\n"
+  if known.is_exact {
+    return "Aimed by an earlier run, at a peak of {size(known.height)}.\n"
+  }
+
+  "Aimed by an earlier run on an input of another size, at a peak of about {size(known.height)}.\n"
 }
 
 fn pauses(record: Record, allowance: Size) -> Text {

@@ -31,6 +31,7 @@ test "the whole report" {
   expect text(run, 8) == """
     peak: convert north.dem
     It ran for 6.00 s, was sampled 700 times, and exited with 0.
+    There was no earlier run to aim by.
     Pauses: 2 of 3 allowed, 4.0 ms in all, and 2.0 ms at the longest.
 
      400.0 MiB │                              ██████████

@@ -1,0 +1,49 @@
+import system { FakeDisk }
+import tasks
+
+with Fs, Disk, FileInfo, FileControl = FakeDisk.new()
+
+fn run_of(input_size: Size, top: Size) -> EarlierRun {
+  point = Point { time: 2s, bytes: top, place: Place { position: 600, dwell: 35ms } }
+  EarlierRun { input_size, usual: 40, curve: [point] }
+}
+
+test "a run is read back, and replaces the one with the same input" {
+  expect load("runs").is_empty()
+  for run in [run_of(1, 300), run_of(2, 600), run_of(1, 440)] { add("runs", run) }
+  expect load("runs") == [run_of(2, 600), run_of(1, 440)]
+}
+
+test "the oldest runs are dropped" {
+  for size in 0..20 { add("runs", run_of(Size(size), 440)) }
+  expect load("runs").map(run => run.input_size) == [12, 13, 14, 15, 16, 17, 18, 19]
+}
+
+test "runs that end together are all kept" {
+  simulate(only: [], () => tasks.each_index(3, size => add("runs", run_of(Size(size), 440))))
+  expect load("runs").map(run => run.input_size).sorted() == [0, 1, 2]
+}
+
+test "a file that isn't a history is left alone" {
+  io.save("runs", "elevations")
+  expect load("runs") fails Damaged { .. }
+  expect add("runs", run_of(1, 440)) fails Damaged { .. }
+  expect io.read_text("runs") == "elevations"
+}
+
+test "a failed run is kept only if it got about as high as expected" {
+  expected = forecast.predict([run_of(1, 440)], 1)
+  expect not is_worth_keeping(run_of(1, 50), false, expected)
+  expect is_worth_keeping(run_of(1, 900), false, expected)
+  expect is_worth_keeping(run_of(1, 50), true, expected)
+  expect is_worth_keeping(run_of(1, 50), false, none)
+}
+
+test "the same job on another input shares its history" {
+  north = job_key("/quarry", ["convert", "north.dem", "--out=maps/north.tif"], "north.dem")
+  expect job_key("/quarry", ["convert", "in/south.dem", "--out=maps/south.tif"], "in/south.dem")
+    == north
+  expect job_key("/quarry", ["convert", "north.dem", "--fine"], "north.dem") != north
+  expect job_key("/pit", ["convert", "north.dem", "--out=maps/north.tif"], "north.dem") != north
+  expect job_key("", ["a", "b"], none) != job_key("", ["a b"], none)
+}

@@ -1,0 +1,34 @@
+#!/bin/sh
+# With one pause, a first run misses the example converter's peak, and later runs catch it.
+set -eu
+. "$(dirname "$0")/helpers.sh"
+terrain="$(dirname "$0")/../examples/terrain.py"
+head -c 1000000 /dev/zero > north.dem
+head -c 3000000 /dev/zero > south.dem
+
+convert() { expect_exit 0 "$PROGRAM" --pauses 1 --input "$1" python3 "$terrain" "$1"; }
+
+convert north.dem
+expect_text err 'no earlier run'
+expect_text err 'Missed: [0-9.]+ MiB'
+
+convert north.dem
+expect_text err 'Aimed by an earlier run, at a peak of 4[45][0-9]\.. MiB'
+expect_text err 'Highest capture \(H\): 4[0-5][0-9]\.. MiB'
+
+convert south.dem
+expect_text err 'an input of another size'
+expect_text err 'Highest capture \(H\): .* 60% through the input'
+[ "$(ls state/peak | wc -l)" = 1 ] || fail "the runs should share one history: $(ls state/peak)"
+
+expect_exit 0 "$PROGRAM" --history runs sleep 0.2
+expect_exit 0 "$PROGRAM" --history runs sleep 0.2
+expect_text err 'Aimed by'
+expect_exit 0 "$PROGRAM" --no-history sleep 0.2
+[ "$(ls state/peak | wc -l)" = 1 ] || fail "no history should be added: $(ls state/peak)"
+
+# A file that isn't a history is left alone, and the command still runs.
+echo elevations > other
+expect_exit 3 "$PROGRAM" --history other sh -c 'exit 3'
+expect_text err "earlier runs aren't used"
+expect_text other elevations
