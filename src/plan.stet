@@ -29,8 +29,8 @@ pub type Plan {
   forecast: Forecast?,
   trend: Trend = Trend.new(),
   now: Sample = Sample { time: 0s, total: 0 },
-  // How much the total rose since the sample before.
-  last_rise: Size = 0,
+  // How much the total has just risen in a millisecond.
+  speed: Size = 0,
   highest_total: Size = 0,
   // The top of the highest peak that's over. A command that works in batches may reach it again.
   earlier_top: Size = 0,
@@ -42,7 +42,7 @@ pub fn Plan.new(allowance: Size, forecast: Forecast?) -> Plan { Plan { allowance
 
 pub fn Plan.add_sample(edit self, sample: Sample) {
   @trend.add(sample.time, sample.total)
-  @last_rise = Size(max(sample.total - @now.total, 0))
+  @speed = Size(max(sample.total - @now.total, 0) / max((sample.time - @now.time).ms(), 1))
   @highest_total = max(@highest_total, sample.total)
   if sample.total < percent(@highest_total, 75) { @earlier_top = @highest_total }
   if @forecast is some(expected) and sample.total > expected.ceiling { @forecast = none }
@@ -187,7 +187,7 @@ fn Plan.is_about_to_repeat(self) -> Bool {
 // Whether the total will be at this share of `top` by the time a pause after the next sample could
 // take hold, and is well above the best reading.
 fn Plan.is_nearing(self, top: Size, share: Int) -> Bool {
-  expected = min(@now.total + 2 * @last_rise, top)
+  expected = min(@now.total + 2 * @speed, top)
   best = @best_total()
   expected >= percent(top, share) and @now.total - best >= max(least_gain, 3 * (top - expected))
 }

@@ -185,3 +185,10 @@ test "sampling speeds up ahead of an expected peak" {
     expect plan.is_alert() == is_alert
   }
 }
+
+test "a sample that comes late doesn't make a climb look faster" {
+  var plan = Plan.new(1, forecast.predict([play(sharp_peak, 0).run], 0))
+  plan.add_sample(Sample { time: 2100ms, total: 200 << 20 })
+  plan.add_sample(Sample { time: 2200ms, total: 350 << 20 })
+  expect plan.decide(1, Levels.new()) is none
+}
