@@ -86,7 +86,6 @@ pub FakeProcesses is Processes {
     if @all.any(process => @is_running(process.pid)) { @was_read_in_motion = true }
     edit process = @all[@index_of(id)]
     match process.quirk {
-      :another_users => return :ok([])
       :fails_when_read => return :failed(io.error("/proc", :too_many))
       :resumed_while_read => process.stop_sent_at = none
       else => {}

@@ -11,8 +11,9 @@ const poll_interval = 100us
 // which lets a parent that waits in vfork stop properly.
 const blocked_patience = 50ms
 
-// If the processes haven't all come to rest by now, the pause is given up.
+// If the processes haven't all come to rest in this time, the pause is given up.
 const settle_limit = 500ms
+const settle_limit_per_process = 1ms
 
 // There's no snapshot unless the processes were all at rest for the whole reading, since it would
 // mix different moments.
@@ -55,10 +56,9 @@ fn stop_and_read(edit held: List<Id>) -> List<Dump>? {
 
   claim every id in held { (old held).has(id) or Processes.stop(id) returned :sent }
 
-  deadline = Clock.monotonic() + settle_limit
-  var attempts = Attempts {}
-  loop {
-    members = processes.members()
+  var members = processes.members(), attempts = Attempts {}
+  deadline = Clock.monotonic() + settle_limit + settle_limit_per_process * members.size
+  while not members.is_empty() {
     survey = attempts.survey(members)
     for id in survey.to_stop {
       is_sent = Processes.stop(id) is :sent
@@ -70,20 +70,24 @@ fn stop_and_read(edit held: List<Id>) -> List<Dump>? {
     if survey.is_at_rest and is_complete(members) { return read_memory(attempts) }
     if Clock.monotonic() > deadline { return none }
     _ = tasks.sleep(poll_interval)
+    members = processes.members()
   }
+
+  none
 }
 
 fn read_memory(attempts: Attempts) -> List<Dump>? {
   members = processes.members()
   var dumps = List<Dump>()
   for member in members {
-    if not borrows_memory(member, members) {
-      dumps.push(Dump { member, smaps: processes.smaps(member.id) })
-    }
+    if borrows_memory(member, members) { continue }
+    is_running = attempts.by_id.get(member.id) is some(:refused)
+    dumps.push(Dump { member, smaps: if is_running { [] } else { processes.smaps(member.id) } })
   }
 
   // Someone else may have resumed or killed a process meanwhile.
-  if attempts.survey(members).is_at_rest and is_complete(members) { dumps } else { none }
+  is_one_moment = attempts.survey(members).is_at_rest and is_complete(members)
+  if is_one_moment and not dumps.is_empty() { dumps } else { none }
 }
 
 // Whether these are still exactly the command's processes.

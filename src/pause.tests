@@ -28,7 +28,7 @@ test "whatever the processes do, all are resumed, and a snapshot is of one momen
     quirk is :never_stops | :resumed_while_read | :fails_when_read
   })
 
-  expect (taken is none) == is_spoiled
+  expect (taken is none) == (is_spoiled or shape.is_empty())
   if taken is some(moment) {
     expect not fake.was_read_in_motion
     expect moment.resident() == fake.all.sum(process => process.resident)

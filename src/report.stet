@@ -72,7 +72,7 @@ fn pauses(record: Record, allowance: Size) -> Text {
 
   spoiled = record.pauses.size - record.captures.size
   if spoiled > 0 {
-    line += ". {spoiled} gave no reading, as the processes didn't hold still"
+    line += ". {spoiled} gave no reading, as the processes ended or didn't hold still"
   }
 
   line + ".\n"
