@@ -87,19 +87,34 @@ fn Linux.walk(self) -> List<Member> {
       queue.push_back(Pending { pid: child, parent_totals: totals })
     }
 
-    own = totals else continue
+    var own = totals else continue, mirrors_parent = false
+    if parent_totals is some(earlier) and is_near(earlier, own, own.resident / 10) {
+      // The parent may have been read before its vfork. If the child is still like it after both
+      // are read again, then the parent was read during it.
+      parent_now = read_totals(stat.parent, [stat.parent])
+      own = read_totals(pid, thread_ids) else continue
+      mirrors_parent =
+        parent_now is some(now) and now.mapped == own.mapped and is_near(now, own, vfork_drift)
+    }
+
     found.push(Member {
       id,
       parent: stat.parent,
       name: stat.name,
       resident: own.resident,
       mark: own.mark,
-      mirrors_parent: parent_totals?.mapped == own.mapped
-        and parent_totals?.resident == own.resident,
+      mirrors_parent,
     })
   }
 
   found
+}
+
+// How much a child of vfork may touch between two readings.
+const vfork_drift = 64 << 10
+
+fn is_near(first: procfs.Totals, second: procfs.Totals, bytes: Int) -> Bool {
+  (first.resident - second.resident).abs() <= bytes
 }
 
 // The main thread may have ended before the others, and then only they show the memory.

@@ -12,7 +12,7 @@ pub data Member {
   resident: Size,
   // The kernel's high-water mark for this one process.
   mark: Size,
-  // True if its memory looks exactly like its parent's. Between vfork and exec it's the very same.
+  // True if its memory looks just like its parent's. Between vfork and exec it's the very same.
   mirrors_parent: Bool = false,
 }
 

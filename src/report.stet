@@ -142,7 +142,7 @@ fn what_was_missed(record: Record, found: Findings) -> Text {
   known = max(mark, found.highest?.snapshot.quick_total else 0)
   if record.curve.points.max_by(point => point.bytes) is some(top)
       and top.bytes > known + known / 50 {
-    lines += "Between captures, the processes together reached {size(top.bytes)} at {seconds(top.time)}.\n"
+    lines += "Between captures, the processes together reached about {size(top.bytes)} at {seconds(top.time)}.\n"
   }
 
   lines

@@ -77,7 +77,7 @@ test "a miss is reported even where the mark doesn't show it" {
   expect report.contains(
     "That process peaked at another moment: none in the capture is over 200.0 MiB."
   )
-  expect report.contains("the processes together reached 600.0 MiB at 3.00 s.")
+  expect report.contains("the processes together reached about 600.0 MiB at 3.00 s.")
 }
 
 test "a capture that isn't typical isn't called that" {

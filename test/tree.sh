@@ -25,3 +25,22 @@ expect_text err 'high-water mark: 1[01][0-9]\.. MiB'
 # A child that this program inherits isn't the command's.
 expect_exit 0 sh -c 'python3 hold e f & exec "$PROGRAM" python3 hold f e'
 expect_text err 'Highest capture \(H\): 1[01][0-9]\.. MiB'
+
+# A child of vfork borrows its parent's memory until it starts its own program.
+expect_exit 0 "$PROGRAM" python3 -c '
+import os
+block = b"x" * (200 << 20)
+for _ in range(2000): os.waitpid(os.posix_spawn("/bin/true", ["true"], {}), 0)'
+expect_text err '^ 2[01][0-9]\.. MiB │'
+
+# Threads can outlive the main one.
+expect_exit 0 "$PROGRAM" python3 -c '
+import ctypes, os, threading, time
+def work():
+    time.sleep(0.2)
+    block = b"x" * (100 << 20)
+    time.sleep(1)
+    os._exit(0)
+threading.Thread(target=work).start()
+ctypes.CDLL(None).pthread_exit(None)'
+expect_text err 'Highest capture \(H\): 1[01][0-9]\.. MiB'

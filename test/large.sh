@@ -1,0 +1,14 @@
+#!/bin/sh
+# A command with many processes, and one with nearly as many regions as Linux allows.
+set -eu
+. "$(dirname "$0")/helpers.sh"
+
+expect_exit 0 "$PROGRAM" --top 0 sh -c 'for _ in $(seq 300); do sleep 4 & done; wait'
+expect_text err ' (2[0-9][0-9]|30[0-9]) others'
+
+expect_exit 0 "$PROGRAM" python3 -c '
+import mmap, time
+regions = [mmap.mmap(-1, 4096) for _ in range(60000)]
+for region in regions: region[0] = 1
+time.sleep(3)'
+expect_text err '^ *2[0-3][0-9]\.. MiB .* shared memory'
