@@ -17,6 +17,7 @@ pub data InputFile { inode: Int, size: Size }
 
 pub fn InputFile.find(path: Path) -> InputFile {
   stat = io.stat(path) else fail io.error(path, :missing)
+  if stat.kind == :folder { fail io.error(path, :is_folder) }
   if stat.kind != :file { fail io.error(path, :not_file) }
   InputFile { inode: stat.inode, size: Size(stat.size) }
 }

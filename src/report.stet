@@ -47,7 +47,7 @@ fn heading(run: Run) -> Text {
   }
 
   samples = run.record.samples.with_noun("time", "times")
-  "peak: {printf.replace_control_chars(run.command_line)}\n"
+  "peak: {printf.replace_control_chars(run.command_line.replace("\n", " "))}\n"
     + "It ran for {seconds(run.record.length)}, was sampled {samples}, and {ending}.\n"
     + aim(run.expected)
     + pauses(run.record, run.allowance)

@@ -23,7 +23,7 @@ fn run_of(take captures: List<Capture>, top: Int, mark: Int) -> Run {
     record.curve.add(Point { time, bytes: Size(total * mib) })
   }
 
-  Run { command_line: "convert north.dem", ending: :exited(0), allowance: 3, record }
+  Run { command_line: "convert\nnorth.dem", ending: :exited(0), allowance: 3, record }
 }
 
 test "the whole report" {

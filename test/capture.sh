@@ -19,6 +19,8 @@ expect_exit 0 "$PROGRAM" --pauses 0 sh -c "($spike &) | cat"
 expect_text err 'Missed: 3[01][0-9]\.. MiB \(100\.0%\)'
 
 expect_exit 125 "$PROGRAM" --input missing touch ran
+expect_exit 125 "$PROGRAM" --input . touch ran
+expect_text err folder
 expect_exit 2 "$PROGRAM" --input north.dem --report ./north.dem touch ran
 [ ! -e ran ] || fail "the command ran despite a mistake in the options"
 expect_exit 0 "$PROGRAM" --input north.dem --report report true
