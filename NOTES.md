@@ -11,3 +11,19 @@
 4. The moment shown as the highest is the highest that was captured.
 5. If the kernel's high-water mark beats the capture, I'm told by how much.
 6. My command gets its own arguments, input and output, and I get its exit status.
+
+## Other rules
+- A pause that gives no reading still counts against the allowance. It's given up if the processes haven't stopped within half a second, plus a millisecond for each.
+- A command can notice a pause, as it can Ctrl-Z and `fg`: it gets SIGCONT, and a call such as `epoll_wait` may return EINTR. If somebody else stops it during a pause, that pause's resume undoes their stop.
+- A process that can't be stopped or read, such as another user's, counts with its total alone, as "not readable".
+- A process that's blocked in the kernel counts as at rest 50 ms after it was told to stop.
+- "Typical" means at rest and within 15% (or 512 KiB) of the usual level, which is the median by time. If no capture is, the nearest is shown as "Other".
+- Times in the report leave out the pauses.
+- Watching ends when the command's first process does. Orphans are followed until then, and are left running.
+- SIGINT, SIGTERM, SIGHUP and SIGQUIT are passed to the command's first process, and the report still follows. While `peak` is in a terminal's foreground, SIGINT and SIGQUIT are taken to have reached the command already.
+- The command runs on if `peak` is killed. It doesn't get variables whose names begin with `STET_`.
+- The input is recognized by its inode number, among the descriptors that are open to read. Its position is the furthest offset, and 100% once it has been closed. A file that's only mapped has no position to follow, and then later runs go by time and height.
+- Runs share a history if they have the same working folder and words, apart from words that are named after the `--input` file. It keeps the latest run for each of 8 input sizes. Sizes within 1% count as the same when aiming.
+- A run that fails is saved only if there was no earlier one, or it reached 90% of the expected peak.
+- A history that can't be read or saved gives a warning, is left as it is, and doesn't change the exit code.
+- A report that can't be saved goes to standard error, and the exit code is 125. `--report` can't name the input.
