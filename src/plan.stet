@@ -21,7 +21,8 @@ pub type Reason =
 
 pub data Sample { time: Duration, total: Size, place: Place = Place {} }
 
-data Taken { sample: Sample, reason: Reason }
+// A reading is settled if memory went on to hold at its level, and hadn't merely faltered.
+data Taken { sample: Sample, reason: Reason, is_settled: Bool = false }
 
 pub type Plan {
   allowance: Size,
@@ -46,13 +47,23 @@ pub fn Plan.add_sample(edit self, sample: Sample) {
   @highest_total = max(@highest_total, sample.total)
   if sample.total < percent(@highest_total, 75) { @earlier_top = @highest_total }
   if @forecast is some(expected) and sample.total > expected.ceiling { @forecast = none }
+  held = @trend.held_for(sample.time)
+  if edit @taken.last() is some(last)
+      and held >= max(settled_time, sample.time - last.sample.time) {
+    last.is_settled = true
+  }
+
   @now = sample
 }
 
 // `total` is the quick total during the pause, or none if the pause gave no reading.
 pub fn Plan.add_pause(edit self, reason: Reason, total: Size?) {
   if total is some(bytes) {
-    @taken.push(Taken { sample: Sample { ..@now, total: bytes }, reason })
+    @taken.push(Taken {
+      sample: Sample { ..@now, total: bytes },
+      reason,
+      is_settled: reason == :typical,
+    })
   } else {
     @not_before = @now.time + retry_delay
   }
@@ -223,9 +234,11 @@ fn Plan.usual(self, levels: Levels) -> Size {
   if @forecast is some(expected) and expected.is_exact { expected.usual } else { levels.usual() }
 }
 
-// A climb that passed through the usual level was doing something else.
+// A climb that passed through the usual level, or faltered near it, was doing something else.
 fn Plan.has_typical(self, usual: Size) -> Bool {
-  @taken.any(taken => taken.reason != :climb and is_typical(taken.sample.total, usual))
+  @taken.any(
+    taken => taken.reason != :climb and taken.is_settled and is_typical(taken.sample.total, usual)
+  )
 }
 
 pub fn is_typical(total: Size, usual: Size) -> Bool {

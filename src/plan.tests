@@ -119,6 +119,10 @@ test "a typical reading follows the usual level down" {
   expect played.percent_caught == 100 and played.readings.last() == 60 << 20
 }
 
+test "a falter just below the usual level isn't the typical moment" {
+  expect play([(40, 51), (20, 51), (2, 53), (3000, 53)], 10).readings.last() == 53 << 20
+}
+
 test "a pause that gave no reading isn't tried again at once" {
   var plan = Plan.new(5, none)
   plan.add_sample(Sample { time: 0s, total: 100 << 20 })
