@@ -18,8 +18,9 @@ os.close(writer)
 print(len(os.read(reader, 1000)))
 PYTHON
 
+# These are first runs, which want more pauses than they have. An aimed one may need fewer.
 for allowance in 0 1 3; do
-  expect_exit 0 "$PROGRAM" --pauses $allowance python3 stairs
+  expect_exit 0 "$PROGRAM" --no-history --pauses $allowance python3 stairs
   expect_text err "Pauses: $allowance of $allowance"
   # A slow start may be paused before the counting begins.
   [ "$(cat out)" -le $allowance ] || fail "$(cat out) resumes, where $allowance were allowed"
