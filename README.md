@@ -3,7 +3,7 @@
 `peak` runs a command, anticipates its brief memory peaks, and pauses it for a few milliseconds to record what the memory consisted of. It shows the processes and regions at the highest captured moment beside a typical moment. It needs Linux 5.14 or later, and no privileges.
 
     stet build -o peak
-    head -c 1000000 /dev/zero > tmp/north.dem
+    mkdir -p tmp && head -c 1000000 /dev/zero > tmp/north.dem
     ./peak --top 3 --input tmp/north.dem python3 examples/terrain.py tmp/north.dem 0
 
 That example frees its peak the instant it's built. Run it twice, since later runs aim by the earlier ones. Here's most of a second report:
