@@ -17,6 +17,7 @@
 - A command can notice a pause, as it can Ctrl-Z and `fg`: it gets SIGCONT, and a call such as `epoll_wait` may return EINTR. If somebody else stops it during a pause, that pause's resume undoes their stop.
 - A process that can't be stopped or read, such as another user's, counts with its total alone, as "not readable".
 - A process that's blocked in the kernel counts as at rest 50 ms after it was told to stop.
+- A first run keeps its last pause for a crest that beats its best capture by half, so it may end with that pause unspent and a miss reported.
 - "Typical" means at rest and within 15% (or 512 KiB) of the usual level, which is the median by time. If no capture is, the nearest is shown as "Other".
 - Times in the report leave out the pauses.
 - Watching ends when the command's first process does. Orphans are followed until then, and are left running.

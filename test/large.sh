@@ -6,7 +6,8 @@ set -eu
 expect_exit 0 "$PROGRAM" --top 0 sh -c 'for _ in $(seq 300); do sleep 4 & done; wait'
 expect_text err ' (2[0-9][0-9]|30[0-9]) others'
 
-expect_exit 0 "$PROGRAM" python3 -c '
+# This is about the reading and not the aim. On a busy machine, each stall on the way up takes a pause.
+expect_exit 0 "$PROGRAM" --pauses 30 python3 -c '
 import mmap, time
 regions = [mmap.mmap(-1, 4096) for _ in range(60000)]
 for region in regions: region[0] = 1
