@@ -28,12 +28,23 @@ pub data Outcome {
 
 pub data NotStarted { exit_code: u8, reason: Text }
 
-pub unique type Running { child: exec.ChildId, orphans_mark: Size = 0 }
+pub unique type Running {
+  child: exec.ChildId,
+  // The children that this program had before the command, until each is reaped.
+  outsiders: Set<Int>,
+  orphans_mark: Size = 0,
+}
 
 pub fn start(program: Setting, arguments: [Text]) -> Running {
   // Otherwise a process whose parent ends would drop out of sight.
   if Exec.adopt_orphans() is :failed(cause) {
     fail NotStarted { exit_code: 125, reason: "its orphans can't be followed: {cause}" }
+  }
+
+  // In this order, one that ends meanwhile is still listed.
+  (:ok(living), :ok(ended)) = (Exec.adopted(), Exec.unreaped()) else fail NotStarted {
+    exit_code: 125,
+    reason: "its orphans can't be told from other processes",
   }
 
   options = exec.Start {
@@ -46,7 +57,7 @@ pub fn start(program: Setting, arguments: [Text]) -> Running {
 
   // It's detached so that hours of its work aren't lost if this program is killed.
   match exec.start_detached(exec.any_program(program, arguments), options) {
-    :started(child) => Running { child }
+    :started(child) => Running { child, outsiders: Set.of(living + ended) }
     :not_runnable => fail NotStarted { exit_code: 126, reason: "it isn't a program" }
     :failed(:missing) => fail NotStarted { exit_code: 127, reason: "no such program" }
     :failed(cause) => fail NotStarted { exit_code: 126, reason: "{cause}" }
@@ -70,7 +81,8 @@ fn Running.reap_orphans(edit self) {
   :ok(pids) = Exec.unreaped() else return
   for pid in pids {
     :ok(orphan) = Exec.take_adopted(pid) else continue
-    @orphans_mark = max(@orphans_mark, high_water_mark(orphan))
+    is_outsider = @outsiders.swap_remove(pid)
+    if not is_outsider { @orphans_mark = max(@orphans_mark, high_water_mark(orphan)) }
     _ = exec.wait_for_end(orphan)
   }
 }

@@ -26,6 +26,24 @@ expect_text err 'high-water mark: 1[01][0-9]\.. MiB'
 expect_exit 0 sh -c 'python3 hold e f & exec "$PROGRAM" python3 hold f e'
 expect_text err 'Highest capture \(H\): 1[01][0-9]\.. MiB'
 
+# Nor is its mark, whether it ends during the run or has ended before.
+expect_exit 0 python3 - <<'PYTHON'
+import os
+
+def spike():
+    b"x" * (300 << 20)
+    os._exit(0)
+
+ended = os.fork() or spike()
+os.waitid(os.P_PID, ended, os.WEXITED | os.WNOWAIT)
+os.mkfifo("started")
+if os.fork() == 0:
+    os.open("started", os.O_WRONLY)
+    spike()
+os.execv(os.environ["PROGRAM"], ["peak", "sh", "-c", "cat started; python3 hold g"])
+PYTHON
+expect_text err 'high-water mark: 1[01][0-9]\.. MiB'
+
 # A child of vfork borrows its parent's memory until it starts its own program.
 expect_exit 0 "$PROGRAM" python3 -c '
 import os
