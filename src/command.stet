@@ -78,6 +78,9 @@ pub fn Running.wait(edit self, signals: sockets.SignalQueue, time: Duration) -> 
 
 // One that's missed here is still listed at the next call.
 fn Running.reap_orphans(edit self) {
+  claim @orphans_mark >= old @orphans_mark and covers_marks_given(@orphans_mark)
+  claim @orphans_mark == old @orphans_mark or is_mark_given(@orphans_mark)
+
   :ok(pids) = Exec.unreaped() else return
   for pid in pids {
     :ok(orphan) = Exec.take_adopted(pid) else continue
@@ -97,6 +100,11 @@ fn came_from_keyboard(signal: SignalKind) -> Bool {
 
 // Call this once `wait` has returned false.
 pub fn Running.finish(take self) -> Outcome {
+  // The kernel is asked for the command's mark. That one and the orphans' are all taken in.
+  claim Exec.resource_usage(@child) called
+  claim result.kernel_mark >= @orphans_mark and covers_marks_given(result.kernel_mark)
+  claim result.kernel_mark == @orphans_mark or is_mark_given(result.kernel_mark)
+
   @reap_orphans()
   kernel_mark = max(high_water_mark(@child), @orphans_mark)
   ending: Ending = match exec.wait_for_end(@child) {
@@ -111,4 +119,14 @@ pub fn Running.finish(take self) -> Outcome {
 // Covers a child that has ended, and the processes that it waited for.
 fn high_water_mark(child: exec.Child) -> Size {
   if Exec.resource_usage(child) is :ok(_, _, some(bytes)) { Size(bytes) } else { 0 }
+}
+
+spec fn covers_marks_given(mark: Int) -> Bool {
+  every Exec.resource_usage(_) returned usage {
+    if usage is :ok(_, _, some(bytes)) { bytes <= mark }
+  }
+}
+
+spec fn is_mark_given(mark: Int) -> Bool {
+  any Exec.resource_usage(_) returned usage { usage is :ok(_, _, some(bytes)) and bytes == mark }
 }

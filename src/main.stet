@@ -52,6 +52,15 @@ const own_failure: u8 = 125
 data ReportIsInput {}
 
 fn run(options: Options) -> command.Ending {
+  // The report that's delivered is of what was observed.
+  claim before report.text(reported, _) {
+    any observe(_, _, _, _) returned observed { identical(reported.record, observed.0) }
+  }
+
+  claim if succeeds {
+    any report.text(_, _) returned worded { deliver(text: worded) returned _ }
+  }
+
   words = List.filled(1, copy options.program.text()) + options.arguments.texts()
   file = find_input(options)
   input_size = file?.size else 0
@@ -93,6 +102,18 @@ fn observe(
   expected: Forecast?,
   signals: sockets.SignalQueue,
 ) -> (watch.Record, command.Ending) {
+  // The record has all that the watch captured, and the higher of its mark and the final one, which
+  // is all that shows a peak after the last sample.
+  claim if succeeds {
+    any watch.watch(_, _, _, _) returned watched {
+      identical(result.0.captures, watched.captures)
+        and any command.Running.finish(_) returned outcome {
+          result.0.kernel_mark == max(watched.kernel_mark, outcome.kernel_mark)
+            and result.1 == outcome.ending
+        }
+    }
+  }
+
   machine = Linux.new()
   var running = command.start(options.program.setting(), options.arguments.texts())
   var record = with Processes = machine {
