@@ -3,6 +3,7 @@
 ## Open questions
 - **What is "the memory" of several processes?** The spec doesn't say. It's taken to be their resident memory (RSS), added up, because that's cheap to read and is what the kernel's high-water mark counts. A page that two processes share then counts twice, so the report also gives the total that counts it once (PSS).
 - **Which high-water mark?** The kernel keeps one for each process, and none for a command without a control group. The largest of them is used, and they're never added. So with several processes, what's reported as missed is the least that was missed.
+- **Must the command survive if `peak` is killed during a pause, at an interactive shell?** There `peak` leads a job, and Linux sends SIGHUP and SIGCONT to a stopped job that loses its leader. The command is resumed, but ends unless it ignores SIGHUP, as with `peak nohup COMMAND`. Preventing that would take a second process as the command's parent, and hasn't been done.
 
 ## Rules that must always hold
 1. My command is never paused more often than I allowed.
@@ -22,7 +23,7 @@
 - Times in the report leave out the pauses.
 - Watching ends when the command's first process does. Orphans are followed until then, and are left running.
 - SIGINT, SIGTERM, SIGHUP and SIGQUIT are passed to the command's first process, and the report still follows. While `peak` is in a terminal's foreground, SIGINT and SIGQUIT are taken to have reached the command already.
-- The command runs on if `peak` is killed. It doesn't get variables whose names begin with `STET_`.
+- The command runs on if `peak` is killed, apart from the open question above. It doesn't get variables whose names begin with `STET_`.
 - The input is recognized by its inode number, among the descriptors that are open to read. Its position is the furthest offset, and 100% once it has been closed. A file that's only mapped has no position to follow, and then later runs go by time and height.
 - Runs share a history if they have the same working folder and words, apart from words that are named after the `--input` file. It keeps the latest run for each of 8 input sizes. Sizes within 1% count as the same when aiming.
 - A run that fails is saved only if there was no earlier one, or it reached 90% of the expected peak.

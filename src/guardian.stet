@@ -25,9 +25,13 @@ fn dismiss(child: exec.ChildId, pipe: net.ConnId) {
   _ = exec.wait_for_end(child)
 }
 
-pub fn Guardian.will_stop(self, id: Id) { @send("stop {id.pid} {id.start_time}\n") }
+pub fn Guardian.will_stop(self, id: Id) { @send(stop_line(id)) }
 
-pub fn Guardian.has_resumed(self, id: Id) { @send("resumed {id.pid} {id.start_time}\n") }
+pub fn Guardian.has_resumed(self, id: Id) { @send(resumed_line(id)) }
+
+fn stop_line(id: Id) -> Text { "stop {id.pid} {id.start_time}\n" }
+
+fn resumed_line(id: Id) -> Text { "resumed {id.pid} {id.start_time}\n" }
 
 // If someone has killed the guardian, this program still resumes what it stops.
 fn Guardian.send(self, line: Str) {

@@ -50,6 +50,18 @@ pub Linux is Processes {
   }
 
   fn stop(self, id: Id) -> Processes.stop {
+    // This program may be killed at any point, so the guardian has to know first. It's only told to
+    // forget the process if that wasn't stopped.
+    claim before ProcessControl.signal_exact(pid, start_time, signal) {
+      pid == id.pid
+        and start_time == id.start_time
+        and signal == :stop
+        and Guardian.will_stop(_, id) returned _
+    }
+
+    claim (result is :sent) == ProcessControl.signal_exact returned :done
+    claim result is :refused or Guardian.has_resumed never called
+
     @guardian.will_stop(id)
     if ProcessControl.signal_exact(id.pid, id.start_time, :stop) is :done { return :sent }
     @guardian.has_resumed(id)
@@ -57,6 +69,17 @@ pub Linux is Processes {
   }
 
   fn resume(self, id: Id) -> Processes.resume {
+    // The process is sent SIGCONT, and only then does the guardian forget it.
+    claim before ProcessControl.signal_exact(pid, start_time, signal) {
+      pid == id.pid and start_time == id.start_time and signal == :cont
+    }
+
+    claim before Guardian.has_resumed(_, resumed) {
+      resumed == id and ProcessControl.signal_exact returned _
+    }
+
+    claim Guardian.has_resumed called
+
     // Whoever may stop a process may resume it, so this only fails if it has ended.
     _ = ProcessControl.signal_exact(id.pid, id.start_time, :cont)
     @guardian.has_resumed(id)

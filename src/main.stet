@@ -23,6 +23,8 @@ claim before watch.watch(allowance, _, _, _) {
 
 claim never uses pause.take_snapshot except [watch.watch]
 claim never uses Processes.stop except [pause.take_snapshot]
+claim never uses Processes.resume except [pause.take_snapshot]
+claim never uses ProcessControl except [Processes.stop, Processes.resume, guardian.serve]
 
 // Runs a command, and shows what its memory consisted of at its peak.
 data Options {

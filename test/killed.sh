@@ -21,21 +21,33 @@ def is_stopped(pid):
     with open(f"/proc/{pid}/stat") as stat:
         return stat.read().rpartition(")")[2].split()[0] == "T"
 
-command = [os.environ["PROGRAM"], "sh", "-c", 'python3 -c "$0"; echo shell finished', work]
-peak = subprocess.Popen(command, stdout=subprocess.PIPE, text=True)
-worker = int(peak.stdout.readline())
-try:
-    # The program is frozen first, to be sure that the pause is still on when it's killed.
-    while True:
-        while not is_stopped(worker): pass
-        peak.send_signal(signal.SIGSTOP)
-        time.sleep(0.05)
-        if is_stopped(worker): break
-        peak.send_signal(signal.SIGCONT)
-    peak.kill()
-    assert peak.communicate(timeout=30)[0] == "finished\nshell finished\n"
-except BaseException:
-    peak.kill()
-    os.kill(worker, signal.SIGKILL)
-    raise
+def output_if_killed_in_pause(command, kill, **options):
+    command = [os.environ["PROGRAM"], "--no-history", *command]
+    peak = subprocess.Popen(command, stdout=subprocess.PIPE, text=True, **options)
+    worker = int(peak.stdout.readline())
+    try:
+        # The program is frozen first, to be sure that the pause is still on when it's killed.
+        while True:
+            while not is_stopped(worker): pass
+            peak.send_signal(signal.SIGSTOP)
+            time.sleep(0.05)
+            if is_stopped(worker): break
+            peak.send_signal(signal.SIGCONT)
+        kill(peak.pid, signal.SIGKILL)
+        return peak.communicate(timeout=30)[0]
+    except BaseException:
+        peak.kill()
+        os.kill(worker, signal.SIGKILL)
+        raise
+
+in_shell = ["sh", "-c", 'python3 -c "$0"; echo shell finished', work]
+assert output_if_killed_in_pause(in_shell, os.kill) == "finished\nshell finished\n"
+
+# The guardian is spared when the program's whole group is killed.
+apart = ["setsid", "python3", "-c", work]
+assert output_if_killed_in_pause(apart, os.killpg, start_new_session=True) == "finished\n"
+
+# Where the program leads a job, Linux sends the stopped job SIGHUP, which nohup withstands.
+in_job = ["nohup", "python3", "-c", work]
+assert output_if_killed_in_pause(in_job, os.kill, preexec_fn=os.setpgrp) == "finished\n"
 PYTHON

@@ -37,5 +37,13 @@ expect_exit 0 "$PROGRAM" sh -c '
   kill -KILL $!'
 expect_text out 'T \(stopped\)'
 
+# So does one that was paused and resumed before that, even once the guardian has ended.
+expect_exit 0 "$PROGRAM" sh -c 'setsid sleep 30 & python3 stairs >&2; kill -STOP $!; echo $!'
+sleeper=$(cat out)
+grep State "/proc/$sleeper/status" > state_after
+kill -KILL "$sleeper"
+expect_text err 'Highest capture'
+expect_text state_after 'T \(stopped\)'
+
 # A shell with job control doesn't take a pause for Ctrl-Z.
 expect_exit 0 "$PROGRAM" bash -m -c 'python3 stairs; exit $?'

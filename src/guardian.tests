@@ -1,0 +1,36 @@
+import system { FakeStdin }
+import unix { ProcessControl }
+
+// With so few processes, the steps often name the same one. Two of them have the same pid.
+const ids: [Id] = [
+  Id { pid: 100, start_time: 7 },
+  Id { pid: 100, start_time: 8 },
+  Id { pid: 4_194_304, start_time: 1 << 40 },
+]
+
+type Choice = Int where 0 <= it <= 2
+
+test "wherever its input ends, the guardian resumes just what's stopped, children first" (
+  choices: List<Choice>,
+) {
+  var told = "", stopped = List<Id>()
+  for choice in choices {
+    id = ids[choice]
+    if stopped.find(id) is some(at) {
+      told += resumed_line(id)
+      stopped.remove(at)
+    } else {
+      told += stop_line(id)
+      stopped.push(id)
+    }
+  }
+
+  // One that has ended doesn't keep the others from being resumed.
+  for _ in stopped { ProcessControl.signal_exact.answer_next(:failed(:missing)) }
+  with Stdin = FakeStdin.new(told) { serve() }
+  sent = ProcessControl.signal_exact.calls.map(call => {
+    (call.args.pid, call.args.start_time, call.args.what)
+  })
+
+  expect sent == stopped.reversed().map(id => (id.pid, id.start_time, unix.SignalKind.cont))
+}
