@@ -30,7 +30,7 @@ pub fn Linux.new() -> Linux {
 
 pub Linux is Processes {
   fn list(self) -> Processes.list {
-    members = @walk() catch e { return :failed(e) }
+    members = walk(@own_pid, @outsiders) catch e { return :failed(e) }
     :ok(members)
   }
 
@@ -91,9 +91,14 @@ pub Linux is Processes {
 data Pending { pid: Int, parent_totals: procfs.Totals? }
 
 // Orphans are adopted by this program (see src/command), so the walk finds them too.
-fn Linux.walk(self) -> List<Member> {
+fn walk(own_pid: Int, outsiders: [Id]) -> List<Member> {
+  // Any thread can start a process, so every one is asked for its children.
+  claim before children(parent, asked) {
+    any threads(pid) returned all { pid == parent and all == asked }
+  }
+
   var found = List<Member>(), visited = Set<Int>(), queue = Deque<Pending>()
-  for pid in children(@own_pid, threads(@own_pid)) {
+  for pid in children(own_pid, threads(own_pid)) {
     queue.push_back(Pending { pid, parent_totals: none })
   }
 
@@ -102,7 +107,7 @@ fn Linux.walk(self) -> List<Member> {
     if not visited.add(pid) { continue }
     stat = read_stat(pid, pid) else continue
     id = Id { pid, start_time: stat.start_time }
-    if @outsiders.has(id) { continue }
+    if outsiders.has(id) { continue }
 
     thread_ids = threads(pid)
     totals = read_totals(pid, thread_ids)
@@ -166,8 +171,30 @@ fn read_offsets(pid: Int, inode: Int) -> List<Size> {
 }
 
 fn busiest_activity(pid: Int) -> procfs.Activity {
-  activities = threads(pid).filter_map(thread => read_stat(pid, thread)?.activity)
-  activities.max_by(activity => Int(activity)) else :ended
+  // Every thread is looked at, and a process isn't at rest while one of them runs or is blocked.
+  claim if succeeds {
+    any threads(listed) returned all {
+      listed == pid and every thread in all { read_stat(pid, thread) called }
+    }
+  }
+
+  claim if succeeds {
+    every read_stat(_, _) returned stat {
+      (stat?.activity != :running or result == :running)
+        and (stat?.activity != :blocked or result is :blocked | :running)
+    }
+  }
+
+  thread_ids = threads(pid)
+  var busiest: procfs.Activity = :ended
+  for at, thread in thread_ids {
+    invariant every earlier in thread_ids[..at] { read_stat(pid, earlier) called }
+
+    stat = read_stat(pid, thread) else continue
+    if Int(stat.activity) > Int(busiest) { busiest = stat.activity }
+  }
+
+  busiest
 }
 
 fn read_stat(pid: Int, thread: Int) -> procfs.Stat? {
@@ -177,13 +204,23 @@ fn read_stat(pid: Int, thread: Int) -> procfs.Stat? {
 fn threads(pid: Int) -> List<Int> { numbered_entries("/proc/{pid}/task") }
 
 fn children(pid: Int, thread_ids: [Int]) -> List<Int> {
-  var pids = List<Int>()
-  for thread in thread_ids {
-    listed = read_if_there("/proc/{pid}/task/{thread}/children")
-    pids.append(listed.words().filter_map(word => word.to_int()))
+  claim if succeeds {
+    every thread in thread_ids { read_children(pid, thread) called }
   }
 
+  claim if succeeds {
+    every read_children(_, _) returned listed {
+      every child in listed { result.has(child) }
+    }
+  }
+
+  var pids = List<Int>()
+  for thread in thread_ids { pids.append(read_children(pid, thread)) }
   pids
+}
+
+fn read_children(pid: Int, thread: Int) -> List<Int> {
+  read_if_there("/proc/{pid}/task/{thread}/children").words().filter_map(word => word.to_int())
 }
 
 fn numbered_entries(folder: Path) -> List<Int> {

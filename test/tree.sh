@@ -51,6 +51,19 @@ block = b"x" * (200 << 20)
 for _ in range(2000): os.waitpid(os.posix_spawn("/bin/true", ["true"], {}), 0)'
 expect_text err '^ 2[01][0-9]\.. MiB │'
 
+# A process that another thread started is paused and counted. It gets SIGCONT after each pause.
+cat > paused_hold <<'PYTHON'
+import signal, time
+signal.signal(signal.SIGCONT, lambda *_: open("was_paused", "w").close())
+block = b"x" * (100 << 20)
+time.sleep(1)
+PYTHON
+expect_exit 0 "$PROGRAM" python3 -c '
+import subprocess, threading
+threading.Thread(target=subprocess.run, args=[["python3", "paused_hold"]]).start()'
+expect_text err 'Highest capture \(H\): 1[0-3][0-9]\.. MiB'
+[ -e was_paused ] || fail "a thread's child was never paused"
+
 # Threads can outlive the main one.
 expect_exit 0 "$PROGRAM" python3 -c '
 import ctypes, os, threading, time

@@ -1,0 +1,110 @@
+import system { FakeDisk }
+import ./fakes { mib }
+
+const own_pid = 50
+
+data FakeThread { state: Char = 'S', children: List<Int> = [] }
+
+// Writes a process's files in /proc. Its first thread is the main one, and its pid is its start
+// time too.
+fn add_process(pid: Int, parent: Int, resident: Int, all: [FakeThread]) {
+  for at, thread in all {
+    id = pid + 1000 * at
+    folder = "/proc/{pid}/task/{id}"
+    stat = "{id} (job) {thread.state} {parent} 9 9 0 -1 0 0 0 0 0 0 0 0 0 20 0 1 0 {pid} 0 0\n"
+    Fs.write_file("{folder}/stat", stat)
+    Fs.write_file("{folder}/children", thread.children.map(child => "{child} ").join(""))
+
+    // A thread that has ended shows no memory.
+    size = resident / 1024
+    totals = "VmSize:\t{4 * size} kB\nVmHWM:\t{2 * size} kB\nVmRSS:\t{size} kB\n"
+    Fs.write_file("{folder}/status", if thread.state == 'Z' { "Name:\tjob\n" } else { totals })
+    Fs.write_file("{folder}/smaps", if thread.state == 'Z' { "" } else { "regions of {pid}" })
+  }
+}
+
+with Fs, Disk, FileInfo, FileControl = FakeDisk.new()
+
+test "a process is as active as its busiest thread, whichever that is" {
+  states = [each("RSDTtZ".char_list()), each("RSDTtZ".char_list()), each("RDTZ".char_list())]
+  add_process(100, own_pid, mib, states.map(state => FakeThread { state }))
+  expect busiest_activity(100)
+    == if states.has('R') or states.has('S') {
+      :running
+    } else if states.has('D') {
+      :blocked
+    } else if states.has('T') or states.has('t') {
+      :stopped
+    } else {
+      :ended
+    }
+}
+
+test "a process that has gone has ended, and has no regions" {
+  expect busiest_activity(100) == :ended and read_smaps(100).is_empty()
+}
+
+// For each process, a choice of its parent among those before it, and of the thread that started
+// it.
+type Tree = List<(u8, u8)> where it.size <= 6
+
+test "each descendant is listed once, after its parent, whichever thread started it" (tree: Tree) {
+  // Pids fall, as they do when they wrap around. The first is this program's.
+  pids = List.filled_by(tree.size + 1, at => own_pid - at)
+  var families = pids.map(_ => List.filled(3, FakeThread {}))
+  var parents: List<Int> = [1]
+  for at, (parent, thread) in tree {
+    families[parent % (at + 1)][thread % 3].children.push(pids[at + 1])
+    parents.push(pids[parent % (at + 1)])
+  }
+
+  for at, pid in pids { add_process(pid, parents[at], mib << at, families[at]) }
+  found = walk(own_pid, [])
+  expect found.sorted_by(member => -member.id.pid) == List.filled_by(tree.size, at => Member {
+    id: Id { pid: pids[at + 1], start_time: pids[at + 1] },
+    parent: parents[at + 1],
+    name: "job",
+    resident: Size(mib << (at + 1)),
+    mark: Size(mib << (at + 2)),
+  })
+
+  for at, member in found {
+    expect member.parent == own_pid or found[..at].any(other => other.id.pid == member.parent)
+  }
+}
+
+fn walked_pids(outsiders: [Id]) -> List<Int> {
+  walk(own_pid, outsiders).map(member => member.id.pid)
+}
+
+test "a process that gets a new parent during the walk is listed once" {
+  add_process(own_pid, 1, mib, [FakeThread { children: [100, 101] }])
+  add_process(100, own_pid, mib, [FakeThread { children: [101] }])
+  add_process(101, own_pid, 8 * mib, [FakeThread {}])
+  expect walked_pids([]) == [100, 101]
+}
+
+test "an outsider is left out with its children, but not a later process that has its pid" {
+  add_process(own_pid, 1, mib, [FakeThread { children: [100] }])
+  add_process(100, own_pid, mib, [FakeThread { children: [101] }])
+  add_process(101, 100, 8 * mib, [FakeThread {}])
+  expect walked_pids([Id { pid: 100, start_time: 100 }]).is_empty()
+  expect walked_pids([Id { pid: 100, start_time: 99 }]) == [100, 101]
+}
+
+test "a process lives as long as any of its threads" {
+  ended = FakeThread { state: 'Z' }
+  add_process(own_pid, 1, mib, [FakeThread { children: [100, 101, 102] }])
+  add_process(100, own_pid, mib, [ended])
+  add_process(102, own_pid, mib, [ended, FakeThread {}])
+  expect walked_pids([]) == [102]
+  expect read_smaps(102) == "regions of 102".bytes
+}
+
+test "only a child whose totals are its parent's may be borrowing its memory" {
+  add_process(own_pid, 1, mib, [FakeThread { children: [100] }])
+  add_process(100, own_pid, 100 * mib, [FakeThread { children: [101, 102] }])
+  add_process(101, 100, 100 * mib, [FakeThread {}])
+  add_process(102, 100, 99 * mib, [FakeThread {}])
+  expect walk(own_pid, []).map(member => member.mirrors_parent) == [false, true, false]
+}
