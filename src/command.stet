@@ -14,6 +14,9 @@ pub type Ending = exited(u8) | killed(Int)
 
 // The exit code that a shell would report.
 pub fn Ending.exit_code(self) -> u8 {
+  claim if self is :exited(code) { result == code }
+  claim if self is :killed(signal) { result == 128 + signal }
+
   match self {
     :exited(code) => code
     :killed(signal) => u8(128 + signal)
@@ -66,6 +69,13 @@ pub fn start(program: Setting, arguments: [Text]) -> Running {
 
 // Waits for up to `time`, and returns whether the command is still running.
 pub fn Running.wait(edit self, signals: sockets.SignalQueue, time: Duration) -> Bool {
+  // A request to stop that's caught is passed on, unless the command has it already.
+  claim after sockets.SignalQueue.next(_, _) returned some(signal) {
+    signal == :chld
+      or came_from_keyboard(signal) returned true
+      or Exec.signal(old @child, signal, false) called
+  }
+
   match signals.next(wait: time) {
     none => {}
     some(:chld) => @reap_orphans()
@@ -104,6 +114,14 @@ pub fn Running.finish(take self) -> Outcome {
   claim Exec.resource_usage(@child) called
   claim result.kernel_mark >= @orphans_mark and covers_marks_given(result.kernel_mark)
   claim result.kernel_mark == @orphans_mark or is_mark_given(result.kernel_mark)
+
+  // The ending is the command's own, and not an orphan's.
+  claim any exec.wait_for_end(ended) returned how {
+    ended == @child and match result.ending {
+      :exited(code) => how is :exited(number) and number == code
+      :killed(signal) => how is :killed(number) and number == signal
+    }
+  }
 
   @reap_orphans()
   kernel_mark = max(high_water_mark(@child), @orphans_mark)

@@ -63,6 +63,10 @@ fn run(options: Options) -> command.Ending {
     any report.text(_, _) returned worded { deliver(text: worded) returned _ }
   }
 
+  claim if succeeds {
+    any observe(_, _, _, _) returned observed { result == observed.1 }
+  }
+
   words = List.filled(1, copy options.program.text()) + options.arguments.texts()
   file = find_input(options)
   input_size = file?.size else 0
@@ -157,6 +161,9 @@ fn deliver(text: Str, file: Path?) {
 }
 
 fn main() -> u8 {
+  // Unless this program itself fails, its exit code is the command's.
+  claim every run(_) returned ending { result == ending.exit_code() }
+
   if Env.args() is [only] and only == guardian.argument {
     guardian.serve()
     return 0

@@ -12,6 +12,12 @@ expect_text third third
 expect_exit 0 "$PROGRAM" printf %s "$(printf 'caf\351')"
 printf 'caf\351' | cmp - out
 
+expect_exit 0 env 'SURVEY=north face' "$PROGRAM" printenv SURVEY
+expect_text out '^north face$'
+
+# An orphan's exit code isn't taken for the command's.
+expect_exit 255 "$PROGRAM" sh -c '( (sleep 0.1; exit 3) &) | cat; sleep 0.1; exit 255'
+
 expect_exit 137 "$PROGRAM" sh -c 'kill -KILL $$'
 expect_exit 127 "$PROGRAM" ./missing
 expect_text err 'no such program'
@@ -27,22 +33,56 @@ wait $! || code=$?
 [ "$code" = 9 ] || fail "exit code $code after SIGTERM"
 expect_text err 'high-water mark'
 
-# Ctrl-C at a terminal reaches the command once, and not again through this program.
+# So is each of the others. With no terminal, none of them has reached the command already.
+python3 - <<'PYTHON'
+import os, resource, signal, subprocess
+
+requests = [signal.SIGINT, signal.SIGTERM, signal.SIGHUP, signal.SIGQUIT]
+
+def as_from_a_shell():
+    resource.setrlimit(resource.RLIMIT_CORE, (0, 0))
+    for request in requests: signal.signal(request, signal.SIG_DFL)
+
+def status_after(request, handler):
+    work = f"""
+import os, signal, time
+for request in {[int(each) for each in requests]}: signal.signal(request, {handler})
+print('ready', flush=True)
+time.sleep(20)
+"""
+    peak = subprocess.Popen(
+        [os.environ["PROGRAM"], "python3", "-c", work], start_new_session=True,
+        preexec_fn=as_from_a_shell, stdout=subprocess.PIPE, stderr=subprocess.PIPE)
+    assert peak.stdout.readline() == b"ready\n"
+    peak.send_signal(request)
+    assert b"high-water mark" in peak.communicate()[1], f"no report after {request.name}"
+    return peak.returncode
+
+for request in requests:
+    assert status_after(request, "lambda got, _: os._exit(40 + got)") == 40 + request, request.name
+
+    # After SIGINT the program ends by that signal too, so that a shell leaves its loop.
+    expected = -request if request == signal.SIGINT else 128 + request
+    assert status_after(request, "signal.SIG_DFL") == expected, request.name
+PYTHON
+
+# Ctrl-C or Ctrl-\ at a terminal reaches the command once, and not again through this program.
 python3 - <<'PYTHON'
 import os, pty
 counter = """
 import signal, sys, time
 seen = []
-signal.signal(signal.SIGINT, lambda *_: seen.append(1))
+for key in (signal.SIGINT, signal.SIGQUIT): signal.signal(key, lambda *_: seen.append(1))
 print('ready', flush=True)
 while not seen: time.sleep(0.01)
 time.sleep(0.3)
 sys.exit(len(seen))
 """
-pid, terminal = pty.fork()
-if pid == 0:
-    os.execv(os.environ["PROGRAM"], ["peak", "python3", "-c", counter])
-assert b"ready" in os.read(terminal, 100)
-os.write(terminal, b"\x03")
-assert os.waitstatus_to_exitcode(os.waitpid(pid, 0)[1]) == 1
+for key in (b"\x03", b"\x1c"):
+    pid, terminal = pty.fork()
+    if pid == 0:
+        os.execv(os.environ["PROGRAM"], ["peak", "python3", "-c", counter])
+    assert b"ready" in os.read(terminal, 100)
+    os.write(terminal, key)
+    assert os.waitstatus_to_exitcode(os.waitpid(pid, 0)[1]) == 1
 PYTHON
