@@ -14,10 +14,12 @@ pub type Quirk =
   | another_users
   | forks_as_it_stops
   | resumed_while_read
+  | replaced_while_read
   | fails_when_read
 
 pub data FakeProcess {
   pid: Int,
+  start_time: Int = 0,
   parent: Int = 1,
   resident: Size = 0,
   // What it has resident from each of these times on.
@@ -71,7 +73,7 @@ pub FakeProcesses is Processes {
     }
 
     :ok(@all.map(process => Member {
-      id: id_of(process.pid),
+      id: Id { pid: process.pid, start_time: process.start_time },
       parent: process.parent,
       name: "job{process.pid}",
       resident: process.resident,
@@ -88,6 +90,7 @@ pub FakeProcesses is Processes {
     match process.quirk {
       :fails_when_read => return :failed(io.error("/proc", :too_many))
       :resumed_while_read => process.stop_sent_at = none
+      :replaced_while_read => process.start_time += 1
       else => {}
     }
 

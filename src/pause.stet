@@ -25,6 +25,23 @@ pub fn take_snapshot() -> Pause {
   claim after Processes.stop(id) returned :sent { Processes.resume(id) called }
   claim before Processes.resume(id) { Processes.stop(id) returned :sent }
 
+  // It's one pause, and all the reading is done within it.
+  claim before Processes.stop(_) { Processes.resume never called }
+  claim before Processes.list() { Processes.resume never called }
+  claim before Processes.smaps(_) { Processes.resume never called }
+
+  // A process that's found stopped is somebody else's to resume.
+  claim before Processes.stop(id) { was_seen_moving(id) }
+
+  // The snapshot is what one reading found, process for process.
+  claim read_memory.calls.size <= 1
+  claim if succeeds and result.snapshot is some(taken) {
+    any read_memory(_, _) returned some(dumps) {
+      taken.processes.size == dumps.size
+        and every at in 0..dumps.size { identical(taken.processes[at], dumps[at].parse()) }
+    }
+  }
+
   start = Clock.monotonic()
   var held = List<Id>(), failure: io.Error? = none
   dumps = stop_and_read(edit held) catch e {
@@ -56,6 +73,20 @@ fn stop_and_read(edit held: List<Id>) -> List<Dump>? {
 
   claim every id in held { (old held).has(id) or Processes.stop(id) returned :sent }
 
+  // The reading begins with every process at rest, and with totals that were read since.
+  claim before read_memory(resting, _) {
+    last Attempts.survey(_, surveyed) returned survey
+      and survey.is_at_rest
+      and are_same(resting, surveyed)
+  }
+
+  claim before read_memory(resting, _) {
+    after Attempts.survey(_, _) returned _ { processes.members returned resting }
+  }
+
+  // A process is only excused from stopping if it couldn't be sent the signal.
+  claim before read_memory(_, attempts) { attempts.is_truthful() }
+
   var members = processes.members(), attempts = Attempts {}
   deadline = Clock.monotonic() + settle_limit + settle_limit_per_process * members.size
   while not members.is_empty() {
@@ -67,7 +98,11 @@ fn stop_and_read(edit held: List<Id>) -> List<Dump>? {
     }
 
     // A process may have forked just before it stopped, so the list is checked again.
-    if survey.is_at_rest and is_complete(members) { return read_memory(attempts) }
+    if survey.is_at_rest {
+      resting = processes.members()
+      if are_same(resting, members) { return read_memory(resting, attempts) }
+    }
+
     if Clock.monotonic() > deadline { return none }
     _ = tasks.sleep(poll_interval)
     members = processes.members()
@@ -76,23 +111,64 @@ fn stop_and_read(edit held: List<Id>) -> List<Dump>? {
   none
 }
 
-fn read_memory(attempts: Attempts) -> List<Dump>? {
-  members = processes.members()
+fn read_memory(members: [Member], attempts: Attempts) -> List<Dump>? {
+  // It only counts if, once the last was read, the same processes were still at rest.
+  claim if succeeds and result is not none {
+    after Processes.smaps(_) returned _ {
+      (any Attempts.survey(_, surveyed) returned survey {
+        identical(surveyed, members) and survey.is_at_rest
+      }) and any processes.members() returned now { are_same(now, members) }
+    }
+  }
+
+  // Each process is there once, with the regions that were just read from it.
+  claim if succeeds and result is some(dumps) {
+    every id: Id {
+      dumps.count(dump => dump.member.id == id) <= members.count(member => member.id == id)
+    }
+  }
+
+  claim if succeeds and result is some(dumps) {
+    every member in members {
+      member.mirrors_parent or any dump in dumps { dump.member == member }
+    }
+  }
+
+  claim if succeeds and result is some(dumps) {
+    every dump in dumps { attempts.was_refused(dump.member.id) or was_read(dump) }
+  }
+
   var dumps = List<Dump>()
   for member in members {
     if borrows_memory(member, members) { continue }
-    is_running = attempts.by_id.get(member.id) is some(:refused)
+    is_running = attempts.was_refused(member.id)
     dumps.push(Dump { member, smaps: if is_running { [] } else { processes.smaps(member.id) } })
   }
 
   // Someone else may have resumed or killed a process meanwhile.
-  is_one_moment = attempts.survey(members).is_at_rest and is_complete(members)
+  is_one_moment = attempts.survey(members).is_at_rest and are_same(processes.members(), members)
   if is_one_moment and not dumps.is_empty() { dumps } else { none }
 }
 
-// Whether these are still exactly the command's processes.
-fn is_complete(members: [Member]) -> Bool {
-  Set.of(processes.members().map(member => member.id)) == Set.of(members.map(member => member.id))
+spec fn was_read(dump: Dump) -> Bool {
+  any processes.smaps(id) returned smaps { id == dump.member.id and smaps == dump.smaps }
+}
+
+// Whether no process came or went between two lists.
+fn are_same(first: [Member], second: [Member]) -> Bool {
+  claim if result {
+    every one in first {
+      any other in second { one.id == other.id }
+    }
+  }
+
+  claim if result {
+    every other in second {
+      any one in first { one.id == other.id }
+    }
+  }
+
+  Set.of(first.map(member => member.id)) == Set.of(second.map(member => member.id))
 }
 
 // A child of vfork uses its parent's memory, and its parent is blocked meanwhile.
@@ -129,11 +205,29 @@ fn Attempts.note(edit self, id: Id, is_sent: Bool) {
   @by_id[id] = if is_sent { :sent(Clock.monotonic()) } else { :refused }
 }
 
+fn Attempts.was_refused(self, id: Id) -> Bool { @by_id.get(id) is some(:refused) }
+
+spec fn Attempts.is_truthful(self) -> Bool {
+  every id, attempt in @by_id {
+    any Processes.stop(asked) returned answer {
+      asked == id and (answer is :sent) == (attempt is :sent(_))
+    }
+  }
+}
+
 data Survey { is_at_rest: Bool, to_stop: List<Id> }
 
 // A process is only stopped once its parent is at rest, so that the parent doesn't notice. One that
 // somebody else has stopped is left alone.
 fn Attempts.survey(self, members: [Member]) -> Survey {
+  claim if succeeds and result.is_at_rest {
+    every member in members { @was_seen_still(member.id) }
+  }
+
+  claim if succeeds {
+    every id in result.to_stop { was_seen_moving(id) }
+  }
+
   var moving = Set<Int>(), to_stop = List<Id>()
   for member in members {
     if moving.has(member.parent) {
@@ -155,4 +249,16 @@ fn Attempts.is_at_rest(self, id: Id) -> Bool {
     (_, some(:refused)) => true
     else => false
   }
+}
+
+// Whether it was found unable to run, or else couldn't be stopped at all.
+spec fn Attempts.was_seen_still(self, id: Id) -> Bool {
+  processes.activity(id) returned :stopped
+    or processes.activity(id) returned :ended
+    or (processes.activity(id) returned :blocked and @by_id.get(id) is some(:sent(_)))
+    or @by_id.get(id) is some(:refused)
+}
+
+spec fn was_seen_moving(id: Id) -> Bool {
+  processes.activity(id) returned :running or processes.activity(id) returned :blocked
 }

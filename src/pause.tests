@@ -25,7 +25,7 @@ test "whatever the processes do, all are resumed, and a snapshot is of one momen
   for at, (quirk, _) in shape { expect fake.all[at].quirk == quirk }
 
   is_spoiled = shape.any(((quirk, _)) => {
-    quirk is :never_stops | :resumed_while_read | :fails_when_read
+    quirk is :never_stops | :resumed_while_read | :replaced_while_read | :fails_when_read
   })
 
   expect (taken is none) == (is_spoiled or shape.is_empty())
@@ -39,8 +39,9 @@ test "parents stop first and resume last"
     with Processes = family([(:ordinary, 0), (:ordinary, 0)]) {
   expect take_snapshot().snapshot is not none
 
-  // One round for each generation, one to find them at rest, and three lists around the reading.
-  expect Processes.list.calls.size == 6
+  // One round for each generation, one to find them at rest, and a list on each side of the
+  // reading.
+  expect Processes.list.calls.size == 5
   expect Processes.stop.calls.map(call => call.args.id.pid) == [100, 101]
   expect Processes.resume.calls.map(call => call.args.id.pid) == [101, 100]
 }
@@ -60,4 +61,10 @@ test "memory that a vfork child borrows is counted once" {
   var fake = family([(:blocked, 0)])
   fake.all.push(FakeProcess { pid: 101, parent: 100, resident: mib, mirrors_parent: true })
   with Processes = take fake { expect take_snapshot().snapshot?.resident() == mib }
+}
+
+test "a forked child is counted, however much it looks like its parent" {
+  var fake = family([(:ordinary, 0)])
+  fake.all.push(FakeProcess { pid: 101, parent: 100, resident: mib, mirrors_parent: true })
+  with Processes = take fake { expect take_snapshot().snapshot?.resident() == 2 * mib }
 }
