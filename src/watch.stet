@@ -72,9 +72,19 @@ pub fn watch(
   claim pause.take_snapshot.calls.size <= allowance
   claim if succeeds { result.pauses.size == pause.take_snapshot.calls.size }
 
+  // Each capture is the whole snapshot of a single pause, and no snapshot is lost.
+  claim if succeeds { are_snapshots_taken(result.captures) }
+
+  // The mark is the highest that any one process showed in a sample.
+  claim if succeeds { is_highest_sampled(result.kernel_mark) }
+  claim before Record.add_sample(_, _, _, sampled) { processes.members returned sampled }
+
   var record = Record {}, planner = Plan.new(allowance, expected), start = Clock.monotonic()
   var tracker = Tracker.new(file)
   loop {
+    invariant pause.take_snapshot.calls.size == record.pauses.size <= allowance
+    invariant is_highest_sampled(record.kernel_mark)
+
     members = processes.members()
     time = Clock.monotonic() - start
     place = tracker.place(time, members)
@@ -95,4 +105,31 @@ pub fn watch(
 
     if not wait(if planner.is_alert() { fast_interval } else { slow_interval }) { return record }
   }
+}
+
+spec fn are_snapshots_taken(captures: [Capture]) -> Bool {
+  are_all_taken = every capture in captures {
+    any pause.take_snapshot() returned paused {
+      paused.snapshot is some(taken) and identical(taken, capture.snapshot)
+    }
+  }
+
+  are_all_kept = every pause.take_snapshot() returned paused {
+    if paused.snapshot is some(taken) {
+      any capture in captures { identical(taken, capture.snapshot) }
+    }
+  }
+
+  are_all_taken and are_all_kept
+}
+
+spec fn is_highest_sampled(mark: Int) -> Bool {
+  is_a_mark = any Record.add_sample(_, _, _, members) returned _ {
+    any member in members { member.mark == mark }
+  }
+
+  (mark == 0 or is_a_mark)
+    and every Record.add_sample(_, _, _, members) returned _ {
+      every member in members { member.mark <= mark }
+    }
 }
