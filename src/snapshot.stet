@@ -33,7 +33,16 @@ pub data Snapshot {
 
 pub fn ProcessMemory.resident(self) -> Int { @regions.sum(region => region.resident) }
 
-pub fn Snapshot.resident(self) -> Int { @processes.sum(process => process.resident()) }
+pub fn Snapshot.resident(self) -> Int {
+  claim result == bytes_in(self)
+
+  @processes.sum(process => process.resident())
+}
+
+// What the claims mean by a moment's total: each region of each of its processes, once.
+pub spec fn bytes_in(moment: Snapshot) -> Int {
+  moment.processes.sum(process => process.regions.sum(region => region.resident))
+}
 
 pub fn Snapshot.proportional(self) -> Int {
   @processes.sum(process => process.regions.sum(region => region.proportional))
