@@ -39,6 +39,11 @@ pub type Companion =
   | nothing
 
 pub fn companion(captures: [Capture], highest: Capture, usual: Size) -> Companion {
+  // It's one whole capture too.
+  claim if result is :typical(shown) | :nearest(shown) {
+    any capture in captures { identical(capture, shown) }
+  }
+
   others = captures.filter(capture => capture.time != highest.time)
   at_rest = others.filter(capture => capture.reason != :climb and is_typical(capture, usual))
   if at_rest.min_by(capture => distance(capture, usual)) is some(best) { return :typical(best) }

@@ -6,7 +6,7 @@ import ./command { Ending }
 import ./comparison { Row }
 import ./findings { Companion, Findings }
 import ./forecast { Forecast }
-import ./snapshot { Snapshot }
+import ./snapshot { Snapshot, bytes_in }
 import ./watch { Capture, Record }
 
 pub data Run {
@@ -19,6 +19,31 @@ pub data Run {
 
 // Lists at most `top` processes and regions.
 pub fn text(run: Run, top: Size) -> Text {
+  // The report gives the total of the highest capture, and by how much the kernel's mark beats it.
+  claim every capture in run.record.captures {
+    if is_highest(capture, run.record.captures) {
+      total = capture.snapshot.resident()
+      result.contains(highest_words(total))
+        and if run.record.kernel_mark > total {
+          result.contains(missed_words(run.record.kernel_mark - total))
+        }
+    }
+  }
+
+  claim if run.record.captures.is_empty() and run.record.kernel_mark > 0 {
+    result.contains(missed_words(run.record.kernel_mark))
+  }
+
+  // The tables' first column is that capture, and their second is one whole capture, or empty.
+  claim before comparison.compare(first, second, _) {
+    captures = run.record.captures
+    (any capture in captures {
+      identical(capture.snapshot, first) and is_highest(capture, captures)
+    })
+      and (second.processes.is_empty()
+        or any capture in captures { identical(capture.snapshot, second) })
+  }
+
   record = run.record
   found = findings.find(record.captures, record.kernel_mark)
   beside: Companion = match found.highest {
@@ -33,6 +58,17 @@ pub fn text(run: Run, top: Size) -> Text {
   if found.highest is some(highest) { sections.push(tables(highest, beside, top)) }
   sections.join("\n")
 }
+
+spec fn is_highest(capture: Capture, captures: [Capture]) -> Bool {
+  every other in captures { bytes_in(other.snapshot) <= bytes_in(capture.snapshot) }
+}
+
+// Only the claims use these two, so that a slip in the report's own wording can't change them.
+fn highest_words(bytes: Int) -> Text {
+  "Highest capture (H): {printf.format_size(bytes, :binary)} at "
+}
+
+fn missed_words(bytes: Int) -> Text { "Missed: {printf.format_size(bytes, :binary)} (" }
 
 fn size(bytes: Int) -> Text { printf.format_size(bytes, :binary) }
 
@@ -104,6 +140,10 @@ fn moment(capture: Capture, record: Record) -> Text {
 }
 
 fn moments(record: Record, found: Findings, beside: Companion) -> Text {
+  claim if found.highest is some(capture) {
+    result.starts_with(highest_words(capture.snapshot.resident()))
+  }
+
   highest = found.highest else return "Nothing was captured.\n"
   usual = size(record.levels.usual())
   "Highest capture (H): {moment(highest, record)}.\n" + match beside {
@@ -115,6 +155,10 @@ fn moments(record: Record, found: Findings, beside: Companion) -> Text {
 }
 
 fn what_was_missed(record: Record, found: Findings) -> Text {
+  claim if record.kernel_mark > 0 and found.missed is some(bytes) {
+    result.contains(missed_words(bytes))
+  }
+
   mark = record.kernel_mark
   if mark == 0 {
     return "The kernel gave no high-water mark, as the command ended too soon.\n"

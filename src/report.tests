@@ -94,3 +94,53 @@ test "a process's name can't control the terminal" {
   run.record.mark_owner = "\u{1b}[2J"
   expect not text(run, 8).contains("\u{1b}")
 }
+
+// Sizes in MiB. A total stays below 1 GiB, so that it's printed exactly.
+type Sizes = List<u8> where 1 <= it.size <= 4
+type Moments = List<Sizes> where 1 <= it.size <= 4
+type Mark = Int where 1 <= it <= 1023
+type Top = Int where 0 <= it <= 4
+
+// Reads the sizes at the start of a table's line, in MiB.
+fn sizes_on(line: Str) -> List<Int> {
+  cells = line.split_text("  ").map(part => part.trim()).filter(part => not part.is_empty())
+  cells.filter_map(part => if part == "-" {
+    0
+  } else {
+    part.strip_suffix(".0 MiB")?.parse_digits(10)
+  })
+}
+
+fn column_total(lines: [Str], column: Int) -> Int { lines.sum(line => sizes_on(line)[column]) }
+
+test "the printed columns add up to the moments named, and the miss makes up the mark" (
+  moments: Moments,
+  mark: Mark,
+  top: Top,
+) {
+  // Each capture's time, in seconds, is its index.
+  captures =
+    List.filled_by(moments.size, at => capture_of(at * 1s, moments[at].map(each => Int(each))))
+  totals = moments.map(sizes => sizes.sum(each => Int(each)))
+  highest = totals.max() else panic("there's a moment")
+  [_, _, summary, processes, kinds, regions] = text(run_of(captures, top: mark, mark), top)
+      .split_text("\n\n")
+      .map(part => copy part)
+    else panic("it has six parts")
+
+  expect summary.contains("Missed") == (mark > highest)
+  if mark > highest { expect summary.contains("Missed: {mark - highest}.0 MiB (") }
+
+  // The summary names the highest moment, and then any other, by their times.
+  named = summary.split_text(" at ").list()[1..].filter_map(rest => rest.cut('.').0.to_int())
+  expect totals[named[0]] == highest
+  for column, at in named.first_items(if processes.contains("Change") { 2 } else { 1 }) {
+    for part in [processes, kinds, regions] {
+      rows = part.lines()[1..].filter(line => not line.contains("total"))
+      expect column_total(rows, column) == totals[at]
+    }
+
+    expect column_total(processes.lines().filter(line => line.ends_with("total")), column)
+      == totals[at]
+  }
+}
