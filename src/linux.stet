@@ -59,6 +59,7 @@ pub Linux is Processes {
         and Guardian.will_stop(_, id) returned _
     }
 
+    claim ProcessControl.signal_exact called
     claim (result is :sent) == ProcessControl.signal_exact returned :done
     claim result is :refused or Guardian.has_resumed never called
 

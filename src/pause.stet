@@ -135,7 +135,9 @@ fn read_memory(members: [Member], attempts: Attempts) -> List<Dump>? {
   }
 
   claim if succeeds and result is some(dumps) {
-    every dump in dumps { attempts.was_refused(dump.member.id) or was_read(dump) }
+    every dump in dumps {
+      was_read(dump) or attempts.by_id.get(dump.member.id) is some(:refused)
+    }
   }
 
   var dumps = List<Dump>()
