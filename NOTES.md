@@ -22,8 +22,9 @@
 - "Typical" means at rest and within 15% (or 512 KiB) of the usual level, which is the median by time. If no capture is, the nearest is shown as "Other".
 - Times in the report leave out the pauses.
 - Watching ends when the command's first process does. Orphans are followed until then, and are left running.
+- A child that `peak` inherits, as with `job & exec peak COMMAND`, isn't the command's, and nor is its mark. An orphan that it leaves during the run can't be told from the command's.
 - SIGINT, SIGTERM, SIGHUP and SIGQUIT are passed to the command's first process, and the report still follows. While `peak` is in a terminal's foreground, SIGINT and SIGQUIT are taken to have reached the command already.
-- The command runs on if `peak` is killed, apart from the open question above. It doesn't get variables whose names begin with `STET_`.
+- The command runs on if `peak` is killed, apart from the open question above. It doesn't get variables whose names begin with `STET_`, and SIGPIPE isn't ignored in it even if it was in `peak`'s caller.
 - The input is recognized by its inode number, among the descriptors that are open to read. Its position is the furthest offset, and 100% once it has been closed. A file that's only mapped has no position to follow, and then later runs go by time and height.
 - Runs share a history if they have the same working folder and words, apart from words that are named after the `--input` file. It keeps the latest run for each of 8 input sizes. Sizes within 1% count as the same when aiming.
 - A run that fails is saved only if there was no earlier one, or it reached 90% of the expected peak.

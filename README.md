@@ -53,12 +53,33 @@ It reads each process's resident total from /proc every 10 ms, and every millise
 - **A later run on another size of input** keeps them until the command reaches the position where the peak came before.
 
 ## What's proved, and what's only tested
-Proved:
-- The command is never paused more often than `--pauses` allows.
-- Each process that a pause stops is then sent a resume, even if the reading fails, and no other is. Sending the signals themselves is only tested.
-- The capture that's picked as the highest is a single capture, and no other is higher.
-- The high-water mark is the largest of those that were read, and never a sum. If it beats the highest capture, the amount missed is exactly the difference. Reading the marks, adding up a capture and printing these numbers are only tested.
+The proofs cover runs in which `peak` doesn't panic, and take the kernel's answers as given.
 
-Checked at every pause: all the processes were at rest before and after the reading, and none came or went. Otherwise the reading is dropped, and the report says so.
+**The allowance**
+- Proved: the command is never paused more often than `--pauses` allows.
 
-Only tested, with made-up curves, fake processes and real commands: how well it aims, finding the processes, that each column adds up to its own moment, the history, and passing on arguments, streams, signals and the exit status. So is the guardian, a second process that resumes the command if `peak` is killed during a pause.
+**Resuming**
+- Proved: each process that a pause stops is then sent SIGCONT, even if the reading fails, and no other is. A pause only stops a process that it has found running or blocked.
+- Proved: the message to the guardian, a second process that resumes the command if `peak` is killed, is sent before each SIGSTOP. It's only withdrawn after the SIGCONT, or if the stop was refused.
+- Only tested: that those messages arrive, and what the guardian does with them.
+
+**One moment in each column**
+- Proved: each capture is one reading, made within one pause. It has each listed process at most once, and only leaves out one that seems to borrow its parent's memory. Its total is the sum of those processes' regions.
+- Checked at every pause: all the processes were at rest before and after the reading, and none came or went. Otherwise the reading is dropped, and the report says so. It's proved that no capture skips this check. A process that can't be stopped, such as another user's, is excused from resting, and one that was told to stop while blocked in the kernel counts as at rest.
+- Proved: every thread that's listed is asked what it's doing, and for its children. A process isn't at rest while one of them runs.
+- Proved: the tables are worked out from one whole capture for each column, and in each table a column's rows add up to that capture's total.
+- Only tested: parsing /proc, walking the tree of processes, recognizing a child of vfork, which row a region goes in, and printing the tables with their lines of totals.
+
+**The highest moment**
+- Proved: no capture is lost on the way to the report. The size that's printed after "Highest capture" is the total of a single capture, and no other is higher. The tables' first column is worked out from a capture that high.
+
+**What was missed**
+- Proved: the high-water mark is the largest of those that were sampled and those that the kernel gave when the command and its orphans ended. It's never a sum.
+- Proved: if it beats the highest capture, the report prints exactly the difference after "Missed", rounded as any size is. With no capture, that's the whole mark.
+- Only tested: reading a mark from /proc, finding the orphans that have ended, leaving out children that aren't the command's, the percentage, and that no miss is printed when there's none. The proof ends where the report's text is handed over to be written.
+
+**The command's own behavior**
+- Proved: once the command has run, the exit code is its own, or 128 plus its signal, unless `peak` itself failed. A signal that `peak` takes from its queue during the run is passed on, unless it's SIGCHLD or is judged to have come from the keyboard.
+- Only tested: which signals are caught, that judgment, ending by SIGINT, and passing on arguments, variables and streams.
+
+How well it aims, the choice of a typical moment, and the history are only tested, with made-up curves, fake processes and real commands. So is that a pause gives a capture at all. Another user's process is only tested with a fake.
