@@ -39,6 +39,8 @@ pub unique type Running {
 }
 
 pub fn start(program: Setting, arguments: [Text]) -> Running {
+  claim if succeeds { result.orphans_mark == 0 }
+
   // Otherwise a process whose parent ends would drop out of sight.
   if Exec.adopt_orphans() is :failed(cause) {
     fail NotStarted { exit_code: 125, reason: "its orphans can't be followed: {cause}" }
@@ -75,6 +77,10 @@ pub fn Running.wait(edit self, signals: sockets.SignalQueue, time: Duration) -> 
       or came_from_keyboard(signal) returned true
       or Exec.signal(old @child, signal, false) called
   }
+
+  // The mark of an orphan that's reaped meanwhile is kept until the end.
+  claim @orphans_mark >= old @orphans_mark and covers_marks_given(@orphans_mark)
+  claim @orphans_mark == old @orphans_mark or is_mark_given(@orphans_mark)
 
   match signals.next(wait: time) {
     none => {}
