@@ -1,5 +1,6 @@
 // A stand-in for the command's processes, in simulated time.
 import io
+import tasks
 import ./processes { Id, Member, Processes }
 import ./procfs { Activity }
 
@@ -41,8 +42,16 @@ pub fn FakeProcess.activity(self) -> Activity {
   }
 }
 
+fn FakeProcess.catch_up(edit self) {
+  now = Clock.monotonic()
+  change = @changes.last_where(((from, _)) => from <= now) else return
+  if @stop_sent_at is none { @resident = change.1 }
+}
+
 pub data FakeProcesses {
   all: List<FakeProcess>,
+  // How long it takes to read one process's totals.
+  read_time: Duration = 0s,
   // Whether any process that could have been stopped was running when a reading was made.
   was_read_in_motion: Bool = false,
   was_stop_seen_by_parent: Bool = false,
@@ -66,10 +75,9 @@ pub fn FakeProcesses.is_any_held(self) -> Bool {
 
 pub FakeProcesses is Processes {
   fn list(edit self) -> Processes.list {
-    now = Clock.monotonic()
     for edit process in @all {
-      change = process.changes.last_where(((from, _)) => from <= now) else continue
-      if process.stop_sent_at is none { process.resident = change.1 }
+      process.catch_up()
+      if @read_time > 0s { _ = tasks.sleep(@read_time) }
     }
 
     :ok(@all.map(process => Member {

@@ -25,6 +25,28 @@ test "pauses stay within the allowance, and each is resumed" (
   }
 }
 
+// Watches, with no pauses, and returns the highest total on the curve.
+fn highest_sampled(take fake: FakeProcesses, until: MonotonicTime) -> Size {
+  record = with Processes = take fake {
+    watch(0, none, none, time => {
+      _ = tasks.sleep(time)
+      Clock.monotonic() < until
+    })
+  }
+
+  record.curve.points.map(point => point.bytes).max() else 0
+}
+
+test "memory that one process frees as the next one takes its own isn't added" {
+  handover = Clock.monotonic() + 5ms
+  all = [
+    FakeProcess { pid: 100, resident: 150 << 20, changes: [(handover, 0)] },
+    FakeProcess { pid: 101, changes: [(handover, 150 << 20)] },
+  ]
+
+  expect highest_sampled(FakeProcesses { all, read_time: 10ms }, handover + 100ms) == 150 * mib
+}
+
 fn member(pid: Int, resident: Size, mark: Size) -> Member {
   Member { id: fakes.id_of(pid), parent: 1, name: "job", resident, mark }
 }
