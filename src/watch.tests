@@ -1,3 +1,4 @@
+import sim
 import tasks
 import ./fakes { FakeProcess, FakeProcesses, Quirk, mib }
 import ./processes { Processes }
@@ -45,6 +46,40 @@ test "memory that one process frees as the next one takes its own isn't added" {
   ]
 
   expect highest_sampled(FakeProcesses { all, read_time: 10ms }, handover + 100ms) == 150 * mib
+}
+
+// A process holds one block for a while. Its times are in milliseconds.
+data Holding { mebibytes: u8, from: u8, length: u8 }
+type Holdings = List<Holding> where it.size <= 4
+
+fn held_throughout(holdings: [Holding], from: Int, to: Int) -> Int {
+  covering = holdings.filter(held => held.from <= from and to < Int(held.from) + held.length)
+  covering.sum(held => Int(held.mebibytes) * mib)
+}
+
+test "however slowly it's read, a total was held at one moment, and a lasting one is seen" (
+  holdings: Holdings,
+) {
+  // All the delay comes from `read_ms`, so that a sample's length is known.
+  sim.set_max_delay(0ms)
+  read_ms = each(0, 3, 10)
+  start = Clock.monotonic()
+  all = List.filled_by(holdings.size, at => {
+    Holding { mebibytes, from, length } = holdings[at]
+    taken = start + Int(from) * 1ms
+    changes = [(taken, Size(Int(mebibytes) * mib)), (taken + Int(length) * 1ms, Size(0))]
+    FakeProcess { pid: 100 + at, changes }
+  })
+
+  highest = highest_sampled(FakeProcesses { all, read_time: read_ms * 1ms }, start + 600ms)
+  expect holdings.is_empty()
+    or holdings.any(held => { highest <= held_throughout(holdings, held.from, held.from) })
+
+  // This allows for a wait and two whole samples.
+  lasting_ms = 10 + 4 * holdings.size * read_ms
+  for held in holdings {
+    expect highest >= held_throughout(holdings, held.from, held.from + lasting_ms)
+  }
 }
 
 fn member(pid: Int, resident: Size, mark: Size) -> Member {
