@@ -42,12 +42,6 @@ pub fn FakeProcess.activity(self) -> Activity {
   }
 }
 
-fn FakeProcess.catch_up(edit self) {
-  now = Clock.monotonic()
-  change = @changes.last_where(((from, _)) => from <= now) else return
-  if @stop_sent_at is none { @resident = change.1 }
-}
-
 pub data FakeProcesses {
   all: List<FakeProcess>,
   // How long it takes to read one process's totals.
@@ -63,6 +57,17 @@ fn FakeProcesses.index_of(self, id: Id) -> Int {
   @all.find_where(process => process.pid == id.pid) else panic("it was listed")
 }
 
+fn FakeProcesses.read_totals(edit self, at: Int) {
+  now = Clock.monotonic()
+  edit process = @all[at]
+  if process.stop_sent_at is none
+      and process.changes.last_where(((from, _)) => from <= now) is some(change) {
+    process.resident = change.1
+  }
+
+  if @read_time > 0s { _ = tasks.sleep(@read_time) }
+}
+
 fn FakeProcesses.is_running(self, pid: Int) -> Bool {
   @all.any(process => {
     process.pid == pid and process.activity() == :running and process.quirk != :another_users
@@ -75,10 +80,7 @@ pub fn FakeProcesses.is_any_held(self) -> Bool {
 
 pub FakeProcesses is Processes {
   fn list(edit self) -> Processes.list {
-    for edit process in @all {
-      process.catch_up()
-      if @read_time > 0s { _ = tasks.sleep(@read_time) }
-    }
+    for at in 0..@all.size { @read_totals(at) }
 
     :ok(@all.map(process => Member {
       id: Id { pid: process.pid, start_time: process.start_time },
@@ -88,6 +90,12 @@ pub FakeProcesses is Processes {
       mark: process.resident,
       mirrors_parent: process.mirrors_parent,
     }))
+  }
+
+  fn resident(edit self, id: Id) -> Processes.resident {
+    at = @index_of(id)
+    @read_totals(at)
+    :ok(@all[at].resident)
   }
 
   fn activity(self, id: Id) -> Processes.activity { :ok(@all[@index_of(id)].activity()) }

@@ -34,6 +34,11 @@ pub Linux is Processes {
     :ok(members)
   }
 
+  fn resident(self, id: Id) -> Processes.resident {
+    resident = read_resident(id.pid) catch e { return :failed(e) }
+    :ok(resident)
+  }
+
   fn activity(self, id: Id) -> Processes.activity {
     activity = busiest_activity(id.pid) catch e { return :failed(e) }
     :ok(activity)
@@ -154,6 +159,11 @@ fn read_totals(pid: Int, thread_ids: [Int]) -> procfs.Totals? {
   }
 
   none
+}
+
+// Listing the threads costs as much as a reading, so the main one is tried first.
+fn read_resident(pid: Int) -> Size {
+  (read_totals(pid, [pid]) else read_totals(pid, threads(pid)))?.resident else 0
 }
 
 fn read_smaps(pid: Int) -> List<u8> {

@@ -108,3 +108,8 @@ test "only a child whose totals are its parent's may be borrowing its memory" {
   add_process(102, 100, 99 * mib, [FakeThread {}])
   expect walk(own_pid, []).map(member => member.mirrors_parent) == [false, true, false]
 }
+
+test "a second reading of a process gives what's resident, or 0 if it has gone" {
+  add_process(100, own_pid, mib, [FakeThread { state: 'Z' }, FakeThread {}])
+  expect read_resident(100) == mib and read_resident(101) == 0
+}

@@ -20,6 +20,9 @@ pub port Processes {
   // Lists the command and all its living descendants, each after its parent.
   list() within forever -> ok(List<Member>) | failed(io.Error)
 
+  // What it has in memory now, which is 0 once it has ended.
+  resident(id: Id) within forever -> ok(Size) | failed(io.Error)
+
   // What the most active of its threads is doing.
   activity(id: Id) within forever -> ok(Activity) | failed(io.Error)
 
@@ -39,6 +42,14 @@ fn unanswered() -> never { panic("a call to the system was cut short") }
 
 pub fn members() -> List<Member> {
   match Processes.list() {
+    :ok(found) => found
+    :failed(cause) => fail cause
+    :timed_out | :canceled | :malformed => unanswered()
+  }
+}
+
+fn resident(id: Id) -> Size {
+  match Processes.resident(id) {
     :ok(found) => found
     :failed(cause) => fail cause
     :timed_out | :canceled | :malformed => unanswered()
@@ -69,7 +80,17 @@ pub fn offsets(id: Id, inode: Int) -> List<Size> {
   }
 }
 
-// What these processes have in memory now. Their marks have no part in it.
+// What these processes have in memory, if they're at rest. Their marks have no part in it.
 pub fn total_resident(all: [Member]) -> Size {
   Size(all.sum(member => if member.mirrors_parent { 0 } else { member.resident }))
+}
+
+// The same for running processes, which have just been listed. They were read in turn, so one may
+// have freed its memory before the next took its own. Each is read again and counts with the lesser
+// amount, which it held when the list ended, unless it fell and rose again meanwhile.
+pub fn held_together(all: [Member]) -> Size {
+  if all.size == 1 { return total_resident(all) }
+  Size(all.sum(member => {
+    if member.mirrors_parent { 0 } else { min(member.resident, resident(member.id)) }
+  }))
 }

@@ -29,12 +29,12 @@ pub data Record {
   captures: List<Capture> = [],
 }
 
-fn Record.add_sample(edit self, time: Duration, place: Place, members: [Member]) {
+fn Record.add_sample(edit self, sample: Sample, members: [Member]) {
   // The mark is the highest of any one process so far, and never a sum.
   claim @kernel_mark >= old @kernel_mark and every member in members { member.mark <= @kernel_mark }
   claim @kernel_mark == old @kernel_mark or any member in members { member.mark == @kernel_mark }
 
-  total = processes.total_resident(members)
+  Sample { time, total, place } = sample
   @samples += 1
   @levels.add(total, time - @length)
   @length = time
@@ -77,7 +77,7 @@ pub fn watch(
 
   // The mark is the highest that any one process showed in a sample.
   claim if succeeds { is_highest_sampled(result.kernel_mark) }
-  claim before Record.add_sample(_, _, _, sampled) { processes.members returned sampled }
+  claim before Record.add_sample(_, _, sampled) { processes.members returned sampled }
 
   var record = Record {}, planner = Plan.new(allowance, expected), start = Clock.monotonic()
   var tracker = Tracker.new(file)
@@ -86,11 +86,13 @@ pub fn watch(
     invariant is_highest_sampled(record.kernel_mark)
 
     members = processes.members()
+    total = processes.held_together(members)
     time = Clock.monotonic() - start
     place = tracker.place(time, members)
     record.was_input_seen = tracker.was_seen
-    record.add_sample(time, place, members)
-    planner.add_sample(Sample { time, total: processes.total_resident(members), place })
+    sample = Sample { time, total, place }
+    record.add_sample(sample, members)
+    planner.add_sample(sample)
 
     left = allowance - record.pauses.size
     if left > 0 and planner.decide(left, record.levels) is some(reason) {
@@ -124,12 +126,12 @@ spec fn are_snapshots_taken(captures: [Capture]) -> Bool {
 }
 
 spec fn is_highest_sampled(mark: Int) -> Bool {
-  is_a_mark = any Record.add_sample(_, _, _, members) returned _ {
+  is_a_mark = any Record.add_sample(_, _, members) returned _ {
     any member in members { member.mark == mark }
   }
 
   (mark == 0 or is_a_mark)
-    and every Record.add_sample(_, _, _, members) returned _ {
+    and every Record.add_sample(_, _, members) returned _ {
       every member in members { member.mark <= mark }
     }
 }

@@ -86,19 +86,23 @@ fn member(pid: Int, resident: Size, mark: Size) -> Member {
   Member { id: fakes.id_of(pid), parent: 1, name: "job", resident, mark }
 }
 
+fn Record.add_members(edit self, time: Duration, members: [Member]) {
+  @add_sample(Sample { time, total: processes.total_resident(members) }, members)
+}
+
 test "the marks of two processes aren't added" {
   var record = Record {}
-  record.add_sample(10ms, Place {}, [member(100, 300, 300), member(101, 10, 10)])
-  record.add_sample(20ms, Place {}, [member(100, 10, 300), member(101, 400, 400)])
+  record.add_members(10ms, [member(100, 300, 300), member(101, 10, 10)])
+  record.add_members(20ms, [member(100, 10, 300), member(101, 400, 400)])
   expect record.kernel_mark == 400 and record.mark_owner == "job (101)"
   expect record.curve.points.map(point => point.bytes) == [310, 410]
 }
 
 test "a peak between two samples is put on the curve from the kernel's mark" {
   var record = Record {}
-  record.add_sample(10ms, Place {}, [member(100, 40, 40)])
-  record.add_sample(20ms, Place {}, [member(100, 40, 400)])
-  record.add_sample(30ms, Place {}, [member(100, 40, 400)])
+  record.add_members(10ms, [member(100, 40, 40)])
+  record.add_members(20ms, [member(100, 40, 400)])
+  record.add_members(30ms, [member(100, 40, 400)])
   record.finish(400)
   expect record.curve.points.map(point => point.bytes) == [40, 400, 40]
   record.finish(500)
