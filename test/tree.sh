@@ -51,6 +51,47 @@ block = b"x" * (200 << 20)
 for _ in range(2000): os.waitpid(os.posix_spawn("/bin/true", ["true"], {}), 0)'
 expect_text err '^ 2[01][0-9]\.. MiB │'
 
+# That's so even while another thread changes the memory. This child waits to open a pipe.
+mkfifo gate
+expect_exit 0 "$PROGRAM" --no-history python3 - <<'PYTHON'
+import ctypes, os, subprocess, threading, time
+libc = ctypes.CDLL(None)
+block = b"x" * (200 << 20)
+actions = ctypes.create_string_buffer(256)
+libc.posix_spawn_file_actions_init(actions)
+libc.posix_spawn_file_actions_addopen(actions, 0, b"gate", os.O_RDONLY, 0)
+words = (ctypes.c_char_p * 2)(b"true", None)
+
+def spawn():
+    libc.posix_spawnp(ctypes.byref(ctypes.c_int()), b"true", actions, None, words, None)
+    for _ in range(500): subprocess.run(["true"])
+
+def churn():
+    libc.malloc.restype = ctypes.c_void_p
+    while True:
+        spare = ctypes.c_void_p(libc.malloc(40 << 20))
+        libc.memset(spare, 1, 40 << 20)
+        libc.free(spare)
+
+threading.Thread(target=spawn).start()
+threading.Thread(target=churn, daemon=True).start()
+time.sleep(1)
+os.close(os.open("gate", os.O_WRONLY))
+PYTHON
+expect_text err '^ 2[3-6][0-9]\.. MiB │'
+expect_text err 'Highest capture \(H\): 2[0-6][0-9]\.. MiB'
+
+# A child of fork has memory of its own, even if it does just what its parent does.
+expect_exit 0 "$PROGRAM" --no-history python3 - <<'PYTHON'
+import os, time
+if os.fork(): os._exit(os.wait()[1])
+os.fork()
+block = b"x" * (100 << 20)
+time.sleep(3)
+PYTHON
+expect_text err 'usual level was 2[0-4][0-9]\.. MiB|Typical capture \(T\): 2[0-4][0-9]\.. MiB'
+expect_text err '^ 2[0-4][0-9]\.. MiB │'
+
 # A process that another thread started is paused and counted. It gets SIGCONT after each pause.
 cat > paused_hold <<'PYTHON'
 import signal, time
