@@ -3,7 +3,12 @@ import ./fakes { mib }
 
 const own_pid = 50
 
-data FakeThread { state: Char = 'S', children: List<Int> = [] }
+data FakeThread {
+  state: Char = 'S',
+  children: List<Int> = [],
+  has_own_program: Bool = true,
+  cpu_ticks: Int = 0,
+}
 
 // Writes a process's files in /proc. Its first thread is the main one, and its pid is its start
 // time too.
@@ -11,7 +16,9 @@ fn add_process(pid: Int, parent: Int, resident: Int, all: [FakeThread]) {
   for at, thread in all {
     id = pid + 1000 * at
     folder = "/proc/{pid}/task/{id}"
-    stat = "{id} (job) {thread.state} {parent} 9 9 0 -1 0 0 0 0 0 0 0 0 0 20 0 1 0 {pid} 0 0\n"
+    flags = if thread.has_own_program { 0x400000 } else { 0x400040 }
+    stat = "{id} (job) {thread.state} {parent} 9 9 0 -1 {flags} 0 0 0 0 0 {thread.cpu_ticks} 0 0"
+      + " 20 0 1 0 {pid} 0 0\n"
     Fs.write_file("{folder}/stat", stat)
     Fs.write_file("{folder}/children", thread.children.map(child => "{child} ").join(""))
 
@@ -112,4 +119,46 @@ test "only a child whose totals are its parent's may be borrowing its memory" {
 test "a second reading of a process gives what's resident, or 0 if it has gone" {
   add_process(100, own_pid, mib, [FakeThread { state: 'Z' }, FakeThread {}])
   expect read_resident(100) == mib and read_resident(101) == 0
+}
+
+// A child's state and CPU time, and the state of the thread that started it, as Linux shows them.
+table Stage     | is_borrowing: Bool | state: Char | cpu_ticks: Int | starter_state: Char {
+  vfork_begins  | true               | 'R'         | 0              | 'R'
+  vfork_runs    | true               | 'R'         | 0              | 'D'
+  vfork_is_slow | true               | 'R'         | 9              | 'D'
+  vfork_waits   | true               | 'S'         | 0              | 'D'
+  vfork_paused  | true               | 'T'         | 0              | 'D'
+  vfork_traced  | true               | 't'         | 0              | 't'
+  vfork_ends    | true               | 'D'         | 0              | 'S'
+  fork_works    | false              | 'R'         | 9              | 'R'
+  fork_waits    | false              | 'S'         | 0              | 'S'
+  fork_paused   | false              | 'T'         | 0              | 'T'
+}
+
+// Whether the only child of a process of 100 MiB is taken to borrow that memory.
+fn is_taken_to_borrow(parent: [FakeThread], child: FakeThread, resident: Int) -> Bool {
+  add_process(own_pid, 1, mib, [FakeThread { children: [100] }])
+  add_process(100, own_pid, 100 * mib, parent)
+  add_process(101, 100, resident, [child])
+  [first, second] = walk(own_pid, []) else panic("both are listed")
+  expect not first.mirrors_parent
+  second.mirrors_parent
+}
+
+test "memory is borrowed from vfork until exec and at no other time, whatever the totals" (
+  other_reading: u8,
+) {
+  stage = each(Stage.all)
+  has_own_program = each(false, true)
+  child = FakeThread { state: stage.state, cpu_ticks: stage.cpu_ticks, has_own_program }
+
+  // Any thread may have started it, whatever the others are doing.
+  var parent = List.filled(each(0, 1), FakeThread { state: each('R', 'D', 'Z') })
+  parent.push(FakeThread { state: stage.starter_state, children: [101] })
+
+  // Borrowed memory may have changed between two readings, unless the parent is seen to hold still.
+  may_differ = has_own_program or stage.starter_state != 'D'
+  resident = if may_differ { each(100, Int(other_reading)) } else { 100 }
+  expect is_taken_to_borrow(parent, child, resident * mib)
+    == (stage.is_borrowing and not has_own_program)
 }
