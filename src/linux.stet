@@ -21,7 +21,7 @@ pub fn Linux.new() -> Linux {
   _ = io.read("/proc/{own_pid}/task/{own_pid}/children")
   guardian = Guardian.start()
   var outsiders = List<Id>()
-  for pid in children(own_pid, threads(own_pid)) {
+  for Child { pid, .. } in children(own_pid, threads(own_pid)) {
     if read_stat(pid, pid) is some(stat) { outsiders.push(Id { pid, start_time: stat.start_time }) }
   }
 
@@ -93,8 +93,11 @@ pub Linux is Processes {
   }
 }
 
+// `starter` is the thread of its parent that lists it.
+data Child { pid: Int, starter: Int }
+
 // A process that has yet to be visited, with the memory of the one that listed it.
-data Pending { pid: Int, parent_totals: procfs.Totals? }
+data Pending { child: Child, parent_totals: procfs.Totals? }
 
 // Orphans are adopted by this program (see src/command), so the walk finds them too.
 fn walk(own_pid: Int, outsiders: [Id]) -> List<Member> {
@@ -104,11 +107,11 @@ fn walk(own_pid: Int, outsiders: [Id]) -> List<Member> {
   }
 
   var found = List<Member>(), visited = Set<Int>(), queue = Deque<Pending>()
-  for pid in children(own_pid, threads(own_pid)) {
-    queue.push_back(Pending { pid, parent_totals: none })
+  for child in children(own_pid, threads(own_pid)) {
+    queue.push_back(Pending { child, parent_totals: none })
   }
 
-  while queue.pop_front() is some(Pending { pid, parent_totals }) {
+  while queue.pop_front() is some(Pending { child: Child { pid, starter }, parent_totals }) {
     // A process is listed twice if it gets a new parent during the walk.
     if not visited.add(pid) { continue }
     stat = read_stat(pid, pid) else continue
@@ -118,37 +121,51 @@ fn walk(own_pid: Int, outsiders: [Id]) -> List<Member> {
     thread_ids = threads(pid)
     totals = read_totals(pid, thread_ids)
     for child in children(pid, thread_ids) {
-      queue.push_back(Pending { pid: child, parent_totals: totals })
+      queue.push_back(Pending { child, parent_totals: totals })
     }
 
-    var own = totals else continue, mirrors_parent = false
-    if parent_totals is some(earlier) and is_near(earlier, own, own.resident / 10) {
-      // The parent may have been read before its vfork. If the child is still like it after both
-      // are read again, then the parent was read during it.
-      parent_now = read_totals(stat.parent, [stat.parent])
-      own = read_totals(pid, thread_ids) else continue
-      mirrors_parent =
-        parent_now is some(now) and now.mapped == own.mapped and is_near(now, own, vfork_drift)
-    }
-
+    own = totals else continue
     found.push(Member {
       id,
       parent: stat.parent,
       name: stat.name,
       resident: own.resident,
       mark: own.mark,
-      mirrors_parent,
+      mirrors_parent: parent_totals is some(earlier)
+        and seems_to_borrow(stat, own, starter, earlier),
     })
   }
 
   found
 }
 
-// How much a child of vfork may touch between two readings.
-const vfork_drift = 64 << 10
+// Whether a child seems to be using its parent's very memory, as it does from vfork until exec.
+// `earlier` is the parent's totals from before `own` was read.
+fn seems_to_borrow(
+  child: procfs.Stat,
+  own: procfs.Totals,
+  starter: Int,
+  earlier: procfs.Totals,
+) -> Bool {
+  if child.has_own_program { return false }
 
-fn is_near(first: procfs.Totals, second: procfs.Totals, bytes: Int) -> Bool {
-  (first.resident - second.resident).abs() <= bytes
+  // The starter is blocked during a vfork, but not at its very start and end. A child of fork that
+  // has hardly run has next to nothing of its own either.
+  if child.is_starting { return true }
+  if read_stat(child.parent, starter)?.activity != :blocked { return false }
+
+  // It may be blocked for a disk instead.
+  later = read_totals(child.parent, [starter]) else return false
+  may_be_same_memory(earlier, own, later)
+}
+
+// Compares a child's totals with its parent's from just before and just after.
+fn may_be_same_memory(earlier: procfs.Totals, own: procfs.Totals, later: procfs.Totals) -> Bool {
+  if earlier == later { return processes.are_alike(own.resident, later.resident) }
+
+  // Another thread is changing the memory, and only its mark moves steadily enough to compare.
+  slack = later.mark / 10
+  earlier.mark - slack <= own.mark <= later.mark + slack
 }
 
 // The main thread may have ended before the others, and then only they show the memory.
@@ -214,7 +231,7 @@ fn read_stat(pid: Int, thread: Int) -> procfs.Stat? {
 
 fn threads(pid: Int) -> List<Int> { numbered_entries("/proc/{pid}/task") }
 
-fn children(pid: Int, thread_ids: [Int]) -> List<Int> {
+fn children(pid: Int, thread_ids: [Int]) -> List<Child> {
   claim if succeeds {
     every thread in thread_ids { read_children(pid, thread) called }
   }
@@ -225,13 +242,14 @@ fn children(pid: Int, thread_ids: [Int]) -> List<Int> {
     }
   }
 
-  var pids = List<Int>()
-  for thread in thread_ids { pids.append(read_children(pid, thread)) }
-  pids
+  var found = List<Child>()
+  for thread in thread_ids { found.append(read_children(pid, thread)) }
+  found
 }
 
-fn read_children(pid: Int, thread: Int) -> List<Int> {
-  read_if_there("/proc/{pid}/task/{thread}/children").words().filter_map(word => word.to_int())
+fn read_children(pid: Int, thread: Int) -> List<Child> {
+  listed = read_if_there("/proc/{pid}/task/{thread}/children")
+  listed.words().filter_map(word => Child { pid: try word.to_int(), starter: thread })
 }
 
 fn numbered_entries(folder: Path) -> List<Int> {

@@ -108,11 +108,11 @@ test "a process lives as long as any of its threads" {
   expect read_smaps(102) == "regions of 102".bytes
 }
 
-test "only a child whose totals are its parent's may be borrowing its memory" {
+test "only a child whose totals are its blocked parent's may be borrowing its memory" {
   add_process(own_pid, 1, mib, [FakeThread { children: [100] }])
-  add_process(100, own_pid, 100 * mib, [FakeThread { children: [101, 102] }])
-  add_process(101, 100, 100 * mib, [FakeThread {}])
-  add_process(102, 100, 99 * mib, [FakeThread {}])
+  add_process(100, own_pid, 100 * mib, [FakeThread { state: 'D', children: [101, 102] }])
+  add_process(101, 100, 100 * mib, [FakeThread { has_own_program: false }])
+  add_process(102, 100, 99 * mib, [FakeThread { has_own_program: false }])
   expect walk(own_pid, []).map(member => member.mirrors_parent) == [false, true, false]
 }
 
@@ -161,4 +161,31 @@ test "memory is borrowed from vfork until exec and at no other time, whatever th
   resident = if may_differ { each(100, Int(other_reading)) } else { 100 }
   expect is_taken_to_borrow(parent, child, resident * mib)
     == (stage.is_borrowing and not has_own_program)
+}
+
+fn reading(resident: Int, mark: Int) -> procfs.Totals {
+  procfs.Totals {
+    mapped: Size(4 * resident * mib),
+    resident: Size(resident * mib),
+    mark: Size(mark * mib),
+  }
+}
+
+test "three readings of one memory are recognized, however it changed" (levels: (u8, u8, u8)) {
+  (first, second, third) = (Int(levels.0), Int(levels.1), Int(levels.2))
+  earlier = reading(first, first)
+  own = reading(second, max(first, second))
+  later = reading(third, max(max(first, second), third))
+
+  // A fall that's exactly undone can't be told from a parent that held still.
+  is_undone = first == third and second < first
+  expect may_be_same_memory(earlier, own, later) == not is_undone
+}
+
+expect not may_be_same_memory(reading(100, 100), reading(200, 200), reading(101, 101))
+expect not may_be_same_memory(reading(100, 100), reading(50, 50), reading(101, 101))
+
+test "a block may be unmapped and mapped again between two readings of the parent" {
+  steady = reading(100, 140)
+  expect may_be_same_memory(steady, procfs.Totals { ..steady, mapped: 360 << 20 }, steady)
 }

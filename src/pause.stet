@@ -177,7 +177,7 @@ fn are_same(first: [Member], second: [Member]) -> Bool {
 fn borrows_memory(child: Member, members: [Member]) -> Bool {
   if not child.mirrors_parent { return false }
   parent = members.first_where(member => member.id.pid == child.parent) else return false
-  processes.activity(parent.id) == :blocked
+  processes.are_alike(child.resident, parent.resident) and processes.activity(parent.id) == :blocked
 }
 
 fn parse_all(dumps: [Dump]) -> Snapshot {

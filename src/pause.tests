@@ -63,6 +63,12 @@ test "memory that a vfork child borrows is counted once" {
   with Processes = take fake { expect take_snapshot().snapshot?.resident() == mib }
 }
 
+test "a child whose total isn't its parent's is counted, even if the parent is blocked" {
+  var fake = family([(:blocked, 0)])
+  fake.all.push(FakeProcess { pid: 101, parent: 100, resident: 2 * mib, mirrors_parent: true })
+  with Processes = take fake { expect take_snapshot().snapshot?.resident() == 3 * mib }
+}
+
 test "a forked child is counted, however much it looks like its parent" {
   var fake = family([(:ordinary, 0)])
   fake.all.push(FakeProcess { pid: 101, parent: 100, resident: mib, mirrors_parent: true })

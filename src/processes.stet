@@ -12,9 +12,12 @@ pub data Member {
   resident: Size,
   // The kernel's high-water mark for this one process.
   mark: Size,
-  // True if its memory looks just like its parent's. Between vfork and exec it's the very same.
+  // True if it seems to have only its parent's memory. Between vfork and exec it's the very same.
   mirrors_parent: Bool = false,
 }
+
+// Whether two readings may be of the same memory, which a child of vfork touched in between.
+pub fn are_alike(first: Size, second: Size) -> Bool { (first - second).abs() <= 64 << 10 }
 
 pub port Processes {
   // Lists the command and all its living descendants, each after its parent.

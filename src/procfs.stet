@@ -11,7 +11,14 @@ pub data Stat {
   parent: Int,
   start_time: Int,
   is_in_foreground: Bool,
+  // False from fork or vfork until exec.
+  has_own_program: Bool,
+  // True if it has had less than a tick of CPU time, and is neither asleep nor stopped by a signal.
+  is_starting: Bool,
 }
+
+// The kernel's PF_FORKNOEXEC.
+const forked_without_exec = 0x40
 
 table activity_of(state: u8) -> Activity {
   'Z' or 'X' => :ended
@@ -26,13 +33,17 @@ pub fn parse_stat(stat: [u8]) -> Stat? {
   (_, after_pid) = stat.cut('(')
   (name, after_name) = (try after_pid).cut_last(')')
   fields = (try after_name).words().list()
-  [state, parent, group, _, _, foreground_group, ..] = fields else return none
+  [state, parent, group, _, _, foreground_group, flags, _, _, _, _, user_time, system_time, ..] =
+    fields else return none
+  letter = try state.first()
   Stat {
     name: name.utf8_lossy(),
-    activity: activity_of(try state.first()),
+    activity: activity_of(letter),
     parent: try parent.to_int(),
     start_time: try (try fields.get(19)).to_int(),
     is_in_foreground: group == foreground_group,
+    has_own_program: (try flags.to_int()) & forked_without_exec == 0,
+    is_starting: letter is 'R' | 'D' | 't' and user_time == "0".bytes and system_time == "0".bytes,
   }
 }
 

@@ -2,8 +2,15 @@ const stat_tail = "1423 34816 77 4194304 94 0 0 0 0 0 0 0 20 0 1 0 5150 3133440 
 
 test "a stat line is read, whatever the process calls itself" {
   name = each("cat", "a) T 1 (b", "", "two\nlines")
-  expect parse_stat("80 ({name}) S 77 77 {stat_tail}")
-    == Stat { name, activity: :running, parent: 77, start_time: 5150, is_in_foreground: true }
+  expect parse_stat("80 ({name}) S 77 77 {stat_tail}") == Stat {
+    name,
+    activity: :running,
+    parent: 77,
+    start_time: 5150,
+    is_in_foreground: true,
+    has_own_program: true,
+    is_starting: false,
+  }
 }
 
 test "a stopped job in the background" {

@@ -53,10 +53,11 @@ expect_text err '^ 2[01][0-9]\.. MiB │'
 
 # That's so even while another thread changes the memory. This child waits to open a pipe.
 mkfifo gate
-expect_exit 0 "$PROGRAM" --no-history python3 - <<'PYTHON'
+expect_exit 0 "$PROGRAM" --no-history --pauses 30 python3 - <<'PYTHON'
 import ctypes, os, subprocess, threading, time
 libc = ctypes.CDLL(None)
 block = b"x" * (200 << 20)
+time.sleep(0.3)
 actions = ctypes.create_string_buffer(256)
 libc.posix_spawn_file_actions_init(actions)
 libc.posix_spawn_file_actions_addopen(actions, 0, b"gate", os.O_RDONLY, 0)
