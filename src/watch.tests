@@ -109,3 +109,11 @@ test "a peak between two samples is put on the curve from the kernel's mark" {
   expect record.kernel_mark == 500 and record.curve.points.last()?.bytes == 500
   expect record.mark_owner is none
 }
+
+test "a final mark that's a little above the sampled one isn't drawn as a second peak" {
+  var record = Record {}
+  record.add_members(10ms, [member(100, 3, 3), member(101, 298, 298)])
+  record.add_members(20ms, [member(100, 3, 3)])
+  record.finish(300)
+  expect record.kernel_mark == 300 and record.curve.points.last()?.bytes == 3
+}
