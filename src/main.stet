@@ -120,6 +120,11 @@ fn observe(
     }
   }
 
+  // The curve is what the watch saw. What's learned afterwards has no time to be drawn at.
+  claim if succeeds {
+    any watch.watch(_, _, _, _) returned watched { identical(result.0.curve, watched.curve) }
+  }
+
   machine = Linux.new()
   var running = command.start(options.program.setting(), options.arguments.texts())
   var record = with Processes = machine {
