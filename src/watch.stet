@@ -41,24 +41,21 @@ fn Record.add_sample(edit self, sample: Sample, members: [Member]) {
   @last_place = place
   @curve.add(Point { time, bytes: total, place })
   if members.max_by(member => member.mark) is some(holder) and holder.mark > @kernel_mark {
-    @raise_mark(holder.mark)
+    @kernel_mark = holder.mark
     @mark_owner = "{holder.name} ({holder.id.pid})"
+
+    // A mark that has risen shows a peak since the last sample, even if it's already over.
+    @curve.add(Point { time, bytes: holder.mark, place })
   }
 }
 
-// A mark that has risen shows a peak since the last sample, even if it's already over.
-fn Record.raise_mark(edit self, mark: Size) {
-  @kernel_mark = mark
-  @curve.add(Point { time: @length, bytes: mark, place: @last_place })
-}
-
-// Takes in the mark that the kernel gives when the command has ended, which doesn't say whose it
-// is.
+// Takes in the mark that the kernel gives when the command has ended. That doesn't say whose it is
+// or when it was reached, so it isn't put on the curve.
 pub fn Record.finish(edit self, mark: Size) {
   claim @kernel_mark == max(old @kernel_mark, mark)
 
   if mark > @kernel_mark + @kernel_mark / 20 { @mark_owner = none }
-  if mark > @kernel_mark { @raise_mark(mark) }
+  @kernel_mark = max(@kernel_mark, mark)
 }
 
 // `wait` waits for about the given time, and returns whether the command is still running.

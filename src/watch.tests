@@ -106,7 +106,7 @@ test "a peak between two samples is put on the curve from the kernel's mark" {
   record.finish(400)
   expect record.curve.points.map(point => point.bytes) == [40, 400, 40]
   record.finish(500)
-  expect record.kernel_mark == 500 and record.curve.points.last()?.bytes == 500
+  expect record.kernel_mark == 500 and record.curve.points.last()?.bytes == 40
   expect record.mark_owner is none
 }
 
