@@ -86,3 +86,15 @@ for key in (b"\x03", b"\x1c"):
     os.write(terminal, key)
     assert os.waitstatus_to_exitcode(os.waitpid(pid, 0)[1]) == 1
 PYTHON
+
+# Ctrl-C ends a command that has left the terminal's foreground, as timeout does.
+python3 - <<'PYTHON'
+import os, pty, signal
+pid, terminal = pty.fork()
+if pid == 0:
+    os.execv(os.environ["PROGRAM"], ["peak", "timeout", "5", "sh", "-c", "echo ready; exec sleep 9"])
+assert b"ready" in os.read(terminal, 100)
+os.write(terminal, b"\x03")
+code = os.waitstatus_to_exitcode(os.waitpid(pid, 0)[1])
+assert code in (-signal.SIGINT, 128 + signal.SIGINT), f"exit code {code} after Ctrl-C"
+PYTHON
