@@ -66,25 +66,38 @@ for request in requests:
     assert status_after(request, "signal.SIG_DFL") == expected, request.name
 PYTHON
 
-# Ctrl-C or Ctrl-\ at a terminal reaches the command once, and not again through this program.
+# Ctrl-C or Ctrl-\ at a terminal reaches the command exactly once, wherever it has moved itself.
 python3 - <<'PYTHON'
 import os, pty
 counter = """
-import signal, sys, time
+import fcntl, os, signal, sys, termios, time
 seen = []
 for key in (signal.SIGINT, signal.SIGQUIT): signal.signal(key, lambda *_: seen.append(1))
+signal.signal(signal.SIGTTOU, signal.SIG_IGN)
+signal.signal(signal.SIGHUP, signal.SIG_IGN)
+exec(sys.argv[1])
 print('ready', flush=True)
-while not seen: time.sleep(0.01)
+deadline = time.monotonic() + 10
+while not seen and time.monotonic() < deadline: time.sleep(0.01)
 time.sleep(0.3)
 sys.exit(len(seen))
 """
-for key in (b"\x03", b"\x1c"):
-    pid, terminal = pty.fork()
-    if pid == 0:
-        os.execv(os.environ["PROGRAM"], ["peak", "python3", "-c", counter])
-    assert b"ready" in os.read(terminal, 100)
-    os.write(terminal, key)
-    assert os.waitstatus_to_exitcode(os.waitpid(pid, 0)[1]) == 1
+moves = {
+    "nowhere": "",
+    "to the background": "os.setpgrp()",
+    "to a new foreground": "os.setpgrp(); os.tcsetpgrp(0, os.getpid())",
+    "to a new session": "os.setsid()",
+    "to another terminal": "os.setsid(); fcntl.ioctl(os.openpty()[1], termios.TIOCSCTTY, 0)",
+}
+for where, move in moves.items():
+    for key in (b"\x03", b"\x1c"):
+        pid, terminal = pty.fork()
+        if pid == 0:
+            os.execv(os.environ["PROGRAM"], ["peak", "python3", "-c", counter, move])
+        assert b"ready" in os.read(terminal, 100)
+        os.write(terminal, key)
+        times = os.waitstatus_to_exitcode(os.waitpid(pid, 0)[1])
+        assert times == 1, f"a command that moved {where} got {key} {times} times"
 PYTHON
 
 # Ctrl-C ends a command that has left the terminal's foreground, as timeout does.
