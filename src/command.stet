@@ -74,7 +74,7 @@ pub fn Running.wait(edit self, signals: sockets.SignalQueue, time: Duration) -> 
   // A request to stop that's caught is passed on, unless the command has it already.
   claim after sockets.SignalQueue.next(_, _) returned some(signal) {
     signal == :chld
-      or came_from_keyboard(signal) returned true
+      or has_from_keyboard(signal, _) returned true
       or Exec.signal(old @child, signal, false) called
   }
 
@@ -86,7 +86,9 @@ pub fn Running.wait(edit self, signals: sockets.SignalQueue, time: Duration) -> 
     none => {}
     some(:chld) => @reap_orphans()
     // Sending only fails if the command has ended or become another user's.
-    some(signal) => if not came_from_keyboard(signal) { _ = Exec.signal(@child, signal, false) }
+    some(signal) => if not has_from_keyboard(signal, Exec.pid(@child)) {
+      _ = Exec.signal(@child, signal, false)
+    }
   }
 
   not Exec.has_ended(@child)
@@ -107,11 +109,17 @@ fn Running.reap_orphans(edit self) {
 }
 
 // A terminal sends Ctrl-C and Ctrl-\ to its whole foreground group, so the command has them
-// already.
-fn came_from_keyboard(signal: SignalKind) -> Bool {
+// already, unless it has left this program's group, as timeout does.
+fn has_from_keyboard(signal: SignalKind, command_pid: Int) -> Bool {
+  claim if result { signal is :int | :quit }
+
   if signal is not :int | :quit { return false }
-  stat = io.read("/proc/{Process.pid()}/stat") catch _ { return false }
-  procfs.parse_stat(stat) is some(own) and own.is_in_foreground
+  (some(own), some(command)) = (read_stat(Process.pid()), read_stat(command_pid)) else return false
+  own.is_in_foreground and command.group == own.group
+}
+
+fn read_stat(pid: Int) -> procfs.Stat? {
+  procfs.parse_stat(io.read("/proc/{pid}/stat") catch _ { return none })
 }
 
 // Call this once `wait` has returned false.

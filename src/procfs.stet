@@ -9,6 +9,7 @@ pub data Stat {
   name: Text,
   activity: Activity,
   parent: Int,
+  group: Int,
   start_time: Int,
   is_in_foreground: Bool,
   // False from fork or vfork until exec.
@@ -40,6 +41,7 @@ pub fn parse_stat(stat: [u8]) -> Stat? {
     name: name.utf8_lossy(),
     activity: activity_of(letter),
     parent: try parent.to_int(),
+    group: try group.to_int(),
     start_time: try (try fields.get(19)).to_int(),
     is_in_foreground: group == foreground_group,
     has_own_program: (try flags.to_int()) & forked_without_exec == 0,

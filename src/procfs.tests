@@ -6,6 +6,7 @@ test "a stat line is read, whatever the process calls itself" {
     name,
     activity: :running,
     parent: 77,
+    group: 77,
     start_time: 5150,
     is_in_foreground: true,
     has_own_program: true,
