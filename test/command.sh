@@ -66,6 +66,10 @@ for request in requests:
     assert status_after(request, "signal.SIG_DFL") == expected, request.name
 PYTHON
 
+# A signal to the whole job that the command withstands, as dd does SIGUSR1, doesn't end the watch.
+expect_exit 3 setsid --wait "$PROGRAM" sh -c 'trap "" USR1; kill -USR1 0; sleep 0.3; exit 3'
+expect_text err 'exited with 3'
+
 # Ctrl-C or Ctrl-\ at a terminal reaches the command exactly once, wherever it has moved itself.
 python3 - <<'PYTHON'
 import os, pty
