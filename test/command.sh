@@ -33,11 +33,15 @@ wait $! || code=$?
 [ "$code" = 9 ] || fail "exit code $code after SIGTERM"
 expect_text err 'high-water mark'
 
-# So is each of the others. With no terminal, none of them has reached the command already.
+# So is every other signal that would end a program, apart from SIGKILL and those for its own faults
+# and limits. With no terminal, none of them has reached the command already.
 python3 - <<'PYTHON'
 import os, resource, signal, subprocess
 
-requests = [signal.SIGINT, signal.SIGTERM, signal.SIGHUP, signal.SIGQUIT]
+harmless = "CHLD CONT STOP TSTP TTIN TTOU URG WINCH"
+own = "KILL ABRT BUS FPE ILL PIPE SEGV STKFLT SYS TRAP XCPU XFSZ"
+left_out = {getattr(signal, "SIG" + name) for name in f"{harmless} {own}".split()}
+requests = sorted(int(each) for each in signal.valid_signals() - left_out)
 
 def as_from_a_shell():
     resource.setrlimit(resource.RLIMIT_CORE, (0, 0))
@@ -46,7 +50,7 @@ def as_from_a_shell():
 def status_after(request, handler):
     work = f"""
 import os, signal, time
-for request in {[int(each) for each in requests]}: signal.signal(request, {handler})
+for request in {requests}: signal.signal(request, {handler})
 print('ready', flush=True)
 time.sleep(20)
 """
@@ -55,15 +59,15 @@ time.sleep(20)
         preexec_fn=as_from_a_shell, stdout=subprocess.PIPE, stderr=subprocess.PIPE)
     assert peak.stdout.readline() == b"ready\n"
     peak.send_signal(request)
-    assert b"high-water mark" in peak.communicate()[1], f"no report after {request.name}"
+    assert b"high-water mark" in peak.communicate()[1], f"no report after signal {request}"
     return peak.returncode
 
 for request in requests:
-    assert status_after(request, "lambda got, _: os._exit(40 + got)") == 40 + request, request.name
+    assert status_after(request, "lambda got, _: os._exit(40 + got)") == 40 + request, request
 
     # After SIGINT the program ends by that signal too, so that a shell leaves its loop.
     expected = -request if request == signal.SIGINT else 128 + request
-    assert status_after(request, "signal.SIG_DFL") == expected, request.name
+    assert status_after(request, "signal.SIG_DFL") == expected, request
 PYTHON
 
 # A signal to the whole job that the command withstands, as dd does SIGUSR1, doesn't end the watch.
