@@ -6,9 +6,11 @@ import system
 import unix { SignalKind }
 import ./procfs
 
-// SIGCHLD says that a child may have ended. The rest ask a program to stop, and are the command's
-// to answer.
-pub const caught_signals: [SignalKind] = [:chld, :int, :term, :hup, :quit]
+// SIGCHLD says that a child may have ended. The rest would end this program, and are the command's
+// to answer. SIGXCPU is left out because it's about this program's own time.
+pub const caught_signals: List<SignalKind> = SignalKind.all.filter(signal => {
+  signal.can_be_received and signal is not :cont | :tstp | :winch | :xcpu
+})
 
 pub type Ending = exited(u8) | killed(Int)
 
@@ -71,7 +73,7 @@ pub fn start(program: Setting, arguments: [Text]) -> Running {
 
 // Waits for up to `time`, and returns whether the command is still running.
 pub fn Running.wait(edit self, signals: sockets.SignalQueue, time: Duration) -> Bool {
-  // A request to stop that's caught is passed on, unless the command has it already.
+  // A signal that's caught is passed on, unless the command has it already.
   claim after sockets.SignalQueue.next(_, _) returned some(signal) {
     signal == :chld
       or has_from_keyboard(signal, _) returned true
