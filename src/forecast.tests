@@ -60,3 +60,7 @@ test "a command that comes back to a position is still due there" {
   run = run_with(0, [(at(0, 5s), 40), (at(0, 0s), 440)])
   expect predict([run], 0)?.phase(at(0, 0s)) == :due
 }
+
+test "a run with no input isn't scaled up as if its input had been one byte" {
+  expect predict([peak_at_60_percent(0, 440)], 1_000_000) is none
+}
