@@ -27,6 +27,11 @@ pub type Phase = before | due | past
 
 // Goes by the run whose input is nearest in size, and of those the latest. `runs` is oldest first.
 pub fn predict(runs: [EarlierRun], input_size: Size) -> Forecast? {
+  // Positions and sizes only carry over between runs that both have an input, or both have none.
+  claim if result is not none {
+    any earlier in runs { (earlier.input_size == 0) == (input_size == 0) }
+  }
+
   newest_first = runs.reversed()
   run = try newest_first.min_by(earlier => (earlier.input_size - input_size).abs())
   top = run.height()

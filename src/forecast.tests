@@ -64,3 +64,16 @@ test "a command that comes back to a position is still due there" {
 test "a run with no input isn't scaled up as if its input had been one byte" {
   expect predict([peak_at_60_percent(0, 440)], 1_000_000) is none
 }
+
+type Sizes = List<u16> where it.size <= 4
+
+test "runs with an input and runs with none have no bearing on each other" (
+  sizes: Sizes,
+  size: u16,
+) {
+  with_input = sizes.map(each => peak_at_60_percent(Size(Int(each) + 1), Size(Int(each) + 100)))
+  without = [peak_at_60_percent(0, 440)]
+  all = each(with_input + without, without + with_input)
+  expect predict(all, 0) == predict(without, 0)
+  expect predict(all, Size(Int(size) + 1)) == predict(with_input, Size(Int(size) + 1))
+}
