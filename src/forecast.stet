@@ -32,14 +32,14 @@ pub fn predict(runs: [EarlierRun], input_size: Size) -> Forecast? {
     any earlier in runs { (earlier.input_size == 0) == (input_size == 0) }
   }
 
-  newest_first = runs.reversed()
+  newest_first = runs.filter(earlier => (earlier.input_size == 0) == (input_size == 0)).reversed()
   run = try newest_first.min_by(earlier => (earlier.input_size - input_size).abs())
   top = run.height()
   if top == 0 { return none }
 
   // What the peak adds to the usual level is taken to grow with the input, and so is the time.
   is_exact = (run.input_size - input_size).abs() <= input_size / 100
-  scale = if is_exact { 1.0 } else { F64(input_size) / F64(max(run.input_size, 1)) }
+  scale = if is_exact { 1.0 } else { F64(input_size) / F64(run.input_size) }
   base = min(run.usual, top - top / 10)
   height = Size((F64(base) + F64(top - base) * scale).to_int_clamped(0, Size.largest()))
   (from, to) = peak_stretch(run.curve, base, top)
