@@ -32,3 +32,10 @@ echo elevations > other
 expect_exit 3 "$PROGRAM" --history other sh -c 'exit 3'
 expect_text err "earlier runs aren't used"
 expect_text other elevations
+
+# A report doesn't replace the history, and a history doesn't replace an empty input.
+expect_exit 2 "$PROGRAM" --history runs --report runs true
+expect_text runs input_bytes
+: > empty.dem
+expect_exit 2 "$PROGRAM" --history empty.dem --input empty.dem true
+[ ! -s empty.dem ] || fail "the input was overwritten"
