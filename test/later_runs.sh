@@ -39,3 +39,21 @@ expect_text runs input_bytes
 : > empty.dem
 expect_exit 2 "$PROGRAM" --history empty.dem --input empty.dem true
 [ ! -s empty.dem ] || fail "the input was overwritten"
+
+# No two options can name one file, however it's spelled, and whether or not it exists yet.
+cp runs kept
+ln -s runs symbolic
+ln runs hard
+for pair in "--input --report" "--input --history" "--report --history"; do
+  for other in runs ./runs "$PWD/runs" symbolic hard; do
+    expect_exit 2 "$PROGRAM" "${pair% *}" runs "${pair#* }" "$other" touch ran
+    cmp runs kept
+  done
+done
+expect_exit 2 "$PROGRAM" --report new --history ./new touch ran
+[ ! -e ran ] || fail "the command ran despite a mistake in the options"
+
+# A history that can't even be looked for is still only a warning.
+ln -s loop loop
+expect_exit 3 "$PROGRAM" --history loop/runs --input north.dem --report report sh -c 'exit 3'
+expect_text err "earlier runs aren't used"
