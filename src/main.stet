@@ -51,7 +51,12 @@ Options is cli.Cli {
 // As with env and timeout, this code says that the fault wasn't the command's.
 const own_failure: u8 = 125
 
-data ReportIsInput {}
+// Two options name the same file.
+table Overwrite     | message: LogLine {
+  report_on_input   | "--report would overwrite the input"
+  report_on_history | "--report would overwrite the history"
+  history_on_input  | "--history would overwrite the input"
+}
 
 fn run(options: Options) -> command.Ending {
   // The report that's delivered is of what was observed.
@@ -68,7 +73,8 @@ fn run(options: Options) -> command.Ending {
   }
 
   words = List.filled(1, copy options.program.text()) + options.arguments.texts()
-  file = find_input(options)
+  refuse_overwrites(options)
+  file = if options.input is some(named) { InputFile.find(named.path()) } else { none }
   input_size = file?.size else 0
   past = open_history(options, words) catch e {
     io.print_error("peak: earlier runs aren't used: {e}")
@@ -148,11 +154,19 @@ fn open_history(options: Options, words: [Text]) -> Past? {
   Past { runs: history.load(file), file }
 }
 
-fn find_input(options: Options) -> InputFile? {
-  path = (try options.input).path()
-  if options.report is some(out) and io.is_same_file(path, out.path()) { fail ReportIsInput {} }
+fn refuse_overwrites(options: Options) {
+  if are_one_file(options.report, options.input) { fail Overwrite.report_on_input }
+  if are_one_file(options.report, options.history) { fail Overwrite.report_on_history }
+  if are_one_file(options.history, options.input) { fail Overwrite.history_on_input }
+}
 
-  InputFile.find(path)
+// Neither has to exist yet. One that can't be looked up can't be used either, which is reported
+// when it's tried.
+fn are_one_file(first: cli.File?, second: cli.File?) -> Bool {
+  (some(one), some(other)) = (first?.path(), second?.path()) else return false
+  (io.is_same_file(one, other) or (io.is_within(one, other) and io.is_within(other, one))) catch _ {
+    false
+  }
 }
 
 // Standard output is the command's, so the report goes to standard error unless a file is named.
@@ -181,7 +195,7 @@ fn main() -> u8 {
         reason = system.unquoted_line(refusal.reason)
         io.report(refusal.exit_code, "peak: can't run {options.program.text()}: {reason}")
       }
-      ReportIsInput(_) => cli.report(cli.invalid("peak", "--report would overwrite the input"))
+      Overwrite(clash) => cli.report(cli.invalid("peak", clash.message))
       io.Error(cause) => io.report(own_failure, "peak: {cause}")
     }
   }
