@@ -57,3 +57,11 @@ expect_exit 2 "$PROGRAM" --report new --history ./new touch ran
 ln -s loop loop
 expect_exit 3 "$PROGRAM" --history loop/runs --input north.dem --report report sh -c 'exit 3'
 expect_text err "earlier runs aren't used"
+
+# A history goes by the real working folder. A caller that isn't a shell leaves PWD as it was.
+mkdir quarry pit
+(cd quarry && expect_exit 0 env PWD=/ "$PROGRAM" sleep 0.1)
+(cd pit && expect_exit 0 env PWD=/ "$PROGRAM" sleep 0.1)
+expect_text pit/err 'no earlier run'
+(cd quarry && expect_exit 0 "$PROGRAM" sleep 0.1)
+expect_text quarry/err 'Aimed by'
