@@ -79,7 +79,7 @@ pub fn is_worth_keeping(run: EarlierRun, has_succeeded: Bool, expected: Forecast
 pub fn default_file(words: [Text], input_name: Str?) -> Path? {
   folder = try (settings.path("XDG_STATE_HOME/peak") else settings.path("HOME/.local/state/peak"))
   io.make_private_folders(folder)
-  working_folder = Env.get("PWD") else ""
+  working_folder = io.real_path(".")
   "{folder}/{job_key(working_folder, words, input_name)}.json"
 }
 
