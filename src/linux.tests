@@ -2,6 +2,7 @@ import system { FakeDisk }
 import ./fakes { mib }
 
 const own_pid = 50
+const input_inode = 77
 
 data FakeThread {
   state: Char = 'S',
@@ -11,7 +12,7 @@ data FakeThread {
 }
 
 // Writes a process's files in /proc. Its first thread is the main one, and its pid is its start
-// time too.
+// time and its offset in the input too.
 fn add_process(pid: Int, parent: Int, resident: Int, all: [FakeThread]) {
   for at, thread in all {
     id = pid + 1000 * at
@@ -27,6 +28,13 @@ fn add_process(pid: Int, parent: Int, resident: Int, all: [FakeThread]) {
     totals = "VmSize:\t{4 * size} kB\nVmHWM:\t{2 * size} kB\nVmRSS:\t{size} kB\n"
     Fs.write_file("{folder}/status", if thread.state == 'Z' { "Name:\tjob\n" } else { totals })
     Fs.write_file("{folder}/smaps", if thread.state == 'Z' { "" } else { "regions of {pid}" })
+
+    // Nor has it any descriptors. The process's own folder shows the main thread's.
+    if thread.state != 'Z' {
+      fdinfo = "pos:\t{pid}\nflags:\t0100000\nino:\t{input_inode}\n"
+      Fs.write_file("{folder}/fdinfo/3", fdinfo)
+      if at == 0 { Fs.write_file("/proc/{pid}/fdinfo/3", fdinfo) }
+    }
   }
 }
 
@@ -106,6 +114,7 @@ test "a process lives as long as any of its threads" {
   add_process(102, own_pid, mib, [ended, FakeThread {}])
   expect walked_pids([]) == [102]
   expect read_smaps(102) == "regions of 102".bytes
+  expect read_offsets(102, input_inode) == [102]
 }
 
 test "only a child whose totals are its blocked parent's may be borrowing its memory" {
