@@ -125,9 +125,19 @@ test "only a child whose totals are its blocked parent's may be borrowing its me
   expect walk(own_pid, []).map(member => member.mirrors_parent) == [false, true, false]
 }
 
-test "a second reading of a process gives what's resident, or 0 if it has gone" {
-  add_process(100, own_pid, mib, [FakeThread { state: 'Z' }, FakeThread {}])
-  expect read_resident(100) == mib and read_resident(101) == 0
+test "a process that has gone has nothing resident, and no input open" {
+  expect read_resident(100) == 0 and read_offsets(100, input_inode).is_empty()
+}
+
+test "all that's read of a process is the same, whichever of its threads are left" {
+  states = [each('S', 'Z'), each('S', 'Z'), each('S', 'Z')]
+  if not states.has('S') { return }
+  add_process(own_pid, 1, mib, [FakeThread { children: [100] }])
+  add_process(100, own_pid, mib, states.map(state => FakeThread { state }))
+  expect walk(own_pid, []).map(member => member.resident) == [1 << 20]
+  expect read_resident(100) == mib
+  expect read_smaps(100) == "regions of 100".bytes
+  expect read_offsets(100, input_inode) == [100]
 }
 
 // A child's state and CPU time, and the state of the thread that started it, as Linux shows them.
