@@ -193,9 +193,16 @@ fn read_smaps(pid: Int) -> List<u8> {
 }
 
 fn read_offsets(pid: Int, inode: Int) -> List<Size> {
-  numbered_entries("/proc/{pid}/fdinfo").filter_map(descriptor => {
-    procfs.read_offset(read_if_there("/proc/{pid}/fdinfo/{descriptor}"), inode)
-  })
+  for thread in threads(pid) {
+    folder: Path = "/proc/{pid}/task/{thread}/fdinfo"
+    descriptors = numbered_entries(folder)
+    if descriptors.is_empty() { continue }
+    return descriptors.filter_map(descriptor => {
+      procfs.read_offset(read_if_there("{folder}/{descriptor}"), inode)
+    })
+  }
+
+  []
 }
 
 fn busiest_activity(pid: Int) -> procfs.Activity {

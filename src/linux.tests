@@ -29,11 +29,9 @@ fn add_process(pid: Int, parent: Int, resident: Int, all: [FakeThread]) {
     Fs.write_file("{folder}/status", if thread.state == 'Z' { "Name:\tjob\n" } else { totals })
     Fs.write_file("{folder}/smaps", if thread.state == 'Z' { "" } else { "regions of {pid}" })
 
-    // Nor has it any descriptors. The process's own folder shows the main thread's.
+    // Nor has it any descriptors.
     if thread.state != 'Z' {
-      fdinfo = "pos:\t{pid}\nflags:\t0100000\nino:\t{input_inode}\n"
-      Fs.write_file("{folder}/fdinfo/3", fdinfo)
-      if at == 0 { Fs.write_file("/proc/{pid}/fdinfo/3", fdinfo) }
+      Fs.write_file("{folder}/fdinfo/3", "pos:\t{pid}\nflags:\t0100000\nino:\t{input_inode}\n")
     }
   }
 }
