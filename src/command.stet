@@ -80,6 +80,9 @@ pub fn Running.wait(edit self, signals: sockets.SignalQueue, time: Duration) -> 
       or Exec.signal(old @child, signal, false) called
   }
 
+  // It's sent no other, so it can't be paused from here.
+  claim before Exec.signal(_, sent, _) { sockets.SignalQueue.next(_, _) returned some(sent) }
+
   // The mark of an orphan that's reaped meanwhile is kept until the end.
   claim @orphans_mark >= old @orphans_mark and covers_marks_given(@orphans_mark)
   claim @orphans_mark == old @orphans_mark or is_mark_given(@orphans_mark)

@@ -40,6 +40,10 @@ fn Guardian.send(self, line: Str) {
 
 // The guardian's own work.
 pub fn serve() {
+  // It only ever resumes, so it can't add a pause to those that are counted.
+  claim before ProcessControl.signal_exact(_, _, signal) { signal == :cont }
+  claim never uses ProcessControl except [ProcessControl.signal_exact]
+
   var held = List<Id>()
 
   // However the input ends, what's still held has to be resumed.

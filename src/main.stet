@@ -1,5 +1,6 @@
 // peak [OPTION...] COMMAND [ARG...]
 import cli
+import exec
 import io
 import sockets
 import system
@@ -25,6 +26,7 @@ claim never uses pause.take_snapshot except [watch.watch]
 claim never uses Processes.stop except [pause.take_snapshot]
 claim never uses Processes.resume except [pause.take_snapshot]
 claim never uses ProcessControl except [Processes.stop, Processes.resume, guardian.serve]
+claim never uses Exec.signal except [command.Running.wait]
 
 // Runs a command, and shows what its memory consisted of at its peak.
 data Options {
