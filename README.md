@@ -68,18 +68,19 @@ The proofs cover runs in which `peak` doesn't panic, and take the kernel's answe
 - Checked at every pause: all the processes were at rest before and after the reading, and none came or went. Otherwise the reading is dropped, and the report says so. It's proved that no capture skips this check. A process that can't be stopped, such as another user's, is excused from resting, and one that was told to stop while blocked in the kernel counts as at rest.
 - Proved: every thread that's listed is asked what it's doing, and for its children. A process isn't at rest while one of them runs.
 - Proved: the tables are worked out from one whole capture for each column, and in each table a column's rows add up to that capture's total.
+- Only tested: that the chart and the line "Between captures" don't add memory from different moments. They come from running processes, so they can still be too high if a process's memory falls and rises again within one sample.
 - Only tested: parsing /proc, walking the tree of processes, recognizing a child of vfork, which row a region goes in, and printing the tables with their lines of totals.
 
 **The highest moment**
 - Proved: no capture is lost on the way to the report. The size that's printed after "Highest capture" is the total of a single capture, and no other is higher. The tables' first column is worked out from a capture that high.
 
 **What was missed**
-- Proved: the high-water mark is the largest of those that were sampled and those that the kernel gave when the command and its orphans ended. It's never a sum.
+- Proved: the high-water mark is the largest of those that were sampled and those that the kernel gave when the command and its orphans ended. It's never a sum. No mark is given at the end if it's below `peak`'s own memory, which is usually a few MiB.
 - Proved: if it beats the highest capture, the report prints exactly the difference after "Missed", rounded as any size is. With no capture, that's the whole mark.
 - Only tested: reading a mark from /proc, finding the orphans that have ended, leaving out children that aren't the command's, the percentage, and that no miss is printed when there's none. The proof ends where the report's text is handed over to be written.
 
 **The command's own behavior**
-- Proved: once the command has run, the exit code is its own, or 128 plus its signal, unless `peak` itself failed. A signal that `peak` takes from its queue during the run is passed on, unless it's SIGCHLD or is judged to have come from the keyboard.
+- Proved: once the command has run, the exit code is its own, or 128 plus its signal, unless `peak` itself failed. A signal that `peak` takes from its queue during the run is passed on, unless it's SIGCHLD, or a SIGINT or SIGQUIT that the command is judged to have had from the keyboard. No other signal is passed on.
 - Only tested: which signals are caught, that judgment, ending by SIGINT, and passing on arguments, variables and streams.
 
 How well it aims, the choice of a typical moment, and the history are only tested, with made-up curves, fake processes and real commands. So is that a pause gives a capture at all. Another user's process is only tested with a fake.
