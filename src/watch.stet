@@ -16,7 +16,6 @@ pub data Capture { time: Duration, place: Place = Place {}, reason: Reason, snap
 pub data Record {
   length: Duration = 0s,
   samples: Int = 0,
-  last_place: Place = Place {},
   was_input_seen: Bool = false,
   curve: Curve = Curve.new(),
   levels: Levels = Levels.new(),
@@ -38,7 +37,6 @@ fn Record.add_sample(edit self, sample: Sample, members: [Member]) {
   @samples += 1
   @levels.add(total, time - @length)
   @length = time
-  @last_place = place
   @curve.add(Point { time, bytes: total, place })
   if members.max_by(member => member.mark) is some(holder) and holder.mark > @kernel_mark {
     @kernel_mark = holder.mark
