@@ -65,3 +65,27 @@ mkdir quarry pit
 expect_text pit/err 'no earlier run'
 (cd quarry && expect_exit 0 "$PROGRAM" sleep 0.1)
 expect_text quarry/err 'Aimed by'
+
+# One pause is enough for a known peak that holds for 100 ms, even if forked workers make it.
+cat > tiles <<'PYTHON'
+import os, sys, time
+grid = b"g" * (int(sys.argv[1]) << 20)
+time.sleep(0.25)
+for size in sys.argv[2:]:
+    if os.fork() == 0:
+        tile = b"t" * (int(size) << 20)
+        time.sleep(0.1)
+        os._exit(0)
+    os.wait()
+    time.sleep(0.05)
+PYTHON
+
+for sizes in "0 62 79 41" "100 120 200 80"; do
+  for allowance in 1 2; do
+    rm -f tile_runs
+    expect_exit 0 "$PROGRAM" --pauses $allowance --history tile_runs python3 tiles $sizes
+    expect_exit 0 "$PROGRAM" --pauses $allowance --history tile_runs python3 tiles $sizes
+    awk '/^Aimed/ { aim = $(NF - 1) } /^Highest capture/ { got = $4 }
+      END { exit !(aim > 79 && got >= 0.9 * aim) }' err || fail "the peak was missed: $(cat err)"
+  done
+done
