@@ -24,12 +24,15 @@ fn total_at(course: Course, time: Duration) -> Size? {
 
 data Played { readings: List<Size>, samples: Int, percent_caught: Int, run: EarlierRun }
 
-// If there's an input, it's read at an even pace throughout.
+// If there's an input, it's read at an even pace, so many times over. A pause takes hold after
+// `lag`.
 fn play(
   course: Course,
   allowance: Size,
   earlier: [EarlierRun] = [],
   input_size: Size = 0,
+  passes: Int = 1,
+  lag: Duration = 0s,
 ) -> Played {
   var plan = Plan.new(allowance, forecast.predict(earlier, input_size))
   var levels = Levels.new(), drawn = Curve.new(), readings = List<Size>()
@@ -39,7 +42,7 @@ fn play(
     place = if input_size == 0 {
       Place { dwell: time }
     } else {
-      Place { position: Position(time * 1000 / length) }
+      Place { position: Position(time * 1000 * passes / length % 1000) }
     }
 
     samples += 1
@@ -48,8 +51,9 @@ fn play(
     plan.add_sample(Sample { time, total, place })
     left = allowance - readings.size
     if left > 0 and plan.decide(left, levels) is some(reason) {
-      readings.push(total)
-      plan.add_pause(reason, total)
+      reading = total_at(course, time + lag) else 0
+      readings.push(reading)
+      plan.add_pause(reason, reading)
     }
 
     interval = if plan.is_alert() { 1ms } else { 10ms }
@@ -149,6 +153,55 @@ test "a later run catches a peak that never rests, with even one pause" {
   played = play(sharp_peak, allowance, [play(sharp_peak, 0).run])
   expect played.percent_caught >= 96
   expect played.readings.any(total => is_typical(total, 40 << 20)) == (allowance >= 2)
+}
+
+// How long memory takes to get to its next total. A fork adds its parent's all at once.
+table Pace | ms: Int {
+  jump     | 0
+  blink    | 1
+  burst    | 3
+  quick    | 30
+  steady   | 300
+}
+
+// Each stage goes to so many 256ths of the peak, and stays there for a while.
+data Stage { pace: Pace, share: u8, stay: Pace }
+type Stages = List<Stage> where it.size <= 6
+
+fn course_of(stages: [Stage], top: Int) -> Course {
+  stages.flat_map(stage => {
+    total = top * stage.share / 256
+    steps: Course = [(stage.pace.ms, total), (stage.stay.ms, total)]
+    steps
+  })
+}
+
+test "whatever surrounds a known peak that holds for 100 ms, one pause captures 90% of it" (
+  before: Stages,
+  climb: Pace,
+  after: Stages,
+) {
+  top = each(100, 4000)
+  course = course_of(before, top) + [(climb.ms, top), (100, top)] + course_of(after, top)
+  (input_size, passes): (Size, Int) = each((0, 1), (1000, 1), (1000, 3))
+  earlier = play(course, 0, [], input_size, passes).run
+  expect play(course, Size(each(1, 2, 3)), [earlier], input_size, passes).percent_caught >= 90
+}
+
+test "a long run knows as well that its peak holds" {
+  forks = repeated(3, at => [(0, 200 + 100 * at), (1, 200 + 100 * at)])
+  course = start + [(600_000, 100)] + forks + [(60, 550), (100, 550)] + finish
+  expect play(course, 1, [play(course, 0).run]).percent_caught >= 90
+}
+
+test "the last pause isn't risked on a spike when a peak as high is known to hold" {
+  course = start + [(100, each(425..=440)), (0, 40), (200, 40), (100, 440), (100, 440)] + finish
+  expect play(course, 1, [play(course, 0).run], lag: 2ms).percent_caught >= 90
+}
+
+test "a jump isn't taken for the speed of a climb, even to a peak that never rests" {
+  course = start + [(0, each(100, 200, 300)), (each(20, 70), 440)] + finish
+  expect play(course, 1, [play(course, 0).run]).percent_caught >= 90
 }
 
 test "a later run saves its pauses for the peak that the first had none left for" {
