@@ -11,6 +11,11 @@ const settled_time = 100ms
 // No pause is worth a smaller gain than this.
 const least_gain = 512 << 10
 
+// A rise that's more than this many times the last is a jump, as when a fork adds a whole process.
+// Only a small share of the total is expected to follow that.
+const most_speedup = 4
+const jump_percent = 3
+
 // After a pause that gave no reading, the processes get this long to calm down.
 const retry_delay = 250ms
 
@@ -31,6 +36,8 @@ pub type Plan {
   trend: Trend = Trend.new(),
   now: Sample = Sample { time: 0s, total: 0 },
   // How much the total has just risen in a millisecond.
+  rise: Size = 0,
+  // How much of that can be expected to go on.
   speed: Size = 0,
   highest_total: Size = 0,
   // The top of the highest peak that's over. A command that works in batches may reach it again.
@@ -43,7 +50,9 @@ pub fn Plan.new(allowance: Size, forecast: Forecast?) -> Plan { Plan { allowance
 
 pub fn Plan.add_sample(edit self, sample: Sample) {
   @trend.add(sample.time, sample.total)
-  @speed = Size(max(sample.total - @now.total, 0) / max((sample.time - @now.time).ms(), 1))
+  rise = Size(max(sample.total - @now.total, 0) / max((sample.time - @now.time).ms(), 1))
+  @speed = Size(min(rise, max(@rise * most_speedup, percent(sample.total, jump_percent))))
+  @rise = rise
   @highest_total = max(@highest_total, sample.total)
   if sample.total < percent(@highest_total, 75) { @earlier_top = @highest_total }
   if @forecast is some(expected) and sample.total > expected.ceiling { @forecast = none }
