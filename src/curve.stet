@@ -27,6 +27,24 @@ fn keep_highest(edit points: List<Point>, point: Point, slice: Duration) {
   }
 }
 
+// Long enough to wait for, and short enough for the samples to show of a peak that holds for 100
+// ms.
+const lasting_time = 50ms
+
+// The highest level that the total has stayed at or above for `lasting_time`. A long run's curve
+// can't tell that, since its slices are longer.
+pub type Plateau { pub readonly level: Size = 0, recent: List<Point> = [] }
+
+pub fn Plateau.new() -> Plateau { Plateau {} }
+
+// Points come in order of time.
+pub fn Plateau.add(edit self, point: Point) {
+  @recent.push(point)
+  start = @recent.find_last_where(earlier => point.time - earlier.time >= lasting_time) else return
+  @recent.remove_range(0, start)
+  if @recent.min_by(earlier => earlier.bytes) is some(lowest) { @level = max(@level, lowest.bytes) }
+}
+
 // How long the total has spent at each level.
 pub type Levels { times: Map<Size, Duration> = Map(), whole: Duration = 0s }
 

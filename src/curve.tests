@@ -25,3 +25,15 @@ test "the usual level goes by time, and not by the number of samples" {
 test "a level is within 1% of its total" (total: Size) {
   expect 0 <= (total - rounded(total)) * 100 <= total
 }
+
+test "the plateau is the highest level that any 50 ms stayed at or above" (totals: List<u8>) {
+  var plateau = Plateau.new(), expected = 0
+  for at, total in totals {
+    plateau.add(Point { time: at * 10ms, bytes: total })
+    if at >= 5 {
+      expected = max(expected, Int(totals[at - 5..=at].min() else 0))
+    }
+
+    expect plateau.level == expected and plateau.recent.size <= 6
+  }
+}

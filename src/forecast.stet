@@ -5,7 +5,7 @@ import ./input { Place }
 // Allows for positions that were sampled at different points, in thousandths of the input.
 const position_slack = 20
 
-pub data EarlierRun { input_size: Size, usual: Size, curve: List<Point> }
+pub data EarlierRun { input_size: Size, usual: Size, plateau: Size = 0, curve: List<Point> }
 
 pub fn EarlierRun.height(self) -> Size { @curve.map(point => point.bytes).max() else 0 }
 
@@ -18,6 +18,8 @@ pub data Forecast {
   // Halfway from the usual level up to the lowest that the peak is likely to be.
   halfway: Size,
   usual: Size,
+  // The highest level that lasted long enough to wait for, or 0 if that isn't known.
+  plateau: Size = 0,
   // The peak is expected between these two places.
   from: Place,
   to: Place,
@@ -49,6 +51,7 @@ pub fn predict(runs: [EarlierRun], input_size: Size) -> Forecast? {
     ceiling: Size(min(max(top, height) / 10 * 11, Size.largest())),
     halfway: Size((base + min(top, height)) / 2),
     usual: run.usual,
+    plateau: if is_exact { run.plateau } else { 0 },
     // Speed varies from run to run, so the stretch is widened.
     from: Place { ..from, dwell: scaled(from.dwell, min(scale, 1.0) * 0.7) - 100ms },
     to: Place { ..to, dwell: scaled(to.dwell, max(scale, 1.0) * 2.0) + 1s },

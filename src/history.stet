@@ -13,7 +13,13 @@ import ./input { Place, Position }
 const max_runs = 8
 
 data Saved { runs: List<SavedRun> }
-data SavedRun { input_bytes: Size, usual_bytes: Size, curve: List<SavedPoint> }
+
+data SavedRun {
+  input_bytes: Size,
+  usual_bytes: Size,
+  plateau_bytes: Size = 0,
+  curve: List<SavedPoint>,
+}
 
 data SavedPoint {
   time_ms: time.Milliseconds,
@@ -36,6 +42,7 @@ pub fn load(file: Path) -> List<EarlierRun> {
   decode(file, contents).runs.map(run => EarlierRun {
     input_size: run.input_bytes,
     usual: run.usual_bytes,
+    plateau: run.plateau_bytes,
     curve: run.curve.map(point => Point {
       time: point.time_ms,
       bytes: point.bytes,
@@ -49,6 +56,7 @@ pub fn add(file: Path, run: EarlierRun) {
   added = SavedRun {
     input_bytes: run.input_size,
     usual_bytes: run.usual,
+    plateau_bytes: run.plateau,
     curve: run.curve.map(point => SavedPoint {
       time_ms: point.time.round_down(1ms),
       bytes: point.bytes,

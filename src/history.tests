@@ -5,13 +5,19 @@ with Fs, Disk, FileInfo, FileControl = FakeDisk.new()
 
 fn run_of(input_size: Size, top: Size) -> EarlierRun {
   point = Point { time: 2s, bytes: top, place: Place { position: 600, dwell: 35ms } }
-  EarlierRun { input_size, usual: 40, curve: [point] }
+  EarlierRun { input_size, usual: 40, plateau: 200, curve: [point] }
 }
 
 test "a run is read back, and replaces the one with the same input" {
   expect load("runs").is_empty()
   for run in [run_of(1, 300), run_of(2, 600), run_of(1, 440)] { add("runs", run) }
   expect load("runs") == [run_of(2, 600), run_of(1, 440)]
+}
+
+test "a run that was saved with no plateau is still read" {
+  point = `{"time_ms":2000,"bytes":440,"position":600,"dwell_ms":35}`
+  io.save("runs", `{"runs":[{"input_bytes":1,"usual_bytes":40,"curve":[` + point + "]}]}")
+  expect load("runs") == [EarlierRun { ..run_of(1, 440), plateau: 0 }]
 }
 
 test "the oldest runs are dropped" {

@@ -92,7 +92,13 @@ fn run(options: Options) -> command.Ending {
     io.print_error("peak: the command was never seen with its input open")
   }
 
-  learned = EarlierRun { input_size, usual: record.levels.usual(), curve: record.curve.points }
+  learned = EarlierRun {
+    input_size,
+    usual: record.levels.usual(),
+    plateau: record.plateau.level,
+    curve: record.curve.points,
+  }
+
   if past is some(known) and history.is_worth_keeping(learned, ending == :exited(0), expected) {
     history.add(known.file, learned) catch e { io.print_error("peak: this run wasn't saved: {e}") }
   }

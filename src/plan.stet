@@ -8,6 +8,9 @@ import ./trend { Trend }
 const small_total = 32 << 20
 const settled_time = 100ms
 
+// A peak that's known to last is given this long to show that it isn't a spike.
+const spike_time = 20ms
+
 // No pause is worth a smaller gain than this.
 const least_gain = 512 << 10
 
@@ -42,6 +45,8 @@ pub type Plan {
   highest_total: Size = 0,
   // The top of the highest peak that's over. A command that works in batches may reach it again.
   earlier_top: Size = 0,
+  // When the total was last short of the forecast's plateau.
+  below_plateau_at: Duration = 0s,
   taken: List<Taken> = [],
   not_before: Duration = 0s,
 }
@@ -56,6 +61,7 @@ pub fn Plan.add_sample(edit self, sample: Sample) {
   @highest_total = max(@highest_total, sample.total)
   if sample.total < percent(@highest_total, 75) { @earlier_top = @highest_total }
   if @forecast is some(expected) and sample.total > expected.ceiling { @forecast = none }
+  if sample.total < percent(@forecast?.plateau else 0, 97) { @below_plateau_at = sample.time }
   held = @trend.held_for(sample.time)
   if edit @taken.last() is some(last)
       and held >= max(settled_time, sample.time - last.sample.time) {
@@ -125,9 +131,9 @@ fn Plan.decide_by_height(self, expected: Forecast, left: Int, levels: Levels) ->
   for_peak = left - @owed_to_typical(levels)
 
   // With pauses to spare, the first is taken early, in case this peak is a little lower.
-  if for_peak >= 1 and @is_closing_in(expected, if for_peak >= 3 { 90 } else { 97 }) {
-    return :climb
-  }
+  share = if for_peak >= 3 { 90 } else { 97 }
+  can_risk = for_peak >= 2 or (for_peak == 1 and not @may_be_spike(expected))
+  if can_risk and @is_closing_in(expected, share) { return :climb }
 
   is_at_top = @now.total >= percent(expected.height, if phase == :due { 90 } else { 97 })
   if for_peak >= 1 and is_at_top and @is_resting(trend.least_patience) and @beats_best_by(1) {
@@ -164,8 +170,17 @@ fn Plan.has_caught(self, expected: Forecast) -> Bool {
   @best_total() >= percent(expected.height, 98)
 }
 
+// However fast memory climbs, there's no hurry below a level that's known to last.
 fn Plan.is_closing_in(self, expected: Forecast, share: Int) -> Bool {
-  @is_climbing() and not @has_caught(expected) and @is_nearing(expected.height, share)
+  @is_climbing()
+    and not @has_caught(expected)
+    and @is_nearing(expected.height, share)
+    and @now.total >= percent(expected.plateau, share)
+}
+
+// Whether the expected peak lasts, and memory has yet to show that it will.
+fn Plan.may_be_spike(self, expected: Forecast) -> Bool {
+  expected.plateau >= percent(expected.height, 97) and @now.time - @below_plateau_at < spike_time
 }
 
 fn Plan.is_climbing(self) -> Bool { @trend.is_climbing(@now.time, @patience()) }

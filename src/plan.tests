@@ -1,5 +1,5 @@
 // These play made-up memory curves to the plan, and see how near to the top its readings get.
-import ./curve { Curve, Point }
+import ./curve { Curve, Plateau, Point }
 import ./forecast { EarlierRun }
 import ./input { Position }
 
@@ -35,7 +35,7 @@ fn play(
   lag: Duration = 0s,
 ) -> Played {
   var plan = Plan.new(allowance, forecast.predict(earlier, input_size))
-  var levels = Levels.new(), drawn = Curve.new(), readings = List<Size>()
+  var levels = Levels.new(), drawn = Curve.new(), plateau = Plateau.new(), readings = List<Size>()
   var time = 0s, interval = 0s, samples = 0
   length = course.sum(((ms, _)) => ms) * 1ms
   while total_at(course, time) is some(total) {
@@ -48,6 +48,7 @@ fn play(
     samples += 1
     levels.add(total, interval)
     drawn.add(Point { time, bytes: total, place })
+    plateau.add(Point { time, bytes: total })
     plan.add_sample(Sample { time, total, place })
     left = allowance - readings.size
     if left > 0 and plan.decide(left, levels) is some(reason) {
@@ -62,7 +63,13 @@ fn play(
 
   top = (course.map(((_, to)) => to).max() else 0) * mib
   percent_caught = ((readings.max() else 0) * 100 + top / 2) / top
-  run = EarlierRun { input_size, usual: levels.usual(), curve: drawn.points }
+  run = EarlierRun {
+    input_size,
+    usual: levels.usual(),
+    plateau: plateau.level,
+    curve: drawn.points,
+  }
+
   Played { readings, samples, percent_caught, run }
 }
 

@@ -1,5 +1,5 @@
 // Follows the command from start to end.
-import ./curve { Curve, Levels, Point }
+import ./curve { Curve, Levels, Plateau, Point }
 import ./forecast { Forecast }
 import ./input { InputFile, Place, Tracker }
 import ./pause
@@ -19,6 +19,7 @@ pub data Record {
   was_input_seen: Bool = false,
   curve: Curve = Curve.new(),
   levels: Levels = Levels.new(),
+  plateau: Plateau = Plateau.new(),
   // The highest high-water mark of any one process. Each reached its own at a different moment.
   kernel_mark: Size = 0,
   // That process's name, if it was seen near its mark.
@@ -38,6 +39,7 @@ fn Record.add_sample(edit self, sample: Sample, members: [Member]) {
   @levels.add(total, time - @length)
   @length = time
   @curve.add(Point { time, bytes: total, place })
+  @plateau.add(Point { time, bytes: total })
   if members.max_by(member => member.mark) is some(holder) and holder.mark > @kernel_mark {
     @kernel_mark = holder.mark
     @mark_owner = "{holder.name} ({holder.id.pid})"

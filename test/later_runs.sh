@@ -89,3 +89,7 @@ for sizes in "0 62 79 41" "100 120 200 80"; do
       END { exit !(aim > 79 && got >= 0.9 * aim) }' err || fail "the peak was missed: $(cat err)"
   done
 done
+
+# A run keeps the level that lasted, for the next one to wait for.
+expect_exit 0 "$PROGRAM" --history tile_runs python3 tiles 100 200
+expect_text tile_runs '"plateau_bytes":4[0-9]{8},'
