@@ -23,6 +23,8 @@ pub data Forecast {
   // The peak is expected between these two places.
   from: Place,
   to: Place,
+  // A run that goes as the earlier one did has had its peak by then, wherever it has been.
+  over_by: Duration = 0s,
 }
 
 pub type Phase = before | due | past
@@ -45,6 +47,7 @@ pub fn predict(runs: [EarlierRun], input_size: Size) -> Forecast? {
   base = min(run.usual, top - top / 10)
   height = Size((F64(base) + F64(top - base) * scale).to_int_clamped(0, Size.largest()))
   (from, to) = peak_stretch(run.curve, base, top)
+  top_time = run.curve.max_by(point => point.bytes)?.time else panic("the top is on the curve")
   Forecast {
     is_exact,
     height: if is_exact { top } else { height },
@@ -55,6 +58,7 @@ pub fn predict(runs: [EarlierRun], input_size: Size) -> Forecast? {
     // Speed varies from run to run, so the stretch is widened.
     from: Place { ..from, dwell: scaled(from.dwell, min(scale, 1.0) * 0.7) - 100ms },
     to: Place { ..to, dwell: scaled(to.dwell, max(scale, 1.0) * 2.0) + 1s },
+    over_by: scaled(top_time, 1.25) + 250ms,
   }
 }
 

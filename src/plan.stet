@@ -93,6 +93,17 @@ pub fn Plan.is_alert(self) -> Bool {
 
 // `left` is the number of pauses that the allowance still has.
 pub fn Plan.decide(self, left: Int, levels: Levels) -> Reason? {
+  // Until its time is past, a known peak that lasts doesn't lose the last pause to a lower moment,
+  // unless it has been captured already.
+  claim if @forecast is some(known)
+      and known.is_exact
+      and 1 == left <= @allowance
+      and result is not none {
+    known.plateau < percent(known.height, 97)
+      or @now.time > known.over_by
+      or max(@now.total, @best_total()) >= known.height / 100 * 90
+  }
+
   if @now.time < @not_before { return none }
   match @forecast {
     some(expected) if expected.is_exact => @decide_by_height(expected, left, levels)
@@ -128,7 +139,10 @@ fn Plan.decide_by_place(self, expected: Forecast, left: Int, levels: Levels) -> 
 // For a run that should go just as an earlier one did.
 fn Plan.decide_by_height(self, expected: Forecast, left: Int, levels: Levels) -> Reason? {
   phase = @phase(expected)
-  for_peak = left - @owed_to_typical(levels)
+  is_captured = @best_total() >= percent(expected.height, 90)
+
+  // The peak comes before a typical moment, if there's only a pause for one of them.
+  for_peak = if left == 1 and not is_captured { 1 } else { left - @owed_to_typical(levels) }
 
   // With pauses to spare, the first is taken early, in case this peak is a little lower.
   share = if for_peak >= 3 { 90 } else { 97 }
@@ -140,8 +154,10 @@ fn Plan.decide_by_height(self, expected: Forecast, left: Int, levels: Levels) ->
     return :crest
   }
 
-  if @best_total() >= percent(expected.height, 90) { return @decide_spare(left, levels) }
-  if phase == :past {
+  if is_captured { return @decide_spare(left, levels) }
+
+  // A command may come back to a position, so the last pause is kept until the time is past too.
+  if phase == :past and (left >= 2 or @now.time > expected.over_by) {
     @decide_blind(left, levels)
   } else {
     @decide_spare(left - @reserve(), levels)

@@ -242,6 +242,12 @@ test "a forecast that's too high, too low or early doesn't lose the peak" {
   expect play(course, 10, [play(stale, 0).run]).percent_caught == 100
 }
 
+test "if the peak doesn't come, the last pause is still spent once its place and time are past" {
+  lower = start + [(300, 200), (1000, 200)] + finish
+  expect play(lower, 1, [play(one_second_peak, 0, input_size: 1000).run], 1000).readings
+    == [40 << 20]
+}
+
 test "sampling speeds up ahead of an expected peak" {
   var plan = Plan.new(1, forecast.predict([play(sharp_peak, 0).run], 0))
   for (time, is_alert) in [(10ms, true), (500ms, false), (1900ms, true), (9s, false)] {
