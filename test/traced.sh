@@ -1,0 +1,18 @@
+#!/bin/sh
+# A pause leaves a traced process alone, and counts it with its total.
+set -eu
+. "$(dirname "$0")/helpers.sh"
+
+if ! strace -o trace true || ! gdb --version > /dev/null; then
+  echo "this needs gdb, strace and the right to trace" > "$SKIP_FILE"
+  exit 0
+fi
+
+expect_exit 0 "$PROGRAM" --no-history sh -c \
+  "gdb -q -batch -ex run --args sh -c 'sleep 1; echo finished' 2>&1 | grep -x finished"
+[ "$(cat out)" = finished ] || fail "wrong output under gdb: $(cat out)"
+expect_text err Highest
+
+expect_exit 0 "$PROGRAM" --no-history strace -o trace sh -c 'sleep 1; echo finished'
+[ "$(cat out)" = finished ] || fail "wrong output under strace: $(cat out)"
+expect_text err readable
