@@ -13,6 +13,8 @@ pub type Quirk =
   | blocked
   | already_stopped
   | another_users
+  | traced
+  | held_by_tracer
   | forks_as_it_stops
   | resumed_while_read
   | replaced_while_read
@@ -32,7 +34,7 @@ pub data FakeProcess {
 }
 
 pub fn FakeProcess.activity(self) -> Activity {
-  if @quirk == :already_stopped { return :stopped }
+  if @quirk is :already_stopped | :held_by_tracer { return :stopped }
   if @quirk == :blocked { return :blocked }
   sent_at = @stop_sent_at else return :running
   match @quirk {
@@ -42,6 +44,11 @@ pub fn FakeProcess.activity(self) -> Activity {
   }
 }
 
+pub fn Quirk.is_traced(self) -> Bool { self is :traced | :held_by_tracer }
+
+// Whether a pause can only count its total.
+pub fn Quirk.goes_unstopped(self) -> Bool { self == :another_users or @is_traced() }
+
 pub data FakeProcesses {
   all: List<FakeProcess>,
   // How long it takes to read one process's totals.
@@ -49,6 +56,7 @@ pub data FakeProcesses {
   // Whether any process that could have been stopped was running when a reading was made.
   was_read_in_motion: Bool = false,
   was_stop_seen_by_parent: Bool = false,
+  was_signal_seen_by_tracer: Bool = false,
 }
 
 pub fn id_of(pid: Int) -> Id { Id { pid, start_time: 0 } }
@@ -70,7 +78,7 @@ fn FakeProcesses.read_totals(edit self, at: Int) {
 
 fn FakeProcesses.is_running(self, pid: Int) -> Bool {
   @all.any(process => {
-    process.pid == pid and process.activity() == :running and process.quirk != :another_users
+    process.pid == pid and process.activity() == :running and not process.quirk.goes_unstopped()
   })
 }
 
@@ -120,6 +128,7 @@ pub FakeProcesses is Processes {
     at = @index_of(id)
     if @all[at].quirk == :another_users { return :refused }
     if @is_running(@all[at].parent) { @was_stop_seen_by_parent = true }
+    if @all[at].quirk.is_traced() { @was_signal_seen_by_tracer = true }
     @all[at].stop_sent_at = Clock.monotonic()
     if @all[at].quirk == :forks_as_it_stops {
       @all.push(FakeProcess { pid: id.pid + 10_000, parent: id.pid, resident: mib })
@@ -130,6 +139,7 @@ pub FakeProcesses is Processes {
 
   fn resume(edit self, id: Id) -> Processes.resume {
     edit process = @all[@index_of(id)]
+    if process.quirk.is_traced() { @was_signal_seen_by_tracer = true }
     process.stop_sent_at = none
     if process.quirk == :already_stopped { process.quirk = :ordinary }
     :done

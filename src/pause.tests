@@ -1,3 +1,4 @@
+import sim
 import ./fakes { FakeProcess, FakeProcesses, Quirk, mib }
 
 // Each process takes one of those before it as its parent.
@@ -20,6 +21,7 @@ test "whatever the processes do, all are resumed, and a snapshot is of one momen
   }
 
   expect not fake.is_any_held() and not fake.was_stop_seen_by_parent
+  expect not fake.was_signal_seen_by_tracer
 
   // A process that somebody else stopped stays so.
   for at, (quirk, _) in shape { expect fake.all[at].quirk == quirk }
@@ -32,6 +34,9 @@ test "whatever the processes do, all are resumed, and a snapshot is of one momen
   if taken is some(moment) {
     expect not fake.was_read_in_motion
     expect moment.resident() == fake.all.sum(process => process.resident)
+    for at, process in fake.all {
+      expect (moment.processes[at].regions[0].kind == :unreadable) == process.quirk.goes_unstopped()
+    }
   }
 }
 
@@ -55,6 +60,33 @@ test "another user's process counts with its total" with Processes = family([(:a
   taken = take_snapshot().snapshot else panic("nothing spoils it")
   expect taken.processes[0].regions
     == [Region { kind: :unreadable, resident: mib, proportional: mib }]
+}
+
+test "processes that go unstopped don't add up memory that they held in turn" {
+  sim.set_max_delay(0ms)
+  quirk: Quirk = each(:another_users, :traced)
+  handover = Clock.monotonic() + each(0..200) * 1ms
+  giver = FakeProcess { pid: 100, resident: 150 << 20, changes: [(handover, 0)], quirk }
+  taker = FakeProcess { pid: 101, changes: [(handover, 150 << 20)], quirk }
+  steady = FakeProcess { pid: 102, resident: 7 << 20, quirk }
+  all: List<FakeProcess> = each([giver, steady, taker], [taker, steady, giver])
+  with Processes = FakeProcesses { all, read_time: 10ms } {
+    taken = take_snapshot().snapshot else panic("nothing spoils it")
+    expect 7 * mib <= taken.resident() <= 157 * mib and taken.quick_total == taken.resident()
+  }
+}
+
+test "memory that a traced child of vfork borrows is counted once" {
+  var fake = family([(each(:held_by_tracer, :traced), 0)])
+  fake.all.push(FakeProcess {
+    pid: 101,
+    parent: 100,
+    resident: mib,
+    mirrors_parent: true,
+    quirk: :traced,
+  })
+
+  with Processes = take fake { expect take_snapshot().snapshot?.resident() == mib }
 }
 
 test "memory that a vfork child borrows is counted once" {
