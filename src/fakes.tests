@@ -108,6 +108,8 @@ pub FakeProcesses is Processes {
 
   fn activity(self, id: Id) -> Processes.activity { :ok(@all[@index_of(id)].activity()) }
 
+  fn is_traced(self, id: Id) -> Processes.is_traced { :ok(@all[@index_of(id)].quirk.is_traced()) }
+
   fn smaps(edit self, id: Id) -> Processes.smaps {
     if @all.any(process => @is_running(process.pid)) { @was_read_in_motion = true }
     edit process = @all[@index_of(id)]

@@ -44,6 +44,11 @@ pub Linux is Processes {
     :ok(activity)
   }
 
+  fn is_traced(self, id: Id) -> Processes.is_traced {
+    is_traced = has_traced_thread(id.pid) catch e { return :failed(e) }
+    :ok(is_traced)
+  }
+
   fn smaps(self, id: Id) -> Processes.smaps {
     smaps = read_smaps(id.pid) catch e { return :failed(e) }
     :ok(smaps)
@@ -230,6 +235,11 @@ fn busiest_activity(pid: Int) -> procfs.Activity {
   }
 
   busiest
+}
+
+// A tracer attaches to one thread at a time, and a stop reaches them all.
+fn has_traced_thread(pid: Int) -> Bool {
+  threads(pid).any(thread => procfs.has_tracer(read_if_there("/proc/{pid}/task/{thread}/status")))
 }
 
 fn read_stat(pid: Int, thread: Int) -> procfs.Stat? {

@@ -9,6 +9,7 @@ data FakeThread {
   children: List<Int> = [],
   has_own_program: Bool = true,
   cpu_ticks: Int = 0,
+  tracer: Int = 0,
 }
 
 // Writes a process's files in /proc. Its first thread is the main one, and its pid is its start
@@ -25,7 +26,8 @@ fn add_process(pid: Int, parent: Int, resident: Int, all: [FakeThread]) {
 
     // A thread that has ended shows no memory.
     size = resident / 1024
-    totals = "VmSize:\t{4 * size} kB\nVmHWM:\t{2 * size} kB\nVmRSS:\t{size} kB\n"
+    totals = "TracerPid:\t{thread.tracer}\n"
+      + "VmSize:\t{4 * size} kB\nVmHWM:\t{2 * size} kB\nVmRSS:\t{size} kB\n"
     Fs.write_file("{folder}/status", if thread.state == 'Z' { "Name:\tjob\n" } else { totals })
     Fs.write_file("{folder}/smaps", if thread.state == 'Z' { "" } else { "regions of {pid}" })
 
@@ -51,6 +53,13 @@ test "a process is as active as its busiest thread, whichever that is" {
     } else {
       :ended
     }
+}
+
+test "a process is traced if any of its threads is" {
+  tracers = [each(0, 70), each(0, 70), each(0, 7)]
+  add_process(100, own_pid, mib, tracers.map(tracer => FakeThread { tracer }))
+  expect has_traced_thread(100) == tracers.any(tracer => tracer != 0)
+  expect not has_traced_thread(101)
 }
 
 test "a process that has gone has ended, and has no regions" {

@@ -33,6 +33,9 @@ pub fn take_snapshot() -> Pause {
   // A process that's found stopped is somebody else's to resume.
   claim before Processes.stop(id) { was_seen_moving(id) }
 
+  // A tracer would see the signal, and a debugger may then end the job.
+  claim before Processes.stop(id) { processes.is_traced(id) returned false }
+
   // The snapshot is what one reading found, process for process.
   claim read_memory.calls.size <= 1
   claim if succeeds and result.snapshot is some(taken) {
@@ -84,13 +87,14 @@ fn stop_and_read(edit held: List<Id>) -> List<Dump>? {
     after Attempts.survey(_, _) returned _ { processes.members returned resting }
   }
 
-  // A process is only excused from stopping if it couldn't be sent the signal.
+  // A process is only excused from stopping if it's traced, or couldn't be sent the signal.
   claim before read_memory(_, attempts) { attempts.is_truthful() }
 
   var members = processes.members(), attempts = Attempts {}
   deadline = Clock.monotonic() + settle_limit + settle_limit_per_process * members.size
   while not members.is_empty() {
     survey = attempts.survey(members)
+    for id in survey.traced { attempts.by_id[id] = :traced }
     for id in survey.to_stop {
       is_sent = Processes.stop(id) is :sent
       if is_sent { held.push(id) }
@@ -136,14 +140,14 @@ fn read_memory(members: [Member], attempts: Attempts) -> List<Dump>? {
 
   claim if succeeds and result is some(dumps) {
     every dump in dumps {
-      was_read(dump) or attempts.by_id.get(dump.member.id) is some(:refused)
+      was_read(dump) or attempts.by_id.get(dump.member.id) is some(:refused | :traced)
     }
   }
 
   var dumps = List<Dump>()
   for member in members {
-    if borrows_memory(member, members) { continue }
-    is_running = attempts.was_refused(member.id)
+    if borrows_memory(member, members, attempts) { continue }
+    is_running = attempts.is_excused(member.id)
     dumps.push(Dump { member, smaps: if is_running { [] } else { processes.smaps(member.id) } })
   }
 
@@ -173,10 +177,12 @@ fn are_same(first: [Member], second: [Member]) -> Bool {
   Set.of(first.map(member => member.id)) == Set.of(second.map(member => member.id))
 }
 
-// A child of vfork uses its parent's memory, and its parent is blocked meanwhile.
-fn borrows_memory(child: Member, members: [Member]) -> Bool {
+// A child of vfork uses its parent's memory, and its parent is blocked meanwhile. A parent that
+// isn't at rest can't confirm that, so it's taken on trust, as in a sample.
+fn borrows_memory(child: Member, members: [Member], attempts: Attempts) -> Bool {
   if not child.mirrors_parent { return false }
   parent = members.first_where(member => member.id.pid == child.parent) else return false
+  if attempts.is_excused(parent.id) { return true }
   processes.are_alike(child.resident, parent.resident) and processes.activity(parent.id) == :blocked
 }
 
@@ -198,26 +204,31 @@ fn Dump.parse(self) -> ProcessMemory {
   ProcessMemory { id, name, regions }
 }
 
-type Attempt = sent(at: MonotonicTime) | refused
+type Attempt = sent(at: MonotonicTime) | refused | traced
 
-// The processes that this pause has tried to stop.
+// The processes that this pause has tried to stop, or found that it mustn't.
 data Attempts { by_id: Map<Id, Attempt> = Map() }
 
 fn Attempts.note(edit self, id: Id, is_sent: Bool) {
   @by_id[id] = if is_sent { :sent(Clock.monotonic()) } else { :refused }
 }
 
-fn Attempts.was_refused(self, id: Id) -> Bool { @by_id.get(id) is some(:refused) }
+// Whether it goes unstopped, and counts with its total alone.
+fn Attempts.is_excused(self, id: Id) -> Bool { @by_id.get(id) is some(:refused | :traced) }
 
 spec fn Attempts.is_truthful(self) -> Bool {
   every id, attempt in @by_id {
-    any Processes.stop(asked) returned answer {
-      asked == id and (answer is :sent) == (attempt is :sent(_))
+    if attempt is :traced {
+      processes.is_traced(id) returned true
+    } else {
+      any Processes.stop(asked) returned answer {
+        asked == id and (answer is :sent) == (attempt is :sent(_))
+      }
     }
   }
 }
 
-data Survey { is_at_rest: Bool, to_stop: List<Id> }
+data Survey { is_at_rest: Bool, to_stop: List<Id>, traced: List<Id> }
 
 // A process is only stopped once its parent is at rest, so that the parent doesn't notice. One that
 // somebody else has stopped is left alone.
@@ -227,38 +238,47 @@ fn Attempts.survey(self, members: [Member]) -> Survey {
   }
 
   claim if succeeds {
-    every id in result.to_stop { was_seen_moving(id) }
+    every id in result.to_stop {
+      was_seen_moving(id) and processes.is_traced(id) returned false
+    }
   }
 
-  var moving = Set<Int>(), to_stop = List<Id>()
+  claim if succeeds {
+    every id in result.traced { processes.is_traced(id) returned true }
+  }
+
+  var moving = Set<Int>(), to_stop = List<Id>(), traced = List<Id>()
   for member in members {
     if moving.has(member.parent) {
       moving.add(member.id.pid)
+    } else if not @by_id.has(member.id) and processes.is_traced(member.id) {
+      moving.add(member.id.pid)
+      traced.push(member.id)
     } else if not @is_at_rest(member.id) {
       moving.add(member.id.pid)
       if not @by_id.has(member.id) { to_stop.push(member.id) }
     }
   }
 
-  Survey { is_at_rest: moving.is_empty(), to_stop }
+  Survey { is_at_rest: moving.is_empty(), to_stop, traced }
 }
 
 fn Attempts.is_at_rest(self, id: Id) -> Bool {
   match (processes.activity(id), @by_id.get(id)) {
     (:stopped | :ended, _) => true
     (:blocked, some(:sent(at))) => Clock.monotonic() - at >= blocked_patience
-    // Another user's process can't be stopped, and only its total is read, in a single instant.
-    (_, some(:refused)) => true
+    // One that's traced or another user's isn't stopped, and only its total is read.
+    (_, some(:refused | :traced)) => true
     else => false
   }
 }
 
-// Whether it was found unable to run, or else couldn't be stopped at all.
+// Whether it was found unable to run, or else is excused from stopping.
 spec fn Attempts.was_seen_still(self, id: Id) -> Bool {
   processes.activity(id) returned :stopped
     or processes.activity(id) returned :ended
     or (processes.activity(id) returned :blocked and @by_id.get(id) is some(:sent(_)))
-    or @by_id.get(id) is some(:refused)
+    or @by_id.get(id) is some(:refused | :traced)
 }
 
 spec fn was_seen_moving(id: Id) -> Bool {

@@ -29,6 +29,9 @@ pub port Processes {
   // What the most active of its threads is doing.
   activity(id: Id) within forever -> ok(Activity) | failed(io.Error)
 
+  // Whether any of its threads has a tracer, such as a debugger.
+  is_traced(id: Id) within forever -> ok(Bool) | failed(io.Error)
+
   // Its smaps file, which is empty if it can't be read. This is the costly call.
   smaps(id: Id) within forever -> ok(List<u8>) | failed(io.Error)
 
@@ -61,6 +64,14 @@ fn resident(id: Id) -> Size {
 
 pub fn activity(id: Id) -> Activity {
   match Processes.activity(id) {
+    :ok(found) => found
+    :failed(cause) => fail cause
+    :timed_out | :canceled | :malformed => unanswered()
+  }
+}
+
+pub fn is_traced(id: Id) -> Bool {
+  match Processes.is_traced(id) {
     :ok(found) => found
     :failed(cause) => fail cause
     :timed_out | :canceled | :malformed => unanswered()

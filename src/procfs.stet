@@ -61,6 +61,11 @@ pub fn parse_status(status: [u8]) -> Totals? {
   }
 }
 
+// Whether a thread's status file names a tracer, such as a debugger.
+pub fn has_tracer(status: [u8]) -> Bool {
+  field(status, "TracerPid") is some(pid) and pid != "0".bytes
+}
+
 // Finds the value on the line "NAME: value".
 fn field(lines: [u8], name: Str) -> [u8]? {
   for line in lines.split('\n') {

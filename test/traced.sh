@@ -16,3 +16,12 @@ expect_text err Highest
 expect_exit 0 "$PROGRAM" --no-history strace -o trace sh -c 'sleep 1; echo finished'
 [ "$(cat out)" = finished ] || fail "wrong output under strace: $(cat out)"
 expect_text err readable
+if grep -E 'SIGSTOP|SIGCONT' trace; then fail "strace saw the pause"; fi
+
+# A traced process counts with its total, and its untraced child is paused and read as usual.
+expect_exit 0 "$PROGRAM" --no-history strace -o trace python3 -c '
+import subprocess, sys
+block = b"x" * (100 << 20)
+subprocess.run([sys.executable, "-c", "import time; block = b\"x\" * (200 << 20); time.sleep(1)"])'
+expect_text err '^ *1[01][0-9]\.. MiB .* not readable'
+expect_text err '^ *2[01][0-9]\.. MiB .* anonymous'
