@@ -66,7 +66,8 @@ pub fn take_snapshot() -> Pause {
   Pause { length, snapshot: dumps.map(all => parse_all(all)) }
 }
 
-data Dump { member: Member, smaps: List<u8> }
+// `resident` is its total at the pause's moment, which is the member's own if it was at rest.
+data Dump { member: Member, resident: Size, smaps: List<u8> }
 
 // Adds each process that it stops to `held`, parents first.
 fn stop_and_read(edit held: List<Id>) -> List<Dump>? {
@@ -144,11 +145,19 @@ fn read_memory(members: [Member], attempts: Attempts) -> List<Dump>? {
     }
   }
 
+  unstopped =
+    processes.held_by_each(members.map(member => member.id).filter(id => attempts.is_excused(id)))
   var dumps = List<Dump>()
   for member in members {
     if borrows_memory(member, members, attempts) { continue }
     is_running = attempts.is_excused(member.id)
-    dumps.push(Dump { member, smaps: if is_running { [] } else { processes.smaps(member.id) } })
+    dumps.push(
+      if is_running {
+        Dump { member, resident: unstopped[member.id], smaps: [] }
+      } else {
+        Dump { member, resident: member.resident, smaps: processes.smaps(member.id) }
+      }
+    )
   }
 
   // Someone else may have resumed or killed a process meanwhile.
@@ -189,16 +198,19 @@ fn borrows_memory(child: Member, members: [Member], attempts: Attempts) -> Bool 
 fn parse_all(dumps: [Dump]) -> Snapshot {
   Snapshot {
     processes: dumps.map(dump => dump.parse()),
-    quick_total: processes.total_resident(dumps.map(dump => dump.member)),
+    quick_total: processes.total_resident(dumps.map(dump => Member {
+      ..dump.member,
+      resident: dump.resident,
+    })),
   }
 }
 
 // A process that hides its regions, as one under sudo does, still counts with its total.
 fn Dump.parse(self) -> ProcessMemory {
-  Member { id, name, resident, .. } = @member
+  Member { id, name, .. } = @member
   regions = match procfs.parse_smaps(@smaps) {
     some(found) if not found.is_empty() => found
-    else => [Region { kind: :unreadable, resident, proportional: resident }]
+    else => [Region { kind: :unreadable, resident: @resident, proportional: @resident }]
   }
 
   ProcessMemory { id, name, regions }

@@ -108,3 +108,12 @@ pub fn held_together(all: [Member]) -> Size {
     if member.mirrors_parent { 0 } else { min(member.resident, resident(member.id)) }
   }))
 }
+
+// What each of these running processes held at one moment, by the same rule. The two readings are
+// made back to back, which leaves the least time to fall and rise.
+pub fn held_by_each(ids: [Id]) -> Map<Id, Size> {
+  var held = Map<Id, Size>()
+  for id in ids { held[id] = resident(id) }
+  for id in ids { held[id] = min(held[id], resident(id)) }
+  held
+}

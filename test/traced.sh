@@ -16,7 +16,7 @@ expect_text err Highest
 expect_exit 0 "$PROGRAM" --no-history strace -o trace sh -c 'sleep 1; echo finished'
 [ "$(cat out)" = finished ] || fail "wrong output under strace: $(cat out)"
 expect_text err readable
-if grep -E 'SIGSTOP|SIGCONT' trace; then fail "strace saw the pause"; fi
+if grep -E '^--- SIG(STOP|CONT)' trace; then fail "the traced shell was paused"; fi
 
 # A traced process counts with its total, and its untraced child is paused and read as usual.
 expect_exit 0 "$PROGRAM" --no-history strace -o trace python3 -c '
