@@ -47,7 +47,12 @@ assert output_if_killed_in_pause(in_shell, os.kill) == "finished\nshell finished
 apart = ["setsid", "python3", "-c", work]
 assert output_if_killed_in_pause(apart, os.killpg, start_new_session=True) == "finished\n"
 
-# Where the program leads a job, Linux sends the stopped job SIGHUP, which nohup withstands.
-in_job = ["nohup", "python3", "-c", work]
-assert output_if_killed_in_pause(in_job, os.kill, preexec_fn=os.setpgrp) == "finished\n"
+# Linux hangs up on a stopped group that loses its last parent elsewhere in the session. That's the
+# program's own if it leads a job, and the one that timeout makes.
+leads_job = {"preexec_fn": os.setpgrp}
+for before, options in [
+    ([], leads_job), (["nohup"], leads_job), (["timeout", "60"], leads_job), (["timeout", "60"], {}),
+]:
+    output = output_if_killed_in_pause([*before, "python3", "-c", work], os.kill, **options)
+    assert output == "finished\n", (before, options, output)
 PYTHON
