@@ -15,6 +15,34 @@ printf 'caf\351' | cmp - out
 expect_exit 0 env 'SURVEY=north face' "$PROGRAM" printenv SURVEY
 expect_text out '^north face$'
 
+# It inherits just what it would have: descriptors, limits and ignored signals. In a job of its own,
+# the program starts it by a longer way.
+python3 - <<'PYTHON'
+import os, signal, subprocess
+show = ["sh", "-c", "ls /proc/self/fd; grep -E '^(Sig[IB]|NoNew)' /proc/self/status; ulimit -a; env"]
+
+def as_job():
+    os.setpgrp()
+    for ignored in (signal.SIGHUP, signal.SIGINT, signal.SIGTSTP): signal.signal(ignored, signal.SIG_IGN)
+
+env = {"PATH": os.environ["PATH"], "SURVEY": "north"}
+for prepare in (os.setsid, as_job):
+    alone, watched = (
+        subprocess.run(before + show, env=env, preexec_fn=prepare, capture_output=True).stdout
+        for before in ([], [os.environ["PROGRAM"], "--no-history"]))
+    assert alone == watched, (alone, watched)
+PYTHON
+
+expect_exit 7 "$PROGRAM" timeout 5 sh -c 'read word; sleep 0.5; echo got $word; exit 7' <<'INPUT'
+granite
+INPUT
+[ "$(cat out)" = "got granite" ] || fail "wrong output: $(cat out)"
+expect_text err Highest
+
+expect_exit 143 "$PROGRAM" sh -c 'sleep 0.5; echo before; kill -TERM $$; echo after'
+[ "$(cat out)" = before ] || fail "wrong output: $(cat out)"
+expect_text err killed
+
 # An orphan's exit code isn't taken for the command's.
 expect_exit 255 "$PROGRAM" sh -c '( (sleep 0.1; exit 3) &) | cat; sleep 0.1; exit 255'
 
