@@ -1,10 +1,9 @@
 // Starts the user's command, passes signals on to it, and learns how it ended.
 import exec
-import io
 import sockets
-import system
 import unix { SignalKind }
-import ./procfs
+import ./keeper { Keeper }
+import ./lineage
 
 // SIGCHLD says that a child may have ended. The rest would end this program, and are the command's
 // to answer. SIGXCPU is left out because it's about this program's own time.
@@ -34,19 +33,21 @@ pub data Outcome {
 pub data NotStarted { exit_code: u8, reason: Text }
 
 pub unique type Running {
-  child: exec.ChildId,
+  pid: Int,
+  pub readonly keeper: Keeper,
+  // A final mark that's no higher than this may be the keeper's own.
+  keeper_memory: Size,
+  // The command, once it has ended and passed from the keeper to this program.
+  ended: exec.ChildId? = none,
   // The children that this program had before the command, until each is reaped.
   outsiders: Set<Int>,
   orphans_mark: Size = 0,
 }
 
-pub fn start(program: Setting, arguments: [Text]) -> Running {
+pub fn start(words: [Text]) -> Running {
   claim if succeeds { result.orphans_mark == 0 }
 
-  // Otherwise a process whose parent ends would drop out of sight.
-  if Exec.adopt_orphans() is :failed(cause) {
-    fail NotStarted { exit_code: 125, reason: "its orphans can't be followed: {cause}" }
-  }
+  adopt_orphans()
 
   // In this order, one that ends meanwhile is still listed.
   (:ok(living), :ok(ended)) = (Exec.adopted(), Exec.unreaped()) else fail NotStarted {
@@ -54,6 +55,22 @@ pub fn start(program: Setting, arguments: [Text]) -> Running {
     reason: "its orphans can't be told from other processes",
   }
 
+  keeper = Keeper.start(words)
+  pid = keeper.find_command()
+  keeper_memory = keeper.most_memory()
+  keeper.acknowledge()
+  Running { pid, keeper, keeper_memory, outsiders: Set.of(living + ended) }
+}
+
+// Otherwise a process whose parent ends would drop out of sight.
+pub fn adopt_orphans() {
+  if Exec.adopt_orphans() is :failed(cause) {
+    fail NotStarted { exit_code: 125, reason: "its orphans can't be followed: {cause}" }
+  }
+}
+
+// Starts a program in this one's group, with all that this one inherited.
+pub fn spawn(program: Str, arguments: [Text]) -> exec.ChildId {
   options = exec.Start {
     input: :inherit,
     output: :inherit,
@@ -64,10 +81,30 @@ pub fn start(program: Setting, arguments: [Text]) -> Running {
 
   // It's detached so that hours of its work aren't lost if this program is killed.
   match exec.start_detached(exec.any_program(program, arguments), options) {
-    :started(child) => Running { child, outsiders: Set.of(living + ended) }
+    :started(child) => child
     :not_runnable => fail NotStarted { exit_code: 126, reason: "it isn't a program" }
     :failed(:missing) => fail NotStarted { exit_code: 127, reason: "no such program" }
     :failed(cause) => fail NotStarted { exit_code: 126, reason: "{cause}" }
+  }
+}
+
+pub fn spawn_copy(arguments: [Text]) -> exec.ChildId {
+  spawn("/proc/self/exe", arguments) catch e {
+    fail NotStarted { exit_code: 125, reason: "its keeper didn't start: {e.reason}" }
+  }
+}
+
+// Turns this process into one of the system's tools, with no streams. Returns only if there's none.
+pub fn become(tool: Str, arguments: [Text]) {
+  options = exec.Start {
+    input: :discard,
+    output: :discard,
+    error: :discard,
+    settings: [exec.unset("*")],
+  }
+
+  for program in ["/usr/bin/{tool}", tool] {
+    _ = exec.replace(exec.any_program(program, arguments), options)
   }
 }
 
@@ -77,26 +114,27 @@ pub fn Running.wait(edit self, signals: sockets.SignalQueue, time: Duration) -> 
   claim after sockets.SignalQueue.next(_, _) returned some(signal) {
     signal == :chld
       or has_from_keyboard(signal, _) returned true
-      or Exec.signal(old @child, signal, false) called
+      or ProcessControl.signal(old @pid, signal) called
   }
 
   // It's sent no other, so it can't be paused from here.
-  claim before Exec.signal(_, sent, _) { sockets.SignalQueue.next(_, _) returned some(sent) }
+  claim before ProcessControl.signal(_, sent) { sockets.SignalQueue.next(_, _) returned some(sent) }
+  claim never uses ProcessControl except [ProcessControl.signal]
 
   // The mark of an orphan that's reaped meanwhile is kept until the end.
   claim @orphans_mark >= old @orphans_mark and covers_marks_given(@orphans_mark)
   claim @orphans_mark == old @orphans_mark or is_mark_given(@orphans_mark)
 
   match signals.next(wait: time) {
-    none => {}
-    some(:chld) => @reap_orphans()
-    // Sending only fails if the command has ended or become another user's.
-    some(signal) => if not has_from_keyboard(signal, Exec.pid(@child)) {
-      _ = Exec.signal(@child, signal, false)
+    none | some(:chld) => @reap_orphans()
+    // Sending only fails if the command has become another user's. Its pid can't have been reused,
+    // since only `finish` reaps it.
+    some(signal) => if not has_from_keyboard(signal, @pid) {
+      _ = ProcessControl.signal(@pid, signal)
     }
   }
 
-  not Exec.has_ended(@child)
+  @ended is none
 }
 
 // One that's missed here is still listed at the next call.
@@ -107,6 +145,11 @@ fn Running.reap_orphans(edit self) {
   :ok(pids) = Exec.unreaped() else return
   for pid in pids {
     :ok(orphan) = Exec.take_adopted(pid) else continue
+    if pid == @pid {
+      @ended = orphan.into_id()
+      continue
+    }
+
     is_outsider = @outsiders.swap_remove(pid)
     if not is_outsider { @orphans_mark = max(@orphans_mark, high_water_mark(orphan)) }
     _ = exec.wait_for_end(orphan)
@@ -119,38 +162,43 @@ fn has_from_keyboard(signal: SignalKind, command_pid: Int) -> Bool {
   claim if result { signal is :int | :quit }
 
   if signal is not :int | :quit { return false }
-  (some(own), some(command)) = (read_stat(Process.pid()), read_stat(command_pid)) else return false
+  (some(own), some(command)) =
+    (lineage.stat(Process.pid()), lineage.stat(command_pid)) else return false
   own.is_in_foreground and command.group == own.group
-}
-
-fn read_stat(pid: Int) -> procfs.Stat? {
-  procfs.parse_stat(io.read("/proc/{pid}/stat") catch _ { return none })
 }
 
 // Call this once `wait` has returned false.
 pub fn Running.finish(take self) -> Outcome {
-  // The kernel is asked for the command's mark. That one and the orphans' are all taken in.
-  claim Exec.resource_usage(@child) called
-  claim result.kernel_mark >= @orphans_mark and covers_marks_given(result.kernel_mark)
-  claim result.kernel_mark == @orphans_mark or is_mark_given(result.kernel_mark)
+  // The kernel is asked for the command's mark. That one and the orphans' are all taken in,
+  // unless they may be the keeper's own memory.
+  claim @ended is some(child) and Exec.resource_usage(child) called
+  claim max(result.kernel_mark, @keeper_memory) >= @orphans_mark
+  claim covers_marks_given(max(result.kernel_mark, @keeper_memory))
+  claim result.kernel_mark == 0 or result.kernel_mark > @keeper_memory
+  claim result.kernel_mark == 0
+    or result.kernel_mark == @orphans_mark
+    or is_mark_given(result.kernel_mark)
 
   // The ending is the command's own, and not an orphan's.
   claim any exec.wait_for_end(ended) returned how {
-    ended == @child and match result.ending {
+    @ended is some(child) and ended == child and match result.ending {
       :exited(code) => how is :exited(number) and number == code
       :killed(signal) => how is :killed(number) and number == signal
     }
   }
 
+  child = @ended else panic("`wait` has returned false")
+  keeper_mark = high_water_mark(@keeper.child)
+  _ = exec.wait_for_end(@keeper.child)
   @reap_orphans()
-  kernel_mark = max(high_water_mark(@child), @orphans_mark)
-  ending: Ending = match exec.wait_for_end(@child) {
+  highest = max(high_water_mark(child), max(keeper_mark, @orphans_mark))
+  ending: Ending = match exec.wait_for_end(child) {
     :exited(code) => :exited(u8(code))
     :killed(signal) => :killed(signal)
     :gone | :timed_out => panic("the command has ended, and nothing else waits for it")
   }
 
-  Outcome { ending, kernel_mark }
+  Outcome { ending, kernel_mark: if highest > @keeper_memory { highest } else { 0 } }
 }
 
 // Covers a child that has ended, and the processes that it waited for.

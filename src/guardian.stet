@@ -3,12 +3,16 @@
 import exec
 import io
 import net
+import tasks
 import unix
 import ./command { NotStarted }
 import ./processes { Id }
 
 // The argument that makes this program the guardian.
 pub const argument = "--be-guardian"
+
+// How long a resume waits for the keeper to leave, which usually takes a millisecond.
+const keeper_patience = 1s
 
 pub unique type Guardian { child: exec.ChildId, pipe: net.ConnId } cleanup dismiss(child, pipe)
 
@@ -25,9 +29,13 @@ fn dismiss(child: exec.ChildId, pipe: net.ConnId) {
   _ = exec.wait_for_end(child)
 }
 
+pub fn Guardian.knows_keeper(self, id: Id) { @send(keeper_line(id)) }
+
 pub fn Guardian.will_stop(self, id: Id) { @send(stop_line(id)) }
 
 pub fn Guardian.has_resumed(self, id: Id) { @send(resumed_line(id)) }
+
+fn keeper_line(id: Id) -> Text { "keeper {id.pid} {id.start_time}\n" }
 
 fn stop_line(id: Id) -> Text { "stop {id.pid} {id.start_time}\n" }
 
@@ -42,29 +50,46 @@ fn Guardian.send(self, line: Str) {
 pub fn serve() {
   // It only ever resumes, so it can't add a pause to those that are counted.
   claim before ProcessControl.signal_exact(_, _, signal) { signal == :cont }
-  claim never uses ProcessControl except [ProcessControl.signal_exact]
+  claim never uses ProcessControl except [ProcessControl.signal_exact, ProcessControl.wait_for_exit]
 
-  var held = List<Id>()
+  var held = List<Id>(), keeper: Id? = none
 
   // However the input ends, what's still held has to be resumed.
-  io.each_stdin_line(line => note(edit held, line)) catch _ {}
+  io.each_stdin_line(line => note(edit held, edit keeper, line)) catch _ {}
+
+  // Until the keeper has left, a command that read the terminal would be stopped, with no shell to
+  // resume it. The keeper may have been stopped with the job.
+  if keeper is some(id) {
+    _ = ProcessControl.signal_exact(id.pid, id.start_time, :cont)
+    _ = tasks.limit_waits(
+      keeper_patience,
+      () => ProcessControl.wait_for_exit(id.pid, id.start_time),
+    )
+  }
+
   for id in reverse held {
     _ = ProcessControl.signal_exact(id.pid, id.start_time, :cont)
   }
 }
 
-fn note(edit held: List<Id>, line: [u8]) {
+fn note(edit held: List<Id>, edit keeper: Id?, line: [u8]) {
   [verb, pid_text, start_text] = line.words().list() else return
   (some(pid), some(start_time)) = (pid_text.to_int(), start_text.to_int()) else return
   if pid <= 1 { return }
   id = Id { pid, start_time }
-  if verb == "stop".bytes { held.push(id) } else { held.retain(other => other != id) }
+  if verb == "keeper".bytes {
+    keeper = id
+  } else if verb == "stop".bytes {
+    held.push(id)
+  } else {
+    held.retain(other => other != id)
+  }
 }
 
 test "only a process that's still stopped is held" {
-  var held = List<Id>()
+  var held = List<Id>(), keeper: Id? = none
   for line in ["stop 10 5", "stop 11 6", "resumed 11 6", "resumed 10 4", "stop 1 0", "stop 12"] {
-    note(edit held, line)
+    note(edit held, edit keeper, line)
   }
 
   expect held == [Id { pid: 10, start_time: 5 }]

@@ -34,3 +34,11 @@ test "wherever its input ends, the guardian resumes just what's stopped, childre
 
   expect sent == stopped.reversed().map(id => (id.pid, id.start_time, unix.SignalKind.cont))
 }
+
+test "the command is resumed after the wait for the keeper, however that ends" {
+  for _ in 0..2 { ProcessControl.signal_exact.answer_next(:done) }
+  ProcessControl.wait_for_exit.answer_next(each(:exited, :timed_out, :failed(:denied)))
+  with Stdin = FakeStdin.new(keeper_line(ids[2]) + stop_line(ids[0])) { serve() }
+  expect ProcessControl.wait_for_exit.calls.map(call => call.args.pid) == [ids[2].pid]
+  expect ProcessControl.signal_exact.calls.map(call => call.args.pid) == [ids[2].pid, ids[0].pid]
+}

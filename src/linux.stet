@@ -2,6 +2,7 @@
 import io
 import unix
 import ./guardian { Guardian }
+import ./keeper { Keeper }
 import ./processes { Id, Member, Processes }
 import ./procfs
 
@@ -11,6 +12,7 @@ pub type Linux {
   // Children of this program that aren't the command's, such as the guardian, or a shell's
   // `2> >(tee log)`.
   outsiders: List<Id>,
+  keeper: Id? = none,
 }
 
 // Call this just before the command starts.
@@ -28,9 +30,16 @@ pub fn Linux.new() -> Linux {
   Linux { own_pid, guardian, outsiders }
 }
 
+// Call this once the command has started.
+pub fn Linux.follow(edit self, keeper: Keeper) {
+  @keeper = keeper.id
+  @outsiders.push(keeper.id)
+  @guardian.knows_keeper(keeper.id)
+}
+
 pub Linux is Processes {
   fn list(self) -> Processes.list {
-    members = walk(@own_pid, @outsiders) catch e { return :failed(e) }
+    members = walk(@own_pid, @outsiders, @keeper) catch e { return :failed(e) }
     :ok(members)
   }
 
@@ -104,16 +113,24 @@ data Child { pid: Int, starter: Int }
 // A process that has yet to be visited, with the memory of the one that listed it.
 data Pending { child: Child, parent_totals: procfs.Totals? }
 
-// Orphans are adopted by this program (see src/command), so the walk finds them too.
-fn walk(own_pid: Int, outsiders: [Id]) -> List<Member> {
+// Orphans are adopted by the keeper, or by this program once that has gone, so the walk finds them
+// too.
+fn walk(own_pid: Int, outsiders: [Id], keeper: Id? = none) -> List<Member> {
   // Any thread can start a process, so every one is asked for its children.
   claim before children(parent, asked) {
     any threads(pid) returned all { pid == parent and all == asked }
   }
 
   var found = List<Member>(), visited = Set<Int>(), queue = Deque<Pending>()
-  for child in children(own_pid, threads(own_pid)) {
-    queue.push_back(Pending { child, parent_totals: none })
+  var roots: List<Int> = [own_pid]
+  if keeper is some(Id { pid, start_time }) and read_stat(pid, pid)?.start_time == start_time {
+    roots.insert(0, pid)
+  }
+
+  for root in roots {
+    for child in children(root, threads(root)) {
+      queue.push_back(Pending { child, parent_totals: none })
+    }
   }
 
   while queue.pop_front() is some(Pending { child: Child { pid, starter }, parent_totals }) {

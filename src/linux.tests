@@ -114,6 +114,18 @@ test "an outsider is left out with its children, but not a later process that ha
   expect walked_pids([Id { pid: 100, start_time: 99 }]) == [100, 101]
 }
 
+test "the keeper's children are listed, but not it, nor those of a later process that has its pid" {
+  add_process(own_pid, 1, mib, [FakeThread { children: [60, 101] }])
+  add_process(60, own_pid, mib, [FakeThread { children: [100] }])
+  add_process(100, 60, mib, [FakeThread {}])
+  add_process(101, own_pid, mib, [FakeThread {}])
+  outsiders = [Id { pid: 60, start_time: 60 }]
+  for (start_time, expected) in [(60, 2), (59, 1)] {
+    found = walk(own_pid, outsiders, Id { pid: 60, start_time }).map(member => member.id.pid)
+    expect found == [100, 101].last_items(expected)
+  }
+}
+
 test "a process lives as long as any of its threads" {
   ended = FakeThread { state: 'Z' }
   add_process(own_pid, 1, mib, [FakeThread { children: [100, 101, 102] }])

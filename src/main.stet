@@ -10,6 +10,7 @@ import ./forecast { EarlierRun, Forecast }
 import ./guardian
 import ./history
 import ./input { InputFile }
+import ./keeper
 import ./linux { Linux }
 import ./pause
 import ./processes { Processes }
@@ -25,8 +26,17 @@ claim before watch.watch(allowance, _, _, _) {
 claim never uses pause.take_snapshot except [watch.watch]
 claim never uses Processes.stop except [pause.take_snapshot]
 claim never uses Processes.resume except [pause.take_snapshot]
-claim never uses ProcessControl except [Processes.stop, Processes.resume, guardian.serve]
-claim never uses Exec.signal except [command.Running.wait]
+
+claim never uses ProcessControl except [
+  Processes.stop,
+  Processes.resume,
+  guardian.serve,
+  keeper.serve,
+  keeper.Keeper.acknowledge,
+  command.Running.wait,
+]
+
+claim never uses Exec.signal
 
 // Runs a command, and shows what its memory consisted of at its peak.
 data Options {
@@ -49,6 +59,8 @@ Options is cli.Cli {
   program as "COMMAND",
   arguments as "ARG"
 }
+
+fn Options.words(self) -> List<Text> { List.filled(1, copy @program.text()) + @arguments.texts() }
 
 // As with env and timeout, this code says that the fault wasn't the command's.
 const own_failure: u8 = 125
@@ -74,7 +86,7 @@ fn run(options: Options) -> command.Ending {
     any observe(_, _, _, _) returned observed { result == observed.1 }
   }
 
-  words = List.filled(1, copy options.program.text()) + options.arguments.texts()
+  words = options.words()
   refuse_overwrites(options)
   file = if options.input is some(named) { InputFile.find(named.path()) } else { none }
   input_size = file?.size else 0
@@ -139,8 +151,9 @@ fn observe(
     any watch.watch(_, _, _, _) returned watched { identical(result.0.curve, watched.curve) }
   }
 
-  machine = Linux.new()
-  var running = command.start(options.program.setting(), options.arguments.texts())
+  var machine = Linux.new()
+  var running = command.start(options.words())
+  machine.follow(running.keeper)
   var record = with Processes = machine {
     watch.watch(options.pauses, file, expected, time => running.wait(signals, time)) catch e {
       // The command's work matters more than the report on it.
@@ -187,22 +200,37 @@ fn deliver(text: Str, file: Path?) {
   }
 }
 
+fn report_refusal(program: Str, refusal: command.NotStarted) -> u8 {
+  reason = system.unquoted_line(refusal.reason)
+  io.report(refusal.exit_code, "peak: can't run {program}: {reason}")
+}
+
+// Does the work of one of this program's other processes, if that's what it was started as.
+fn serve_as_helper(words: [Text]) -> u8? {
+  match words {
+    [role] if role == guardian.argument => guardian.serve()
+    [role, watcher, program, ..] if role == keeper.argument => {
+      keeper.serve(try watcher.to_int(), program, words[3..]) catch e {
+        return report_refusal(program, e)
+      }
+    }
+    else => return none
+  }
+
+  0
+}
+
 fn main() -> u8 {
   // Unless this program itself fails, its exit code is the command's.
   claim every run(_) returned ending { result == ending.exit_code() }
 
-  if Env.args() is [only] and only == guardian.argument {
-    guardian.serve()
-    return 0
-  }
+  if serve_as_helper(Env.args().map(word => copy word.text())) is some(code) { return code }
 
   options = cli.read<Options>("peak") catch e { return cli.report(e) }
   ending = run(options) catch e {
     return match e {
-      command.NotStarted(refusal) => {
-        reason = system.unquoted_line(refusal.reason)
-        io.report(refusal.exit_code, "peak: can't run {options.program.text()}: {reason}")
-      }
+      command.NotStarted(refusal) => report_refusal(options.program.text(), refusal)
+      keeper.Refused(refusal) => refusal.exit_code
       Overwrite(clash) => cli.report(cli.invalid("peak", clash.message))
       io.Error(cause) => io.report(own_failure, "peak: {cause}")
     }

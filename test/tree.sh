@@ -117,3 +117,23 @@ def work():
 threading.Thread(target=work).start()
 ctypes.CDLL(None).pthread_exit(None)'
 expect_text err 'Highest capture \(H\): 1[01][0-9]\.. MiB'
+
+# The program's own helpers are in neither the tables nor the mark, and have ended when it has. In a
+# job of its own, it has the most of them.
+PYTHONPATH="$(dirname "$0")" python3 -B - <<'PYTHON'
+import re, subprocess
+from jobs import *
+
+def report(*command):
+    with leaving_nothing(command) as env:
+        run = subprocess.run([*PEAK, *command], env=env, preexec_fn=os.setpgrp, stderr=subprocess.PIPE)
+        assert not processes_with(f"RUN={env['RUN']}")
+    return run.stderr.decode()
+
+assert set(re.findall(r"(\S+) \(\d+\)", report("sleep", "0.5"))) == {"sleep"}
+for _ in range(50): assert not re.search(r"mark: [\d.]+ MiB\. ", report("true"))
+
+# The command is still followed to its end if its keeper is killed.
+survivor = report("sh", "-c", "sleep 0.5; kill -KILL $PPID; python3 hold h; exit 3")
+assert re.search(r"(?s)exited with 3.*Highest capture \(H\): 1[01]\d\.. MiB", survivor), survivor
+PYTHON

@@ -1,0 +1,115 @@
+// A second copy of this program, which is the command's parent, and adopts its orphans.
+//
+// If an exit leaves a process group with no parent elsewhere in its session, and one of the group
+// is stopped, Linux sends them all SIGHUP. So the watcher, which may be killed in a pause, mustn't
+// be that parent. The keeper is, and it leaves by changing its session, which sends no signal.
+//
+// The two share no pipe, since the command would inherit it. The watcher finds the command in
+// /proc. The keeper never reaps it, so its status passes to the watcher when the keeper leaves.
+import exec
+import sockets
+import tasks
+import unix
+import ./command { NotStarted }
+import ./lineage
+import ./processes { Id }
+
+// The argument that makes this program the keeper. The watcher's pid and the command follow it.
+pub const argument = "--be-keeper"
+
+const poll_interval = 100us
+
+// Once it has started the command, it only pages in a little more of its code.
+const room_to_grow = 1 << 20
+
+pub type Keeper { pub readonly id: Id, pub readonly child: exec.ChildId }
+
+// The keeper couldn't start the command, and has said why.
+pub data Refused { exit_code: u8 }
+
+pub fn Keeper.start(words: [Text]) -> Keeper {
+  child = command.spawn_copy([argument, "{Process.pid()}"] + words)
+  Keeper { id: lineage.id_of(Exec.pid(child)) else fail lost(), child }
+}
+
+fn lost() -> NotStarted {
+  NotStarted { exit_code: 125, reason: "its keeper ended too soon" }
+}
+
+// Waits until the command has started, and returns its pid.
+pub fn Keeper.find_command(self) -> Int {
+  loop {
+    if lineage.children(@id.pid).first() is some(pid) and has_started(pid, @id.pid) { return pid }
+    if Exec.has_ended(@child) { break }
+    _ = tasks.sleep(poll_interval)
+  }
+
+  match exec.wait_for_end(@child) {
+    :exited(code) if 125 <= code <= 127 => fail Refused { exit_code: u8(code) }
+    else => fail lost()
+  }
+}
+
+// Until it has called exec, it may yet fail to. One that's hidden has become another user's.
+fn has_started(pid: Int, parent: Int) -> Bool {
+  lineage.stat(pid)?.has_own_program else lineage.children(parent).has(pid)
+}
+
+// The most that it may use. The kernel counts that in the command's final mark too. Call this once
+// the command has started.
+pub fn Keeper.most_memory(self) -> Size { (lineage.totals(@id.pid)?.mark else 0) + room_to_grow }
+
+// Tells it that the command has been found, and so can be handed over once it ends.
+pub fn Keeper.acknowledge(self) {
+  claim before ProcessControl.signal_exact(_, _, signal) { signal == :cont }
+  claim never uses ProcessControl except [ProcessControl.signal_exact]
+
+  _ = ProcessControl.signal_exact(@id.pid, @id.start_time, :cont)
+}
+
+// The keeper's own work. It only fails if the command can't be started.
+pub fn serve(watcher_pid: Int, program: Str, arguments: [Text]) {
+  // It sends no signal, so it can't add a pause, or pass a signal on a second time.
+  claim never uses ProcessControl except [ProcessControl.wait_for_exit]
+
+  watcher = lineage.id_of(watcher_pid) else return
+
+  // It's in the job's group, whose signals are for the watcher and the command to answer.
+  sockets.receive_signals(command.caught_signals + [:cont, :tstp], signals => {
+    command.adopt_orphans()
+    child = command.spawn(program, arguments)
+    tasks.cancel_when(() => keep(child, signals), () => await_exit(watcher))
+
+    // Stet has no call for setsid. The tool is given nothing that it can run, so it ends once it
+    // has moved, having used little memory.
+    command.become("setsid", ["/"])
+
+    // It couldn't leave safely, so it stays for as long as the command does.
+    while not Exec.has_ended(child) and signals.next() is not none { reap_orphans() }
+  })
+}
+
+// Returns once the command has ended, and the watcher knows which process that is.
+fn keep(child: exec.ChildId, signals: sockets.SignalQueue) {
+  var is_acknowledged = false
+  while not (is_acknowledged and Exec.has_ended(child)) {
+    match signals.next() {
+      none => return
+      some(:cont) => is_acknowledged = true
+      some(:chld) => reap_orphans()
+      some(_) => {}
+    }
+  }
+}
+
+fn await_exit(id: Id) {
+  if ProcessControl.wait_for_exit(id.pid, id.start_time) is :failed(_) { _ = tasks.sleep(forever) }
+}
+
+// Their marks reach the watcher in the one that the kernel gives for the keeper.
+fn reap_orphans() {
+  :ok(pids) = Exec.unreaped() else return
+  for pid in pids {
+    if Exec.take_adopted(pid) is :ok(orphan) { _ = exec.wait_for_end(orphan) }
+  }
+}

@@ -1,0 +1,24 @@
+// Looks up single processes in /proc, to learn who started whom.
+import io
+import ./processes { Id }
+import ./procfs
+
+// Returns none if the process has gone, or is hidden.
+pub fn stat(pid: Int) -> procfs.Stat? {
+  procfs.parse_stat(io.read("/proc/{pid}/stat") catch _ { return none })
+}
+
+pub fn id_of(pid: Int) -> Id? {
+  if pid <= 1 { return none }
+  Id { pid, start_time: (try stat(pid)).start_time }
+}
+
+pub fn totals(pid: Int) -> procfs.Totals? {
+  procfs.parse_status(io.read("/proc/{pid}/status") catch _ { return none })
+}
+
+// Those that its main thread started or adopted, oldest first.
+pub fn children(pid: Int) -> List<Int> {
+  listed = io.read("/proc/{pid}/task/{pid}/children") catch _ { return [] }
+  listed.words().filter_map(word => word.to_int())
+}
