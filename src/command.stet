@@ -55,11 +55,12 @@ pub fn start(words: [Text]) -> Running {
     reason: "its orphans can't be told from other processes",
   }
 
-  keeper = Keeper.start(words)
+  outsiders = Set.of(living + ended)
+  keeper = Keeper.start(words, outsiders)
   pid = keeper.find_command()
   keeper_memory = keeper.most_memory()
   keeper.acknowledge()
-  Running { pid, keeper, keeper_memory, outsiders: Set.of(living + ended) }
+  Running { pid, keeper, keeper_memory, outsiders }
 }
 
 // Otherwise a process whose parent ends would drop out of sight.
@@ -188,7 +189,10 @@ pub fn Running.finish(take self) -> Outcome {
   }
 
   child = @ended else panic("`wait` has returned false")
-  keeper_mark = high_water_mark(@keeper.child)
+
+  // The keeper's mark covers the orphans that it reaped. If it has an anchor, it becomes an orphan
+  // itself when that ends.
+  keeper_mark = if @keeper.anchor is none { high_water_mark(@keeper.child) } else { 0 }
   _ = exec.wait_for_end(@keeper.child)
   @reap_orphans()
   highest = max(high_water_mark(child), max(keeper_mark, @orphans_mark))

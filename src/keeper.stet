@@ -10,6 +10,7 @@ import exec
 import sockets
 import tasks
 import unix
+import ./anchor
 import ./command { NotStarted }
 import ./lineage
 import ./processes { Id }
@@ -22,14 +23,38 @@ const poll_interval = 100us
 // Once it has started the command, it only pages in a little more of its code.
 const room_to_grow = 1 << 20
 
-pub type Keeper { pub readonly id: Id, pub readonly child: exec.ChildId }
+// How long the command's start waits for the anchor to move, which usually takes a millisecond.
+const anchor_patience = 2s
+
+pub type Keeper {
+  pub readonly id: Id,
+  pub readonly anchor: Id? = none,
+  // The watcher's child, which is the anchor if there is one, and otherwise the keeper.
+  pub readonly child: exec.ChildId,
+}
 
 // The keeper couldn't start the command, and has said why.
 pub data Refused { exit_code: u8 }
 
-pub fn Keeper.start(words: [Text]) -> Keeper {
-  child = command.spawn_copy([argument, "{Process.pid()}"] + words)
-  Keeper { id: lineage.id_of(Exec.pid(child)) else fail lost(), child }
+// `outsiders` are the children that this program has already.
+pub fn Keeper.start(words: [Text], outsiders: Set<Int>) -> Keeper {
+  own_pid = Process.pid()
+  is_anchored = anchor.has_shell(own_pid)
+  role = if is_anchored { anchor.argument } else { argument }
+  child = command.spawn_copy([role, "{own_pid}"] + words)
+  child_id = lineage.id_of(Exec.pid(child)) else fail lost()
+  if not is_anchored { return Keeper { id: child_id, child } }
+
+  var found: Int? = none
+  while found is none and not Exec.has_ended(child) {
+    _ = tasks.sleep(poll_interval)
+    found = lineage.children(child_id.pid).first()
+  }
+
+  // If the anchor has ended, this program has adopted the keeper.
+  adopted = lineage.children(own_pid).filter(pid => pid != child_id.pid and not outsiders.has(pid))
+  pid = (found else adopted.first()) else fail lost()
+  Keeper { id: lineage.id_of(pid) else fail lost(), anchor: child_id, child }
 }
 
 fn lost() -> NotStarted {
@@ -38,16 +63,19 @@ fn lost() -> NotStarted {
 
 // Waits until the command has started, and returns its pid.
 pub fn Keeper.find_command(self) -> Int {
-  loop {
+  while lineage.stat(@id.pid) is some(stat) and stat.activity != :ended {
     if lineage.children(@id.pid).first() is some(pid) and has_started(pid, @id.pid) { return pid }
-    if Exec.has_ended(@child) { break }
     _ = tasks.sleep(poll_interval)
   }
 
-  match exec.wait_for_end(@child) {
-    :exited(code) if 125 <= code <= 127 => fail Refused { exit_code: u8(code) }
-    else => fail lost()
+  var ending = exec.wait_for_end(@child)
+  if @anchor is not none {
+    :ok(adopted) = Exec.take_adopted(@id.pid) else fail lost()
+    ending = exec.wait_for_end(adopted)
   }
+
+  if ending is :exited(code) and 125 <= code <= 127 { fail Refused { exit_code: u8(code) } }
+  fail lost()
 }
 
 // Until it has called exec, it may yet fail to. One that's hidden has become another user's.
@@ -73,6 +101,7 @@ pub fn serve(watcher_pid: Int, program: Str, arguments: [Text]) {
   claim never uses ProcessControl except [ProcessControl.wait_for_exit]
 
   watcher = lineage.id_of(watcher_pid) else return
+  await_anchor(watcher_pid)
 
   // It's in the job's group, whose signals are for the watcher and the command to answer.
   sockets.receive_signals(command.caught_signals + [:cont, :tstp], signals => {
@@ -87,6 +116,16 @@ pub fn serve(watcher_pid: Int, program: Str, arguments: [Text]) {
     // It couldn't leave safely, so it stays for as long as the command does.
     while not Exec.has_ended(child) and signals.next() is not none { reap_orphans() }
   })
+}
+
+// Until it has moved, it can't protect the command, and a signal to the job would end it.
+fn await_anchor(watcher_pid: Int) {
+  deadline = Clock.monotonic() + anchor_patience
+  while Clock.monotonic() < deadline {
+    own = Process.identity()
+    if own.parent == watcher_pid or lineage.stat(own.parent)?.group != own.process_group { return }
+    _ = tasks.sleep(poll_interval)
+  }
 }
 
 // Returns once the command has ended, and the watcher knows which process that is.

@@ -34,6 +34,7 @@ pub fn Linux.new() -> Linux {
 pub fn Linux.follow(edit self, keeper: Keeper) {
   @keeper = keeper.id
   @outsiders.push(keeper.id)
+  if keeper.anchor is some(id) { @outsiders.push(id) }
   @guardian.knows_keeper(keeper.id)
 }
 

@@ -5,6 +5,7 @@ import io
 import sockets
 import system
 import unix
+import ./anchor
 import ./command
 import ./forecast { EarlierRun, Forecast }
 import ./guardian
@@ -32,6 +33,7 @@ claim never uses ProcessControl except [
   Processes.resume,
   guardian.serve,
   keeper.serve,
+  anchor.hold,
   keeper.Keeper.acknowledge,
   command.Running.wait,
 ]
@@ -214,6 +216,11 @@ fn serve_as_helper(words: [Text]) -> u8? {
         return report_refusal(program, e)
       }
     }
+    [role, watcher, program, ..] if role == anchor.argument => {
+      anchor.serve(try watcher.to_int(), words[2..]) catch e { return report_refusal(program, e) }
+    }
+    [role, watcher, kept] if role == anchor.hold_argument =>
+      anchor.hold(try watcher.to_int(), try kept.to_int())
     else => return none
   }
 

@@ -10,6 +10,7 @@ pub data Stat {
   activity: Activity,
   parent: Int,
   group: Int,
+  session: Int,
   start_time: Int,
   is_in_foreground: Bool,
   // False from fork or vfork until exec.
@@ -34,14 +35,29 @@ pub fn parse_stat(stat: [u8]) -> Stat? {
   (_, after_pid) = stat.cut('(')
   (name, after_name) = (try after_pid).cut_last(')')
   fields = (try after_name).words().list()
-  [state, parent, group, _, _, foreground_group, flags, _, _, _, _, user_time, system_time, ..] =
-    fields else return none
+  [
+    state,
+    parent,
+    group,
+    session,
+    _,
+    foreground_group,
+    flags,
+    _,
+    _,
+    _,
+    _,
+    user_time,
+    system_time,
+    ..,
+  ] = fields else return none
   letter = try state.first()
   Stat {
     name: name.utf8_lossy(),
     activity: activity_of(letter),
     parent: try parent.to_int(),
     group: try group.to_int(),
+    session: try session.to_int(),
     start_time: try (try fields.get(19)).to_int(),
     is_in_foreground: group == foreground_group,
     has_own_program: (try flags.to_int()) & forked_without_exec == 0,

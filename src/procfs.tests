@@ -7,6 +7,7 @@ test "a stat line is read, whatever the process calls itself" {
     activity: :running,
     parent: 77,
     group: 77,
+    session: 1423,
     start_time: 5150,
     is_in_foreground: true,
     has_own_program: true,

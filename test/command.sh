@@ -147,3 +147,13 @@ os.write(terminal, b"\x03")
 code = os.waitstatus_to_exitcode(os.waitpid(pid, 0)[1])
 assert code in (-signal.SIGINT, 128 + signal.SIGINT), f"exit code {code} after Ctrl-C"
 PYTHON
+
+# As a job, it learns how the command started and ended, and its orphans' marks, through an anchor.
+as_job() { python3 -c 'import os, sys; os.setpgrp(); os.execv(sys.argv[1], sys.argv[1:])' "$PROGRAM" "$@"; }
+expect_exit 127 as_job ./missing
+expect_text err 'no such program'
+expect_exit 126 as_job ./in
+expect_exit 137 as_job sh -c 'kill -KILL $$'
+expect_exit 3 as_job sh -c 'trap "" USR1; kill -USR1 0; sleep 0.3; exit 3'
+expect_exit 0 as_job --pauses 0 sh -c '(python3 -c "b\"x\" * (300 << 20)" &) | cat; sleep 0.1'
+expect_text err 'Missed: 3[01][0-9]\.. MiB'
