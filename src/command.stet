@@ -55,12 +55,11 @@ pub fn start(words: [Text]) -> Running {
     reason: "its orphans can't be told from other processes",
   }
 
-  outsiders = Set.of(living + ended)
-  keeper = Keeper.start(words, outsiders)
+  keeper = Keeper.start(words)
   pid = keeper.find_command()
   keeper_memory = keeper.most_memory()
   keeper.acknowledge()
-  Running { pid, keeper, keeper_memory, outsiders }
+  Running { pid, keeper, keeper_memory, outsiders: Set.of(living + ended) }
 }
 
 // Otherwise a process whose parent ends would drop out of sight.

@@ -36,25 +36,32 @@ pub type Keeper {
 // The keeper couldn't start the command, and has said why.
 pub data Refused { exit_code: u8 }
 
-// `outsiders` are the children that this program has already.
-pub fn Keeper.start(words: [Text], outsiders: Set<Int>) -> Keeper {
+pub fn Keeper.start(words: [Text]) -> Keeper {
   own_pid = Process.pid()
+  earlier = lineage.children(own_pid)
   is_anchored = anchor.has_shell(own_pid)
   role = if is_anchored { anchor.argument } else { argument }
   child = command.spawn_copy([role, "{own_pid}"] + words)
   child_id = lineage.id_of(Exec.pid(child)) else fail lost()
   if not is_anchored { return Keeper { id: child_id, child } }
 
-  var found: Int? = none
-  while found is none and not Exec.has_ended(child) {
+  while lineage.children(child_id.pid).is_empty() and not Exec.has_ended(child) {
     _ = tasks.sleep(poll_interval)
-    found = lineage.children(child_id.pid).first()
   }
 
-  // If the anchor has ended, this program has adopted the keeper.
-  adopted = lineage.children(own_pid).filter(pid => pid != child_id.pid and not outsiders.has(pid))
-  pid = (found else adopted.first()) else fail lost()
-  Keeper { id: lineage.id_of(pid) else fail lost(), anchor: child_id, child }
+  Keeper {
+    id: find_anchored(child_id.pid, own_pid, earlier) else fail lost(),
+    anchor: child_id,
+    child,
+  }
+}
+
+// It's the anchor's first child, unless the anchor has ended and the watcher has adopted it.
+// `earlier` are the watcher's children from before the anchor.
+fn find_anchored(anchor_pid: Int, watcher_pid: Int, earlier: [Int]) -> Id? {
+  kept = lineage.children(anchor_pid)
+  adopted = lineage.children(watcher_pid).filter(pid => pid != anchor_pid and not earlier.has(pid))
+  lineage.id_of(try (kept + adopted).first())
 }
 
 fn lost() -> NotStarted {
