@@ -45,23 +45,18 @@ pub fn Keeper.start(words: [Text]) -> Keeper {
   child_id = lineage.id_of(Exec.pid(child)) else fail lost()
   if not is_anchored { return Keeper { id: child_id, child } }
 
-  while lineage.children(child_id.pid).is_empty() and not Exec.has_ended(child) {
+  // The keeper is the anchor's first child. While an anchor is ending, it may be in neither list.
+  while not Exec.has_ended(child) {
+    if first_child(child_id.pid, []) is some(id) { return Keeper { id, anchor: child_id, child } }
     _ = tasks.sleep(poll_interval)
   }
 
-  Keeper {
-    id: find_anchored(child_id.pid, own_pid, earlier) else fail lost(),
-    anchor: child_id,
-    child,
-  }
+  id = first_child(own_pid, earlier + [child_id.pid]) else fail lost()
+  Keeper { id, anchor: child_id, child }
 }
 
-// It's the anchor's first child, unless the anchor has ended and the watcher has adopted it.
-// `earlier` are the watcher's children from before the anchor.
-fn find_anchored(anchor_pid: Int, watcher_pid: Int, earlier: [Int]) -> Id? {
-  kept = lineage.children(anchor_pid)
-  adopted = lineage.children(watcher_pid).filter(pid => pid != anchor_pid and not earlier.has(pid))
-  lineage.id_of(try (kept + adopted).first())
+fn first_child(parent: Int, others: [Int]) -> Id? {
+  lineage.id_of(try lineage.children(parent).first_where(pid => not others.has(pid)))
 }
 
 fn lost() -> NotStarted {

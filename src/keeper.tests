@@ -10,13 +10,11 @@ fn add_process(pid: Int, children: Str = "", flags: Int = 0) {
 
 // The watcher is 50, its guardian 51, the anchor 52, the keeper 53 and the anchor's other child 54.
 test "the keeper is found whether or not its anchor has ended, and nothing else is taken for it" {
-  (of_watcher, of_anchor, expected): (Str, Str, Int?) =
-    each(("51 52", "53 54", some(53)), ("51 52 53 54", "", some(53)), ("51 52", "", none))
-
+  (parent, children, expected): (Int, Str, Int?) =
+    each((52, "53 54", some(53)), (50, "51 52 53 54", some(53)), (50, "51 52", none))
   for pid in [51, 53, 54] { add_process(pid) }
-  add_process(50, of_watcher)
-  add_process(52, of_anchor)
-  expect find_anchored(52, 50, [51])?.pid == expected
+  add_process(parent, children)
+  expect first_child(parent, [51, 52])?.pid == expected
 }
 
 test "a command has started once it has called exec, even if it's then hidden" {
