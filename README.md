@@ -1,6 +1,6 @@
 # Caught at the Peak
 
-`peak` runs a command, anticipates its brief memory peaks, and pauses it for a few milliseconds to record what the memory consisted of. It shows the processes and regions at the highest captured moment beside a typical moment. It needs Linux 5.14 or later, and no privileges.
+`peak` runs a command, anticipates its brief memory peaks, and pauses it for a few milliseconds to record what the memory consisted of. It shows the processes and regions at the highest captured moment beside a typical moment. It needs Linux 5.14 or later, the usual `timeout` and `setsid` programs, and no privileges.
 
     stet build -o peak
     mkdir -p tmp && head -c 1000000 /dev/zero > tmp/north.dem
@@ -49,8 +49,21 @@ The exit code is the command's, or 128 plus the signal that killed it. It's 127 
 It reads each process's resident total from /proc every 10 ms, and every millisecond while memory climbs or a peak is due. A pause is a SIGSTOP to each process, a reading of smaps, and a SIGCONT.
 
 - **A first run** pauses when a climb levels off, and as a precaution each time that memory doubles. One pause goes to a typical moment.
-- **A later run on an input of the same size,** or with none, knows the peak's height. It keeps half its pauses for that, and spends them as memory nears it.
+- **A later run on an input of the same size,** or with none, knows the peak's height. It keeps half its pauses for that, and spends them as memory nears it. If that peak held, it waits for memory to get there.
 - **A later run on another size of input** keeps them until the command reaches the position where the peak came before.
+
+## If `peak` is killed
+The command is resumed, isn't hung up, and runs to its end. `peak` has some small processes for that, which aren't counted in the report and are gone once the command has ended:
+
+- The **guardian** is told of each stop, and resumes whatever is left stopped.
+- The **keeper** is the command's parent. Without it, Linux would send SIGHUP to a paused group that the command had made.
+- The **anchor** does the same for the job's own group, if a shell started one. It shows as `timeout 0`, with one child.
+
+## Limits
+- A pause neither stops nor resumes a process that's being traced, as by `gdb` or `strace`. It counts with its total alone, as "not readable", so its regions are lost. The other processes are paused and read as usual. A tracer that attaches during a pause may still see it.
+- A command may notice a pause. It gets SIGCONT, and a call such as `epoll_wait` may return EINTR.
+- The mark may be too low for a very small command. The kernel's final one isn't known unless it's above `peak`'s own memory, which is about 4 MiB, or 60 after reading 60,000 regions. Below that, a peak after the last sample goes unreported.
+- If `peak` leads a terminal's session, as under `ssh -t`, killing it hangs up the terminal's foreground.
 
 ## What's proved, and what's only tested
 The proofs cover runs in which `peak` doesn't panic, and take the kernel's answers as given.
@@ -59,28 +72,32 @@ The proofs cover runs in which `peak` doesn't panic, and take the kernel's answe
 - Proved: the command is never paused more often than `--pauses` allows.
 
 **Resuming**
-- Proved: each process that a pause stops is then sent SIGCONT, even if the reading fails, and no other is. A pause only stops a process that it has found running or blocked.
-- Proved: the message to the guardian, a second process that resumes the command if `peak` is killed, is sent before each SIGSTOP. It's only withdrawn after the SIGCONT, or if the stop was refused.
-- Only tested: that those messages arrive, and what the guardian does with them.
+- Proved: each process that a pause stops is then sent SIGCONT, even if the reading fails, and no other is. A pause only stops a process that it has found running or blocked, and with no tracer.
+- Proved: the message to the guardian is sent before each SIGSTOP. It's only withdrawn after the SIGCONT, or if the stop was refused.
+- Only tested: that those messages arrive, what the guardian does with them, recognizing a tracer, and that the command isn't hung up when `peak` is killed.
 
 **One moment in each column**
 - Proved: each capture is one reading, made within one pause. It has each listed process at most once, and only leaves out one that seems to borrow its parent's memory. Its total is the sum of those processes' regions.
-- Checked at every pause: all the processes were at rest before and after the reading, and none came or went. Otherwise the reading is dropped, and the report says so. It's proved that no capture skips this check. A process that can't be stopped, such as another user's, is excused from resting, and one that was told to stop while blocked in the kernel counts as at rest.
+- Checked at every pause: all the processes were at rest before and after the reading, and none came or went. Otherwise the reading is dropped, and the report says so. It's proved that no capture skips this check. A process that's traced or can't be stopped, such as another user's, is excused from resting, and one that was told to stop while blocked in the kernel counts as at rest.
 - Proved: every thread that's listed is asked what it's doing, and for its children. A process isn't at rest while one of them runs.
 - Proved: the tables are worked out from one whole capture for each column, and in each table a column's rows add up to that capture's total.
-- Only tested: that the chart and the line "Between captures" don't add memory from different moments. They come from running processes, so they can still be too high if a process's memory falls and rises again within one sample.
+- Only tested: that the chart, the line "Between captures" and the totals of processes that go unstopped don't add memory from different moments. They come from running processes, so they can still be too high if a process's memory falls and rises again between two readings.
 - Only tested: parsing /proc, walking the tree of processes, recognizing a child of vfork, which row a region goes in, and printing the tables with their lines of totals.
 
 **The highest moment**
 - Proved: no capture is lost on the way to the report. The size that's printed after "Highest capture" is the total of a single capture, and no other is higher. The tables' first column is worked out from a capture that high.
 
 **What was missed**
-- Proved: the high-water mark is the largest of those that were sampled and those that the kernel gave when the command and its orphans ended. It's never a sum. No mark is given at the end if it's below `peak`'s own memory, which is usually a few MiB.
+- Proved: the high-water mark is the largest of those that were sampled and those that the kernel gave when the command, its keeper and its orphans ended. It's never a sum. No mark is given at the end unless it's above `peak`'s own memory and the keeper's.
 - Proved: if it beats the highest capture, the report prints exactly the difference after "Missed", rounded as any size is. With no capture, that's the whole mark.
-- Only tested: reading a mark from /proc, finding the orphans that have ended, leaving out children that aren't the command's, the percentage, and that no miss is printed when there's none. The proof ends where the report's text is handed over to be written.
+- Only tested: reading a mark from /proc, finding the orphans that have ended, that the keeper's mark covers those that it reaped, leaving out children that aren't the command's, the percentage, and that no miss is printed when there's none. The proof ends where the report's text is handed over to be written.
 
 **The command's own behavior**
 - Proved: once the command has run, the exit code is its own, or 128 plus its signal, unless `peak` itself failed. A signal that `peak` takes from its queue during the run is passed on, unless it's SIGCHLD, or a SIGINT or SIGQUIT that the command is judged to have had from the keyboard. No other signal is passed on.
-- Only tested: which signals are caught, that judgment, ending by SIGINT, and passing on arguments, variables and streams.
+- Only tested: finding the command's process under the keeper, job control, which signals are caught, that judgment, ending by SIGINT, and passing on arguments, variables and streams.
 
-How well it aims, the choice of a typical moment, and the history are only tested, with made-up curves, fake processes and real commands. So is that a pause gives a capture at all. Another user's process is only tested with a fake.
+**The last pause**
+- Proved: if an earlier run on an input of this size held its peak, the plan doesn't propose the last pause at a sample below 90% of that peak. That ends once a capture has reached 90%, the peak's time is past, or this run has gone a tenth higher.
+- Only tested: learning that a peak held, and that the pause is then taken in time.
+
+How well it aims otherwise, the choice of a typical moment, and the history are only tested, with made-up curves, fake processes and real commands. So is that a pause gives a capture at all. Another user's process is only tested with a fake.
