@@ -33,7 +33,7 @@
 - A signal that would end `peak`, such as SIGTERM or SIGUSR1, is passed to the command's first process, and the report still follows. SIGKILL, SIGXCPU and the signals for faults, such as SIGABRT, aren't. Ctrl-C and Ctrl-\ reach the command once, even if it has left `peak`'s group.
 - While `peak` and the command are both in a terminal's foreground, SIGINT and SIGQUIT are taken for keys and aren't passed on, so `kill -INT` of `peak` alone does nothing there. Another signal that's sent to the whole job may reach the first process twice.
 - The command's parent is the keeper, so a signal to its `$PPID` doesn't reach `peak`. If the keeper or the anchor is killed, the run goes on, but may be hung up if `peak` is then killed in a pause.
-- If a job's shell ends and the job runs on in the background, a read of the terminal gets it hung up.
+- If a background job's shell ends while the terminal stays open, and the job then reads the terminal, it's stopped and so hung up.
 - A script with no `#!` line isn't run, and the exit code is 126.
 - The command doesn't get variables whose names begin with `STET_`, and SIGPIPE isn't ignored in it even if it was in `peak`'s caller.
 - The input is recognized by its inode number, among the descriptors that are open to read, so a file on another disk with that number is taken for it. Its position is the furthest offset, and 100% once it has been closed. A file that's only mapped has no position to follow, and then later runs go by time and height.

@@ -60,7 +60,7 @@ The command is resumed, isn't hung up, and runs to its end. `peak` has some smal
 - The **anchor** does the same for the job's own group, if a shell started one. It shows as `timeout 0`, with one child.
 
 ## Limits
-- A pause neither stops nor resumes a process that's being traced, as by `gdb` or `strace`. It counts with its total alone, as "not readable", so its regions are lost. The other processes are paused and read as usual. A tracer that attaches during a pause may still see it.
+- A pause neither stops nor resumes a process that's being traced, as by `gdb` or `strace`. It counts with its total alone, as "not readable", so its regions are lost. The other processes are paused and read as usual. A tracer that attaches during a pause may still see it, and so may a traced shell with job control, when its child is paused.
 - A command may notice a pause. It gets SIGCONT, and a call such as `epoll_wait` may return EINTR.
 - The mark may be too low for a very small command. The kernel's final one isn't known unless it's above `peak`'s own memory, which is about 4 MiB, or 60 after reading 60,000 regions. Below that, a peak after the last sample goes unreported.
 - If `peak` leads a terminal's session, as under `ssh -t`, killing it hangs up the terminal's foreground.

@@ -102,14 +102,15 @@ pub fn serve(watcher_pid: Int, program: Str, arguments: [Text]) {
   // It sends no signal, so it can't add a pause, or pass a signal on a second time.
   claim never uses ProcessControl except [ProcessControl.wait_for_exit]
 
-  watcher = lineage.id_of(watcher_pid) else return
+  // In a container it may be process 1, which has no Id.
+  watcher = lineage.stat(watcher_pid) else return
   await_anchor(watcher_pid)
 
   // It's in the job's group, whose signals are for the watcher and the command to answer.
   sockets.receive_signals(command.caught_signals + [:cont, :tstp], signals => {
     command.adopt_orphans()
     child = command.spawn(program, arguments)
-    tasks.cancel_when(() => keep(child, signals), () => await_exit(watcher))
+    tasks.cancel_when(() => keep(child, signals), () => await_exit(watcher_pid, watcher.start_time))
 
     // Stet has no call for setsid. The tool is given nothing that it can run, so it ends once it
     // has moved, having used little memory.
@@ -143,8 +144,8 @@ fn keep(child: exec.ChildId, signals: sockets.SignalQueue) {
   }
 }
 
-fn await_exit(id: Id) {
-  if ProcessControl.wait_for_exit(id.pid, id.start_time) is :failed(_) { _ = tasks.sleep(forever) }
+fn await_exit(pid: Int, start_time: Int) {
+  if ProcessControl.wait_for_exit(pid, start_time) is :failed(_) { _ = tasks.sleep(forever) }
 }
 
 // Their marks reach the watcher in the one that the kernel gives for the keeper.
