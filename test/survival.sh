@@ -10,11 +10,13 @@ from jobs import *
 
 # Each prints the program's pid first.
 announced = ["sh", "-c", 'echo $$; exec "$@"', "-"]
+as_job = {"preexec_fn": os.setpgrp}
 callers = {
     "in its caller's group": (announced, {}),
-    "leading a job": (announced, {"preexec_fn": os.setpgrp}),
+    "leading a job": (announced, as_job),
     "leading a session": (announced, {"start_new_session": True}),
-    "in a script that then ends": (["sh", "-c", '"$@"; true', "-", *announced], {"preexec_fn": os.setpgrp}),
+    "in a script that then ends": (["sh", "-c", '"$@"; true', "-", *announced], as_job),
+    "in a script that ends later": (["sh", "-c", '"$@"; sleep 0.05', "-", *announced], as_job),
 }
 
 moves = {
