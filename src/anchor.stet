@@ -18,20 +18,23 @@ pub const hold_argument = "--hold-anchor"
 
 const shell_check_interval = 250ms
 
-// Whether the process's group was started from elsewhere in its session, as a shell's job is, and
-// that parent is still there. Any other group can't be hung up in this way, and mustn't be
-// anchored, since Ctrl-Z would then stop it with nobody to resume it.
-pub fn has_shell(pid: Int) -> Bool {
-  own = lineage.stat(pid) else return false
-  var parent = own.parent
-  while parent > 0 {
+// What ties the process's group to a shell, which is to say a parent elsewhere in the session.
+// That's the process itself, or a script above it. A group with no tie can't be hung up in this
+// way, and mustn't be anchored, since Ctrl-Z would then stop it with nobody to resume it.
+pub fn tie_to_shell(pid: Int) -> Int? {
+  var tie = pid, below = try lineage.stat(pid)
+  while below.parent > 0 {
     // One that's hidden may well be a shell.
-    above = lineage.stat(parent) else return true
-    if above.group != own.group { return above.session == own.session }
-    parent = above.parent
+    above = lineage.stat(below.parent) else return tie
+    if above.group != below.group {
+      return if above.session == below.session { tie } else { none }
+    }
+
+    tie = below.parent
+    below = above
   }
 
-  false
+  none
 }
 
 // The anchor's own work.
@@ -57,6 +60,6 @@ pub fn hold(watcher: Int, keeper_pid: Int) {
     if waited is :exited | :failed(_) { return }
 
     // A job that's stopped, and has lost its shell, is due a real hangup.
-    if lineage.stat(watcher)?.activity == :stopped and not has_shell(watcher) { return }
+    if tie_to_shell(watcher) is none and lineage.stat(watcher)?.activity == :stopped { return }
   }
 }

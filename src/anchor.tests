@@ -15,11 +15,11 @@ test "a job has a shell if the nearest process above its group is in its session
     add_process(30 + at, if at == 0 { 20 } else { 29 + at }, 30, 10)
   }
 
-  expect has_shell(30 + scripts) == (session == 10)
+  expect tie_to_shell(30 + scripts) == if session == 10 { some(30) } else { none }
 }
 
 test "a container's first process has no shell, but one with a hidden parent may" {
   add_process(30, 0, 30, 30)
   add_process(40, 20, 40, 10)
-  expect not has_shell(30) and has_shell(40)
+  expect tie_to_shell(30) is none and tie_to_shell(40) == 40
 }

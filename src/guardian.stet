@@ -11,8 +11,9 @@ import ./processes { Id }
 // The argument that makes this program the guardian.
 pub const argument = "--be-guardian"
 
-// How long a resume waits for the keeper to leave, which usually takes a millisecond.
-const keeper_patience = 1s
+// How long a resume waits for the keeper to leave. That takes a few milliseconds, unless a script
+// that ran this program runs on, and then the terminal is still the job's.
+const keeper_patience = 300ms
 
 pub unique type Guardian { child: exec.ChildId, pipe: net.ConnId } cleanup dismiss(child, pipe)
 

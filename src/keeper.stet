@@ -39,7 +39,7 @@ pub data Refused { exit_code: u8 }
 pub fn Keeper.start(words: [Text]) -> Keeper {
   own_pid = Process.pid()
   earlier = lineage.children(own_pid)
-  is_anchored = anchor.has_shell(own_pid)
+  is_anchored = anchor.tie_to_shell(own_pid) is not none
   role = if is_anchored { anchor.argument } else { argument }
   child = command.spawn_copy([role, "{own_pid}"] + words)
   child_id = lineage.id_of(Exec.pid(child)) else fail lost()
@@ -104,6 +104,8 @@ pub fn serve(watcher_pid: Int, program: Str, arguments: [Text]) {
 
   // In a container it may be process 1, which has no Id.
   watcher = lineage.stat(watcher_pid) else return
+  tie = anchor.tie_to_shell(watcher_pid) else watcher_pid
+  tie_start_time = lineage.stat(tie)?.start_time
   await_anchor(watcher_pid)
 
   // It's in the job's group, whose signals are for the watcher and the command to answer.
@@ -112,12 +114,17 @@ pub fn serve(watcher_pid: Int, program: Str, arguments: [Text]) {
     child = command.spawn(program, arguments)
     tasks.cancel_when(() => keep(child, signals), () => await_exit(watcher_pid, watcher.start_time))
 
+    // A script that ran the watcher may end just after it, which would bring SIGHUP too.
+    if tie_start_time is some(start_time) {
+      tasks.cancel_when(() => stay(child, signals), () => await_exit(tie, start_time))
+    }
+
     // Stet has no call for setsid. The tool is given nothing that it can run, so it ends once it
     // has moved, having used little memory.
     command.become("setsid", ["/"])
 
-    // It couldn't leave safely, so it stays for as long as the command does.
-    while not Exec.has_ended(child) and signals.next() is not none { reap_orphans() }
+    // It couldn't leave safely, so it stays.
+    stay(child, signals)
   })
 }
 
@@ -142,6 +149,11 @@ fn keep(child: exec.ChildId, signals: sockets.SignalQueue) {
       some(_) => {}
     }
   }
+}
+
+// Returns once the command has ended.
+fn stay(child: exec.ChildId, signals: sockets.SignalQueue) {
+  while not Exec.has_ended(child) and signals.next() is not none { reap_orphans() }
 }
 
 fn await_exit(pid: Int, start_time: Int) {
