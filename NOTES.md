@@ -32,6 +32,7 @@
 - A child that `peak` inherits, as with `job & exec peak COMMAND`, isn't the command's, and nor is its mark. An orphan that it leaves during the run can't be told from the command's.
 - A signal that would end `peak`, such as SIGTERM or SIGUSR1, is passed to the command's first process, and the report still follows. SIGKILL, SIGXCPU and the signals for faults, such as SIGABRT, aren't. Ctrl-C and Ctrl-\ reach the command once, even if it has left `peak`'s group.
 - While `peak` and the command are both in a terminal's foreground, SIGINT and SIGQUIT are taken for keys and aren't passed on, so `kill -INT` of `peak` alone does nothing there. Another signal that's sent to the whole job may reach the first process twice.
+- If `peak` is killed in a pause, the command is resumed within 300 ms, and usually at once.
 - The command's parent is the keeper, so a signal to its `$PPID` doesn't reach `peak`. If the keeper or the anchor is killed, the run goes on, but may be hung up if `peak` is then killed in a pause.
 - If a background job's shell ends while the terminal stays open, and the job then reads the terminal, it's stopped and so hung up.
 - A script with no `#!` line isn't run, and the exit code is 126.

@@ -18,8 +18,9 @@ expect_exit 0 "$PROGRAM" --no-history strace -o trace sh -c 'sleep 1; echo finis
 expect_text err readable
 if grep -E '^--- SIG(STOP|CONT)' trace; then fail "the traced shell was paused"; fi
 
-# A traced process counts with its total, and its untraced child is paused and read as usual.
-expect_exit 0 "$PROGRAM" --no-history strace -o trace python3 -c '
+# A traced process counts with its total, and its untraced child is paused and read as usual. This is
+# about the reading and not the aim. On a busy machine, each stall on the way up takes a pause.
+expect_exit 0 "$PROGRAM" --no-history --pauses 30 strace -o trace python3 -c '
 import subprocess, sys
 block = b"x" * (100 << 20)
 subprocess.run([sys.executable, "-c", "import time; block = b\"x\" * (200 << 20); time.sleep(1)"])'
