@@ -80,7 +80,7 @@ def status_after(request, handler):
 import os, signal, time
 for request in {requests}: signal.signal(request, {handler})
 print('ready', flush=True)
-time.sleep(20)
+for _ in range(400): time.sleep(0.05)
 """
     peak = subprocess.Popen(
         [os.environ["PROGRAM"], "python3", "-c", work], start_new_session=True,
