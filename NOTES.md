@@ -1,9 +1,7 @@
 # Notes
 
 ## Open questions
-- **Should a job that I stopped with Ctrl-Z be resumed if `peak` is then killed?** Rule 7 says that it's resumed, and rule 2 that it stays stopped. Rule 2 is followed, so it waits, unharmed, for `kill -CONT`.
-- **Must the command survive if `peak` is killed while it leads a terminal's session,** as with `ssh -t HOST peak JOB` or `exec peak JOB`? Linux then hangs up on the terminal's foreground, pause or no pause. That's taken for a real hangup, so there it still needs `nohup`.
-- **Should the children of a traced process go unstopped too?** They're paused as usual, while their parent runs. So a traced shell with job control, as in `peak strace bash -m`, takes a pause for Ctrl-Z.
+- **Should a process that maps the same page twice count it twice?** Rule 9 asks for no page twice, and for no less than the largest resident total, which has both. The second wins, so that a lone process's figures are as before. Any other process counts such a page once.
 
 ## Rules that must always hold
 1. My command is never paused more often than I allowed.
@@ -14,13 +12,20 @@
 6. My command gets its own arguments, input and output, and I get its exit status.
 7. Neither a pause nor the death of `peak` ends my command or leaves it stopped.
 8. A later run doesn't waste its last pause far below a peak that it knows, and that holds for 100 ms.
+9. Under `--count once`, a capture never counts a page twice among the processes that it can read, and is never below its largest process's resident total.
+10. Runs with different counts never aim each other.
+
+Rules 1 to 8 hold under both counts.
 
 ## Other rules
-- The memory of several processes is their resident totals (RSS) added up. The total that divides shared pages among their users (PSS) is given beside it.
-- The high-water mark is the largest of any one process. So with several processes, what's reported as missed is the least that was missed.
+- Under `--count once`, the default, a moment's total counts each page once, however many of the command's processes share it, and their resident totals (RSS) added up are given beside it. Under `--count resident`, the total is that sum, and the one that divides shared pages among their users (PSS) is given beside it.
+- The pauses, the choice of captures, the usual level, the chart and the aim all go by that total. Under `once`, samples estimate it: sharing, a fork or an exit is no climb, and overwriting inherited pages is one.
+- Under `once`, Processes divides each shared page among its users, and Regions has one row for a file or an inherited region that several have, with their overwritten copies. Its label has the larger number of processes from the two columns.
+- Watching a busy pool of 8 workers that share 300 MiB slows it by 5% at most, apart from the pauses, and rule 8 holds at that size for a peak that's made by overwriting.
+- The high-water mark is the largest resident total of any one process, under either count. So with several processes, what's reported as missed is the least that was missed. "That process peaked at another moment" compares resident totals too.
 - A pause that gives no reading still counts against the allowance. It's given up if the processes haven't stopped within half a second, plus a millisecond for each.
 - If somebody else stops the command during a pause, that pause's resume undoes their stop.
-- A process that can't be stopped or read, such as another user's, counts with its total alone, as "not readable". So does one that has a traced thread. Those that go unstopped are each read twice, and count with the lesser amount.
+- A process that can't be stopped or read, such as another user's, counts with its whole resident total, as "not readable". So does one that has a traced thread, whose children are paused as usual. Those that go unstopped are each read twice, and count with the lesser amount.
 - A process that's blocked in the kernel counts as at rest 50 ms after it was told to stop.
 - A first run keeps its last pause for a crest that beats its best capture by half, so it may end with that pause unspent and a miss reported.
 - A later run on an input of the same size keeps its last pause for the peak until it's past the peak's position, and a quarter longer than the peak took to come, plus 250 ms. A history from a version that didn't record how long the peak held aims less surely, for one run.
@@ -32,14 +37,15 @@
 - A child that `peak` inherits, as with `job & exec peak COMMAND`, isn't the command's, and nor is its mark. An orphan that it leaves during the run can't be told from the command's.
 - A signal that would end `peak`, such as SIGTERM or SIGUSR1, is passed to the command's first process, and the report still follows. SIGKILL, SIGXCPU and the signals for faults, such as SIGABRT, aren't. Ctrl-C and Ctrl-\ reach the command once, even if it has left `peak`'s group.
 - While `peak` and the command are both in a terminal's foreground, SIGINT and SIGQUIT are taken for keys and aren't passed on, so `kill -INT` of `peak` alone does nothing there. Another signal that's sent to the whole job may reach the first process twice.
-- If `peak` is killed in a pause, the command is resumed within 300 ms, and usually at once.
+- If `peak` is killed in a pause, the command is resumed within 300 ms, and usually at once. A job that I stopped, as with Ctrl-Z, stays stopped until `kill -CONT`.
+- Killing `peak` while it leads a terminal's session is a real hangup, so there the command needs `nohup`.
 - The command's parent is the keeper, so a signal to its `$PPID` doesn't reach `peak`. If the keeper or the anchor is killed, the run goes on, but may be hung up if `peak` is then killed in a pause.
 - If a background job's shell ends while the terminal stays open, and the job then reads the terminal, it's stopped and so hung up.
 - A script with no `#!` line isn't run, and the exit code is 126.
 - The command doesn't get variables whose names begin with `STET_`, and SIGPIPE isn't ignored in it even if it was in `peak`'s caller.
 - The input is recognized by its inode number, among the descriptors that are open to read, so a file on another disk with that number is taken for it. Its position is the furthest offset, and 100% once it has been closed. A file that's only mapped has no position to follow, and then later runs go by time and height.
-- Runs share a history if they have the same working folder and words, apart from words that are named after the `--input` file. It keeps the latest run for each of 8 input sizes. Sizes within 1% count as the same when aiming. Runs with an input and runs with none, or an empty one, don't aim each other.
-- A run that fails is saved only if there was no earlier one, or it reached 90% of the expected peak.
+- Runs share a history if they have the same working folder and words, apart from words that are named after the `--input` file. For each count, it keeps the latest run for each of 8 input sizes, and a run that was saved with no count is a `resident` one. Sizes within 1% count as the same when aiming. Runs with an input and runs with none, or an empty one, don't aim each other.
+- A run that fails is saved only if there was no earlier one of its count, or it reached 90% of the expected peak.
 - A history that can't be read or saved gives a warning, is left as it is, and doesn't change the exit code.
 - A report that can't be saved goes to standard error, and the exit code is 125.
 - No two of `--input`, `--report` and `--history` can name the same file.
