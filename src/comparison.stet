@@ -66,8 +66,8 @@ fn entries_of(moment: Snapshot, is_highest: Bool) -> List<Entry> {
     owner: process.id,
     owner_name: process.name,
     region,
-    highest: if is_highest { region.resident } else { 0 },
-    other: if is_highest { 0 } else { region.resident },
+    highest: if is_highest { region.counted() } else { 0 },
+    other: if is_highest { 0 } else { region.counted() },
   }))
 }
 

@@ -13,21 +13,21 @@ pub fn find(captures: [Capture], kernel_mark: Size) -> Findings {
   claim (result.highest is none) == captures.is_empty()
   claim if result.highest is some(highest) {
     (any capture in captures { identical(capture, highest) })
-      and every capture in captures { capture.snapshot.resident() <= highest.snapshot.resident() }
+      and every capture in captures { capture.snapshot.total() <= highest.snapshot.total() }
   }
 
   // What's shown and what's missed add up to the mark.
   claim if result.missed is some(bytes) {
-    bytes > 0 and bytes + (result.highest?.snapshot.resident() else 0) == kernel_mark
+    bytes > 0 and bytes + (result.highest?.snapshot.total() else 0) == kernel_mark
   }
 
   // Nobody is told that nothing was missed unless a capture really reached the mark.
   claim if result.missed is none and kernel_mark > 0 {
-    any capture in captures { capture.snapshot.resident() >= kernel_mark }
+    any capture in captures { capture.snapshot.total() >= kernel_mark }
   }
 
-  highest: read Capture? = captures.max_by(capture => capture.snapshot.resident())
-  shortfall = kernel_mark - (highest?.snapshot.resident() else 0)
+  highest: read Capture? = captures.max_by(capture => capture.snapshot.total())
+  shortfall = kernel_mark - (highest?.snapshot.total() else 0)
   Findings { highest, missed: if shortfall > 0 { shortfall } else { none } }
 }
 

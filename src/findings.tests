@@ -15,7 +15,7 @@ fn capture_of(time: Duration, reason: plan.Reason, sizes: [Int]) -> Capture {
 test "two processes that peak in turn aren't added" {
   captures = [capture_of(1s, :crest, [300, 10]), capture_of(2s, :crest, [10, 400])]
   found = find(captures, 400 << 20)
-  expect found.highest?.snapshot.resident() == 410 * mib and found.missed is none
+  expect found.highest?.snapshot.total() == 410 * mib and found.missed is none
 }
 
 test "what the mark has over the capture is missed" {

@@ -33,7 +33,7 @@ test "whatever the processes do, all are resumed, and a snapshot is of one momen
   expect (taken is none) == (is_spoiled or shape.is_empty())
   if taken is some(moment) {
     expect not fake.was_read_in_motion
-    expect moment.resident() == fake.all.sum(process => process.resident)
+    expect moment.total() == fake.all.sum(process => process.resident)
     for at, process in fake.all {
       expect (moment.processes[at].regions[0].kind == :unreadable) == process.quirk.goes_unstopped()
     }
@@ -72,7 +72,7 @@ test "processes that go unstopped don't add up memory that they held in turn" {
   all: List<FakeProcess> = each([giver, steady, taker], [taker, steady, giver])
   with Processes = FakeProcesses { all, read_time: 10ms } {
     taken = take_snapshot().snapshot else panic("nothing spoils it")
-    expect 7 * mib <= taken.resident() <= 157 * mib and taken.quick_total == taken.resident()
+    expect 7 * mib <= taken.total() <= 157 * mib and taken.quick_total == taken.total()
   }
 }
 
@@ -86,23 +86,23 @@ test "memory that a traced child of vfork borrows is counted once" {
     quirk: :traced,
   })
 
-  with Processes = take fake { expect take_snapshot().snapshot?.resident() == mib }
+  with Processes = take fake { expect take_snapshot().snapshot?.total() == mib }
 }
 
 test "memory that a vfork child borrows is counted once" {
   var fake = family([(:blocked, 0)])
   fake.all.push(FakeProcess { pid: 101, parent: 100, resident: mib, mirrors_parent: true })
-  with Processes = take fake { expect take_snapshot().snapshot?.resident() == mib }
+  with Processes = take fake { expect take_snapshot().snapshot?.total() == mib }
 }
 
 test "a child whose total isn't its parent's is counted, even if the parent is blocked" {
   var fake = family([(:blocked, 0)])
   fake.all.push(FakeProcess { pid: 101, parent: 100, resident: 2 * mib, mirrors_parent: true })
-  with Processes = take fake { expect take_snapshot().snapshot?.resident() == 3 * mib }
+  with Processes = take fake { expect take_snapshot().snapshot?.total() == 3 * mib }
 }
 
 test "a forked child is counted, however much it looks like its parent" {
   var fake = family([(:ordinary, 0)])
   fake.all.push(FakeProcess { pid: 101, parent: 100, resident: mib, mirrors_parent: true })
-  with Processes = take fake { expect take_snapshot().snapshot?.resident() == 2 * mib }
+  with Processes = take fake { expect take_snapshot().snapshot?.total() == 2 * mib }
 }

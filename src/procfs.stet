@@ -1,5 +1,5 @@
 // Parses the files that Linux keeps for each process in /proc. See proc(5).
-import ./snapshot { Kind, Region }
+import ./snapshot { FileId, Kind, Region }
 
 // What a thread is doing, from least to most active. A blocked one is in a wait that signals don't
 // interrupt, as for a disk.
@@ -105,6 +105,10 @@ pub fn parse_smaps(smaps: [u8]) -> List<Region>? {
       (try regions.last()).resident = try kibibytes(value)
     } else if line.strip_prefix("Pss:") is some(value) {
       (try regions.last()).proportional = try kibibytes(value)
+    } else if (line.strip_prefix("Shared_Clean:") else line.strip_prefix("Shared_Dirty:"))
+        is some(value) {
+      edit region = try regions.last()
+      region.shared = try Size.of(region.shared + try kibibytes(value))
     } else if line.first() is some('0'..='9' | 'a'..='f') {
       regions.push(try parse_mapping(line))
     }
@@ -118,10 +122,19 @@ pub fn parse_smaps(smaps: [u8]) -> List<Region>? {
 fn parse_mapping(line: [u8]) -> Region? {
   (addresses, some(after_addresses)) = line.cut(' ') else return none
   (start, some(end)) = addresses.cut('-') else return none
-  var rest = after_addresses
-  for _ in 0..4 { rest = rest.cut(' ').1 else [] }
-  name = rest.trim_start().utf8_lossy()
-  Region { kind: kind_of(name), name, start: try parse_address(start), end: try parse_address(end) }
+  (_, some(after_permissions)) = after_addresses.cut(' ') else return none
+  (offset, some(after_offset)) = after_permissions.cut(' ') else return none
+  (device, some(after_device)) = after_offset.cut(' ') else return none
+  (inode, rest) = after_device.cut(' ')
+  name = (rest else []).trim_start().utf8_lossy()
+  Region {
+    kind: kind_of(name),
+    name,
+    start: try parse_address(start),
+    end: try parse_address(end),
+    file: FileId { device: device.utf8_lossy(), inode: try inode.to_u64() },
+    offset: try parse_address(offset),
+  }
 }
 
 // The kernel's own addresses don't fit in an Int.

@@ -31,11 +31,14 @@ test "the totals are read from a status file" {
 expect parse_status("Name:\tcat\nState:\tZ (zombie)\nThreads:\t1\n") is none
 
 const smaps = """
-  55d3000-55d5000 r--p 00000000 fe:00 247278                     /data/north face.dem (deleted)
+  55d3000-55d5000 r--p 0001a000 fe:00 247278                     /data/north face.dem (deleted)
   Size:                  8 kB
   Rss:                   8 kB
   Pss:                   4 kB
   Pss_Dirty:             0 kB
+  Shared_Clean:          4 kB
+  Shared_Dirty:          4 kB
+  Shared_Hugetlb:     2048 kB
   VmFlags: rd mr mw me
   7f00000-7f80000 rw-p 00000000 00:00 0
   Rss:                 400 kB
@@ -51,8 +54,11 @@ test "the regions that have memory are read from smaps" {
     name: "/data/north face.dem (deleted)",
     start: 0x55d3000,
     end: 0x55d5000,
+    file: FileId { device: "fe:00", inode: 247_278 },
+    offset: 0x1a000,
     resident: 8192,
     proportional: 4096,
+    shared: 8192,
   }
 
   block = Region {

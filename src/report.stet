@@ -22,7 +22,7 @@ pub fn text(run: Run, top: Size) -> Text {
   // The report gives the total of the highest capture, and by how much the kernel's mark beats it.
   claim every capture in run.record.captures {
     if is_highest(capture, run.record.captures) {
-      total = capture.snapshot.resident()
+      total = capture.snapshot.total()
       result.contains(highest_words(total))
         and if run.record.kernel_mark > total {
           result.contains(missed_words(run.record.kernel_mark - total))
@@ -131,7 +131,7 @@ fn picture(record: Record, found: Findings, beside: Companion) -> Text {
 }
 
 fn moment(capture: Capture, record: Record) -> Text {
-  when = "{size(capture.snapshot.resident())} at {seconds(capture.time)}"
+  when = "{size(capture.snapshot.total())} at {seconds(capture.time)}"
   if record.was_input_seen {
     "{when}, {capture.place.position / 10}% through the input"
   } else {
@@ -141,7 +141,7 @@ fn moment(capture: Capture, record: Record) -> Text {
 
 fn moments(record: Record, found: Findings, beside: Companion) -> Text {
   claim if found.highest is some(capture) {
-    result.starts_with(highest_words(capture.snapshot.resident()))
+    result.starts_with(highest_words(capture.snapshot.total()))
   }
 
   highest = found.highest else return "Nothing was captured.\n"
@@ -201,11 +201,7 @@ fn tables(highest: Capture, beside: Companion, top: Size) -> Text {
 
   compared = comparison.compare(highest.snapshot, other, top)
   var processes = copy compared.processes
-  processes.push(Row {
-    label: "total",
-    highest: highest.snapshot.resident(),
-    other: other.resident(),
-  })
+  processes.push(Row { label: "total", highest: highest.snapshot.total(), other: other.total() })
 
   if highest.snapshot.processes.size > 1 or other.processes.size > 1 {
     processes.push(Row {

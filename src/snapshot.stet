@@ -11,6 +11,12 @@ pub table Kind | title: Str {
   unreadable   | "not readable"
 }
 
+// How a moment's total treats a page that several processes share. It's counted once, or in each
+// one's resident total.
+pub type Count = once | resident
+
+pub data FileId { device: Text = "00:00", inode: u64 = 0 }
+
 // One mapping. Sizes are in bytes.
 pub data Region {
   kind: Kind,
@@ -18,10 +24,19 @@ pub data Region {
   name: Text = "",
   start: u64 = 0,
   end: u64 = 0,
+  // What it maps, and from where. Memory that has no file has the default.
+  file: FileId = FileId {},
+  offset: u64 = 0,
   resident: Size = 0,
   // The same, with each page divided among the processes that share it (PSS).
   proportional: Size = 0,
+  // How much of `resident` is mapped elsewhere too, by any program.
+  shared: Size = 0,
+  // How much of `resident` the moment's total leaves to other regions, or to other programs.
+  elsewhere: Size = 0,
 }
+
+pub fn Region.counted(self) -> Int { @resident - @elsewhere }
 
 pub data ProcessMemory { id: Id, name: Text, regions: List<Region> }
 
@@ -33,16 +48,22 @@ pub data Snapshot {
 
 pub fn ProcessMemory.resident(self) -> Int { @regions.sum(region => region.resident) }
 
-pub fn Snapshot.resident(self) -> Int {
+pub fn ProcessMemory.counted(self) -> Int { @regions.sum(region => region.counted()) }
+
+pub fn Snapshot.total(self) -> Int {
   claim result == bytes_in(self)
 
-  @processes.sum(process => process.resident())
+  @processes.sum(process => process.counted())
 }
 
-// What the claims mean by a moment's total: each region of each of its processes, once.
+// What the claims mean by a moment's total: what counts of each region of each of its processes.
 pub spec fn bytes_in(moment: Snapshot) -> Int {
-  moment.processes.sum(process => process.regions.sum(region => region.resident))
+  moment.processes.sum(process => {
+    process.regions.sum(region => region.resident - region.elsewhere)
+  })
 }
+
+pub fn Snapshot.resident(self) -> Int { @processes.sum(process => process.resident()) }
 
 pub fn Snapshot.proportional(self) -> Int {
   @processes.sum(process => process.regions.sum(region => region.proportional))

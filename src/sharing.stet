@@ -1,0 +1,92 @@
+// Counts each page of a reading once, however many of the command's processes share it.
+//
+// Linux doesn't say which pages are the same. It divides each among all that map it (PSS), which
+// never counts one twice, but gives a share to programs outside the command too. So the shared
+// pages of each file, and those of anonymous memory, are then made up to the most that any one
+// process has of them.
+import ./snapshot { FileId, ProcessMemory, Region }
+
+// No page is in two sources. All anonymous memory is one, since a process can move what it
+// inherited to another address.
+data Source { file: FileId, is_kernels: Bool }
+
+fn source_of(region: Region) -> Source {
+  Source { file: region.file, is_kernels: region.kind == :kernel }
+}
+
+// The shared pages of one source, in bytes.
+data Pool {
+  // The part that Linux gives to the command's regions.
+  given: Int = 0,
+  // The rest of what those regions have, added up.
+  withheld: Int = 0,
+  most_in_one_process: Int = 0,
+}
+
+// Sets each region's `elsewhere`.
+pub fn count_once(processes: [ProcessMemory]) -> List<ProcessMemory> {
+  pools = pools_of(processes)
+  var divided = processes.map(process => ProcessMemory {
+    ..process,
+    regions: process.regions.map(region => {
+      Region { ..region, elsewhere: pools[source_of(region)].leaves_out(region) }
+    }),
+  })
+
+  // The shares are rounded down, and a resident total has a page twice if it's mapped twice.
+  at = divided.find_max_by(process => process.resident()) else return divided
+  short = divided[at].resident() - divided.sum(process => process.counted())
+  if short > 0 { take_back(edit divided[at].regions, short) }
+  divided
+}
+
+fn pools_of(processes: [ProcessMemory]) -> Map<Source, Pool> {
+  var pools = Map<Source, Pool>()
+  for process in processes {
+    for source, regions in process.regions.group_by(region => source_of(region)) {
+      edit pool = pools.get_or_insert(source, Pool {})
+      withheld = regions.sum(region => region.resident - region.proportional)
+      pool.given += regions.sum(region => region.shared) - withheld
+      pool.withheld += withheld
+      pool.most_in_one_process = max(pool.most_in_one_process, distinct_shared(regions))
+    }
+  }
+
+  pools
+}
+
+// The least that the shared pages of one process's regions of one source can come to. It may have
+// mapped a part of a file twice.
+fn distinct_shared(regions: [Region]) -> Int {
+  var distinct: i128 = 0, covered_to: i128 = 0
+  for region in regions.sorted_by(each => place_in_source(each)) {
+    from = i128(place_in_source(region))
+    maybe_counted = min(max(covered_to - from, 0), distinct)
+    distinct += max(region.shared - maybe_counted, 0)
+    covered_to = max(covered_to, from + region.end - region.start)
+  }
+
+  Int(distinct)
+}
+
+fn place_in_source(region: Region) -> u64 {
+  if region.file == FileId {} { region.start } else { region.offset }
+}
+
+// What's made up goes to each region in proportion to what it was short of.
+fn Pool.leaves_out(self, region: Region) -> Size {
+  withheld = region.resident - region.proportional
+  if withheld == 0 { return 0 }
+  made_up = max(@most_in_one_process - @given, 0)
+  Size(withheld - i128(withheld) * made_up / @withheld)
+}
+
+// Counts this many more bytes of these regions.
+fn take_back(edit regions: List<Region>, bytes: Int) {
+  var left = bytes
+  for edit region in regions {
+    taken = min(left, region.elsewhere)
+    region.elsewhere = Size(region.elsewhere - taken)
+    left -= taken
+  }
+}
