@@ -1,11 +1,18 @@
 // Predicts from earlier runs how high this one's peak will be, and where in its work.
 import ./curve { Point }
 import ./input { Place }
+import ./snapshot { Count }
 
 // Allows for positions that were sampled at different points, in thousandths of the input.
 const position_slack = 20
 
-pub data EarlierRun { input_size: Size, usual: Size, plateau: Size = 0, curve: List<Point> }
+pub data EarlierRun {
+  count: Count,
+  input_size: Size,
+  usual: Size,
+  plateau: Size = 0,
+  curve: List<Point>,
+}
 
 pub fn EarlierRun.height(self) -> Size { @curve.map(point => point.bytes).max() else 0 }
 
@@ -29,15 +36,30 @@ pub data Forecast {
 
 pub type Phase = before | due | past
 
-// Goes by the run whose input is nearest in size, and of those the latest. `runs` is oldest first.
-pub fn predict(runs: [EarlierRun], input_size: Size) -> Forecast? {
+// `runs` is oldest first.
+pub fn predict(runs: [EarlierRun], count: Count, input_size: Size) -> Forecast? {
+  // A forecast comes from one earlier run, which had the same count.
+  claim if result is not none {
+    any earlier in runs {
+      earlier.count == count and result == forecast_from(earlier, input_size)
+    }
+  }
+
   // Positions and sizes only carry over between runs that both have an input, or both have none.
   claim if result is not none {
     any earlier in runs { (earlier.input_size == 0) == (input_size == 0) }
   }
 
-  newest_first = runs.filter(earlier => (earlier.input_size == 0) == (input_size == 0)).reversed()
+  // It's the run whose input is nearest in size, and of those the latest.
+  alike = runs.filter(
+    earlier => earlier.count == count and (earlier.input_size == 0) == (input_size == 0)
+  )
+  newest_first = alike.reversed()
   run = try newest_first.min_by(earlier => (earlier.input_size - input_size).abs())
+  forecast_from(run, input_size)
+}
+
+fn forecast_from(run: EarlierRun, input_size: Size) -> Forecast? {
   top = run.height()
   if top == 0 { return none }
 

@@ -8,13 +8,15 @@ import time
 import ./curve { Point }
 import ./forecast { EarlierRun, Forecast }
 import ./input { Place, Position }
+import ./snapshot { Count }
 
-// One run is kept for each size of input, and this many sizes.
+// For each count, one run is kept for each size of input, and this many sizes.
 const max_runs = 8
 
 data Saved { runs: List<SavedRun> }
 
 data SavedRun {
+  count: Count = :resident,
   input_bytes: Size,
   usual_bytes: Size,
   plateau_bytes: Size = 0,
@@ -40,6 +42,7 @@ Damaged is Shown {
 pub fn load(file: Path) -> List<EarlierRun> {
   contents = io.read(file) catch io.Error { reason: :missing, .. } { return [] }
   decode(file, contents).runs.map(run => EarlierRun {
+    count: run.count,
     input_size: run.input_bytes,
     usual: run.usual_bytes,
     plateau: run.plateau_bytes,
@@ -54,6 +57,7 @@ pub fn load(file: Path) -> List<EarlierRun> {
 // Other runs may have saved theirs since this one began, so the file is read again.
 pub fn add(file: Path, run: EarlierRun) {
   added = SavedRun {
+    count: run.count,
     input_bytes: run.input_size,
     usual_bytes: run.usual,
     plateau_bytes: run.plateau,
@@ -66,11 +70,19 @@ pub fn add(file: Path, run: EarlierRun) {
   }
 
   io.update(file, contents => {
-    var runs =
-      decode(file, contents else []).runs.filter(kept => kept.input_bytes != added.input_bytes)
-    runs.push(added)
-    json.encode(Saved { runs: copy runs.last_items(max_runs) }).into_bytes()
+    json.encode(Saved { runs: with_added(decode(file, contents else []).runs, added) }).into_bytes()
   })
+}
+
+fn with_added(runs: [SavedRun], added: SavedRun) -> List<SavedRun> {
+  // Saving a run never drops one of the other count.
+  claim every run in runs { run.count == added.count or result.has(run) }
+  claim result.has(added)
+
+  var alike =
+    runs.filter(kept => kept.count == added.count and kept.input_bytes != added.input_bytes)
+  alike.push(added)
+  runs.filter(kept => kept.count != added.count) + alike.last_items(max_runs)
 }
 
 fn decode(file: Path, contents: [u8]) -> Saved {

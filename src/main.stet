@@ -97,7 +97,12 @@ fn run(options: Options) -> command.Ending {
     none
   }
 
-  expected = if past is some(known) { forecast.predict(known.runs, input_size) } else { none }
+  expected = if past is some(known) {
+    forecast.predict(known.runs, :resident, input_size)
+  } else {
+    none
+  }
+
   (record, ending) = sockets.receive_signals(command.caught_signals, signals => {
     observe(options, file, expected, signals)
   })
@@ -107,6 +112,7 @@ fn run(options: Options) -> command.Ending {
   }
 
   learned = EarlierRun {
+    count: :resident,
     input_size,
     usual: record.levels.usual(),
     plateau: record.plateau.level,

@@ -34,7 +34,7 @@ fn play(
   passes: Int = 1,
   lag: Duration = 0s,
 ) -> Played {
-  var plan = Plan.new(allowance, forecast.predict(earlier, input_size))
+  var plan = Plan.new(allowance, forecast.predict(earlier, :once, input_size))
   var levels = Levels.new(), drawn = Curve.new(), plateau = Plateau.new(), readings = List<Size>()
   var time = 0s, interval = 0s, samples = 0
   length = course.sum(((ms, _)) => ms) * 1ms
@@ -64,6 +64,7 @@ fn play(
   top = (course.map(((_, to)) => to).max() else 0) * mib
   percent_caught = ((readings.max() else 0) * 100 + top / 2) / top
   run = EarlierRun {
+    count: :once,
     input_size,
     usual: levels.usual(),
     plateau: plateau.level,
@@ -249,7 +250,7 @@ test "if the peak doesn't come, the last pause is still spent once its place and
 }
 
 test "sampling speeds up ahead of an expected peak" {
-  var plan = Plan.new(1, forecast.predict([play(sharp_peak, 0).run], 0))
+  var plan = Plan.new(1, forecast.predict([play(sharp_peak, 0).run], :once, 0))
   for (time, is_alert) in [(10ms, true), (500ms, false), (1900ms, true), (9s, false)] {
     plan.add_sample(Sample { time, total: 40 << 20, place: Place { dwell: time } })
     expect plan.is_alert() == is_alert
@@ -257,7 +258,7 @@ test "sampling speeds up ahead of an expected peak" {
 }
 
 test "a sample that comes late doesn't make a climb look faster" {
-  var plan = Plan.new(1, forecast.predict([play(sharp_peak, 0).run], 0))
+  var plan = Plan.new(1, forecast.predict([play(sharp_peak, 0).run], :once, 0))
   plan.add_sample(Sample { time: 2100ms, total: 200 << 20 })
   plan.add_sample(Sample { time: 2200ms, total: 350 << 20 })
   expect plan.decide(1, Levels.new()) is none
