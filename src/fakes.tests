@@ -27,6 +27,8 @@ pub data FakeProcess {
   resident: Size = 0,
   // What it has resident from each of these times on.
   changes: List<(MonotonicTime, Size)> = [],
+  // How much of that is the start of a grid, which is shared with the others that have it.
+  grid: Size = 0,
   mirrors_parent: Bool = false,
   offsets: List<Size> = [],
   quirk: Quirk = :ordinary,
@@ -82,6 +84,21 @@ fn FakeProcesses.is_running(self, pid: Int) -> Bool {
   })
 }
 
+fn FakeProcesses.smaps_of(self, process: FakeProcess) -> Text {
+  var proportional = process.resident - process.grid, shared = 0, from = 0
+  grids = @all.map(other => other.grid).sorted()
+  for at, grid in grids {
+    users = grids.size - at
+    length = min(grid, process.grid) - from
+    proportional += length / users
+    if users > 1 { shared += length }
+    from += length
+  }
+
+  "1000-2000 rw-p 0 00:00 0 [heap]\nRss: {process.resident / 1024} kB\n"
+    + "Pss: {proportional / 1024} kB\nShared_Dirty: {shared / 1024} kB\n"
+}
+
 pub fn FakeProcesses.is_any_held(self) -> Bool {
   @all.any(process => process.stop_sent_at is not none)
 }
@@ -120,8 +137,7 @@ pub FakeProcesses is Processes {
       else => {}
     }
 
-    size = process.resident / 1024
-    :ok(copy "1000-2000 rw-p 0 00:00 0 [heap]\nRss: {size} kB\nPss: {size} kB\n".bytes)
+    :ok(@smaps_of(@all[@index_of(id)]).into_bytes())
   }
 
   fn offsets(self, id: Id, _inode: Int) -> Processes.offsets { :ok(@all[@index_of(id)].offsets) }

@@ -16,12 +16,14 @@ import ./linux { Linux }
 import ./pause
 import ./processes { Processes }
 import ./report
+import ./snapshot { Count }
 import ./watch
 
-// Processes are only ever stopped by a single watch, which is given the user's allowance.
-claim before watch.watch(allowance, _, _, _) {
-  watch.watch.calls.size == 0
-    and any cli.read<Options>(_, _, _, _, _) returned options { allowance == options.pauses }
+// Processes are only ever stopped by a single watch, which is given the user's allowance and count.
+claim before watch.watch(allowance, count, _, _, _) {
+  watch.watch.calls.size == 0 and any cli.read<Options>(_, _, _, _, _) returned options {
+    allowance == options.pauses and count == options.count
+  }
 }
 
 claim never uses pause.take_snapshot except [watch.watch]
@@ -42,18 +44,20 @@ claim never uses Exec.signal
 
 // Runs a command, and shows what its memory consisted of at its peak.
 data Options {
-  pauses: Size = 10,   // pause the command at most N times
-  input: cli.File?,    // follow the command's position in this file
-  top: Size = 8,       // list the N largest processes and regions
-  report: cli.File?,   // write the report here, and not to standard error
-  history: cli.File?,  // keep earlier runs here, and not in ~/.local/state/peak
-  no_history: Bool,    // neither use earlier runs nor save this one
+  pauses: Size = 10,         // pause the command at most N times
+  count: Count = :resident,  // count a shared page once, or in each process's resident total
+  input: cli.File?,          // follow the command's position in this file
+  top: Size = 8,             // list the N largest processes and regions
+  report: cli.File?,         // write the report here, and not to standard error
+  history: cli.File?,        // keep earlier runs here, and not in ~/.local/state/peak
+  no_history: Bool,          // neither use earlier runs nor save this one
   program: cli.Setting,
   arguments: cli.Rest,
 } where history is none or not no_history, "--history and --no-history don't go together"
 
 Options is cli.Cli {
   pauses as "-n --pauses N",
+  count as "--count",
   input as "-i --input FILE",
   top as "--top N",
   report as "-o --report FILE",
@@ -88,6 +92,10 @@ fn run(options: Options) -> command.Ending {
     any observe(_, _, _, _) returned observed { result == observed.1 }
   }
 
+  // A run is aimed by its own count's runs, and saved as one of them.
+  claim before forecast.predict(_, count, _) { count == options.count }
+  claim before history.add(_, saved) { saved.count == options.count }
+
   words = options.words()
   refuse_overwrites(options)
   file = if options.input is some(named) { InputFile.find(named.path()) } else { none }
@@ -98,7 +106,7 @@ fn run(options: Options) -> command.Ending {
   }
 
   expected = if past is some(known) {
-    forecast.predict(known.runs, :resident, input_size)
+    forecast.predict(known.runs, options.count, input_size)
   } else {
     none
   }
@@ -112,7 +120,7 @@ fn run(options: Options) -> command.Ending {
   }
 
   learned = EarlierRun {
-    count: :resident,
+    count: options.count,
     input_size,
     usual: record.levels.usual(),
     plateau: record.plateau.level,
@@ -127,6 +135,7 @@ fn run(options: Options) -> command.Ending {
     command_line: words.join(" "),
     ending,
     allowance: options.pauses,
+    count: options.count,
     expected,
     record,
   }
@@ -145,7 +154,7 @@ fn observe(
   // The record has all that the watch captured, and the higher of its mark and the final one, which
   // is all that shows a peak after the last sample.
   claim if succeeds {
-    any watch.watch(_, _, _, _) returned watched {
+    any watch.watch(_, _, _, _, _) returned watched {
       identical(result.0.captures, watched.captures)
         and any command.Running.finish(_) returned outcome {
           result.0.kernel_mark == max(watched.kernel_mark, outcome.kernel_mark)
@@ -156,14 +165,20 @@ fn observe(
 
   // The curve is what the watch saw. What's learned afterwards has no time to be drawn at.
   claim if succeeds {
-    any watch.watch(_, _, _, _) returned watched { identical(result.0.curve, watched.curve) }
+    any watch.watch(_, _, _, _, _) returned watched { identical(result.0.curve, watched.curve) }
   }
 
   var machine = Linux.new()
   var running = command.start(options.words())
   machine.follow(running.keeper)
   var record = with Processes = machine {
-    watch.watch(options.pauses, file, expected, time => running.wait(signals, time)) catch e {
+    watch.watch(
+      options.pauses,
+      options.count,
+      file,
+      expected,
+      time => running.wait(signals, time),
+    ) catch e {
       // The command's work matters more than the report on it.
       while running.wait(signals, 1s) {}
       fail e

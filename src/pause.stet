@@ -3,7 +3,8 @@ import io
 import tasks
 import ./processes { Id, Member, Processes }
 import ./procfs
-import ./snapshot { ProcessMemory, Region, Snapshot }
+import ./sharing
+import ./snapshot { Count, ProcessMemory, Region, Snapshot }
 
 const poll_interval = 100us
 
@@ -20,7 +21,7 @@ const settle_limit_per_process = 1ms
 pub data Pause { length: Duration, snapshot: Snapshot? }
 
 // Pauses the command once.
-pub fn take_snapshot() -> Pause {
+pub fn take_snapshot(count: Count) -> Pause {
   // Every process that's stopped is then resumed, even if the reading fails, and no other one is.
   claim after Processes.stop(id) returned :sent { Processes.resume(id) called }
   claim before Processes.resume(id) { Processes.stop(id) returned :sent }
@@ -41,8 +42,13 @@ pub fn take_snapshot() -> Pause {
   claim if succeeds and result.snapshot is some(taken) {
     any read_memory(_, _) returned some(dumps) {
       taken.processes.size == dumps.size
-        and every at in 0..dumps.size { identical(taken.processes[at], dumps[at].parse()) }
+        and every at in 0..dumps.size { taken.processes[at].is_reading_of(dumps[at].parse()) }
     }
+  }
+
+  // Counting shared pages once never takes it below its largest process.
+  claim if succeeds and count == :once and result.snapshot is some(taken) {
+    sharing.covers_each(taken.processes)
   }
 
   start = Clock.monotonic()
@@ -63,7 +69,7 @@ pub fn take_snapshot() -> Pause {
 
   // Parsing waits until now, to keep the pause short.
   length = Clock.monotonic() - start
-  Pause { length, snapshot: dumps.map(all => parse_all(all)) }
+  Pause { length, snapshot: dumps.map(all => parse_all(all, count)) }
 }
 
 // `resident` is its total at the pause's moment, which is the member's own if it was at rest.
@@ -195,9 +201,18 @@ fn borrows_memory(child: Member, members: [Member], attempts: Attempts) -> Bool 
   processes.are_alike(child.resident, parent.resident) and processes.activity(parent.id) == :blocked
 }
 
-fn parse_all(dumps: [Dump]) -> Snapshot {
+fn parse_all(dumps: [Dump], count: Count) -> Snapshot {
+  parsed = dumps.map(dump => dump.parse())
+  if count == :once and dumps.size > 1 {
+    counted = sharing.count_once(parsed)
+    return Snapshot {
+      quick_total: Size(counted.sum(process => process.counted())),
+      processes: counted,
+    }
+  }
+
   Snapshot {
-    processes: dumps.map(dump => dump.parse()),
+    processes: parsed,
     quick_total: processes.total_resident(dumps.map(dump => Member {
       ..dump.member,
       resident: dump.resident,

@@ -17,7 +17,7 @@ type Shape = List<(Quirk, u8)> where it.size <= 8
 test "whatever the processes do, all are resumed, and a snapshot is of one moment" (shape: Shape) {
   var fake = family(shape)
   taken = with Processes = edit fake {
-    take_snapshot().snapshot catch _ { none }
+    take_snapshot(each(Count.all)).snapshot catch _ { none }
   }
 
   expect not fake.is_any_held() and not fake.was_stop_seen_by_parent
@@ -42,7 +42,7 @@ test "whatever the processes do, all are resumed, and a snapshot is of one momen
 
 test "parents stop first and resume last"
     with Processes = family([(:ordinary, 0), (:ordinary, 0)]) {
-  expect take_snapshot().snapshot is not none
+  expect take_snapshot(each(Count.all)).snapshot is not none
 
   // One round for each generation, one to find them at rest, and a list on each side of the
   // reading.
@@ -52,12 +52,12 @@ test "parents stop first and resume last"
 }
 
 test "a failure is passed on after the resume" with Processes = family([(:fails_when_read, 0)]) {
-  expect take_snapshot() fails io.Error { reason: :too_many, .. }
+  expect take_snapshot(each(Count.all)) fails io.Error { reason: :too_many, .. }
   expect not Processes.is_any_held()
 }
 
 test "another user's process counts with its total" with Processes = family([(:another_users, 0)]) {
-  taken = take_snapshot().snapshot else panic("nothing spoils it")
+  taken = take_snapshot(each(Count.all)).snapshot else panic("nothing spoils it")
   expect taken.processes[0].regions
     == [Region { kind: :unreadable, resident: mib, proportional: mib }]
 }
@@ -71,7 +71,7 @@ test "processes that go unstopped don't add up memory that they held in turn" {
   steady = FakeProcess { pid: 102, resident: 7 << 20, quirk }
   all: List<FakeProcess> = each([giver, steady, taker], [taker, steady, giver])
   with Processes = FakeProcesses { all, read_time: 10ms } {
-    taken = take_snapshot().snapshot else panic("nothing spoils it")
+    taken = take_snapshot(each(Count.all)).snapshot else panic("nothing spoils it")
     expect 7 * mib <= taken.total() <= 157 * mib and taken.quick_total == taken.total()
   }
 }
@@ -86,23 +86,49 @@ test "memory that a traced child of vfork borrows is counted once" {
     quirk: :traced,
   })
 
-  with Processes = take fake { expect take_snapshot().snapshot?.total() == mib }
+  with Processes = take fake {
+    expect take_snapshot(each(Count.all)).snapshot?.total() == mib
+  }
 }
 
 test "memory that a vfork child borrows is counted once" {
   var fake = family([(:blocked, 0)])
   fake.all.push(FakeProcess { pid: 101, parent: 100, resident: mib, mirrors_parent: true })
-  with Processes = take fake { expect take_snapshot().snapshot?.total() == mib }
+  with Processes = take fake {
+    expect take_snapshot(each(Count.all)).snapshot?.total() == mib
+  }
 }
 
 test "a child whose total isn't its parent's is counted, even if the parent is blocked" {
   var fake = family([(:blocked, 0)])
   fake.all.push(FakeProcess { pid: 101, parent: 100, resident: 2 * mib, mirrors_parent: true })
-  with Processes = take fake { expect take_snapshot().snapshot?.total() == 3 * mib }
+  with Processes = take fake {
+    expect take_snapshot(each(Count.all)).snapshot?.total() == 3 * mib
+  }
 }
 
 test "a forked child is counted, however much it looks like its parent" {
   var fake = family([(:ordinary, 0)])
   fake.all.push(FakeProcess { pid: 101, parent: 100, resident: mib, mirrors_parent: true })
-  with Processes = take fake { expect take_snapshot().snapshot?.total() == 2 * mib }
+  with Processes = take fake {
+    expect take_snapshot(each(Count.all)).snapshot?.total() == 2 * mib
+  }
+}
+
+test "a grid counts once or in each process, and whole in one that isn't readable" {
+  var fake = family([(:ordinary, 0), (:ordinary, 0), (:ordinary, 0)])
+  for edit process in fake.all { process.grid = 1 << 20 }
+  fake.all.push(FakeProcess {
+    pid: 103,
+    resident: 4 << 20,
+    grid: 1 << 20,
+    quirk: each(:traced, :another_users),
+  })
+
+  (count, total): (Count, Int) = each((:once, 8 * mib), (:resident, 10 * mib))
+  with Processes = take fake {
+    taken = take_snapshot(count).snapshot else panic("nothing spoils it")
+    expect 0 <= total - taken.total() < 3 and taken.quick_total == taken.total()
+    expect taken.processes[3].counted() == 4 * mib and taken.resident() == 10 * mib
+  }
 }

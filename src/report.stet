@@ -6,13 +6,14 @@ import ./command { Ending }
 import ./comparison { Row }
 import ./findings { Companion, Findings }
 import ./forecast { Forecast }
-import ./snapshot { Snapshot, bytes_in }
+import ./snapshot { Count, Snapshot, bytes_in }
 import ./watch { Capture, Record }
 
 pub data Run {
   command_line: Text,
   ending: Ending,
   allowance: Size,
+  count: Count,
   expected: Forecast? = none,
   record: Record,
 }
@@ -55,7 +56,7 @@ pub fn text(run: Run, top: Size) -> Text {
   sections.push(heading(run))
   sections.push(picture(record, found, beside))
   sections.push(moments(record, found, beside) + what_was_missed(record, found))
-  if found.highest is some(highest) { sections.push(tables(highest, beside, top)) }
+  if found.highest is some(highest) { sections.push(tables(highest, beside, run.count, top)) }
   sections.join("\n")
 }
 
@@ -192,7 +193,7 @@ fn what_was_missed(record: Record, found: Findings) -> Text {
   lines
 }
 
-fn tables(highest: Capture, beside: Companion, top: Size) -> Text {
+fn tables(highest: Capture, beside: Companion, count: Count, top: Size) -> Text {
   (title, other): (Str?, Snapshot) = match beside {
     :typical(capture) => (some("Typical"), copy capture.snapshot)
     :nearest(capture) => (some("Other"), copy capture.snapshot)
@@ -204,11 +205,7 @@ fn tables(highest: Capture, beside: Companion, top: Size) -> Text {
   processes.push(Row { label: "total", highest: highest.snapshot.total(), other: other.total() })
 
   if highest.snapshot.processes.size > 1 or other.processes.size > 1 {
-    processes.push(Row {
-      label: "total, dividing each shared page among its users",
-      highest: highest.snapshot.proportional(),
-      other: other.proportional(),
-    })
+    processes.push(other_total(highest.snapshot, other, count))
   }
 
   var cells = List<List<Text>>()
@@ -226,6 +223,22 @@ fn tables(highest: Capture, beside: Companion, top: Size) -> Text {
 
   alignments: List<unicode.Align> = if title is none { [:right] } else { [:right, :right, :right] }
   unicode.format_table(cells, alignments)
+}
+
+// The total by the way of counting that the tables don't use.
+fn other_total(highest: Snapshot, other: Snapshot, count: Count) -> Row {
+  match count {
+    :once => Row {
+      label: "total, counting shared pages in every process",
+      highest: highest.resident(),
+      other: other.resident(),
+    }
+    :resident => Row {
+      label: "total, dividing each shared page among its users",
+      highest: highest.proportional(),
+      other: other.proportional(),
+    }
+  }
 }
 
 // The label comes last, since a path can be long.

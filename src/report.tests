@@ -1,5 +1,6 @@
 import ./curve { Point }
 import ./fakes { id_of, mib }
+import ./sharing
 import ./snapshot { ProcessMemory, Region }
 
 // A capture of processes whose heaps have these sizes, in MiB.
@@ -23,7 +24,13 @@ fn run_of(take captures: List<Capture>, top: Int, mark: Int) -> Run {
     record.curve.add(Point { time, bytes: Size(total * mib) })
   }
 
-  Run { command_line: "convert\nnorth.dem", ending: :exited(0), allowance: 3, record }
+  Run {
+    command_line: "convert\nnorth.dem",
+    ending: :exited(0),
+    allowance: 3,
+    count: :resident,
+    record,
+  }
 }
 
 test "the whole report" {
@@ -59,6 +66,43 @@ test "the whole report" {
      10.0 MiB         -   +10.0 MiB  job (101): [heap]
 
     """
+}
+
+// A parent and its workers, which have nothing but one grid of 300 MiB.
+fn pool_of(time: Duration, size: Int) -> Capture {
+  grid = Region {
+    kind: :anonymous,
+    start: 0x7f000000,
+    end: 0x7f000000 + (300 << 20),
+    resident: 300 << 20,
+    proportional: Size(300 * mib / size),
+    shared: if size > 1 { 300 << 20 } else { 0 },
+  }
+
+  all = List.filled_by(size, at => ProcessMemory {
+    id: id_of(100 + at),
+    name: "job",
+    regions: [grid],
+  })
+
+  Capture {
+    time,
+    reason: :crest,
+    snapshot: Snapshot { processes: sharing.count_once(all), quick_total: 300 << 20 },
+  }
+}
+
+test "counted once, a pool's grid is divided among it, and sharing isn't another moment" {
+  report = text(Run { ..run_of([pool_of(3s, 3)], top: 300, mark: 400), count: :once }, 8)
+  expect report.contains("Highest capture (H): 300.0 MiB") and report.contains("Missed: 100.0 MiB")
+  expect report.contains("""
+    100.0 MiB  job (102)
+    300.0 MiB  total
+    900.0 MiB  total, counting shared pages in every process
+    """)
+
+  reached = text(Run { ..run_of([pool_of(3s, 3)], top: 300, mark: 300), count: :once }, 8)
+  expect reached.contains("It doesn't beat the capture.") and not reached.contains("another moment")
 }
 
 test "with no capture, all of the mark is missed" {

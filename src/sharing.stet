@@ -23,8 +23,19 @@ data Pool {
   most_in_one_process: Int = 0,
 }
 
+// Whether their total is at least each one's resident total.
+pub spec fn covers_each(processes: [ProcessMemory]) -> Bool {
+  total =
+    processes.sum(process => process.regions.sum(region => region.resident - region.elsewhere))
+  every process in processes { process.regions.sum(region => region.resident) <= total }
+}
+
 // Sets each region's `elsewhere`.
 pub fn count_once(processes: [ProcessMemory]) -> List<ProcessMemory> {
+  claim covers_each(result)
+  claim result.size == processes.size
+    and every at in 0..processes.size { result[at].is_reading_of(processes[at]) }
+
   pools = pools_of(processes)
   var divided = processes.map(process => ProcessMemory {
     ..process,

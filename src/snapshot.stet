@@ -42,13 +42,24 @@ pub data ProcessMemory { id: Id, name: Text, regions: List<Region> }
 
 pub data Snapshot {
   processes: List<ProcessMemory>,
-  // What the kernel's cheap counters said at the same moment, which may be slightly off.
+  // The total as a sample would have it. Where that's from the kernel's cheap counters alone, it
+  // may be slightly off.
   quick_total: Size,
 }
 
 pub fn ProcessMemory.resident(self) -> Int { @regions.sum(region => region.resident) }
 
 pub fn ProcessMemory.counted(self) -> Int { @regions.sum(region => region.counted()) }
+
+// Whether it's that reading, however much of each region counts.
+pub spec fn ProcessMemory.is_reading_of(self, raw: ProcessMemory) -> Bool {
+  @id == raw.id
+    and @name == raw.name
+    and @regions.size == raw.regions.size
+    and every at in 0..@regions.size {
+      @regions[at] == Region { ..raw.regions[at], elsewhere: @regions[at].elsewhere }
+    }
+}
 
 pub fn Snapshot.total(self) -> Int {
   claim result == bytes_in(self)

@@ -5,7 +5,7 @@ import ./input { InputFile, Place, Tracker }
 import ./pause
 import ./plan { Plan, Reason, Sample }
 import ./processes { Member }
-import ./snapshot { Snapshot }
+import ./snapshot { Count, Snapshot }
 
 const slow_interval = 10ms
 const fast_interval = 1ms
@@ -61,6 +61,7 @@ pub fn Record.finish(edit self, mark: Size) {
 // `wait` waits for about the given time, and returns whether the command is still running.
 pub fn watch(
   allowance: Size,
+  count: Count,
   file: InputFile?,
   expected: Forecast?,
   wait: fn(Duration) -> Bool,
@@ -71,6 +72,7 @@ pub fn watch(
 
   // Each capture is the whole snapshot of a single pause, and no snapshot is lost.
   claim if succeeds { are_snapshots_taken(result.captures) }
+  claim before pause.take_snapshot(asked) { asked == count }
 
   // The mark is the highest that any one process showed in a sample.
   claim if succeeds { is_highest_sampled(result.kernel_mark) }
@@ -93,7 +95,7 @@ pub fn watch(
 
     left = allowance - record.pauses.size
     if left > 0 and planner.decide(left, record.levels) is some(reason) {
-      pause.Pause { length, snapshot } = pause.take_snapshot()
+      pause.Pause { length, snapshot } = pause.take_snapshot(count)
       start += length
       record.pauses.push(length)
       planner.add_pause(reason, snapshot?.quick_total)
@@ -108,12 +110,12 @@ pub fn watch(
 
 spec fn are_snapshots_taken(captures: [Capture]) -> Bool {
   are_all_taken = every capture in captures {
-    any pause.take_snapshot() returned paused {
+    any pause.take_snapshot(_) returned paused {
       paused.snapshot is some(taken) and identical(taken, capture.snapshot)
     }
   }
 
-  are_all_kept = every pause.take_snapshot() returned paused {
+  are_all_kept = every pause.take_snapshot(_) returned paused {
     if paused.snapshot is some(taken) {
       any capture in captures { identical(taken, capture.snapshot) }
     }

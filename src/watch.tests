@@ -14,7 +14,7 @@ test "pauses stay within the allowance, and each is resumed" (
   start = Clock.monotonic()
   changes = List.filled_by(totals.size, at => (start + at * 300ms, Size(Int(totals[at]) * mib)))
   with Processes = FakeProcesses { all: [FakeProcess { pid: 100, quirk, changes }] } {
-    record = watch(allowance, none, none, time => {
+    record = watch(allowance, each(Count.all), none, none, time => {
       _ = tasks.sleep(time)
       Clock.monotonic() - start < totals.size * 300ms
     })
@@ -29,7 +29,7 @@ test "pauses stay within the allowance, and each is resumed" (
 // Watches, with no pauses, and returns the highest total on the curve.
 fn highest_sampled(take fake: FakeProcesses, until: MonotonicTime) -> Size {
   record = with Processes = take fake {
-    watch(0, none, none, time => {
+    watch(0, each(Count.all), none, none, time => {
       _ = tasks.sleep(time)
       Clock.monotonic() < until
     })
