@@ -36,7 +36,7 @@ pub fn text(run: Run, top: Size) -> Text {
   }
 
   // The tables' first column is that capture, and their second is one whole capture, or empty.
-  claim before comparison.compare(first, second, _) {
+  claim before comparison.compare(first, second, _, _) {
     captures = run.record.captures
     (any capture in captures {
       identical(capture.snapshot, first) and is_highest(capture, captures)
@@ -200,7 +200,7 @@ fn tables(highest: Capture, beside: Companion, count: Count, top: Size) -> Text 
     :highest_is_typical | :nothing => (none, Snapshot { processes: [], quick_total: 0 })
   }
 
-  compared = comparison.compare(highest.snapshot, other, top)
+  compared = comparison.compare(highest.snapshot, other, count, top)
   var processes = copy compared.processes
   processes.push(Row { label: "total", highest: highest.snapshot.total(), other: other.total() })
 
