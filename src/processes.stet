@@ -16,6 +16,20 @@ pub data Member {
   mirrors_parent: Bool = false,
 }
 
+// The counters that say how a process's memory is changing, in bytes.
+pub data Usage {
+  resident: Size = 0,
+  // How much of that is neither a file's nor shared memory.
+  anonymous: Size = 0,
+  // A page for each page fault that it has had.
+  faulted: Size = 0,
+  // False from fork until exec.
+  has_own_program: Bool = false,
+}
+
+// What it has resident of files and shared memory.
+pub fn Usage.mapped(self) -> Int { @resident - @anonymous }
+
 // Whether two readings may be of the same memory, which a child of vfork touched in between.
 pub fn are_alike(first: Size, second: Size) -> Bool { (first - second).abs() <= 64 << 10 }
 

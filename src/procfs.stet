@@ -109,6 +109,8 @@ pub fn parse_smaps(smaps: [u8]) -> List<Region>? {
         is some(value) {
       edit region = try regions.last()
       region.shared = try Size.of(region.shared + try kibibytes(value))
+    } else if line.strip_prefix("Anonymous:") is some(value) {
+      (try regions.last()).anonymous = try kibibytes(value)
     } else if line.first() is some('0'..='9' | 'a'..='f') {
       regions.push(try parse_mapping(line))
     }

@@ -43,6 +43,7 @@ const smaps = """
   7f00000-7f80000 rw-p 00000000 00:00 0
   Rss:                 400 kB
   Pss:                 400 kB
+  Anonymous:           400 kB
   SwapPss:              12 kB
   ffffffffff600000-ffffffffff601000 --xp 00000000 00:00 0        [vsyscall]
   Rss:                   0 kB
@@ -67,6 +68,7 @@ test "the regions that have memory are read from smaps" {
     end: 0x7f80000,
     resident: 409_600,
     proportional: 409_600,
+    anonymous: 409_600,
   }
 
   expect parse_smaps(smaps) == some([file, block])

@@ -32,6 +32,8 @@ pub data Region {
   proportional: Size = 0,
   // How much of `resident` is mapped elsewhere too, by any program.
   shared: Size = 0,
+  // How much of `resident` is neither a file's nor shared memory.
+  anonymous: Size = 0,
   // How much of `resident` the moment's total leaves to other regions, or to other programs.
   elsewhere: Size = 0,
 }
