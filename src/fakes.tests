@@ -1,7 +1,7 @@
 // A stand-in for the command's processes, in simulated time.
 import io
 import tasks
-import ./processes { Id, Member, Processes }
+import ./processes { Id, Member, Processes, Usage }
 import ./procfs { Activity }
 
 pub const mib = 1 << 20
@@ -20,6 +20,14 @@ pub type Quirk =
   | replaced_while_read
   | fails_when_read
 
+// So many bytes are dealt with at an even pace.
+pub data Work { from: MonotonicTime, length: Duration, bytes: Size }
+
+fn Work.done(self) -> Size {
+  time = min(max(Clock.monotonic() - @from, 0s), @length)
+  Size(@bytes / 4096 * time.micros() / @length.micros() * 4096)
+}
+
 pub data FakeProcess {
   pid: Int,
   start_time: Int = 0,
@@ -29,13 +37,28 @@ pub data FakeProcess {
   changes: List<(MonotonicTime, Size)> = [],
   // How much of that is the start of a grid, which is shared with the others that have it.
   grid: Size = 0,
+  // It overwrites the grid from the end, and takes memory that it frees before anyone can see it.
+  overwriting: Work? = none,
+  churning: Work? = none,
+  copied: Size = 0,
+  wasted: Size = 0,
+  born: MonotonicTime? = none,
+  ends: MonotonicTime? = none,
   mirrors_parent: Bool = false,
   offsets: List<Size> = [],
   quirk: Quirk = :ordinary,
   stop_sent_at: MonotonicTime? = none,
 }
 
+fn FakeProcess.is_alive(self) -> Bool {
+  now = Clock.monotonic()
+  (@born else now) <= now and not (@ends is some(end) and end <= now)
+}
+
+fn FakeProcess.inherited(self) -> Int { @grid - @copied }
+
 pub fn FakeProcess.activity(self) -> Activity {
+  if not @is_alive() { return :ended }
   if @quirk is :already_stopped | :held_by_tracer { return :stopped }
   if @quirk == :blocked { return :blocked }
   sent_at = @stop_sent_at else return :running
@@ -55,6 +78,8 @@ pub data FakeProcesses {
   all: List<FakeProcess>,
   // How long it takes to read one process's totals.
   read_time: Duration = 0s,
+  smaps_time: Duration = 0s,
+  time_in_smaps: Duration = 0s,
   // Whether any process that could have been stopped was running when a reading was made.
   was_read_in_motion: Bool = false,
   was_stop_seen_by_parent: Bool = false,
@@ -68,14 +93,24 @@ fn FakeProcesses.index_of(self, id: Id) -> Int {
 }
 
 fn FakeProcesses.read_totals(edit self, at: Int) {
-  now = Clock.monotonic()
-  edit process = @all[at]
-  if process.stop_sent_at is none
-      and process.changes.last_where(((from, _)) => from <= now) is some(change) {
-    process.resident = change.1
-  }
-
+  @all[at].catch_up()
   if @read_time > 0s { _ = tasks.sleep(@read_time) }
+}
+
+fn FakeProcess.catch_up(edit self) {
+  if @stop_sent_at is not none or not @is_alive() { return }
+  now = Clock.monotonic()
+  if @changes.last_where(((from, _)) => from <= now) is some(change) { @resident = change.1 }
+  @copied = @overwriting?.done() else 0
+  @wasted = @churning?.done() else 0
+}
+
+// What the processes have now, with each page counted once.
+pub fn FakeProcesses.true_total(edit self) -> Int {
+  for edit process in @all { process.catch_up() }
+  living = @all.filter(process => process.is_alive())
+  living.sum(process => process.resident - process.inherited())
+    + (living.map(process => process.inherited()).max() else 0)
 }
 
 fn FakeProcesses.is_running(self, pid: Int) -> Bool {
@@ -85,18 +120,18 @@ fn FakeProcesses.is_running(self, pid: Int) -> Bool {
 }
 
 fn FakeProcesses.smaps_of(self, process: FakeProcess) -> Text {
-  var proportional = process.resident - process.grid, shared = 0, from = 0
-  grids = @all.map(other => other.grid).sorted()
+  var proportional = process.resident - process.inherited(), shared = 0, from = 0
+  grids = @all.filter(other => other.is_alive()).map(other => other.inherited()).sorted()
   for at, grid in grids {
     users = grids.size - at
-    length = min(grid, process.grid) - from
+    length = min(grid, process.inherited()) - from
     proportional += length / users
     if users > 1 { shared += length }
     from += length
   }
 
   "1000-2000 rw-p 0 00:00 0 [heap]\nRss: {process.resident / 1024} kB\n"
-    + "Pss: {proportional / 1024} kB\nShared_Dirty: {shared / 1024} kB\n"
+    + "Anonymous: {process.resident / 1024} kB\nPss: {proportional / 1024} kB\nShared_Dirty: {shared / 1024} kB\n"
 }
 
 pub fn FakeProcesses.is_any_held(self) -> Bool {
@@ -107,7 +142,7 @@ pub FakeProcesses is Processes {
   fn list(edit self) -> Processes.list {
     for at in 0..@all.size { @read_totals(at) }
 
-    :ok(@all.map(process => Member {
+    :ok(@all.filter(process => process.is_alive()).map(process => Member {
       id: Id { pid: process.pid, start_time: process.start_time },
       parent: process.parent,
       name: "job{process.pid}",
@@ -120,7 +155,20 @@ pub FakeProcesses is Processes {
   fn resident(edit self, id: Id) -> Processes.resident {
     at = @index_of(id)
     @read_totals(at)
-    :ok(@all[at].resident)
+    :ok(if @all[at].is_alive() { @all[at].resident } else { 0 })
+  }
+
+  fn usage(edit self, id: Id) -> Processes.usage {
+    at = @index_of(id)
+    @read_totals(at)
+    if not @all[at].is_alive() { return :ok(none) }
+    FakeProcess { resident, born, copied, wasted, .. } = @all[at]
+    :ok(Usage {
+      resident,
+      anonymous: resident,
+      faulted: copied + wasted,
+      has_own_program: born is none,
+    })
   }
 
   fn activity(self, id: Id) -> Processes.activity { :ok(@all[@index_of(id)].activity()) }
@@ -137,7 +185,11 @@ pub FakeProcesses is Processes {
       else => {}
     }
 
-    :ok(@smaps_of(@all[@index_of(id)]).into_bytes())
+    @time_in_smaps += @smaps_time
+    if @smaps_time > 0s { _ = tasks.sleep(@smaps_time) }
+    for edit each_process in @all { each_process.catch_up() }
+    asked = @all[@index_of(id)]
+    :ok(if asked.is_alive() { @smaps_of(asked).into_bytes() } else { [] })
   }
 
   fn offsets(self, id: Id, _inode: Int) -> Processes.offsets { :ok(@all[@index_of(id)].offsets) }

@@ -7,11 +7,37 @@ import ./processes { Id, Member, Usage }
 import ./sharing
 import ./snapshot { ProcessMemory }
 
-data Account { credit: Int, since: Usage }
+// `credit` is as of `since`, and `last` is from the latest balance.
+data Account { credit: Int, since: Usage, last: Usage }
+
+fn Account.new(credit: Int, since: Usage) -> Account { Account { credit, since, last: since } }
+
+// This is negative if the process has let go of more than it was credited with.
+fn Account.credit_at(self, now: Usage) -> Int { @credit + now.anonymous - @since.anonymous }
 
 fn Account.held(self, now: Usage) -> Int {
-  grown = now.anonymous - @since.anonymous
-  (@credit + grown + min(now.mapped() - @since.mapped(), 0)).clamp(0, now.resident)
+  (@credit_at(now) + min(now.mapped() - @since.mapped(), 0)).clamp(0, now.resident)
+}
+
+// Each page fault that no growth accounts for may have copied an inherited page.
+fn Account.maybe_copied(self, now: Usage) -> Int {
+  grown = max(now.anonymous - @since.anonymous, 0)
+  max(now.faulted - @since.faulted - grown + min(@credit_at(now), 0), 0)
+}
+
+// A page of a file or of shared memory may be one that no other process had.
+fn Account.maybe_new(self, now: Usage) -> Int { max(now.mapped() - @since.mapped(), 0) }
+
+// Pages that may have been added since the reading.
+pub data Doubt {
+  bytes: Int = 0,
+  // How much has dropped out of that since the last balance, as when a process ends.
+  lapsed: Int = 0,
+}
+
+fn Doubt.add(edit self, last: Int, now: Int) {
+  @bytes += now
+  @lapsed += max(last - now, 0)
 }
 
 pub data Balance {
@@ -20,11 +46,8 @@ pub data Balance {
   // Their resident totals added up, which is the most.
   resident: Int = 0,
   largest: Int = 0,
-  // Page faults that no growth accounts for. Each may have copied an inherited page, or made one
-  // that's been freed again.
-  maybe_copied: Int = 0,
-  // Pages of files and shared memory that were mapped, which another process may have had already.
-  maybe_new: Int = 0,
+  copies: Doubt = Doubt {},
+  mappings: Doubt = Doubt {},
   // Credit that was taken off, for pages that another process may still have.
   maybe_kept: Int = 0,
 }
@@ -33,44 +56,50 @@ pub type Ledger {
   accounts: Map<Id, Account> = Map(),
   // The credit of the processes that have since ended or called exec.
   closed: Int = 0,
+  // How much the reading may have counted twice.
+  excess: Int = 0,
   // The process that had everything to itself when the ledger began.
-  founder: Id?,
+  founder: Id? = none,
 }
 
 pub fn Ledger.new(founder: Id?) -> Ledger { Ledger { founder } }
 
-// `reading` has the processes' regions, parents first. They were running, with these counters from
-// before and after it.
+// `reading` has the processes' regions, parents first. They were running and were read in turn,
+// with these counters from before the first and after the last.
 pub fn Ledger.of(
   reading: [ProcessMemory],
   before: Map<Id, Usage>,
   after: Map<Id, Usage>,
 ) -> Ledger {
-  // If one let go of shared pages meanwhile, those that were read later were given its share too.
-  steady = reading.filter(process => {
-    shared = process.regions.sum(region => region.shared)
-    after.get(process.id) is some(now) and now.resident >= shared
-  })
+  var ledger = Ledger {}, steady = List<ProcessMemory>()
+  for process in reading {
+    now = after.get(process.id) else continue
 
-  var accounts = Map<Id, Account>()
-  for id, now in after {
-    accounts[id] = Account { credit: 0, since: Usage { ..now, faulted: 0 } }
+    // If it let go of shared pages meanwhile, those that were read later were given its share too.
+    if now.resident < process.regions.sum(region => region.shared) {
+      ledger.accounts[process.id] = Account.new(0, Usage { ..now, faulted: 0 })
+    } else {
+      steady.push(process)
+    }
   }
 
   counted = sharing.count_once(steady)
   for at, credit in credits(counted) {
     process = counted[at]
-    since = Usage {
-      resident: Size(process.resident()),
-      anonymous: Size(process.regions.sum(region => region.anonymous)),
+    anonymous = Size(process.regions.sum(region => region.anonymous))
+
+    // If it mapped a page meanwhile, one that was read earlier may have been given all of that.
+    newly_mapped = max(process.resident() - anonymous - before[process.id].mapped(), 0)
+    ledger.excess += newly_mapped
+    ledger.accounts[process.id] = Account.new(credit, Usage {
+      resident: Size(process.resident() - newly_mapped),
+      anonymous,
       faulted: before[process.id].faulted,
       has_own_program: after[process.id].has_own_program,
-    }
-
-    accounts[process.id] = Account { credit, since }
+    })
   }
 
-  Ledger { accounts, founder: none }
+  ledger
 }
 
 // The shared pages of an inherited region go to the eldest that have it, so that the total doesn't
@@ -99,48 +128,57 @@ fn credits(counted: [ProcessMemory]) -> List<Int> {
   all
 }
 
-// `listed` is all the processes, and `usages` is a second reading of those that have memory of
-// their own. As in `processes.held_together`, what one has taken between the two doesn't count yet.
+// `usages` is a second reading of the processes that were just listed. As in
+// `processes.held_together`, what one has taken between the two doesn't count yet.
 pub fn Ledger.balance(edit self, listed: [Member], usages: Map<Id, Usage>) -> Balance {
-  ids = Set.of(listed.map(member => member.id))
-  for id, account in @accounts {
-    if not ids.has(id) { @closed += account.credit }
-  }
-
-  @accounts.retain((id, _) => ids.has(id))
-  var balance = Balance { maybe_kept: @closed }
+  var balance = Balance { held: -@excess }, earlier = replace(edit @accounts, Map())
   for member in listed {
     now = usages.get(member.id) else continue
-    account = @account_for(member.id, now)
+    var account = match earlier.get(member.id) {
+      some(known) if known.since.has_own_program == now.has_own_program => {
+        kept = copy known
+        _ = earlier.swap_remove(member.id)
+        kept
+      }
+      none if @founder == member.id => Account.new(now.resident, now)
+      else => first_account(now)
+    }
+
     lesser = min(member.resident, now.resident)
+    if member.mirrors_parent {
+      // Its growth may be its parent's.
+      grown = Size(max(now.anonymous - account.last.anonymous, 0))
+      account.since.resident += grown
+      account.since.anonymous += grown
+    } else {
+      balance.resident += lesser
+      balance.largest = max(balance.largest, lesser)
+    }
+
     held = account.held(now)
-    grown = max(now.anonymous - account.since.anonymous, 0)
     balance.held += max(held - (now.resident - lesser), 0)
-    balance.resident += lesser
-    balance.largest = max(balance.largest, lesser)
-    balance.maybe_copied += max(now.faulted - account.since.faulted - grown, 0)
-    balance.maybe_new += max(now.mapped() - account.since.mapped(), 0)
     balance.maybe_kept += max(account.credit - held, 0)
+    balance.copies.add(account.maybe_copied(account.last), account.maybe_copied(now))
+    balance.mappings.add(account.maybe_new(account.last), account.maybe_new(now))
+    account.last = now
+    @accounts[member.id] = account
   }
 
+  for _, gone in earlier {
+    @closed += gone.credit
+    balance.copies.add(gone.maybe_copied(gone.last), 0)
+    balance.mappings.add(gone.maybe_new(gone.last), 0)
+  }
+
+  @founder = none
+  balance.maybe_kept += @closed
   balance
 }
 
-fn Ledger.account_for(edit self, id: Id, now: Usage) -> Account {
-  if @accounts.get(id) is some(known) {
-    if known.since.has_own_program == now.has_own_program { return known }
-    @closed += known.credit
-  }
-
-  opened = if @founder == id and not @accounts.has(id) {
-    Account { credit: now.resident, since: now }
-  } else if now.has_own_program {
-    Account { credit: 0, since: Usage { has_own_program: true } }
-  } else {
-    // A child of fork may have inherited all that it has, but it begins with no faults.
-    Account { credit: 0, since: Usage { ..now, faulted: 0 } }
-  }
-
-  @accounts[id] = opened
-  opened
+// A child of fork may have inherited all that it has, but it begins with no faults.
+fn first_account(now: Usage) -> Account {
+  Account.new(
+    0,
+    if now.has_own_program { Usage { has_own_program: true } } else { Usage { ..now, faulted: 0 } },
+  )
 }

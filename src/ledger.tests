@@ -52,7 +52,7 @@ test "a fork adds nothing, and what a worker then takes is added" {
   expect ledger.balance_of(pool)
     == Balance { held: 300 * mib, resident: 900 * mib, largest: 300 * mib }
   later = ledger.balance_of([pool[0], pool[1], (102, usage(350, faulted: 50))])
-  expect later.held == 350 * mib and later.maybe_copied == 0
+  expect later.held == 350 * mib and later.copies.bytes == 0
 }
 
 test "a worker's exit takes only its own memory away" {
@@ -72,7 +72,7 @@ test "overwriting, mapping and letting go of what's shared are in doubt" {
   balance =
     ledger.balance_of([(100, usage(100)), (101, usage(300, 40)), (102, usage(300, faulted: 70))])
   expect balance.held == 100 * mib and balance.maybe_kept == 200 * mib
-  expect balance.maybe_new == 40 * mib and balance.maybe_copied == 70 * mib
+  expect balance.mappings.bytes == 40 * mib and balance.copies.bytes == 70 * mib
   expect ledger.balance_of(pool[1..]).maybe_kept == 300 * mib
 }
 
@@ -94,4 +94,23 @@ test "a second pool's grid goes when that pool does" {
   var ledger = Ledger.of(reading, by_id(both), by_id(both))
   expect ledger.balance_of(both).held == 600 * mib
   expect ledger.balance_of(pool[..2]).held == 300 * mib
+}
+
+test "the doubt about a worker's copies lapses when it ends or lets go of them" {
+  var ledger = pool_ledger()
+  _ = ledger.balance_of([pool[0], (101, usage(300, faulted: 70)), (102, usage(300, faulted: 50))])
+  expect ledger.balance_of([pool[0], (101, usage(280, faulted: 70))]).copies
+    == Doubt { bytes: 50 * mib, lapsed: 70 * mib }
+}
+
+test "a file isn't counted again for a process that mapped it during the reading" {
+  reading = [with_grid(100, 300), with_grid(101, 150)].map(process => ProcessMemory {
+    ..process,
+    regions: [Region { ..process.regions[0], kind: :file, anonymous: 0 }],
+  })
+
+  after = [(100, usage(0, 300)), (101, usage(0, 300))]
+  var ledger = Ledger.of(reading, by_id([after[0], (101, usage(0))]), by_id(after))
+  balance = ledger.balance_of(after)
+  expect balance.held == 300 * mib and balance.mappings.bytes == 300 * mib
 }

@@ -3,11 +3,12 @@ import io
 import unix
 import ./guardian { Guardian }
 import ./keeper { Keeper }
-import ./processes { Id, Member, Processes }
+import ./processes { Id, Member, Processes, Usage }
 import ./procfs
 
 pub type Linux {
   own_pid: Int,
+  page_size: Int,
   guardian: Guardian,
   // Children of this program that aren't the command's, such as the guardian, or a shell's
   // `2> >(tee log)`.
@@ -21,13 +22,16 @@ pub fn Linux.new() -> Linux {
 
   // A kernel without these files would otherwise show every command as having no processes.
   _ = io.read("/proc/{own_pid}/task/{own_pid}/children")
+
+  // Where there's no smaps, every process counts whole, and the size isn't used.
+  page_size = procfs.page_size(read_smaps(own_pid)) else 4096
   guardian = Guardian.start()
   var outsiders = List<Id>()
   for Child { pid, .. } in children(own_pid, threads(own_pid)) {
     if read_stat(pid, pid) is some(stat) { outsiders.push(Id { pid, start_time: stat.start_time }) }
   }
 
-  Linux { own_pid, guardian, outsiders }
+  Linux { own_pid, page_size, guardian, outsiders }
 }
 
 // Call this once the command has started.
@@ -47,6 +51,11 @@ pub Linux is Processes {
   fn resident(self, id: Id) -> Processes.resident {
     resident = read_resident(id.pid) catch e { return :failed(e) }
     :ok(resident)
+  }
+
+  fn usage(self, id: Id) -> Processes.usage {
+    usage = read_usage(id.pid, @page_size) catch e { return :failed(e) }
+    :ok(usage)
   }
 
   fn activity(self, id: Id) -> Processes.activity {
@@ -204,6 +213,30 @@ fn read_totals(pid: Int, thread_ids: [Int]) -> procfs.Totals? {
 // Listing the threads costs as much as a reading, so the main one is tried first.
 fn read_resident(pid: Int) -> Size {
   (read_totals(pid, [pid]) else read_totals(pid, threads(pid)))?.resident else 0
+}
+
+fn read_usage(pid: Int, page_size: Int) -> Usage? {
+  // This has the faults of all its threads. It's read first, so that what a child had before exec
+  // is never taken for its own program's.
+  stat = try procfs.parse_stat(read_if_there("/proc/{pid}/stat"))
+  (resident, anonymous) = try (read_makeup(pid, [pid]) else read_makeup(pid, threads(pid)))
+  Usage {
+    resident,
+    anonymous,
+    faulted: Size(stat.page_faults * page_size),
+    has_own_program: stat.has_own_program,
+  }
+}
+
+// Its resident total, and the anonymous part of that.
+fn read_makeup(pid: Int, thread_ids: [Int]) -> (Size, Size)? {
+  for thread in thread_ids {
+    status = read_if_there("/proc/{pid}/task/{thread}/status")
+    totals = procfs.parse_status(status) else continue
+    return (totals.resident, try procfs.anonymous_total(status))
+  }
+
+  none
 }
 
 fn read_smaps(pid: Int) -> List<u8> {

@@ -13,7 +13,7 @@ data FakeThread {
 }
 
 // Writes a process's files in /proc. Its first thread is the main one, and its pid is its start
-// time and its offset in the input too.
+// time and its offset in the input too. Each thread has had one page fault.
 fn add_process(pid: Int, parent: Int, resident: Int, all: [FakeThread]) {
   for at, thread in all {
     id = pid + 1000 * at
@@ -22,12 +22,16 @@ fn add_process(pid: Int, parent: Int, resident: Int, all: [FakeThread]) {
     stat = "{id} (job) {thread.state} {parent} 9 9 0 -1 {flags} 0 0 0 0 0 {thread.cpu_ticks} 0 0"
       + " 20 0 1 0 {pid} 0 0\n"
     Fs.write_file("{folder}/stat", stat)
+    if at == 0 {
+      Fs.write_file("/proc/{pid}/stat", stat.replace("{flags} 0", "{flags} {all.size}"))
+    }
+
     Fs.write_file("{folder}/children", thread.children.map(child => "{child} ").join(""))
 
     // A thread that has ended shows no memory.
     size = resident / 1024
     totals = "TracerPid:\t{thread.tracer}\n"
-      + "VmSize:\t{4 * size} kB\nVmHWM:\t{2 * size} kB\nVmRSS:\t{size} kB\n"
+      + "VmSize:\t{4 * size} kB\nVmHWM:\t{2 * size} kB\nVmRSS:\t{size} kB\nRssAnon:\t{size / 2} kB\n"
     Fs.write_file("{folder}/status", if thread.state == 'Z' { "Name:\tjob\n" } else { totals })
     Fs.write_file("{folder}/smaps", if thread.state == 'Z' { "" } else { "regions of {pid}" })
 
@@ -146,6 +150,7 @@ test "only a child whose totals are its blocked parent's may be borrowing its me
 
 test "a process that has gone has nothing resident, and no input open" {
   expect read_resident(100) == 0 and read_offsets(100, input_inode).is_empty()
+  expect read_usage(100, 4096) is none
 }
 
 test "all that's read of a process is the same, whichever of its threads are left" {
@@ -155,6 +160,8 @@ test "all that's read of a process is the same, whichever of its threads are lef
   add_process(100, own_pid, mib, states.map(state => FakeThread { state }))
   expect walk(own_pid, []).map(member => member.resident) == [1 << 20]
   expect read_resident(100) == mib
+  expect read_usage(100, 4096)
+    == Usage { resident: 1 << 20, anonymous: 1 << 19, faulted: 3 * 4096, has_own_program: true }
   expect read_smaps(100) == "regions of 100".bytes
   expect read_offsets(100, input_inode) == [100]
 }

@@ -40,6 +40,9 @@ pub port Processes {
   // What it has in memory now, which is 0 once it has ended.
   resident(id: Id) within forever -> ok(Size) | failed(io.Error)
 
+  // Its counters, or none once it has ended.
+  usage(id: Id) within forever -> ok(Usage?) | failed(io.Error)
+
   // What the most active of its threads is doing.
   activity(id: Id) within forever -> ok(Activity) | failed(io.Error)
 
@@ -70,6 +73,14 @@ pub fn members() -> List<Member> {
 
 fn resident(id: Id) -> Size {
   match Processes.resident(id) {
+    :ok(found) => found
+    :failed(cause) => fail cause
+    :timed_out | :canceled | :malformed => unanswered()
+  }
+}
+
+pub fn usage(id: Id) -> Usage? {
+  match Processes.usage(id) {
     :ok(found) => found
     :failed(cause) => fail cause
     :timed_out | :canceled | :malformed => unanswered()

@@ -17,6 +17,7 @@ pub data Stat {
   has_own_program: Bool,
   // True if it has had less than a tick of CPU time, and is neither asleep nor stopped by a signal.
   is_starting: Bool,
+  page_faults: Int,
 }
 
 // The kernel's PF_FORKNOEXEC.
@@ -43,9 +44,9 @@ pub fn parse_stat(stat: [u8]) -> Stat? {
     _,
     foreground_group,
     flags,
+    minor_faults,
     _,
-    _,
-    _,
+    major_faults,
     _,
     user_time,
     system_time,
@@ -62,6 +63,7 @@ pub fn parse_stat(stat: [u8]) -> Stat? {
     is_in_foreground: group == foreground_group,
     has_own_program: (try flags.to_int()) & forked_without_exec == 0,
     is_starting: letter is 'R' | 'D' | 't' and user_time == "0".bytes and system_time == "0".bytes,
+    page_faults: try (try minor_faults.to_int()).checked_add(try major_faults.to_int()),
   }
 }
 
@@ -76,6 +78,9 @@ pub fn parse_status(status: [u8]) -> Totals? {
     mark: try kibibytes(try field(status, "VmHWM")),
   }
 }
+
+// How much of the resident total in a status file is neither a file's nor shared memory.
+pub fn anonymous_total(status: [u8]) -> Size? { kibibytes(try field(status, "RssAnon")) }
 
 // Whether a thread's status file names a tracer, such as a debugger.
 pub fn has_tracer(status: [u8]) -> Bool {
@@ -119,6 +124,8 @@ pub fn parse_smaps(smaps: [u8]) -> List<Region>? {
   regions.retain(region => region.resident > 0)
   regions
 }
+
+pub fn page_size(smaps: [u8]) -> Size? { kibibytes(try field(smaps, "KernelPageSize")) }
 
 // Parses "START-END PERMISSIONS OFFSET DEVICE INODE   NAME", where the name may have spaces in it.
 fn parse_mapping(line: [u8]) -> Region? {

@@ -1,4 +1,4 @@
-const stat_tail = "1423 34816 77 4194304 94 0 0 0 0 0 0 0 20 0 1 0 5150 3133440 434\n"
+const stat_tail = "1423 34816 77 4194304 94 700 3 50 0 0 0 0 20 0 1 0 5150 3133440 434\n"
 
 test "a stat line is read, whatever the process calls itself" {
   name = each("cat", "a) T 1 (b", "", "two\nlines")
@@ -12,6 +12,7 @@ test "a stat line is read, whatever the process calls itself" {
     is_in_foreground: true,
     has_own_program: true,
     is_starting: false,
+    page_faults: 97,
   }
 }
 
@@ -33,6 +34,7 @@ expect parse_status("Name:\tcat\nState:\tZ (zombie)\nThreads:\t1\n") is none
 const smaps = """
   55d3000-55d5000 r--p 0001a000 fe:00 247278                     /data/north face.dem (deleted)
   Size:                  8 kB
+  KernelPageSize:        4 kB
   Rss:                   8 kB
   Pss:                   4 kB
   Pss_Dirty:             0 kB
@@ -74,6 +76,7 @@ test "the regions that have memory are read from smaps" {
   expect parse_smaps(smaps) == some([file, block])
 }
 
+expect page_size(smaps) == 4096
 expect parse_smaps("Rss: 8 kB\n") is none
 expect kind_of("[heap]") == :heap and kind_of("[stack]") == :stack and kind_of("[vdso]") == :kernel
 expect kind_of("/memfd:tiles (deleted)") == :shared and kind_of("[anon:arena]") == :anonymous

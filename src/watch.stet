@@ -5,10 +5,8 @@ import ./input { InputFile, Place, Tracker }
 import ./pause
 import ./plan { Plan, Reason, Sample }
 import ./processes { Member }
+import ./sampler { Sampler }
 import ./snapshot { Count, Snapshot }
-
-const slow_interval = 10ms
-const fast_interval = 1ms
 
 pub data Capture { time: Duration, place: Place = Place {}, reason: Reason, snapshot: Snapshot }
 
@@ -79,13 +77,13 @@ pub fn watch(
   claim before Record.add_sample(_, _, sampled) { processes.members returned sampled }
 
   var record = Record {}, planner = Plan.new(allowance, expected), start = Clock.monotonic()
-  var tracker = Tracker.new(file)
+  var tracker = Tracker.new(file), totals = Sampler.new(count)
   loop {
     invariant pause.take_snapshot.calls.size == record.pauses.size <= allowance
     invariant is_highest_sampled(record.kernel_mark)
 
     members = processes.members()
-    total = processes.held_together(members)
+    total = totals.total(members)
     time = Clock.monotonic() - start
     place = tracker.place(time, members)
     record.was_input_seen = tracker.was_seen
@@ -104,7 +102,7 @@ pub fn watch(
       }
     }
 
-    if not wait(if planner.is_alert() { fast_interval } else { slow_interval }) { return record }
+    if not wait(totals.interval(members, planner.is_alert())) { return record }
   }
 }
 

@@ -1,0 +1,167 @@
+// Gives the total for each sample, by either count, and says when to take the next.
+//
+// To count each page once, the processes' regions have to be read, which takes a while for a large
+// pool. So that's only done now and then, without a pause, and src/ledger carries the total on.
+import ./ledger { Balance, Ledger }
+import ./processes { Id, Member, Usage }
+import ./procfs
+import ./snapshot { Count, ProcessMemory, Region }
+import ./trend { Trend }
+
+const slow_interval = 10ms
+const fast_interval = 1ms
+
+// A routine reading comes after this many times as long as the last one took.
+const rest_factor = 30
+
+// Each routine reading earns an extra one, and this many can be saved up.
+const most_extra_readings = 4
+
+// Sampling several processes costs more, so there's at least this long between samples for each.
+const interval_per_process = 600us
+
+// A reading is spread over several samples, so that it can't hide a peak. Each gives it this long
+// for each process, or enough to read one.
+const slice_per_process = 150us
+
+// A reading that's under way.
+data Reading {
+  is_routine: Bool,
+  before: Map<Id, Usage>,
+  unread: Deque<Member>,
+  found: List<ProcessMemory> = [],
+  spent: Duration = 0s,
+}
+
+pub type Sampler {
+  count: Count,
+  start: MonotonicTime,
+  ledger: Ledger = Ledger.new(none),
+  // How the doubt has grown since the last reading. Each kind is followed apart, since one may come
+  // to rest while the other goes on.
+  anonymous_doubt: Trend = Trend.new(),
+  mapped_doubt: Trend = Trend.new(),
+  reading: Reading? = none,
+  next_routine_reading: Duration = 0s,
+  extra_readings: Int = most_extra_readings,
+}
+
+pub fn Sampler.new(count: Count) -> Sampler { Sampler { count, start: Clock.monotonic() } }
+
+// `members` have just been listed.
+pub fn Sampler.total(edit self, members: [Member]) -> Size {
+  if @count == :resident { return processes.held_together(members) }
+  if members.size < 2 {
+    @begin(Ledger.new(members.first()?.id))
+    return processes.held_together(members)
+  }
+
+  usages = usages_of(members)
+  balance = @ledger.balance(members, usages)
+  if @reading is none { @consider_reading(members, usages, balance) }
+  if edit @reading is some(reading) and not reading.unread.is_empty() {
+    reading.go_on(slice_per_process * members.size)
+    return estimate(balance)
+  }
+
+  // These counters are from after the last process was read.
+  done = @reading.take() else return estimate(balance)
+  if done.is_routine { @next_routine_reading = @now() + done.spent * rest_factor }
+  @begin(Ledger.of(done.found, done.before, usages))
+  estimate(@ledger.balance(members, usages))
+}
+
+// How long to wait after a sample of these processes.
+pub fn Sampler.interval(self, members: [Member], is_alert: Bool) -> Duration {
+  if @reading is not none { return 0s }
+  if not is_alert { return slow_interval }
+  if @count == :resident { return fast_interval }
+  max(fast_interval, min(interval_per_process * members.size, slow_interval))
+}
+
+fn Sampler.now(self) -> Duration { Clock.monotonic() - @start }
+
+fn Sampler.begin(edit self, take ledger: Ledger) {
+  @ledger = ledger
+  @anonymous_doubt = Trend.new()
+  @mapped_doubt = Trend.new()
+  @reading = none
+}
+
+fn estimate(balance: Balance) -> Size {
+  Size(min(max(balance.held, balance.largest), balance.resident))
+}
+
+// An extra reading is for when the doubt stops growing, which may be the top of an unseen climb.
+fn Sampler.consider_reading(
+  edit self,
+  members: [Member],
+  usages: Map<Id, Usage>,
+  balance: Balance,
+) {
+  (now, total) = (@now(), estimate(balance))
+  anonymous = balance.copies.bytes + balance.maybe_kept
+  @anonymous_doubt.add(now, Size(anonymous))
+  @mapped_doubt.add(now, Size(balance.mappings.bytes))
+
+  // Where next to nothing can be shared, there's nothing to learn.
+  room = balance.resident - total
+  if room <= total / 100 { return }
+  is_routine = now >= @next_routine_reading
+  is_due = [(anonymous, @anonymous_doubt), (balance.mappings.bytes, @mapped_doubt)].any(
+    ((doubt, growth)) => {
+      min(doubt, room) > total / 32 and not growth.is_climbing(now, trend.least_patience)
+    }
+  )
+
+  if not is_routine and not (is_due and @extra_readings > 0) { return }
+  @extra_readings = if is_routine {
+    min(@extra_readings + 1, most_extra_readings)
+  } else {
+    @extra_readings - 1
+  }
+
+  var unread = Deque<Member>()
+  for member in members {
+    if usages.has(member.id) and not member.mirrors_parent { unread.push_back(member) }
+  }
+
+  @reading = Reading { is_routine, before: usages, unread }
+}
+
+fn Reading.go_on(edit self, slice: Duration) {
+  start = Clock.monotonic()
+  while @unread.pop_front() is some(member) {
+    @found.push(read_regions(member, @before[member.id]))
+    if Clock.monotonic() - start >= slice { break }
+  }
+
+  @spent += Clock.monotonic() - start
+}
+
+// Leaves out those that have ended.
+fn usages_of(members: [Member]) -> Map<Id, Usage> {
+  var usages = Map<Id, Usage>()
+  for member in members {
+    if processes.usage(member.id) is some(usage) { usages[member.id] = usage }
+  }
+
+  usages
+}
+
+// One that a pause couldn't read counts whole, as it would there.
+fn read_regions(member: Member, usage: Usage) -> ProcessMemory {
+  found = if processes.is_traced(member.id) {
+    none
+  } else {
+    procfs.parse_smaps(processes.smaps(member.id))
+  }
+
+  Usage { resident, anonymous, .. } = usage
+  regions = match take found {
+    some(all) if not all.is_empty() => all
+    else => [Region { kind: :unreadable, resident, proportional: resident, anonymous }]
+  }
+
+  ProcessMemory { id: member.id, name: member.name, regions }
+}

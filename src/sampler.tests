@@ -1,0 +1,107 @@
+import sim
+import tasks
+import ./fakes { FakeProcess, FakeProcesses, Work, mib }
+import ./processes { Processes }
+
+const grid: Size = 300 << 20
+
+// Times are in milliseconds from the start. It overwrites the grid for the middle half of its life.
+data Worker { born: Int, life: Int, copies: Int = 0, is_churning: Bool = false }
+
+fn pool_of(workers: [Worker]) -> FakeProcesses {
+  sim.set_max_delay(0ms)
+  start = Clock.monotonic()
+  var all: List<FakeProcess> = [FakeProcess { pid: 100, resident: grid, grid }]
+  for at, Worker { born, life, copies, is_churning } in workers {
+    from = start + born * 1ms
+    all.push(FakeProcess {
+      pid: 101 + at,
+      parent: 100,
+      resident: grid,
+      grid,
+      born: from,
+      ends: from + life * 1ms,
+      overwriting: Work {
+        from: from + life * 250us,
+        length: life * 500us,
+        bytes: Size(copies * mib),
+      },
+      churning: if is_churning {
+        Work { from, length: life * 1ms, bytes: Size(life * mib) }
+      } else {
+        none
+      },
+    })
+  }
+
+  FakeProcesses { all, smaps_time: 2ms }
+}
+
+// A sample, with the true total from when it began.
+data Seen { ms: Int, total: Int, truth: Int }
+
+fn sample_for(length: Duration, edit fake: FakeProcesses, count: Count = :once) -> List<Seen> {
+  var sampler = Sampler.new(count), seen = List<Seen>()
+  while sampler.now() < length {
+    (ms, truth) = (sampler.now().ms(), fake.true_total())
+    with Processes = edit fake {
+      members = processes.members()
+      seen.push(Seen { ms, total: sampler.total(members), truth })
+      _ = tasks.sleep(sampler.interval(members, is_alert: false))
+    }
+  }
+
+  seen
+}
+
+test "forks, exits and memory that's freed at once leave the total level" {
+  is_churning = each(false, true)
+  (step, life) = (each(1, 4, 30), each(15, 300))
+  var fake = pool_of(List.filled_by(8, at => Worker { born: 20 + at * step, life, is_churning }))
+  expect sample_for(600ms, edit fake).all(sample => sample.total == grid)
+}
+
+test "counted as resident, a fork adds a whole process" {
+  var fake = pool_of([Worker { born: 20, life: 100 }])
+  expect sample_for(200ms, edit fake, :resident).map(sample => sample.total).max() == 2 * grid
+}
+
+// When it's born, how long it lives, how much it overwrites and whether it churns.
+type Drawn = List<(u8, u8, u8, Bool)> where it.size <= 4
+
+test "a sample is never above the truth, nor below the largest process" (drawn: Drawn) {
+  var fake = pool_of(drawn.map(((born, life, copies, is_churning)) => {
+    Worker { born, life: Int(life) + 1, copies, is_churning }
+  }))
+
+  for sample in sample_for(520ms, edit fake) { expect grid <= sample.total <= sample.truth }
+}
+
+test "overwritten pages are seen soon after the overwriting stops" {
+  var fake = pool_of(List.filled(8, Worker { born: each(20, 150, 333), life: 400, copies: 100 }))
+  seen = sample_for(800ms, edit fake)
+  top = seen.first_where(sample => sample.truth == 1100 * mib) else panic("it holds for 100 ms")
+  expect seen.any(sample => sample.total >= 1099 * mib and sample.ms <= top.ms + 40)
+}
+
+test "a process that a pause couldn't read counts whole" {
+  var fake = pool_of([Worker { born: 0, life: 999 }, Worker { born: 0, life: 999 }])
+  fake.all[2].quirk = :traced
+  expect sample_for(100ms, edit fake).last()?.total == 2 * grid
+}
+
+test "a lone process is read and sampled alike under either count" with Processes = pool_of([]) {
+  var sampler = Sampler.new(each(Count.all))
+  members = processes.members()
+  expect sampler.total(members) == grid
+  expect Processes.usage never called and Processes.smaps never called
+  expect sampler.interval(members, is_alert: true) == 1ms
+    and sampler.interval(members, is_alert: false) == 10ms
+}
+
+test "readings take a small part of the time, however often there's doubt" {
+  life = each(80, 200)
+  var fake = pool_of(List.filled_by(200, at => Worker { born: at * 25, life, copies: 50 }))
+  _ = sample_for(5s, edit fake)
+  expect fake.time_in_smaps < 5s / 12
+}
