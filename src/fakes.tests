@@ -2,7 +2,7 @@
 import io
 import tasks
 import ./processes { Id, Member, Processes, Usage }
-import ./procfs { Activity }
+import ./procfs { Activity, MachineUsage }
 
 pub const mib = 1 << 20
 
@@ -79,6 +79,9 @@ pub data FakeProcesses {
   // How long it takes to read one process's totals.
   read_time: Duration = 0s,
   smaps_time: Duration = 0s,
+  // Another program takes memory meanwhile.
+  outsider: Work? = none,
+  has_machine_counters: Bool = true,
   time_in_smaps: Duration = 0s,
   // Whether any process that could have been stopped was running when a reading was made.
   was_read_in_motion: Bool = false,
@@ -169,6 +172,14 @@ pub FakeProcesses is Processes {
       faulted: copied + wasted,
       has_own_program: born is none,
     })
+  }
+
+  fn machine_usage(edit self) -> Processes.machine_usage {
+    if not @has_machine_counters { return :ok(none) }
+    outside = @outsider?.done() else 0
+    anonymous = Size(@true_total() + outside)
+    faulted = @all.sum(process => process.copied + process.wasted) + outside
+    :ok(MachineUsage { anonymous, mapped: 0, faulted })
   }
 
   fn activity(self, id: Id) -> Processes.activity { :ok(@all[@index_of(id)].activity()) }

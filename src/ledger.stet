@@ -50,6 +50,9 @@ pub data Balance {
   mappings: Doubt = Doubt {},
   // Credit that was taken off, for pages that another process may still have.
   maybe_kept: Int = 0,
+  // Since the last balance: their page faults, and the change in their credit for anonymous memory.
+  faulted: Int = 0,
+  credited: Int = 0,
 }
 
 pub type Ledger {
@@ -145,6 +148,7 @@ pub fn Ledger.balance(edit self, listed: [Member], usages: Map<Id, Usage>) -> Ba
     }
 
     lesser = min(member.resident, now.resident)
+    credited_before = max(account.credit_at(account.last), 0)
     if member.mirrors_parent {
       // Its growth may be its parent's.
       grown = Size(max(now.anonymous - account.last.anonymous, 0))
@@ -160,6 +164,8 @@ pub fn Ledger.balance(edit self, listed: [Member], usages: Map<Id, Usage>) -> Ba
     balance.maybe_kept += max(account.credit - held, 0)
     balance.copies.add(account.maybe_copied(account.last), account.maybe_copied(now))
     balance.mappings.add(account.maybe_new(account.last), account.maybe_new(now))
+    balance.faulted += now.faulted - account.last.faulted
+    balance.credited += max(account.credit_at(now), 0) - credited_before
     account.last = now
     @accounts[member.id] = account
   }

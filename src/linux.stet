@@ -58,6 +58,11 @@ pub Linux is Processes {
     :ok(usage)
   }
 
+  fn machine_usage(self) -> Processes.machine_usage {
+    vmstat = read_if_there("/proc/vmstat") catch e { return :failed(e) }
+    :ok(procfs.parse_vmstat(vmstat, @page_size))
+  }
+
   fn activity(self, id: Id) -> Processes.activity {
     activity = busiest_activity(id.pid) catch e { return :failed(e) }
     :ok(activity)

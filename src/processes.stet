@@ -1,6 +1,6 @@
 // The command's processes, as the rest of the program sees them. src/linux provides the real ones.
 import io
-import ./procfs { Activity }
+import ./procfs { Activity, MachineUsage }
 
 // A process ID can be reused, but not with the same start time.
 pub data Id { pid: Int, start_time: Int } where pid > 1
@@ -43,6 +43,9 @@ pub port Processes {
   // Its counters, or none once it has ended.
   usage(id: Id) within forever -> ok(Usage?) | failed(io.Error)
 
+  // The whole machine's counters, or none if they're hidden.
+  machine_usage() within forever -> ok(MachineUsage?) | failed(io.Error)
+
   // What the most active of its threads is doing.
   activity(id: Id) within forever -> ok(Activity) | failed(io.Error)
 
@@ -81,6 +84,14 @@ fn resident(id: Id) -> Size {
 
 pub fn usage(id: Id) -> Usage? {
   match Processes.usage(id) {
+    :ok(found) => found
+    :failed(cause) => fail cause
+    :timed_out | :canceled | :malformed => unanswered()
+  }
+}
+
+pub fn machine_usage() -> MachineUsage? {
+  match Processes.machine_usage() {
     :ok(found) => found
     :failed(cause) => fail cause
     :timed_out | :canceled | :malformed => unanswered()

@@ -102,6 +102,33 @@ fn kibibytes(value: [u8]) -> Size? {
   Size.of(try count.checked_mul(1024))
 }
 
+// All programs' memory in bytes, with each page counted once.
+pub data MachineUsage {
+  anonymous: Size,
+  // Of files and shared memory.
+  mapped: Size,
+  // A page for each page fault that there has been, and a huge page for each that took one.
+  faulted: Int,
+  faulted_huge: Int = 0,
+}
+
+// Parses /proc/vmstat. Returns none if the kernel doesn't keep these counters.
+pub fn parse_vmstat(vmstat: [u8], page: Size) -> MachineUsage? {
+  // A huge page is all that one page of 8-byte entries can map.
+  huge_page = page / 8 * page
+  MachineUsage {
+    anonymous: try Size.of(try (try counter(vmstat, "nr_anon_pages")).checked_mul(page)),
+    mapped: try Size.of(try (try counter(vmstat, "nr_mapped")).checked_mul(page)),
+    faulted: try (try counter(vmstat, "pgfault")).checked_mul(page),
+    faulted_huge: try (counter(vmstat, "thp_fault_alloc") else 0).checked_mul(huge_page),
+  }
+}
+
+// Finds the number on the line "NAME number", which isn't the first.
+fn counter(vmstat: [u8], name: Str) -> Int? {
+  (try vmstat.cut_bytes("\n{name} ").1).cut('\n').0.to_int()
+}
+
 // Parses /proc/PID/smaps, and leaves out the mappings that have nothing in memory.
 pub fn parse_smaps(smaps: [u8]) -> List<Region>? {
   var regions = List<Region>()

@@ -93,3 +93,12 @@ test "only a descriptor that reads the input gives an offset" {
   expect read_offset("pos:\t4096\nflags:\t0100001\nmnt_id:\t32\nino:\t77\n", 77) is none
   expect read_offset("", 77) is none
 }
+
+test "the machine's counters are read from vmstat, if it has them" {
+  vmstat = "nr_free_pages 9\nnr_anon_pages 10\nnr_mapped 3\npgfault 70\npgmajfault 1\n"
+  usage = MachineUsage { anonymous: 40_960, mapped: 12_288, faulted: 286_720 }
+  expect parse_vmstat(vmstat, 4096) == usage
+  expect parse_vmstat(vmstat + "thp_fault_alloc 2\n", 4096)
+    == MachineUsage { ..usage, faulted_huge: 4 << 20 }
+  expect parse_vmstat(vmstat.replace("pgfault", "other"), 4096) is none
+}

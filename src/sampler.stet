@@ -1,24 +1,27 @@
 // Gives the total for each sample, by either count, and says when to take the next.
 //
 // To count each page once, the processes' regions have to be read, which takes a while for a large
-// pool. So that's only done now and then, without a pause, and src/ledger carries the total on.
+// pool. So that's only done now and then, without a pause, and src/ledger carries the total on with
+// what src/unseen finds.
 import ./ledger { Balance, Ledger }
 import ./processes { Id, Member, Usage }
 import ./procfs
 import ./snapshot { Count, ProcessMemory, Region }
 import ./trend { Trend }
+import ./unseen { Unseen }
 
 const slow_interval = 10ms
 const fast_interval = 1ms
 
 // A routine reading comes after this many times as long as the last one took.
-const rest_factor = 30
+const rest_factor = 50
 
 // Each routine reading earns an extra one, and this many can be saved up.
 const most_extra_readings = 4
 
-// Sampling several processes costs more, so there's at least this long between samples for each.
-const interval_per_process = 600us
+// A busy pool loses the time that's spent on sampling it. So each process after the first adds this
+// to the fast interval, up to the slow one.
+const interval_per_process = 1250us
 
 // A reading is spread over several samples, so that it can't hide a peak. Each gives it this long
 // for each process, or enough to read one.
@@ -28,6 +31,7 @@ const slice_per_process = 150us
 data Reading {
   is_routine: Bool,
   before: Map<Id, Usage>,
+  copied_before: Int,
   unread: Deque<Member>,
   found: List<ProcessMemory> = [],
   spent: Duration = 0s,
@@ -37,6 +41,7 @@ pub type Sampler {
   count: Count,
   start: MonotonicTime,
   ledger: Ledger = Ledger.new(none),
+  unseen: Unseen = Unseen.new(),
   // How the doubt has grown since the last reading. Each kind is followed apart, since one may come
   // to rest while the other goes on.
   anonymous_doubt: Trend = Trend.new(),
@@ -53,30 +58,40 @@ pub fn Sampler.total(edit self, members: [Member]) -> Size {
   if @count == :resident { return processes.held_together(members) }
   if members.size < 2 {
     @begin(Ledger.new(members.first()?.id))
+    @unseen = Unseen.new()
     return processes.held_together(members)
   }
 
+  machine = processes.machine_usage()
   usages = usages_of(members)
+  machine_later = processes.machine_usage()
   balance = @ledger.balance(members, usages)
+  @unseen.follow(balance, machine, machine_later)
   if @reading is none { @consider_reading(members, usages, balance) }
   if edit @reading is some(reading) and not reading.unread.is_empty() {
     reading.go_on(slice_per_process * members.size)
-    return estimate(balance)
+    return @estimate(balance)
   }
 
   // These counters are from after the last process was read.
-  done = @reading.take() else return estimate(balance)
-  if done.is_routine { @next_routine_reading = @now() + done.spent * rest_factor }
+  done = @reading.take() else return @estimate(balance)
+  (start, known) = (@now(), balance.held + @unseen.found())
   @begin(Ledger.of(done.found, done.before, usages))
-  estimate(@ledger.balance(members, usages))
+  fresh = @ledger.balance(members, usages)
+  @unseen.carry_over(fresh, known - fresh.held, @unseen.copies.found - done.copied_before)
+  if done.is_routine {
+    @next_routine_reading = @now() + (done.spent + (@now() - start)) * rest_factor
+  }
+
+  @estimate(fresh)
 }
 
 // How long to wait after a sample of these processes.
 pub fn Sampler.interval(self, members: [Member], is_alert: Bool) -> Duration {
   if @reading is not none { return 0s }
-  if not is_alert { return slow_interval }
-  if @count == :resident { return fast_interval }
-  max(fast_interval, min(interval_per_process * members.size, slow_interval))
+  others = if @count == :once { members.size - 1 } else { 0 }
+  fast = max(fast_interval, min(interval_per_process * others, slow_interval))
+  if is_alert { fast } else { max(slow_interval, fast * 2) }
 }
 
 fn Sampler.now(self) -> Duration { Clock.monotonic() - @start }
@@ -88,8 +103,8 @@ fn Sampler.begin(edit self, take ledger: Ledger) {
   @reading = none
 }
 
-fn estimate(balance: Balance) -> Size {
-  Size(min(max(balance.held, balance.largest), balance.resident))
+fn Sampler.estimate(self, balance: Balance) -> Size {
+  Size(min(max(balance.held + @unseen.found(), balance.largest), balance.resident))
 }
 
 // An extra reading is for when the doubt stops growing, which may be the top of an unseen climb.
@@ -99,7 +114,7 @@ fn Sampler.consider_reading(
   usages: Map<Id, Usage>,
   balance: Balance,
 ) {
-  (now, total) = (@now(), estimate(balance))
+  (now, total) = (@now(), @estimate(balance))
   anonymous = balance.copies.bytes + balance.maybe_kept
   @anonymous_doubt.add(now, Size(anonymous))
   @mapped_doubt.add(now, Size(balance.mappings.bytes))
@@ -108,11 +123,12 @@ fn Sampler.consider_reading(
   room = balance.resident - total
   if room <= total / 100 { return }
   is_routine = now >= @next_routine_reading
-  is_due = [(anonymous, @anonymous_doubt), (balance.mappings.bytes, @mapped_doubt)].any(
-    ((doubt, growth)) => {
-      min(doubt, room) > total / 32 and not growth.is_climbing(now, trend.least_patience)
-    }
-  )
+  is_due = [
+    (anonymous - @unseen.copies.found, @anonymous_doubt),
+    (balance.mappings.bytes - @unseen.mappings.found, @mapped_doubt),
+  ].any(((doubt, growth)) => {
+    min(doubt, room) > total / 32 and not growth.is_climbing(now, trend.least_patience)
+  })
 
   if not is_routine and not (is_due and @extra_readings > 0) { return }
   @extra_readings = if is_routine {
@@ -126,7 +142,7 @@ fn Sampler.consider_reading(
     if usages.has(member.id) and not member.mirrors_parent { unread.push_back(member) }
   }
 
-  @reading = Reading { is_routine, before: usages, unread }
+  @reading = Reading { is_routine, before: usages, copied_before: @unseen.copies.found, unread }
 }
 
 fn Reading.go_on(edit self, slice: Duration) {

@@ -74,11 +74,28 @@ test "a sample is never above the truth, nor below the largest process" (drawn: 
     Worker { born, life: Int(life) + 1, copies, is_churning }
   }))
 
+  fake.outsider = Work { from: Clock.monotonic(), length: 500ms, bytes: 900 << 20 }
+  fake.has_machine_counters = each(true, false)
   for sample in sample_for(520ms, edit fake) { expect grid <= sample.total <= sample.truth }
 }
 
-test "overwritten pages are seen soon after the overwriting stops" {
+test "overwriting is followed as it goes on, even amid other faults" {
+  var fake = pool_of(List.filled(8, Worker {
+    born: each(20, 150),
+    life: 400,
+    copies: 100,
+    is_churning: each(false, true),
+  }))
+
+  fake.outsider = Work { from: Clock.monotonic(), length: 1s, bytes: each(0, 2000 << 20) }
+  for sample in sample_for(800ms, edit fake) {
+    expect 0 <= sample.truth - sample.total < sample.truth / 20
+  }
+}
+
+test "without the machine's counters, overwritten pages are seen soon after the overwriting stops" {
   var fake = pool_of(List.filled(8, Worker { born: each(20, 150, 333), life: 400, copies: 100 }))
+  fake.has_machine_counters = false
   seen = sample_for(800ms, edit fake)
   top = seen.first_where(sample => sample.truth == 1100 * mib) else panic("it holds for 100 ms")
   expect seen.any(sample => sample.total >= 1099 * mib and sample.ms <= top.ms + 40)
