@@ -44,13 +44,13 @@ claim never uses Exec.signal
 
 // Runs a command, and shows what its memory consisted of at its peak.
 data Options {
-  pauses: Size = 10,         // pause the command at most N times
-  count: Count = :resident,  // count a shared page once, or in each process's resident total
-  input: cli.File?,          // follow the command's position in this file
-  top: Size = 8,             // list the N largest processes and regions
-  report: cli.File?,         // write the report here, and not to standard error
-  history: cli.File?,        // keep earlier runs here, and not in ~/.local/state/peak
-  no_history: Bool,          // neither use earlier runs nor save this one
+  pauses: Size = 10,     // pause the command at most N times
+  count: Count = :once,  // count a shared page once, or in each process's resident total
+  input: cli.File?,      // follow the command's position in this file
+  top: Size = 8,         // list the N largest processes and regions
+  report: cli.File?,     // write the report here, and not to standard error
+  history: cli.File?,    // keep earlier runs here, and not in ~/.local/state/peak
+  no_history: Bool,      // neither use earlier runs nor save this one
   program: cli.Setting,
   arguments: cli.Rest,
 } where history is none or not no_history, "--history and --no-history don't go together"

@@ -81,15 +81,17 @@ for size in sys.argv[2:]:
 PYTHON
 
 for sizes in "0 62 79 41" "100 120 200 80"; do
-  for allowance in 1 2; do
+  for options in "-n 1" "-n 2" "-n 1 --count resident" "-n 2 --count resident"; do
     rm -f tile_runs
-    expect_exit 0 "$PROGRAM" --pauses $allowance --history tile_runs python3 tiles $sizes
-    expect_exit 0 "$PROGRAM" --pauses $allowance --history tile_runs python3 tiles $sizes
+    expect_exit 0 "$PROGRAM" $options --history tile_runs python3 tiles $sizes
+    expect_exit 0 "$PROGRAM" $options --history tile_runs python3 tiles $sizes
     awk '/^Aimed/ { aim = $(NF - 1) } /^Highest capture/ { got = $4 }
       END { exit !(aim > 79 && got >= 0.9 * aim) }' err || fail "the peak was missed: $(cat err)"
   done
 done
 
 # A run keeps the level that lasted, for the next one to wait for.
-expect_exit 0 "$PROGRAM" --history tile_runs python3 tiles 100 200
+expect_exit 0 "$PROGRAM" --count resident --history tile_runs python3 tiles 100 200
 expect_text tile_runs '"plateau_bytes":4[0-9]{8},'
+expect_exit 0 "$PROGRAM" --history tile_runs python3 tiles 100 200
+expect_text tile_runs '"count":"once",[^[]*"plateau_bytes":3[0-9]{8},'

@@ -27,6 +27,10 @@ for allowance in 0 1 3; do
 done
 [ "$(cat out)" -gt 0 ] || fail "the command was never paused"
 
+expect_exit 0 "$PROGRAM" --count resident --no-history --pauses 1 python3 stairs
+expect_text err "Pauses: 1 of 1"
+[ "$(cat out)" -le 1 ] || fail "$(cat out) resumes, where 1 was allowed"
+
 expect_exit 2 "$PROGRAM" --pauses -1 true
 
 # A process that the command has stopped stays stopped.
