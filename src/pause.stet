@@ -46,10 +46,9 @@ pub fn take_snapshot(count: Count) -> Pause {
     }
   }
 
-  // Counting shared pages once never takes it below its largest process.
-  claim if succeeds and count == :once and result.snapshot is some(taken) {
-    sharing.covers_each(taken.processes)
-  }
+  // Counting shared pages once never takes it below its largest process. Otherwise all of it
+  // counts.
+  claim if succeeds and result.snapshot is some(taken) { is_fully_counted(taken, count) }
 
   start = Clock.monotonic()
   var held = List<Id>(), failure: io.Error? = none
@@ -201,7 +200,21 @@ fn borrows_memory(child: Member, members: [Member], attempts: Attempts) -> Bool 
   processes.are_alike(child.resident, parent.resident) and processes.activity(parent.id) == :blocked
 }
 
+spec fn is_fully_counted(taken: Snapshot, count: Count) -> Bool {
+  if count == :once and taken.processes.size > 1 {
+    sharing.covers_each(taken.processes)
+  } else {
+    every process in taken.processes {
+      every region in process.regions { region.elsewhere == 0 }
+    }
+  }
+}
+
 fn parse_all(dumps: [Dump], count: Count) -> Snapshot {
+  claim is_fully_counted(result, count)
+  claim result.processes.size == dumps.size
+    and every at in 0..dumps.size { result.processes[at].is_reading_of(dumps[at].parse()) }
+
   parsed = dumps.map(dump => dump.parse())
   if count == :once and dumps.size > 1 {
     counted = sharing.count_once(parsed)
@@ -222,6 +235,8 @@ fn parse_all(dumps: [Dump], count: Count) -> Snapshot {
 
 // A process that hides its regions, as one under sudo does, still counts with its total.
 fn Dump.parse(self) -> ProcessMemory {
+  claim every region in result.regions { region.elsewhere == 0 }
+
   Member { id, name, .. } = @member
   regions = match procfs.parse_smaps(@smaps) {
     some(found) if not found.is_empty() => found

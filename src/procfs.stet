@@ -131,6 +131,10 @@ fn counter(vmstat: [u8], name: Str) -> Int? {
 
 // Parses /proc/PID/smaps, and leaves out the mappings that have nothing in memory.
 pub fn parse_smaps(smaps: [u8]) -> List<Region>? {
+  claim if result is some(found) {
+    every region in found { region.elsewhere == 0 }
+  }
+
   var regions = List<Region>()
   for line in smaps.split('\n') {
     if line.strip_prefix("Rss:") is some(value) {

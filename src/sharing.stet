@@ -23,11 +23,16 @@ data Pool {
   most_in_one_process: Int = 0,
 }
 
+spec fn resident_in(regions: [Region]) -> Int { regions.sum(region => region.resident) }
+
+spec fn counted_in(regions: [Region]) -> Int {
+  regions.sum(region => region.resident - region.elsewhere)
+}
+
 // Whether their total is at least each one's resident total.
 pub spec fn covers_each(processes: [ProcessMemory]) -> Bool {
-  total =
-    processes.sum(process => process.regions.sum(region => region.resident - region.elsewhere))
-  every process in processes { process.regions.sum(region => region.resident) <= total }
+  total = processes.sum(process => counted_in(process.regions))
+  every process in processes { resident_in(process.regions) <= total }
 }
 
 // Sets each region's `elsewhere`.
@@ -46,8 +51,14 @@ pub fn count_once(processes: [ProcessMemory]) -> List<ProcessMemory> {
 
   // The shares are rounded down, and a resident total has a page twice if it's mapped twice.
   at = divided.find_max_by(process => process.resident()) else return divided
-  short = divided[at].resident() - divided.sum(process => process.counted())
-  if short > 0 { take_back(edit divided[at].regions, short) }
+  total = divided.sum(process => process.counted())
+  short = divided[at].resident() - total
+  prove total == divided.sum(process => counted_in(process.regions))
+  prove every process in divided { 0 <= counted_in(process.regions) }
+  prove counted_in(divided[at].regions) <= total
+  prove every process in divided { resident_in(process.regions) <= total + short }
+  if short > 0 { divided[at] = counting_more(divided[at], short) }
+  prove divided.sum(process => counted_in(process.regions)) >= total + short
   divided
 }
 
@@ -92,12 +103,25 @@ fn Pool.leaves_out(self, region: Region) -> Size {
   Size(withheld - i128(withheld) * made_up / @withheld)
 }
 
-// Counts this many more bytes of these regions.
-fn take_back(edit regions: List<Region>, bytes: Int) {
-  var left = bytes
-  for edit region in regions {
+// Counts this many more bytes of its regions, if it has that many that are left out.
+fn counting_more(process: ProcessMemory, bytes: Int) -> ProcessMemory {
+  require bytes >= 0
+  claim result.is_reading_of(process)
+  claim resident_in(result.regions) == resident_in(process.regions)
+  claim counted_in(result.regions)
+    == min(counted_in(process.regions) + bytes, resident_in(process.regions))
+
+  var regions = List<Region>(), left = bytes
+  for at, region in process.regions {
+    invariant left >= 0 and resident_in(regions) == resident_in(process.regions[..at])
+    invariant counted_in(regions) + left == counted_in(process.regions[..at]) + bytes
+    invariant counted_in(regions) <= resident_in(regions)
+    invariant left == 0 or counted_in(regions) == resident_in(regions)
+
     taken = min(left, region.elsewhere)
-    region.elsewhere = Size(region.elsewhere - taken)
+    regions.push(Region { ..region, elsewhere: Size(region.elsewhere - taken) })
     left -= taken
   }
+
+  ProcessMemory { id: process.id, name: process.name, regions }
 }

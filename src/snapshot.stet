@@ -36,7 +36,7 @@ pub data Region {
   anonymous: Size = 0,
   // How much of `resident` the moment's total leaves to other regions, or to other programs.
   elsewhere: Size = 0,
-}
+} where elsewhere <= resident
 
 pub fn Region.counted(self) -> Int { @resident - @elsewhere }
 
