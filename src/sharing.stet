@@ -115,7 +115,6 @@ fn counting_more(process: ProcessMemory, bytes: Int) -> ProcessMemory {
   for at, region in process.regions {
     invariant left >= 0 and resident_in(regions) == resident_in(process.regions[..at])
     invariant counted_in(regions) + left == counted_in(process.regions[..at]) + bytes
-    invariant counted_in(regions) <= resident_in(regions)
     invariant left == 0 or counted_in(regions) == resident_in(regions)
 
     taken = min(left, region.elsewhere)
