@@ -69,12 +69,15 @@ pub fn Ledger.new(founder: Id?) -> Ledger { Ledger { founder } }
 
 // `reading` has the processes' regions, parents first. They were running and were read in turn,
 // with these counters from before the first and after the last.
-pub fn Ledger.of(
+pub fn Ledger.renewed(
+  self,
   reading: [ProcessMemory],
   before: Map<Id, Usage>,
   after: Map<Id, Usage>,
 ) -> Ledger {
-  var ledger = Ledger {}, steady = List<ProcessMemory>()
+  // One that began too late to be read has only what it took itself, and goes on as it was.
+  var ledger = Ledger { accounts: @accounts }, steady = List<ProcessMemory>()
+  ledger.accounts.retain((_, account) => account.credit == 0)
   for process in reading {
     now = after.get(process.id) else continue
 
@@ -135,26 +138,32 @@ fn credits(counted: [ProcessMemory]) -> List<Int> {
 // `processes.held_together`, what one has taken between the two doesn't count yet.
 pub fn Ledger.balance(edit self, listed: [Member], usages: Map<Id, Usage>) -> Balance {
   var balance = Balance { held: -@excess }, earlier = replace(edit @accounts, Map())
+
+  // By pid, the most anonymous memory that a child may have inherited since the last balance.
+  var bequests = Map<Int, Size>()
   for member in listed {
-    now = usages.get(member.id) else continue
+    counters = usages.get(member.id) else continue
     var account = match earlier.get(member.id) {
-      some(known) if known.since.has_own_program == now.has_own_program => {
+      some(known) if known.since.has_own_program == counters.has_own_program => {
         kept = copy known
         _ = earlier.swap_remove(member.id)
         kept
       }
-      none if @founder == member.id => Account.new(now.resident, now)
-      else => first_account(now)
+      none if @founder == member.id => Account.new(counters.resident, counters)
+      else => first_account(counters, bequests.get(member.parent))
+    }
+
+    bequests[member.id.pid] = max(account.last.anonymous, counters.anonymous)
+
+    // A child that may have its parent's very memory is only credited once it's known not to.
+    now = if member.mirrors_parent {
+      Usage { ..account.last, faulted: counters.faulted }
+    } else {
+      copy counters
     }
 
     lesser = min(member.resident, now.resident)
-    credited_before = max(account.credit_at(account.last), 0)
-    if member.mirrors_parent {
-      // Its growth may be its parent's.
-      grown = Size(max(now.anonymous - account.last.anonymous, 0))
-      account.since.resident += grown
-      account.since.anonymous += grown
-    } else {
+    if not member.mirrors_parent {
       balance.resident += lesser
       balance.largest = max(balance.largest, lesser)
     }
@@ -165,7 +174,7 @@ pub fn Ledger.balance(edit self, listed: [Member], usages: Map<Id, Usage>) -> Ba
     balance.copies.add(account.maybe_copied(account.last), account.maybe_copied(now))
     balance.mappings.add(account.maybe_new(account.last), account.maybe_new(now))
     balance.faulted += now.faulted - account.last.faulted
-    balance.credited += max(account.credit_at(now), 0) - credited_before
+    balance.credited += max(account.credit_at(now), 0) - max(account.credit_at(account.last), 0)
     account.last = now
     @accounts[member.id] = account
   }
@@ -181,10 +190,9 @@ pub fn Ledger.balance(edit self, listed: [Member], usages: Map<Id, Usage>) -> Ba
   balance
 }
 
-// A child of fork may have inherited all that it has, but it begins with no faults.
-fn first_account(now: Usage) -> Account {
-  Account.new(
-    0,
-    if now.has_own_program { Usage { has_own_program: true } } else { Usage { ..now, faulted: 0 } },
-  )
+// A child of fork begins with no faults, and with no more than its parent had.
+fn first_account(now: Usage, bequest: Size?) -> Account {
+  if now.has_own_program { return Account.new(0, Usage { has_own_program: true }) }
+  own = min(max(now.anonymous - (bequest else now.anonymous), 0), now.faulted)
+  Account.new(0, Usage { resident: Size(now.resident - own), anonymous: Size(now.anonymous - own) })
 }

@@ -18,9 +18,16 @@ fn usage(
 
 fn by_id(all: [(Int, Usage)]) -> Map<Id, Usage> { Map.of(all, ((pid, now)) => (id_of(pid), now)) }
 
-fn Ledger.balance_of(edit self, all: [(Int, Usage)]) -> Balance {
+fn Ledger.balance_of(edit self, all: [(Int, Usage)], mirror: Int = 0) -> Balance {
   listed = all.map(((pid, now)) => {
-    Member { id: id_of(pid), parent: 1, name: "job", resident: now.resident, mark: now.resident }
+    Member {
+      id: id_of(pid),
+      parent: if pid == 100 { 1 } else { 100 },
+      mirrors_parent: pid == mirror,
+      name: "job",
+      resident: now.resident,
+      mark: now.resident,
+    }
   })
 
   @balance(listed, by_id(all))
@@ -44,7 +51,7 @@ fn with_grid(pid: Int, share: Int, end: u64 = 0x9000) -> ProcessMemory {
 const pool: List<(Int, Usage)> = [(100, usage(300)), (101, usage(300)), (102, usage(300))]
 
 fn pool_ledger() -> Ledger {
-  Ledger.of(pool.map(((pid, _)) => with_grid(pid, 100)), by_id(pool), by_id(pool))
+  Ledger.new(none).renewed(pool.map(((pid, _)) => with_grid(pid, 100)), by_id(pool), by_id(pool))
 }
 
 test "a fork adds nothing, and what a worker then takes is added" {
@@ -79,7 +86,7 @@ test "overwriting, mapping and letting go of what's shared are in doubt" {
 test "a grid isn't counted again for a process that ended or freed it during the reading" {
   reading = [with_grid(100, 150), with_grid(101, 300)]
   after: List<(Int, Usage)> = each([pool[1]], [(100, usage(0)), pool[1]])
-  var ledger = Ledger.of(reading, by_id(pool), by_id(after))
+  var ledger = Ledger.new(none).renewed(reading, by_id(pool), by_id(after))
   expect ledger.balance_of(after).held == 300 * mib
 }
 
@@ -91,7 +98,7 @@ test "a second pool's grid goes when that pool does" {
     with_grid(102, 150, 0x5000),
     with_grid(103, 150, 0x5000),
   ]
-  var ledger = Ledger.of(reading, by_id(both), by_id(both))
+  var ledger = Ledger.new(none).renewed(reading, by_id(both), by_id(both))
   expect ledger.balance_of(both).held == 600 * mib
   expect ledger.balance_of(pool[..2]).held == 300 * mib
 }
@@ -110,7 +117,19 @@ test "a file isn't counted again for a process that mapped it during the reading
   })
 
   after = [(100, usage(0, 300)), (101, usage(0, 300))]
-  var ledger = Ledger.of(reading, by_id([after[0], (101, usage(0))]), by_id(after))
+  var ledger = Ledger.new(none).renewed(reading, by_id([after[0], (101, usage(0))]), by_id(after))
   balance = ledger.balance_of(after)
   expect balance.held == 300 * mib and balance.mappings.bytes == 300 * mib
+}
+
+test "what a worker took before it was seen counts, once it's known not to be its parent's" {
+  var ledger = pool_ledger()
+  expect ledger.balance_of([pool[0], (103, usage(310, faulted: 11))], mirror: 103).held == 300 * mib
+  expect ledger.balance_of([pool[0], (103, usage(320, faulted: 21))]).held == 320 * mib
+}
+
+test "what its parent has just freed isn't taken for each new worker's own" {
+  var ledger = pool_ledger()
+  churning = usage(300, faulted: 40)
+  expect ledger.balance_of([(100, usage(200)), (103, churning), (104, churning)]).held == 200 * mib
 }

@@ -76,7 +76,7 @@ pub fn Sampler.total(edit self, members: [Member]) -> Size {
   // These counters are from after the last process was read.
   done = @reading.take() else return @estimate(balance)
   (start, known) = (@now(), balance.held + @unseen.found())
-  @begin(Ledger.of(done.found, done.before, usages))
+  @begin(@ledger.renewed(done.found, done.before, usages))
   fresh = @ledger.balance(members, usages)
   @unseen.carry_over(fresh, known - fresh.held, @unseen.copies.found - done.copied_before)
   if done.is_routine {
