@@ -70,6 +70,12 @@ pub fn Sampler.total(edit self, members: [Member]) -> Size {
   if @reading is none { @consider_reading(members, usages, balance) }
   if edit @reading is some(reading) and not reading.unread.is_empty() {
     reading.go_on(slice_per_process * members.size)
+
+    // It may never be finished, if all but one of the processes end.
+    if reading.is_routine {
+      @next_routine_reading = Clock.monotonic() - @start + reading.spent * rest_factor
+    }
+
     return @estimate(balance)
   }
 
@@ -79,10 +85,7 @@ pub fn Sampler.total(edit self, members: [Member]) -> Size {
   @begin(@ledger.renewed(done.found, done.before, usages))
   fresh = @ledger.balance(members, usages)
   @unseen.carry_over(fresh, known - fresh.held, @unseen.copies.found - done.copied_before)
-  if done.is_routine {
-    @next_routine_reading = @now() + (done.spent + (@now() - start)) * rest_factor
-  }
-
+  if done.is_routine { @next_routine_reading += (@now() - start) * rest_factor }
   @estimate(fresh)
 }
 

@@ -122,3 +122,10 @@ test "readings take a small part of the time, however often there's doubt" {
   _ = sample_for(5s, edit fake)
   expect fake.time_in_smaps < 5s / 12
 }
+
+test "a reading that's cut short when the parent is left alone still counts as time spent" {
+  var fake = pool_of(List.filled_by(100, at => Worker { born: at * 50, life: 25 }))
+  fake.smaps_time = 30ms
+  _ = sample_for(5s, edit fake)
+  expect fake.time_in_smaps < 5s / 12
+}
