@@ -31,7 +31,7 @@ Rules 1 to 8 hold under both counts.
 - A later run on an input of the same size keeps its last pause for the peak until it's past the peak's position, and a quarter longer than the peak took to come, plus 250 ms. A history from a version that didn't record how long the peak held aims less surely, for one run.
 - "Typical" means at rest and within 15% (or 512 KiB) of the usual level, which is the median by time. If no capture is, the nearest is shown as "Other".
 - Times in the report leave out the pauses.
-- The chart and "Between captures" come from samples of running processes. Where there are several, each is read twice and counts with the lesser amount. The mark at the command's end has no time, so it's reported but not drawn.
+- The chart and "Between captures" come from samples of running processes. Where there are several, each is read twice and counts with the lesser amount. Under `once`, they may fall short of a capture at the same moment. The mark at the command's end has no time, so it's reported but not drawn.
 - A child of vfork isn't counted until it calls exec. Samples also leave out a child of fork while it runs for its first 10 ms of CPU time, or while its parent is blocked and has much the same memory. So does a capture, if the parent goes unstopped.
 - Watching ends when the command's first process does. Orphans are followed until then, and are left running.
 - A child that `peak` inherits, as with `job & exec peak COMMAND`, isn't the command's, and nor is its mark. An orphan that it leaves during the run can't be told from the command's.

@@ -37,6 +37,7 @@ A `+` on the time axis is another capture.
 | Option | Meaning |
 |-|-|
 | `-n`, `--pauses N` | Pause the command at most N times (10 by default) |
+| `--count once`, `--count resident` | Count a page that several processes share once (the default), or in each one's resident total |
 | `-i`, `--input FILE` | Follow the command's position in this file, and aim later runs by it |
 | `--top N` | List the N largest processes and regions (8 by default) |
 | `-o`, `--report FILE` | Write the report here, and not to standard error |
@@ -45,8 +46,20 @@ A `+` on the time axis is another capture.
 
 The exit code is the command's, or 128 plus the signal that killed it. It's 127 if the command wasn't found, 126 if it couldn't start, 125 if `peak` itself failed, and 2 for a wrong option.
 
+## Shared pages
+By default a moment's total counts each page once, however many of the command's processes share it. A page that a worker has overwritten is its own, and a process that's "not readable" counts whole. The total is never below the largest process's resident total, so a lone process's figures are the same under either count. The kernel's mark is always one process's resident total.
+
+- **Processes** divides each shared page among its users. The resident totals added up are under "total".
+- **Regions** gives one row to what several processes have, as in `9 processes: anonymous at 0x7f3ecb2e1000`, with their overwritten copies.
+- **The same region** is a file or shared memory with the same name, or other memory that starts or ends at the same address. So blocks that workers each made at the same address share a row too.
+- **Programs outside the command** take their share of a page that they use too. But a file's shared pages never count for less than the most that one of the command's processes has of them, and nor do anonymous ones.
+
+With `--count resident`, the resident totals are added up, so a shared page counts in every process. A history keeps each count's runs apart, and one that an earlier version saved has `resident` runs.
+
 ## How it aims
 It reads each process's resident total from /proc every 10 ms, and every millisecond while memory climbs or a peak is due. A pause is a SIGSTOP to each process, a reading of smaps, and a SIGCONT.
+
+When several processes are counted once, the samples are estimates that err low. They start from a reading of smaps that's made now and then without a pause. From there they follow each process's counters, and learn of overwritten pages from the machine's own in /proc/vmstat. They also come less often, down to every 20 and 10 ms from 9 processes on. A busy pool of 8 workers that share 300 MiB is slowed by about 2% on 4 cores.
 
 - **A first run** pauses when a climb levels off, and as a precaution each time that memory doubles. One pause goes to a typical moment.
 - **A later run on an input of the same size,** or with none, knows the peak's height. It keeps half its pauses for that, and spends them as memory nears it. If that peak held, it waits for memory to get there.
@@ -60,10 +73,14 @@ The command is resumed, isn't hung up, and runs to its end. `peak` has some smal
 - The **anchor** does the same for the job's own group, if a shell started one. It shows as `timeout 0`, with one child.
 
 ## Limits
+- Under `--count once`, a peak of 100 ms may be seen too late from about 2 GiB resident in one of several processes, or from about 200 processes. A reading without a pause takes up to 30 ms for each GiB of a process, and no sample is taken meanwhile.
+- It may be too late from about 1 GiB of resident totals added up, if other programs are rapidly taking or freeing memory, or /proc/vmstat is hidden. That's only for a peak that's made by overwriting, or by filling shared memory or mapping files, which then has to wait for a reading of every process.
 - A pause neither stops nor resumes a process that's being traced, as by `gdb` or `strace`. It counts with its total alone, as "not readable", so its regions are lost. The other processes are paused and read as usual. A tracer that attaches during a pause may still see it, and so may a traced shell with job control, when its child is paused.
 - A command may notice a pause. It gets SIGCONT, and a call such as `epoll_wait` may return EINTR.
 - The mark may be too low for a very small command. The kernel's final one isn't known unless it's above `peak`'s own memory, which is about 4 MiB, or 60 after reading 60,000 regions. Below that, a peak after the last sample goes unreported.
 - If `peak` leads a terminal's session, as under `ssh -t`, killing it hangs up the terminal's foreground.
+- Pages that the kernel has merged within one process (KSM) count as they do in its resident total.
+- A job that you stopped, as with Ctrl-Z, stays stopped if `peak` is then killed.
 
 ## What's proved, and what's only tested
 The proofs cover runs in which `peak` doesn't panic, and take the kernel's answers as given.
@@ -77,12 +94,17 @@ The proofs cover runs in which `peak` doesn't panic, and take the kernel's answe
 - Only tested: that those messages arrive, what the guardian does with them, recognizing a tracer, and that the command isn't hung up when `peak` is killed.
 
 **One moment in each column**
-- Proved: each capture is one reading, made within one pause. It has each listed process at most once, and only leaves out one that seems to borrow its parent's memory. Its total is the sum of those processes' regions.
+- Proved: each capture is one reading, made within one pause. It has each listed process at most once, and only leaves out one that seems to borrow its parent's memory. Its total is the sum of what counts of those processes' regions.
 - Checked at every pause: all the processes were at rest before and after the reading, and none came or went. Otherwise the reading is dropped, and the report says so. It's proved that no capture skips this check. A process that's traced or can't be stopped, such as another user's, is excused from resting, and one that was told to stop while blocked in the kernel counts as at rest.
 - Proved: every thread that's listed is asked what it's doing, and for its children. A process isn't at rest while one of them runs.
 - Proved: the tables are worked out from one whole capture for each column, and in each table a column's rows add up to that capture's total.
-- Only tested: that the chart, the line "Between captures" and the totals of processes that go unstopped don't add memory from different moments. They come from running processes, so they can still be too high if a process's memory falls and rises again between two readings.
+- Only tested: that the chart, the line "Between captures" and the totals of processes that go unstopped don't add memory from different moments. They come from running processes, so they can still be too high if a process's memory falls and rises again between two readings. Under `once`, so can they if another program takes many pages with each fault while the command has faults that add nothing.
 - Only tested: parsing /proc, walking the tree of processes, recognizing a child of vfork, which row a region goes in, and printing the tables with their lines of totals.
+
+**Shared pages**
+- Proved: under `once`, a capture is never below its largest process's resident total, and no region counts for more than it has resident. Under `resident`, or with a lone process, every region counts whole.
+- Only tested: that no page counts twice, and that none is left out, apart from rounding, unless an outside program has it too. That's compared with a model that knows which pages are the same. The samples' estimates and the cost of watching are only tested too, partly by slow/pool.sh, which needs a quiet machine and isn't in the gate.
+- Proved: a run's forecast only comes from an earlier run of the same count, and a run is saved with its own. The list that's saved keeps every run of the other count. Reading and writing the file is only tested.
 
 **The highest moment**
 - Proved: no capture is lost on the way to the report. The size that's printed after "Highest capture" is the total of a single capture, and no other is higher. The tables' first column is worked out from a capture that high.
@@ -100,4 +122,4 @@ The proofs cover runs in which `peak` doesn't panic, and take the kernel's answe
 - Proved: if an earlier run on an input of this size held its peak, the plan doesn't propose the last pause at a sample below 90% of that peak. That ends once a capture has reached 90%, the peak's time is past, or this run has gone a tenth higher.
 - Only tested: learning that a peak held, and that the pause is then taken in time.
 
-How well it aims otherwise, the choice of a typical moment, and the history are only tested, with made-up curves, fake processes and real commands. So is that a pause gives a capture at all. Another user's process is only tested with a fake.
+How well it aims otherwise, the choice of a typical moment, and the rest of the history are only tested, with made-up curves, fake processes and real commands. So is that a pause gives a capture at all. Another user's process is only tested with a fake.
