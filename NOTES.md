@@ -1,7 +1,7 @@
 # Notes
 
 ## Open questions
-- **Should a process that maps the same page twice count it twice?** Rule 9 asks for no page twice, and for no less than the largest resident total, which has both. The second wins, so that a lone process's figures are as before. Any other process counts such a page once.
+- **Should the last line of `--programs` add up the others?** The ticket has `--top` work as in the tables, where the rest are added. But programs peak at different moments, so a sum would break rule 3, and could be above the kernel's mark. The line gives the highest of their figures.
 
 ## Rules that must always hold
 1. My command is never paused more often than I allowed.
@@ -12,10 +12,12 @@
 6. My command gets its own arguments, input and output, and I get its exit status.
 7. Neither a pause nor the death of `peak` ends my command or leaves it stopped.
 8. A later run doesn't waste its last pause far below a peak that it knows, and that holds for 100 ms.
-9. Under `--count once`, a capture never counts a page twice among the processes that it can read, and is never below its largest process's resident total.
+9. Under `--count once`, a capture never counts a page twice among the processes that it can read, and is never below its largest process's resident total. Where a process maps a page twice, the second wins.
 10. Runs with different counts never aim each other.
+11. No program's figure is above the kernel's high-water mark in the same report.
+12. Asking for the list of programs changes nothing else: not the pauses, the history, the rest of the report or the exit code.
 
-Rules 1 to 8 hold under both counts.
+Rules 1 to 8, 11 and 12 hold under both counts.
 
 ## Other rules
 - Under `--count once`, the default, a moment's total counts each page once, however many of the command's processes share it, and their resident totals (RSS) added up are given beside it. Under `--count resident`, the total is that sum, and the one that divides shared pages among their users (PSS) is given beside it.
@@ -23,6 +25,8 @@ Rules 1 to 8 hold under both counts.
 - Under `once`, Processes divides each shared page among its users, and Regions has one row for a file or an inherited region that several have, with their overwritten copies. Its label has the larger number of processes from the two columns.
 - Watching a busy pool of 8 workers that share 300 MiB slows it by 5% at most, apart from the pauses, and rule 8 holds at that size for a peak that's made by overwriting.
 - The high-water mark is the largest resident total of any one process, under either count. So with several processes, what's reported as missed is the least that was missed. "That process peaked at another moment" compares resident totals too.
+- With `--programs`, the report ends with each program's highest sampled mark, and the process that got there first. Within one sample, a parent comes before its children. The order goes by bytes and then by name, so two figures that are printed alike may not be a tie.
+- That list leaves out a child for as long as samples do, since one of vfork shows its parent's mark. It also leaves out a mark of 0, which a program may show as it starts.
 - A pause that gives no reading still counts against the allowance. It's given up if the processes haven't stopped within half a second, plus a millisecond for each.
 - If somebody else stops the command during a pause, that pause's resume undoes their stop.
 - A process that can't be stopped or read, such as another user's, counts with its whole resident total, as "not readable". So does one that has a traced thread, whose children are paused as usual. Those that go unstopped are each read twice, and count with the lesser amount.
