@@ -5,6 +5,7 @@ import ./input { InputFile, Place, Tracker }
 import ./pause
 import ./plan { Plan, Reason, Sample }
 import ./processes { Member }
+import ./programs { Programs }
 import ./sampler { Sampler }
 import ./snapshot { Count, Snapshot }
 
@@ -22,6 +23,8 @@ pub data Record {
   kernel_mark: Size = 0,
   // That process's name, if it was seen near its mark.
   mark_owner: Text? = none,
+  // These are kept whether or not they're asked for, so that asking can't change the watch.
+  programs: Programs = Programs.new(),
   // The length of each pause, including those that gave no capture.
   pauses: List<Duration> = [],
   captures: List<Capture> = [],
@@ -38,6 +41,7 @@ fn Record.add_sample(edit self, sample: Sample, members: [Member]) {
   @length = time
   @curve.add(Point { time, bytes: total, place })
   @plateau.add(Point { time, bytes: total })
+  @programs.add(members)
   if members.max_by(member => member.mark) is some(holder) and holder.mark > @kernel_mark {
     @kernel_mark = holder.mark
     @mark_owner = "{holder.name} ({holder.id.pid})"

@@ -117,3 +117,22 @@ test "a final mark that's a little above the sampled one isn't drawn as a second
   record.finish(300)
   expect record.kernel_mark == 300 and record.curve.points.last()?.bytes == 3
 }
+
+test "stages that peak in turn each keep their figure, and the final mark goes to neither" {
+  start = Clock.monotonic()
+  all = [
+    FakeProcess { pid: 100, resident: 200 << 20, ends: start + 300ms },
+    FakeProcess { pid: 101, resident: 400 << 20, born: start + 300ms },
+  ]
+
+  var record = with Processes = FakeProcesses { all } {
+    watch(each(0, 10), each(Count.all), none, none, time => {
+      _ = tasks.sleep(time)
+      Clock.monotonic() < start + 600ms
+    })
+  }
+
+  record.finish(500 << 20)
+  expect record.programs.peaks.map((name, peak) => "{name} {peak.pid} {peak.mark / mib}")
+    == ["job100 100 200", "job101 101 400"]
+}
