@@ -47,7 +47,8 @@ data Options {
   pauses: Size = 10,     // pause the command at most N times
   count: Count = :once,  // count a shared page once, or in each process's resident total
   input: cli.File?,      // follow the command's position in this file
-  top: Size = 8,         // list the N largest processes and regions
+  top: Size = 8,         // list the N largest processes, regions and programs
+  programs: Bool,        // end the report with each program's own peak
   report: cli.File?,     // write the report here, and not to standard error
   history: cli.File?,    // keep earlier runs here, and not in ~/.local/state/peak
   no_history: Bool,      // neither use earlier runs nor save this one
@@ -84,8 +85,17 @@ fn run(options: Options) -> command.Ending {
     any observe(_, _, _, _) returned observed { identical(reported.record, observed.0) }
   }
 
+  // The list of programs only comes after it, and only if it's asked for.
   claim if succeeds {
-    any report.text(_, _) returned worded { deliver(text: worded) returned _ }
+    any report.text(_, _) returned worded {
+      if options.programs {
+        any report.program_list(_, _) returned list {
+          deliver(text: worded + "\n" + list) returned _
+        }
+      } else {
+        deliver(text: worded) returned _
+      }
+    }
   }
 
   claim if succeeds {
@@ -140,7 +150,12 @@ fn run(options: Options) -> command.Ending {
     record,
   }
 
-  deliver(report.text(finished, options.top), options.report?.path())
+  var text = report.text(finished, options.top)
+  if options.programs {
+    text = text + "\n" + report.program_list(finished.record.programs, options.top)
+  }
+
+  deliver(text, options.report?.path())
   ending
 }
 

@@ -17,3 +17,8 @@ pub fn Programs.add(edit self, members: [Member]) {
     if mark > (@peaks.get(name)?.mark else 0) { @peaks[name] = Peak { name, pid: id.pid, mark } }
   }
 }
+
+// The largest comes first, and ties go by name.
+pub fn Programs.ranked(self) -> List<Peak> {
+  @peaks.values().sorted_by(peak => (-peak.mark, peak.name[..]))
+}

@@ -6,6 +6,7 @@ import ./command { Ending }
 import ./comparison { Row }
 import ./findings { Companion, Findings }
 import ./forecast { Forecast }
+import ./programs { Programs }
 import ./snapshot { Count, Snapshot, bytes_in }
 import ./watch { Capture, Record }
 
@@ -252,3 +253,20 @@ fn row_cells(row: Row, has_other: Bool) -> List<Text> {
 fn cell(bytes: Int) -> Text {
   if bytes == 0 { "-" } else { size(bytes) }
 }
+
+// A line for each of the `top` largest programs, and then one for the rest.
+pub fn program_list(sampled: Programs, top: Size) -> Text {
+  ranked = sampled.ranked()
+  if ranked.is_empty() { return "No program was sampled.\n" }
+  var rows = ranked.first_items(top).map(peak => peak_row("{peak.name} ({peak.pid})", peak.mark))
+
+  // The rest peaked at different moments, so they aren't added up as a table's are.
+  if ranked.get(top) is some(highest_other) {
+    rows.push(peak_row((ranked.size - top).with_noun("other", "others"), highest_other.mark))
+  }
+
+  // As a table of one column, it prints a name just as Processes does.
+  unicode.format_table(rows, [])
+}
+
+fn peak_row(label: Str, bytes: Int) -> List<Text> { ["{label} peaked at {size(bytes)}."] }

@@ -1,5 +1,6 @@
 import ./curve { Point }
 import ./fakes { id_of, mib }
+import ./processes { Member }
 import ./sharing
 import ./snapshot { ProcessMemory, Region }
 
@@ -187,4 +188,74 @@ test "the printed columns add up to the moments named, and the miss makes up the
     expect column_total(processes.lines().filter(line => line.ends_with("total")), column)
       == totals[at]
   }
+}
+
+// Each has a name and a mark in MiB, and their pids begin at 100.
+fn programs_of(marks: [(Str, Int)]) -> Programs {
+  var sampled = Programs.new()
+  for at, (name, mark) in marks {
+    sampled.add([
+      Member { id: id_of(100 + at), parent: 1, name, resident: 1, mark: Size(mark * mib) },
+    ])
+  }
+
+  sampled
+}
+
+test "the largest program comes first, and ties go by name" {
+  sampled = programs_of([("sh", 2), ("xz", 200), ("python3", 413), ("dd", 200)])
+  expect program_list(sampled, each(4, 8)) == """
+    python3 (102) peaked at 413.0 MiB.
+    dd (103) peaked at 200.0 MiB.
+    xz (101) peaked at 200.0 MiB.
+    sh (100) peaked at 2.0 MiB.
+
+    """
+}
+
+test "the rest of the programs get the highest of their figures, and not their sum" {
+  sampled = programs_of([("a", 29), ("b", 31), ("c", 30), ("d", 40)])
+  expect program_list(sampled, 0) == "4 others peaked at 40.0 MiB.\n"
+  expect program_list(sampled, 1) == "d (103) peaked at 40.0 MiB.\n3 others peaked at 31.0 MiB.\n"
+  expect program_list(sampled, 3).ends_with("30.0 MiB.\n1 other peaked at 29.0 MiB.\n")
+}
+
+expect program_list(Programs.new(), each(0, 8)) == "No program was sampled.\n"
+
+test "a program's name is printed as in Processes" {
+  name = each("", " a  b", "a\nb\t", "\u{1b}[2J", "a\u{200e}b", "\u{202e}é")
+  var capture = capture_of(3s, [400])
+  capture.snapshot.processes[0].name = name
+  [line] = program_list(programs_of([(name, 400)]), 8).lines().map(only => copy only)
+    else panic("it's one line")
+  label = line.strip_suffix(" peaked at 400.0 MiB.") else panic("it ends with its figure")
+  expect text(run_of([capture], top: 400, mark: 400), 8).contains("400.0 MiB  {label}\n")
+}
+
+// Sightings of processes, each with a choice of name and of mark. There are few, to make ties.
+type Sightings = List<(u8, u8)> where 1 <= it.size <= 12
+
+test "the list of programs matches a plain model" (sightings: Sightings, top: Top) {
+  names: List<Str> = ["awk", "dd", "python3", "sh", "xz"]
+  seen = sightings.map(((name, mark)) => (names[name % 5], Int(mark % 4) + 1))
+  var lines = List<Text>(), others = List<Int>()
+  for mark in reverse 1..=4 {
+    for name in names {
+      at = seen.find((name, mark)) else continue
+      if seen.any(other => other.0 == name and other.1 > mark) { continue }
+      if lines.size < top {
+        lines.push("{name} ({100 + at}) peaked at {mark}.0 MiB.\n")
+      } else {
+        others.push(mark)
+      }
+    }
+  }
+
+  if others.max() is some(mark) {
+    lines.push(
+      "{others.size} other{if others.size > 1 { "s" } else { "" }} peaked at {mark}.0 MiB.\n"
+    )
+  }
+
+  expect program_list(programs_of(seen), top) == lines.join("")
 }

@@ -3,13 +3,6 @@
 set -eu
 . "$(dirname "$0")/helpers.sh"
 
-# expect_size FILE PATTERN LOW HIGH: the first size on the first line that matches, in MiB.
-expect_size() {
-  size=$(grep -E -m 1 -- "$2" "$1" | grep -oE '[0-9.]+ [KMG]iB' | head -n 1)
-  echo "$size" | awk -v low="$3" -v high="$4" '{ exit !($2 == "MiB" && low <= $1 && $1 <= high) }' ||
-    fail "expected $3 to $4 MiB on the line with '$2', but got: $(cat "$1")"
-}
-
 expect_exit 2 "$PROGRAM" --count twice --no-history sh -c 'echo ran'
 expect_text err --count
 [ ! -s out ] || fail "the command ran despite a mistake in the options"

@@ -19,6 +19,13 @@ expect_text() {
   grep -qE -- "$2" "$1" || fail "expected '$2' in $1, but got: $(cat "$1")"
 }
 
+# expect_size FILE PATTERN LOW HIGH: the first size on the first line that matches, in MiB.
+expect_size() {
+  size=$(grep -E -m 1 -- "$2" "$1" | grep -oE '[0-9.]+ [KMG]iB' | head -n 1)
+  echo "$size" | awk -v low="$3" -v high="$4" '{ exit !($2 == "MiB" && low <= $1 && $1 <= high) }' ||
+    fail "expected $3 to $4 MiB on the line with '$2', but got: $(cat "$1")"
+}
+
 # Waits for up to 20 seconds until a command succeeds.
 eventually() {
   for _ in $(seq 400); do
