@@ -14,6 +14,7 @@ pub type Linux {
   // `2> >(tee log)`.
   outsiders: List<Id>,
   keeper: Id? = none,
+  anchor: Id? = none,
 }
 
 // Call this just before the command starts.
@@ -37,6 +38,7 @@ pub fn Linux.new() -> Linux {
 // Call this once the command has started.
 pub fn Linux.follow(edit self, keeper: Keeper) {
   @keeper = keeper.id
+  @anchor = keeper.anchor
   @outsiders.push(keeper.id)
   if keeper.anchor is some(id) { @outsiders.push(id) }
   @guardian.knows_keeper(keeper.id)
@@ -44,7 +46,7 @@ pub fn Linux.follow(edit self, keeper: Keeper) {
 
 pub Linux is Processes {
   fn list(self) -> Processes.list {
-    members = walk(@own_pid, @outsiders, @keeper) catch e { return :failed(e) }
+    members = walk(@own_pid, @outsiders, @keeper, @anchor) catch e { return :failed(e) }
     :ok(members)
   }
 
@@ -130,7 +132,7 @@ data Pending { child: Child, parent_totals: procfs.Totals? }
 
 // Orphans are adopted by the keeper, or by this program once that has gone, so the walk finds them
 // too.
-fn walk(own_pid: Int, outsiders: [Id], keeper: Id? = none) -> List<Member> {
+fn walk(own_pid: Int, outsiders: [Id], keeper: Id? = none, anchor: Id? = none) -> List<Member> {
   // Any thread can start a process, so every one is asked for its children.
   claim before children(parent, asked) {
     any threads(pid) returned all { pid == parent and all == asked }
@@ -154,6 +156,9 @@ fn walk(own_pid: Int, outsiders: [Id], keeper: Id? = none) -> List<Member> {
     stat = read_stat(pid, pid) else continue
     id = Id { pid, start_time: stat.start_time }
     if outsiders.has(id) { continue }
+
+    // If the anchor is killed, this program adopts its child, which is alone in the anchor's group.
+    if anchor?.pid == stat.group { continue }
 
     thread_ids = threads(pid)
     totals = read_totals(pid, thread_ids)

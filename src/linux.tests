@@ -10,6 +10,7 @@ data FakeThread {
   has_own_program: Bool = true,
   cpu_ticks: Int = 0,
   tracer: Int = 0,
+  group: Int = 9,
 }
 
 // Writes a process's files in /proc. Its first thread is the main one, and its pid is its start
@@ -19,7 +20,7 @@ fn add_process(pid: Int, parent: Int, resident: Int, all: [FakeThread]) {
     id = pid + 1000 * at
     folder = "/proc/{pid}/task/{id}"
     flags = if thread.has_own_program { 0x400000 } else { 0x400040 }
-    stat = "{id} (job) {thread.state} {parent} 9 9 0 -1 {flags} 0 0 0 0 0 {thread.cpu_ticks} 0 0"
+    stat = "{id} (job) {thread.state} {parent} {thread.group} 9 0 -1 {flags} 0 0 0 0 0 {thread.cpu_ticks} 0 0"
       + " 20 0 1 0 {pid} 0 0\n"
     Fs.write_file("{folder}/stat", stat)
     if at == 0 {
@@ -128,6 +129,14 @@ test "the keeper's children are listed, but not it, nor those of a later process
     found = walk(own_pid, outsiders, Id { pid: 60, start_time }).map(member => member.id.pid)
     expect found == [100, 101].last_items(expected)
   }
+}
+
+test "the child of an anchor that was killed isn't taken for one of the command's orphans" {
+  add_process(own_pid, 1, mib, [FakeThread { children: [62, 100] }])
+  add_process(62, own_pid, mib, [FakeThread { group: 60 }])
+  add_process(100, own_pid, mib, [FakeThread { group: each(9, 100) }])
+  anchor = Id { pid: 60, start_time: 60 }
+  expect walk(own_pid, [anchor], none, anchor).map(member => member.id.pid) == [100]
 }
 
 test "a process lives as long as any of its threads" {
