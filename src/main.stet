@@ -85,6 +85,13 @@ fn run(options: Options) -> command.Ending {
     any observe(_, _, _, _) returned observed { identical(reported.record, observed.0) }
   }
 
+  // No program's figure is above the kernel's mark in the same report.
+  claim before report.program_list(listed, _) {
+    any report.text(reported, _) returned _ {
+      identical(listed, reported.record.programs) and listed.are_within(reported.record.kernel_mark)
+    }
+  }
+
   // The list of programs only comes after it, and only if it's asked for.
   claim if succeeds {
     any report.text(_, _) returned worded {
@@ -182,6 +189,15 @@ fn observe(
   claim if succeeds {
     any watch.watch(_, _, _, _, _) returned watched { identical(result.0.curve, watched.curve) }
   }
+
+  // So are the programs' figures. The final mark goes to none of them.
+  claim if succeeds {
+    any watch.watch(_, _, _, _, _) returned watched {
+      identical(result.0.programs, watched.programs)
+    }
+  }
+
+  claim if succeeds { result.0.programs.are_within(result.0.kernel_mark) }
 
   var machine = Linux.new()
   var running = command.start(options.words())

@@ -256,6 +256,11 @@ fn cell(bytes: Int) -> Text {
 
 // A line for each of the `top` largest programs, and then one for the rest.
 pub fn program_list(sampled: Programs, top: Size) -> Text {
+  // Each line has a single program's figure, even the one for the rest.
+  claim before peak_row(_, bytes) {
+    any _, peak in sampled.peaks { peak.mark == bytes }
+  }
+
   ranked = sampled.ranked()
   if ranked.is_empty() { return "No program was sampled.\n" }
   var rows = ranked.first_items(top).map(peak => peak_row("{peak.name} ({peak.pid})", peak.mark))

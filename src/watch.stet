@@ -34,6 +34,7 @@ fn Record.add_sample(edit self, sample: Sample, members: [Member]) {
   // The mark is the highest of any one process so far, and never a sum.
   claim @kernel_mark >= old @kernel_mark and every member in members { member.mark <= @kernel_mark }
   claim @kernel_mark == old @kernel_mark or any member in members { member.mark == @kernel_mark }
+  claim if (old @programs).are_within(old @kernel_mark) { @programs.are_within(@kernel_mark) }
 
   Sample { time, total, place } = sample
   @samples += 1
@@ -80,11 +81,16 @@ pub fn watch(
   claim if succeeds { is_highest_sampled(result.kernel_mark) }
   claim before Record.add_sample(_, _, sampled) { processes.members returned sampled }
 
+  // A program's figure is the highest that one of its processes showed, and isn't above the mark.
+  claim if succeeds { are_peaks_sampled(result.programs) }
+  claim if succeeds { result.programs.are_within(result.kernel_mark) }
+
   var record = Record {}, planner = Plan.new(allowance, expected), start = Clock.monotonic()
   var tracker = Tracker.new(file), totals = Sampler.new(count)
   loop {
     invariant pause.take_snapshot.calls.size == record.pauses.size <= allowance
     invariant is_highest_sampled(record.kernel_mark)
+    invariant are_peaks_sampled(record.programs) and record.programs.are_within(record.kernel_mark)
 
     members = processes.members()
     total = totals.total(members)
@@ -135,4 +141,12 @@ spec fn is_highest_sampled(mark: Int) -> Bool {
     and every Record.add_sample(_, _, members) returned _ {
       every member in members { member.mark <= mark }
     }
+}
+
+spec fn are_peaks_sampled(kept: Programs) -> Bool {
+  are_all_marks = every _, peak in kept.peaks {
+    any Record.add_sample(_, _, members) returned _ { peak.is_among(members) }
+  }
+
+  are_all_marks and every Record.add_sample(_, _, members) returned _ { kept.covers(members) }
 }
