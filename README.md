@@ -39,12 +39,22 @@ A `+` on the time axis is another capture.
 | `-n`, `--pauses N` | Pause the command at most N times (10 by default) |
 | `--count once`, `--count resident` | Count a page that several processes share once (the default), or in each one's resident total |
 | `-i`, `--input FILE` | Follow the command's position in this file, and aim later runs by it |
-| `--top N` | List the N largest processes and regions (8 by default) |
+| `--top N` | List the N largest processes, regions and programs (8 by default) |
+| `--programs` | End the report with each program's own peak |
 | `-o`, `--report FILE` | Write the report here, and not to standard error |
 | `--history FILE` | Keep earlier runs here, and not in `$XDG_STATE_HOME/peak` or `~/.local/state/peak` |
 | `--no-history` | Neither use earlier runs nor save this one |
 
 The exit code is the command's, or 128 plus the signal that killed it. It's 127 if the command wasn't found, 126 if it couldn't start, 125 if `peak` itself failed, and 2 for a wrong option.
+
+## Each program's own peak
+A script's stages peak at different times, and the tables show only two moments. With `--programs`, the report ends with a line for each program, the largest first. It needs no capture, so it works with `--pauses 0` too.
+
+    python3 (2091) peaked at 413.1 MiB.
+    dd (2095) peaked at 201.9 MiB.
+    3 others peaked at 31.0 MiB.
+
+A program is a process's name, and a process counts under the name that it had at each sample. The figure is the highest high-water mark that was sampled in any one of its processes, under either count, and the number is the first process to get there. The others, beyond `--top`, get the highest of their figures. Don't add the lines up, since they're from different moments.
 
 ## Shared pages
 By default a moment's total counts each page once, however many of the command's processes share it. A page that a worker has overwritten is its own, and a process that's "not readable" counts whole. The total is never below the largest process's resident total, so a lone process's figures are the same under either count. The kernel's mark is always one process's resident total.
@@ -78,6 +88,8 @@ The command is resumed, isn't hung up, and runs to its end. `peak` has some smal
 - A pause neither stops nor resumes a process that's being traced, as by `gdb` or `strace`. It counts with its total alone, as "not readable", so its regions are lost. The other processes are paused and read as usual. A tracer that attaches during a pause may still see it, and so may a traced shell with job control, when its child is paused.
 - A command may notice a pause. It gets SIGCONT, and a call such as `epoll_wait` may return EINTR.
 - The mark may be too low for a very small command. The kernel's final one isn't known unless it's above `peak`'s own memory, which is about 4 MiB, or 60 after reading 60,000 regions. Below that, a peak after the last sample goes unreported.
+- Under `--programs`, a program that's too brief to be sampled is left out, and a peak after a process's last sample may be missed. The mark that the kernel gives at the end goes to no program, so it may be above them all.
+- Linux cuts a process's name to 15 bytes, so programs that begin alike may share a line. A process that renames itself takes its mark along. One that calls exec starts afresh, though if that's just as it's being sampled, the new program's first mark may go to the old name.
 - If `peak` leads a terminal's session, as under `ssh -t`, killing it hangs up the terminal's foreground.
 - Pages that the kernel has merged within one process (KSM) count as they do in its resident total.
 - A job that you stopped, as with Ctrl-Z, stays stopped if `peak` is then killed.
@@ -113,6 +125,11 @@ The proofs cover runs in which `peak` doesn't panic, and take the kernel's answe
 - Proved: the high-water mark is the largest of those that were sampled and those that the kernel gave when the command, its keeper and its orphans ended. It's never a sum. No mark is given at the end unless it's above `peak`'s own memory and the keeper's.
 - Proved: if it beats the highest capture, the report prints exactly the difference after "Missed", rounded as any size is. With no capture, that's the whole mark.
 - Only tested: reading a mark from /proc, finding the orphans that have ended, that the keeper's mark covers those that it reaped, leaving out children that aren't the command's, the percentage, and that no miss is printed when there's none. The proof ends where the report's text is handed over to be written.
+
+**Each program's peak**
+- Proved: a program's figure is a mark that the process named with it showed in a sample, under that name. No process of that name showed a higher one, unless it seemed to borrow its parent's memory. No figure is above the kernel's mark in the same report.
+- Proved: each line is given a single program's figure, even the line for the others, so it's never a sum. The list only comes if it's asked for, and after the rest of the report, which is delivered whole.
+- Only tested: ties, which programs get a line, that the others get their highest figure, printing the lines, and leaving out the helpers. That asking changes neither the pauses nor the history isn't proved: the figures are kept on every run, and the option is only read once the run has been saved.
 
 **The command's own behavior**
 - Proved: once the command has run, the exit code is its own, or 128 plus its signal, unless `peak` itself failed. A signal that `peak` takes from its queue during the run is passed on, unless it's SIGCHLD, or a SIGINT or SIGQUIT that the command is judged to have had from the keyboard. No other signal is passed on.
