@@ -95,7 +95,7 @@ The command is resumed, isn't hung up, and runs to its end. `peak` has some smal
 - A job that you stopped, as with Ctrl-Z, stays stopped if `peak` is then killed.
 
 ## What's proved, and what's only tested
-The proofs cover runs in which `peak` doesn't panic, and take the kernel's answers as given.
+The proofs cover runs in which `peak` doesn't panic, and take the kernel's answers as given. They end where the report's text is handed over, so writing it out is only tested. They cover what `peak` does, and not how the command reacts to a pause: some commands lose output or stay stopped (see REVIEWS.md).
 
 **The allowance**
 - Proved: the command is never paused more often than `--pauses` allows.
@@ -115,28 +115,31 @@ The proofs cover runs in which `peak` doesn't panic, and take the kernel's answe
 
 **Shared pages**
 - Proved: under `once`, a capture is never below its largest process's resident total, and no region counts for more than it has resident. Under `resident`, or with a lone process, every region counts whole.
-- Only tested: that no page counts twice, and that none is left out, apart from rounding, unless an outside program has it too. That's compared with a model that knows which pages are the same. The samples' estimates and the cost of watching are only tested too, partly by slow/pool.sh, which needs a quiet machine and isn't in the gate.
+- Only tested: that no page counts twice, and that none is left out, apart from rounding, unless an outside program has it too. That's compared with a model that knows which pages are the same. It doesn't hold for processes that are "not readable", or that have the very same memory (see REVIEWS.md). The samples' estimates and the cost of watching are only tested too, partly by slow/pool.sh, which needs a quiet machine and isn't in the gate.
 - Proved: a run's forecast only comes from an earlier run of the same count, and a run is saved with its own. The list that's saved keeps every run of the other count. Reading and writing the file is only tested.
 
 **The highest moment**
 - Proved: no capture is lost on the way to the report. The size that's printed after "Highest capture" is the total of a single capture, and no other is higher. The tables' first column is worked out from a capture that high.
 
 **What was missed**
-- Proved: the high-water mark is the largest of those that were sampled and those that the kernel gave when the command, its keeper and its orphans ended. It's never a sum. No mark is given at the end unless it's above `peak`'s own memory and the keeper's.
+- Proved: the high-water mark is the largest of those that were sampled and those that the kernel gave as processes ended. It's never a sum. The command's final mark is always asked for, but a final mark is dropped if it's small enough to be the keeper's own memory.
 - Proved: if it beats the highest capture, the report prints exactly the difference after "Missed", rounded as any size is. With no capture, that's the whole mark.
-- Only tested: reading a mark from /proc, finding the orphans that have ended, that the keeper's mark covers those that it reaped, leaving out children that aren't the command's, the percentage, and that no miss is printed when there's none. The proof ends where the report's text is handed over to be written.
+- Only tested: reading a mark from /proc, how small a final mark has to be to be dropped, getting the orphans' marks, and leaving out children that aren't the command's. So are printing the mark itself and the percentage, and that no miss is printed when there's none.
 
 **Each program's peak**
 - Proved: a program's figure is a mark that the process named with it showed in a sample, under that name. No process of that name showed a higher one, unless it seemed to borrow its parent's memory. No figure is above the kernel's mark in the same report.
-- Proved: each line is given a single program's figure, even the line for the others, so it's never a sum. The list only comes if it's asked for, and after the rest of the report, which is delivered whole.
-- Only tested: ties, which programs get a line, that the others get their highest figure, printing the lines, and leaving out the helpers. That asking changes neither the pauses nor the history isn't proved: the figures are kept on every run, and the option is only read once the run has been saved.
+- Proved: no line is given a sum, even the line for the others. The list only comes if it's asked for, and is added after the whole of the usual report.
+- Only tested: that each line prints its own program's name, ID and figure, and that the others get their highest. So are ties, which programs get a line, and leaving out the helpers and children of vfork.
+- Not proved: that asking changes neither the pauses nor the history. The figures are kept on every run, and the option is only read once the run has been saved.
 
 **The command's own behavior**
 - Proved: once the command has run, the exit code is its own, or 128 plus its signal, unless `peak` itself failed. A signal that `peak` takes from its queue during the run is passed on, unless it's SIGCHLD, or a SIGINT or SIGQUIT that the command is judged to have had from the keyboard. No other signal is passed on.
 - Only tested: finding the command's process under the keeper, job control, which signals are caught, that judgment, ending by SIGINT, and passing on arguments, variables and streams.
 
 **The last pause**
-- Proved: if an earlier run on an input of this size held its peak, the plan doesn't propose the last pause at a sample below 90% of that peak. That ends once a capture has reached 90%, the peak's time is past, or this run has gone a tenth higher.
-- Only tested: learning that a peak held, and that the pause is then taken in time.
+
+Say that an earlier run on an input of this size held its peak. The last pause is then kept for that peak, until a capture has reached 90% of it, its time is past, or this run has gone a tenth higher.
+- Proved: while `peak` is waiting for such a peak, it doesn't choose a sample below 90% of it for the last pause.
+- Only tested: learning that a peak held and when it's due, not giving up the wait too soon, and that the pause is then taken in time. With thousands of threads, it may come too late (see REVIEWS.md).
 
 How well it aims otherwise, the choice of a typical moment, and the rest of the history are only tested, with made-up curves, fake processes and real commands. So is that a pause gives a capture at all. Another user's process is only tested with a fake.
