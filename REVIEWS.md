@@ -64,3 +64,63 @@ These are documented or may be deliberate, but could hurt a user.
 - **Memory that isn't mapped isn't counted, and README.md doesn't say so.** A program that wrote 400 MiB to a memfd was reported at 2.1 MiB, with nothing missed.
 - **A mapped input that stays open is reported as "0% through the input"**, with no warning, even once it has all been read. Python's `mmap` does that.
 - **The command doesn't inherit blocked signals.** It starts with none blocked. NOTES.md lists other such differences, but not this one.
+
+## 2027-01-09, second review, at 7767c90
+I looked where the first didn't: at 45 random pools of workers that allocate, overwrite, map and free (with huge pages too), against the kernel's own totals; at later runs of Node, Java, `multiprocessing` and `xz`; at which runs share a history; at processes that end during a pause; at parents that handle SIGCHLD; at inputs of 1 byte to 10 TiB, full and foreign histories, 100,000 arguments and 20,000 orphans; and at ignored and real-time signals, and a standard error that's full or non-blocking. I found no panic, and no capture with a wrong total. I didn't try another user's processes, KSM or hugetlb pages either. The code hasn't changed, so bugs 1 to 5 are still open.
+
+### Bugs, worst first
+**6. A pause can kill a worker with SIGHUP, and the exit code is still 0.** The command has a session of its own, and a launcher ends just as its worker, in another group, reaches a peak. Run `peak --no-history sh -c 'python3 launch.py | cat'`.
+
+    import os, time
+    os.setsid()
+    ready, tell = os.pipe()
+    if os.fork() == 0:
+        os.setpgid(0, 0); time.sleep(0.5); mesh = b'm' * (1500 << 20)
+        os.write(tell, b'.'); time.sleep(0.5); print('finished', flush=True)
+    else:
+        index = b'i' * (300 << 20); os.read(ready, 1)
+    os._exit(0)
+
+- Right: it prints `finished`, as it did in 40 runs of 40 with `--pauses 0`. Rule 7 says that no pause ends the command.
+- Seen: nothing was printed in 25 runs of 40. In the report that I read, the only sign was that one pause "gave no reading". With a handler added, the worker got SIGHUP in 19 runs of 30. Nobody killed `peak`. It depends on timing, and a launcher of 200 or 600 MiB did it less often.
+
+**7. Under `once`, the report can give a peak that never happened, and later runs aim at it.** Workers go from mapping their own files to one that they share. Make the files with `for n in 0 1 2 3 4; do head -c 200M /dev/urandom > tile$n; done`. Run `peak --history h python3 tiles.py`, and then the same with `-n 1`.
+
+    import mmap, os, time
+    def read(name):
+        with open(name, 'rb') as f: m = mmap.mmap(f.fileno(), 0, prot=mmap.PROT_READ)
+        m[::4096]
+        return m
+    base = read('tile0')
+    for n in 1, 2, 3, 4:
+        if os.fork() == 0:
+            for _ in range(3):
+                tile = read(f'tile{n}'); time.sleep(0.7); del tile
+                tile = read('tile0'); mesh = b'm' * (100 << 20); time.sleep(0.3); del mesh, tile
+            os._exit(0)
+    for n in range(4): os.wait()
+
+- Right: no figure above about 1017 MiB, since each worker adds either its tile or its mesh to the base, and never both (rule 3). README.md says that the samples err low, and its two exceptions don't apply: the machine was quiet, and it also happened with memory holding still. The later run should capture that peak, which holds for 700 ms, three times (rule 8).
+- Seen: `Between captures, the processes together reached about 1.2 GiB`, or 1.3, in 10 first runs of 10. Every later run aimed at that. Five of them spent their pause at 314 to 541 MiB, and two captured nothing. With a like program in C, whose peak was 802 MiB, one chart showed 1.2 GiB for a whole second in which the processes held 602 MiB, and at least six pauses were spent there.
+
+**8. A pause hangs a parent that takes SIGCHLD to mean that a child has ended.**
+
+    peak --no-history perl -e '$SIG{CHLD} = sub { wait }; open F, "|wc -l"; sleep 1; print F "x\n"; close F'
+
+- Right: it prints `1` and ends after a second, as it does with `--pauses 0`. README.md warns of SIGCONT and EINTR, but not of SIGCHLD.
+- Seen: nothing had been printed after 5 seconds, in 3 runs of 3. Unlike in bug 2, nothing is left stopped: `perl` was in `wait`, and `wc` was reading its pipe.
+
+**9. Different scripts share one history if they end with the input's path.** With 3 MB of random bytes in maps/north.dem, and the default history:
+
+    peak -i maps/north.dem sh -c 'xz -9 -T1 > /dev/null < maps/north.dem'
+    peak -n 1 -i maps/north.dem sh -c 'bzip2 > /dev/null < maps/north.dem'
+    peak -n 1 -i maps/north.dem sh -c 'xz -9 -T1 > /dev/null < maps/north.dem'
+
+- Right: the second has no earlier run, and the third aims at 92 MiB. NOTES.md has runs share a history only if their words are the same, apart from those named after the input, and a whole script isn't such a name. Kept apart, they captured 8 MiB and 90 MiB.
+- Seen: `bzip2` was `Aimed by an earlier run, at a peak of 92.5 MiB`, and its run replaced that of `xz`, which was then aimed at 8.2 MiB. Both said `Nothing was captured`, in 3 tries of 3.
+
+### Gaps for the owner to decide
+- **A report that can't be written to standard error is lost, with exit code 0.** I saw that with `2> /dev/full`. One that can't be saved with `--report` gives 125.
+- **After an exec, the tables put the earlier program's memory under the later one's name.** A `python3` of 113 MiB that became `perl` was shown as `perl (14961)` in the Typical column, while `--programs` named both.
+- **An input that's read with `pread` stays at "0% through the input"**, with no warning, as a mapped one does. `sqlite3` does that.
+- **With neither `HOME` nor `XDG_STATE_HOME`, no run is saved, and there's no warning.**
