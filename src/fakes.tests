@@ -19,6 +19,11 @@ pub type Quirk =
   | resumed_while_read
   | replaced_while_read
   | fails_when_read
+  // These are in the middle of a write. The second is only found waiting now and then.
+  | writing
+  | streaming
+  | writing_and_heeding_children
+  | writing_and_traced
 
 // So many bytes are dealt with at an even pace.
 pub data Work { from: MonotonicTime, length: Duration, bytes: Size }
@@ -69,7 +74,11 @@ pub fn FakeProcess.activity(self) -> Activity {
   }
 }
 
-pub fn Quirk.is_traced(self) -> Bool { self is :traced | :held_by_tracer }
+pub fn Quirk.is_traced(self) -> Bool { self is :traced | :held_by_tracer | :writing_and_traced }
+
+pub fn Quirk.is_writing(self) -> Bool {
+  self is :writing | :streaming | :writing_and_heeding_children | :writing_and_traced
+}
 
 // Whether a pause can only count its total.
 pub fn Quirk.goes_unstopped(self) -> Bool { self == :another_users or @is_traced() }
@@ -87,6 +96,7 @@ pub data FakeProcesses {
   was_read_in_motion: Bool = false,
   was_stop_seen_by_parent: Bool = false,
   was_signal_seen_by_tracer: Bool = false,
+  was_write_cut_short: Bool = false,
 }
 
 pub fn id_of(pid: Int) -> Id { Id { pid, start_time: 0 } }
@@ -116,9 +126,21 @@ pub fn FakeProcesses.true_total(edit self) -> Int {
     + (living.map(process => process.inherited()).max() else 0)
 }
 
+// Whether its stop would cut short a write. The SIGCHLD would interrupt some parents.
+fn FakeProcesses.is_stop_harmful(self, process: FakeProcess) -> Bool {
+  process.quirk.is_writing() or @all.any(parent => {
+    parent.pid == process.parent
+      and parent.quirk is :writing_and_heeding_children | :writing_and_traced
+  })
+}
+
+// Whether it runs, though it could have been stopped.
 fn FakeProcesses.is_running(self, pid: Int) -> Bool {
   @all.any(process => {
-    process.pid == pid and process.activity() == :running and not process.quirk.goes_unstopped()
+    process.pid == pid
+      and process.activity() == :running
+      and not process.quirk.goes_unstopped()
+      and not @is_stop_harmful(process)
   })
 }
 
@@ -208,6 +230,7 @@ pub FakeProcesses is Processes {
   fn stop(edit self, id: Id) -> Processes.stop {
     at = @index_of(id)
     if @all[at].quirk == :another_users { return :refused }
+    if @is_stop_harmful(@all[at]) { @was_write_cut_short = true }
     if @is_running(@all[at].parent) { @was_stop_seen_by_parent = true }
     if @all[at].quirk.is_traced() { @was_signal_seen_by_tracer = true }
     @all[at].stop_sent_at = Clock.monotonic()

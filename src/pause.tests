@@ -40,6 +40,15 @@ test "whatever the processes do, all are resumed, and a snapshot is of one momen
   }
 }
 
+test "wherever a write is waiting, no stop cuts it short" (shape: Shape) {
+  var fake = family(shape)
+  with Processes = edit fake {
+    _ = take_snapshot(each(Count.all)) catch _ {}
+  }
+
+  expect not fake.was_write_cut_short
+}
+
 test "parents stop first and resume last"
     with Processes = family([(:ordinary, 0), (:ordinary, 0)]) {
   expect take_snapshot(each(Count.all)).snapshot is not none
