@@ -16,8 +16,9 @@
 10. Runs with different counts never aim each other.
 11. No program's figure is above the kernel's high-water mark in the same report.
 12. Asking for the list of programs changes nothing else: not the pauses, the history, the rest of the report or the exit code.
+13. A pause never cuts short a write that it finds waiting, in any thread.
 
-Rules 1 to 8, 11 and 12 hold under both counts.
+Rules 1 to 8 and 11 to 13 hold under both counts.
 
 ## Other rules
 - Under `--count once`, the default, a moment's total counts each page once, however many of the command's processes share it, and their resident totals (RSS) added up are given beside it. Under `--count resident`, the total is that sum, and the one that divides shared pages among their users (PSS) is given beside it.
@@ -30,6 +31,9 @@ Rules 1 to 8, 11 and 12 hold under both counts.
 - A pause that gives no reading still counts against the allowance. It's given up if the processes haven't stopped within half a second, plus a millisecond for each.
 - If somebody else stops the command during a pause, that pause's resume undoes their stop.
 - A process that can't be stopped or read, such as another user's, counts with its whole resident total, as "not readable". So does one that has a traced thread, whose children are paused as usual. Those that go unstopped are each read twice, and count with the lesser amount.
+- A process is spared, and goes unstopped, if a stop might cut short a write. It keeps its regions if its totals and page faults are the same before and after the reading, which is tried for 25 ms. Otherwise it's "not readable".
+- A running thread is watched for up to 25 ms before its process is stopped, until it waits or is clearly doing something other than a write. A sleeping thread whose call Linux hides is taken to be writing.
+- The children of a spared process are spared too if it catches or blocks SIGCHLD. So are those of a traced process that's writing.
 - A process that's blocked in the kernel counts as at rest 50 ms after it was told to stop.
 - A first run keeps its last pause for a crest that beats its best capture by half, so it may end with that pause unspent and a miss reported.
 - A later run on an input of the same size keeps its last pause for the peak until it's past the peak's position, and a quarter longer than the peak took to come, plus 250 ms. A history from a version that didn't record how long the peak held aims less surely, for one run.

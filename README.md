@@ -75,6 +75,14 @@ When several processes are counted once, the samples are estimates that err low.
 - **A later run on an input of the same size,** or with none, knows the peak's height. It keeps half its pauses for that, and spends them as memory nears it. If that peak held, it waits for memory to get there.
 - **A later run on another size of input** keeps them until the command reaches the position where the peak came before.
 
+## Writes, and what a pause can cut short
+A stop makes a long write return early, and some programs don't write the rest. So a pause doesn't stop a process that it finds waiting in a write, in any thread, as on a pipe, a socket or a terminal. Nor does it stop that process's children, if their SIGCHLD would interrupt it. Such a process is read as it runs. It keeps its regions if its memory holds still, and is otherwise "not readable".
+
+**Other calls can still be cut short, and the command's output can then change, with no warning. `--pauses 0` avoids that.** They are:
+- A write that begins just as the pause does, or that isn't kept waiting while `peak` looks.
+- A large read, as from /dev/zero or /dev/urandom, or with `MSG_WAITALL`. So `dd if=/dev/zero of=big bs=500M count=1` may write much less, unless it has `iflag=fullblock`.
+- Any other long call that a signal ends early, such as `getrandom`.
+
 ## If `peak` is killed
 The command is resumed, isn't hung up, and runs to its end. `peak` has some small processes for that, which aren't counted in the report and are gone once the command has ended:
 
@@ -86,7 +94,8 @@ The command is resumed, isn't hung up, and runs to its end. `peak` has some smal
 - Under `--count once`, a peak of 100 ms may be seen too late from about 2 GiB resident in one of several processes, or from about 200 processes. A reading without a pause takes up to 30 ms for each GiB of a process, and no sample is taken meanwhile.
 - It may be too late from about 1 GiB of resident totals added up, if other programs are rapidly taking or freeing memory, or /proc/vmstat is hidden. That's only for a peak that's made by overwriting, or by filling shared memory or mapping files, which then has to wait for a reading of every process.
 - A pause neither stops nor resumes a process that's being traced, as by `gdb` or `strace`. It counts with its total alone, as "not readable", so its regions are lost. The other processes are paused and read as usual. A tracer that attaches during a pause may still see it, and so may a traced shell with job control, when its child is paused.
-- A command may notice a pause. It gets SIGCONT, and a call such as `epoll_wait` may return EINTR.
+- A command may notice a pause. It gets SIGCONT, and a call such as `epoll_wait` may return EINTR. A parent gets SIGCHLD, and may hang if it takes that to mean that a child has ended.
+- Where Linux hides which call a thread is in, as with Yama's `ptrace_scope` at 2 or 3, any process with a sleeping thread is treated as writing. Little is paused then, and only memory that holds still gets its regions.
 - The mark may be too low for a very small command. The kernel's final one isn't known unless it's above `peak`'s own memory, which is about 4 MiB, or 60 after reading 60,000 regions. Below that, a peak after the last sample goes unreported.
 - Under `--programs`, a program that's too brief to be sampled is left out, and a peak after a process's last sample may be missed. The mark that the kernel gives at the end goes to no program, so it may be above them all.
 - Linux cuts a process's name to 15 bytes, so programs that begin alike may share a line. A process that renames itself takes its mark along. One that calls exec starts afresh, though if that's just as it's being sampled, the new program's first mark may go to the old name.

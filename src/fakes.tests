@@ -1,7 +1,7 @@
 // A stand-in for the command's processes, in simulated time.
 import io
 import tasks
-import ./processes { Id, Member, Processes, Usage }
+import ./processes { Effort, Id, Member, Processes, Usage }
 import ./procfs { Activity, MachineUsage }
 
 pub const mib = 1 << 20
@@ -24,6 +24,8 @@ pub type Quirk =
   | streaming
   | writing_and_heeding_children
   | writing_and_traced
+  // It begins a write just before it would be stopped.
+  | about_to_write
 
 // So many bytes are dealt with at an even pace.
 pub data Work { from: MonotonicTime, length: Duration, bytes: Size }
@@ -53,6 +55,7 @@ pub data FakeProcess {
   offsets: List<Size> = [],
   quirk: Quirk = :ordinary,
   stop_sent_at: MonotonicTime? = none,
+  looks: Int = 0,
 }
 
 fn FakeProcess.is_alive(self) -> Bool {
@@ -127,8 +130,8 @@ pub fn FakeProcesses.true_total(edit self) -> Int {
 }
 
 // Whether its stop would cut short a write. The SIGCHLD would interrupt some parents.
-fn FakeProcesses.is_stop_harmful(self, process: FakeProcess) -> Bool {
-  process.quirk.is_writing() or @all.any(parent => {
+pub fn FakeProcesses.is_stop_harmful(self, process: FakeProcess) -> Bool {
+  process.quirk.is_writing() or process.quirk == :about_to_write or @all.any(parent => {
     parent.pid == process.parent
       and parent.quirk is :writing_and_heeding_children | :writing_and_traced
   })
@@ -208,6 +211,31 @@ pub FakeProcesses is Processes {
 
   fn is_traced(self, id: Id) -> Processes.is_traced { :ok(@all[@index_of(id)].quirk.is_traced()) }
 
+  fn writes(self, id: Id) -> Processes.writes {
+    quirk = @all[@index_of(id)].quirk
+    :ok(if quirk.is_writing() and quirk != :streaming { :waiting } else { :running([id.pid]) })
+  }
+
+  // A stream is found waiting at every third look. The others work without a break.
+  fn effort(edit self, id: Id, _thread: Int) -> Processes.effort {
+    edit process = @all[@index_of(id)]
+    process.looks += 1
+    :ok(
+      if process.quirk == :streaming {
+        Effort {
+          call: if process.looks % 3 == 0 { :write } else { :running },
+          time: process.looks * 20us,
+        }
+      } else {
+        Effort { call: :running, time: process.looks * 1ms }
+      }
+    )
+  }
+
+  fn heeds_children(self, id: Id) -> Processes.heeds_children {
+    :ok(@all[@index_of(id)].quirk == :writing_and_heeding_children)
+  }
+
   fn smaps(edit self, id: Id) -> Processes.smaps {
     if @all.any(process => @is_running(process.pid)) { @was_read_in_motion = true }
     edit process = @all[@index_of(id)]
@@ -222,7 +250,13 @@ pub FakeProcesses is Processes {
     if @smaps_time > 0s { _ = tasks.sleep(@smaps_time) }
     for edit each_process in @all { each_process.catch_up() }
     asked = @all[@index_of(id)]
-    :ok(if asked.is_alive() { @smaps_of(asked).into_bytes() } else { [] })
+    :ok(
+      if asked.is_alive() and asked.quirk != :another_users {
+        @smaps_of(asked).into_bytes()
+      } else {
+        []
+      }
+    )
   }
 
   fn offsets(self, id: Id, _inode: Int) -> Processes.offsets { :ok(@all[@index_of(id)].offsets) }
@@ -230,6 +264,7 @@ pub FakeProcesses is Processes {
   fn stop(edit self, id: Id) -> Processes.stop {
     at = @index_of(id)
     if @all[at].quirk == :another_users { return :refused }
+    if @all[at].quirk == :about_to_write { return :writing }
     if @is_stop_harmful(@all[at]) { @was_write_cut_short = true }
     if @is_running(@all[at].parent) { @was_stop_seen_by_parent = true }
     if @all[at].quirk.is_traced() { @was_signal_seen_by_tracer = true }

@@ -1,14 +1,17 @@
 // Reads the command's processes through /proc, and pauses them with signals.
 import io
 import unix
+import ./calls { Call }
 import ./guardian { Guardian }
 import ./keeper { Keeper }
-import ./processes { Id, Member, Processes, Usage }
+import ./processes { Effort, Id, Member, Processes, Usage, Writes }
 import ./procfs
 
 pub type Linux {
   own_pid: Int,
   page_size: Int,
+  // The kind of processor, as uname gives it.
+  machine: Text,
   guardian: Guardian,
   // Children of this program that aren't the command's, such as the guardian, or a shell's
   // `2> >(tee log)`.
@@ -26,13 +29,14 @@ pub fn Linux.new() -> Linux {
 
   // Where there's no smaps, every process counts whole, and the size isn't used.
   page_size = procfs.page_size(read_smaps(own_pid)) else 4096
+  :ok(machine) = Process.uname(:machine) else panic("Linux always answers")
   guardian = Guardian.start()
   var outsiders = List<Id>()
   for Child { pid, .. } in children(own_pid, threads(own_pid)) {
     if read_stat(pid, pid) is some(stat) { outsiders.push(Id { pid, start_time: stat.start_time }) }
   }
 
-  Linux { own_pid, page_size, guardian, outsiders }
+  Linux { own_pid, page_size, machine, guardian, outsiders }
 }
 
 // Call this once the command has started.
@@ -75,6 +79,21 @@ pub Linux is Processes {
     :ok(is_traced)
   }
 
+  fn writes(self, id: Id) -> Processes.writes {
+    writes = find_writes(id.pid, @machine) catch e { return :failed(e) }
+    :ok(writes)
+  }
+
+  fn effort(self, id: Id, thread: Int) -> Processes.effort {
+    effort = read_effort(id.pid, thread, @machine) catch e { return :failed(e) }
+    :ok(effort)
+  }
+
+  fn heeds_children(self, id: Id) -> Processes.heeds_children {
+    heeds = any_status(id.pid, status => procfs.heeds_sigchld(status)) catch e { return :failed(e) }
+    :ok(heeds)
+  }
+
   fn smaps(self, id: Id) -> Processes.smaps {
     smaps = read_smaps(id.pid) catch e { return :failed(e) }
     :ok(smaps)
@@ -95,14 +114,26 @@ pub Linux is Processes {
         and Guardian.will_stop(_, id) returned _
     }
 
-    claim ProcessControl.signal_exact called
+    // No stop is sent unless a look at every thread has just found none waiting in a write.
+    claim before ProcessControl.signal_exact(pid, _, _) {
+      last find_writes(pid, _) returned :running(_)
+    }
+
+    claim result is :writing or ProcessControl.signal_exact called
     claim (result is :sent) == ProcessControl.signal_exact returned :done
-    claim result is :refused or Guardian.has_resumed never called
+    claim result is :refused | :writing or Guardian.has_resumed never called
 
     @guardian.will_stop(id)
-    if ProcessControl.signal_exact(id.pid, id.start_time, :stop) is :done { return :sent }
+
+    // This comes last, to leave the least time for a write to begin.
+    writes = find_writes(id.pid, @machine) catch _ { Writes.waiting }
+    if writes is :running(_)
+        and ProcessControl.signal_exact(id.pid, id.start_time, :stop) is :done {
+      return :sent
+    }
+
     @guardian.has_resumed(id)
-    :refused
+    if writes is :waiting { :writing } else { :refused }
   }
 
   fn resume(self, id: Id) -> Processes.resume {
@@ -299,8 +330,59 @@ fn busiest_activity(pid: Int) -> procfs.Activity {
 }
 
 // A tracer attaches to one thread at a time, and a stop reaches them all.
-fn has_traced_thread(pid: Int) -> Bool {
-  threads(pid).any(thread => procfs.has_tracer(read_if_there("/proc/{pid}/task/{thread}/status")))
+fn has_traced_thread(pid: Int) -> Bool { any_status(pid, status => procfs.has_tracer(status)) }
+
+fn any_status(pid: Int, test: fn([u8]) -> Bool) -> Bool {
+  threads(pid).any(thread => test(read_if_there("/proc/{pid}/task/{thread}/status")))
+}
+
+fn find_writes(pid: Int, machine: Str) -> Writes {
+  // Every thread is asked, unless one is found waiting in a write.
+  claim if succeeds and result is :running(_) {
+    (any threads(listed) returned all {
+      listed == pid and every thread in all { read_call(pid, thread, _) called }
+    }) and every read_call(_, _, _) returned call { call != :write }
+  }
+
+  thread_ids = threads(pid)
+  var running = List<Int>()
+  for at, thread in thread_ids {
+    invariant every earlier in thread_ids[..at] { read_call(pid, earlier, _) called }
+
+    call = read_call(pid, thread, machine)
+    if call == :write { return :waiting }
+    if call == :running { running.push(thread) }
+  }
+
+  :running(running)
+}
+
+fn read_call(pid: Int, thread: Int, machine: Str) -> Call {
+  syscall = read_if_there("/proc/{pid}/task/{thread}/syscall")
+  if calls.parse(syscall, machine) is some(call) { return call }
+
+  // It's hidden, unless the thread has ended.
+  stat = read_stat(pid, thread) else return :other
+  if stat.is_runnable {
+    :running
+  } else if stat.activity is :ended | :stopped {
+    :other
+  } else {
+    :write
+  }
+}
+
+fn read_effort(pid: Int, thread: Int, machine: Str) -> Effort? {
+  call = read_call(pid, thread, machine)
+  status = read_if_there("/proc/{pid}/task/{thread}/status")
+  Effort {
+    call,
+    waits: try procfs.waits(status),
+    // Not every kernel keeps this.
+    time: procfs.processor_time(read_if_there("/proc/{pid}/task/{thread}/schedstat")) else 0s,
+    page_faults: (try read_stat(pid, thread)).page_faults,
+    anonymous: try procfs.anonymous_total(status),
+  }
 }
 
 fn read_stat(pid: Int, thread: Int) -> procfs.Stat? {

@@ -11,6 +11,8 @@ data FakeThread {
   cpu_ticks: Int = 0,
   tracer: Int = 0,
   group: Int = 9,
+  // The number of the system call that it's in, unless that's hidden.
+  call: Int? = 0,
 }
 
 // Writes a process's files in /proc. Its first thread is the main one, and its pid is its start
@@ -28,6 +30,11 @@ fn add_process(pid: Int, parent: Int, resident: Int, all: [FakeThread]) {
     }
 
     Fs.write_file("{folder}/children", thread.children.map(child => "{child} ").join(""))
+
+    if thread.call is some(number) {
+      call = if thread.state == 'R' { "running" } else { "{number} 0x7ffdcdd0ab08 0x7f229ad9b2ad" }
+      Fs.write_file("{folder}/syscall", call)
+    }
 
     // A thread that has ended shows no memory.
     size = resident / 1024
@@ -65,6 +72,20 @@ test "a process is traced if any of its threads is" {
   add_process(100, own_pid, mib, tracers.map(tracer => FakeThread { tracer }))
   expect has_traced_thread(100) == tracers.any(tracer => tracer != 0)
   expect not has_traced_thread(101)
+}
+
+test "a write is found in any thread, and one that's hidden and asleep may be in one" {
+  (thread, expected): (FakeThread, Writes) = each(
+    (FakeThread { call: 1 }, :waiting),
+    (FakeThread { call: none }, :waiting),
+    (FakeThread { call: 7 }, :running([])),
+    (FakeThread { call: none, state: 'Z' }, :running([])),
+    (FakeThread { call: none, state: 'R' }, :running([1100])),
+    (FakeThread { state: 'R' }, :running([1100])),
+  )
+
+  add_process(100, own_pid, mib, [FakeThread {}, thread, FakeThread {}])
+  expect find_writes(100, "x86_64") == expected
 }
 
 test "a process that has gone has ended, and has no regions" {

@@ -1,6 +1,7 @@
 // Stops all the command's processes, reads their memory, and resumes them.
 import io
 import tasks
+import ./lookout { Finding, Lookout }
 import ./processes { Id, Member, Processes }
 import ./procfs
 import ./sharing
@@ -15,6 +16,9 @@ const blocked_patience = 50ms
 // If the processes haven't all come to rest in this time, the pause is given up.
 const settle_limit = 500ms
 const settle_limit_per_process = 1ms
+
+// A process that's spared is given this long for its memory to hold still.
+const spared_patience = 25ms
 
 // There's no snapshot unless the processes were all at rest for the whole reading, since it would
 // mix different moments.
@@ -36,6 +40,11 @@ pub fn take_snapshot(count: Count) -> Pause {
 
   // A tracer would see the signal, and a debugger may then end the job.
   claim before Processes.stop(id) { processes.is_traced(id) returned false }
+
+  // A stop would cut short a write that's waiting.
+  claim before Processes.stop(id) {
+    Lookout.next(_) returned some(Finding { id, is_writing: false })
+  }
 
   // The snapshot is what one reading found, process for process.
   claim read_memory.calls.size <= 1
@@ -93,18 +102,31 @@ fn stop_and_read(edit held: List<Id>) -> List<Dump>? {
     after Attempts.survey(_, _) returned _ { processes.members returned resting }
   }
 
-  // A process is only excused from stopping if it's traced, or couldn't be sent the signal.
+  // A process is only excused from stopping if it's traced, couldn't be sent the signal, or is
+  // spared.
   claim before read_memory(_, attempts) { attempts.is_truthful() }
 
   var members = processes.members(), attempts = Attempts {}
   deadline = Clock.monotonic() + settle_limit + settle_limit_per_process * members.size
   while not members.is_empty() {
     survey = attempts.survey(members)
-    for id in survey.traced { attempts.by_id[id] = :traced }
-    for id in survey.to_stop {
-      is_sent = Processes.stop(id) is :sent
-      if is_sent { held.push(id) }
-      attempts.note(id, is_sent)
+    for id in survey.traced { attempts.note_traced(id) }
+    for id in survey.to_spare { attempts.spare(id) }
+    var lookout = Lookout.new(survey.to_stop)
+    while lookout.next() is some(Finding { id, is_writing }) {
+      if is_writing {
+        attempts.spare(id)
+        continue
+      }
+
+      match Processes.stop(id) {
+        :sent => {
+          held.push(id)
+          attempts.by_id[id] = :sent(Clock.monotonic())
+        }
+        :writing => attempts.spare(id)
+        else => attempts.by_id[id] = :refused
+      }
     }
 
     // A process may have forked just before it stopped, so the list is checked again.
@@ -146,19 +168,20 @@ fn read_memory(members: [Member], attempts: Attempts) -> List<Dump>? {
 
   claim if succeeds and result is some(dumps) {
     every dump in dumps {
-      was_read(dump) or attempts.by_id.get(dump.member.id) is some(:refused | :traced)
+      was_read(dump) or attempts.by_id.get(dump.member.id) is some(:refused | :traced | :spared)
     }
   }
 
-  unstopped =
-    processes.held_by_each(members.map(member => member.id).filter(id => attempts.is_excused(id)))
+  ids = members.map(member => member.id)
+  still = read_once_still(ids.filter(id => attempts.by_id.get(id) is some(:spared)))
+  unstopped = processes.held_by_each(ids.filter(id => attempts.is_excused(id)))
   var dumps = List<Dump>()
   for member in members {
     if borrows_memory(member, members, attempts) { continue }
     is_running = attempts.is_excused(member.id)
     dumps.push(
       if is_running {
-        Dump { member, resident: unstopped[member.id], smaps: [] }
+        Dump { member, resident: unstopped[member.id], smaps: still.get(member.id) else [] }
       } else {
         Dump { member, resident: member.resident, smaps: processes.smaps(member.id) }
       }
@@ -168,6 +191,22 @@ fn read_memory(members: [Member], attempts: Attempts) -> List<Dump>? {
   // Someone else may have resumed or killed a process meanwhile.
   is_one_moment = attempts.survey(members).is_at_rest and are_same(processes.members(), members)
   if is_one_moment and not dumps.is_empty() { dumps } else { none }
+}
+
+// The smaps of those of these running processes whose memory held still while all were read.
+fn read_once_still(ids: [Id]) -> Map<Id, List<u8>> {
+  deadline = Clock.monotonic() + spared_patience
+  loop {
+    before = ids.map(id => processes.usage(id))
+    found = ids.map(id => processes.smaps(id))
+    var still = Map<Id, List<u8>>()
+    for at, id in ids {
+      if processes.usage(id) == before[at] { still[id] = found[at] }
+    }
+
+    if still.size == ids.size or Clock.monotonic() > deadline { return still }
+    _ = tasks.sleep(poll_interval)
+  }
 }
 
 spec fn was_read(dump: Dump) -> Bool {
@@ -246,23 +285,37 @@ fn Dump.parse(self) -> ProcessMemory {
   ProcessMemory { id, name, regions }
 }
 
-type Attempt = sent(at: MonotonicTime) | refused | traced
+// A process is spared if stopping it might cut short a write. It's read if its memory holds still.
+type Attempt = sent(at: MonotonicTime) | refused | traced | spared
 
 // The processes that this pause has tried to stop, or found that it mustn't.
-data Attempts { by_id: Map<Id, Attempt> = Map() }
-
-fn Attempts.note(edit self, id: Id, is_sent: Bool) {
-  @by_id[id] = if is_sent { :sent(Clock.monotonic()) } else { :refused }
+data Attempts {
+  by_id: Map<Id, Attempt> = Map(),
+  // The pids of those that run on, and mustn't be sent SIGCHLD. So their children are spared.
+  sheltering: Set<Int> = Set(),
 }
 
-// Whether it goes unstopped, and counts with its total alone.
-fn Attempts.is_excused(self, id: Id) -> Bool { @by_id.get(id) is some(:refused | :traced) }
+// Any signal interrupts a traced process, even one that it ignores.
+fn Attempts.note_traced(edit self, id: Id) {
+  @by_id[id] = :traced
+  if Lookout.new([id]).next()?.is_writing == true { @sheltering.add(id.pid) }
+}
+
+fn Attempts.spare(edit self, id: Id) {
+  @by_id[id] = :spared
+  if processes.heeds_children(id) { @sheltering.add(id.pid) }
+}
+
+// Whether it goes unstopped.
+fn Attempts.is_excused(self, id: Id) -> Bool {
+  @by_id.get(id) is some(:refused | :traced | :spared)
+}
 
 spec fn Attempts.is_truthful(self) -> Bool {
   every id, attempt in @by_id {
     if attempt is :traced {
       processes.is_traced(id) returned true
-    } else {
+    } else if attempt is not :spared {
       any Processes.stop(asked) returned answer {
         asked == id and (answer is :sent) == (attempt is :sent(_))
       }
@@ -270,7 +323,7 @@ spec fn Attempts.is_truthful(self) -> Bool {
   }
 }
 
-data Survey { is_at_rest: Bool, to_stop: List<Id>, traced: List<Id> }
+data Survey { is_at_rest: Bool, to_stop: List<Id>, to_spare: List<Id>, traced: List<Id> }
 
 // A process is only stopped once its parent is at rest, so that the parent doesn't notice. One that
 // somebody else has stopped is left alone.
@@ -289,7 +342,7 @@ fn Attempts.survey(self, members: [Member]) -> Survey {
     every id in result.traced { processes.is_traced(id) returned true }
   }
 
-  var moving = Set<Int>(), to_stop = List<Id>(), traced = List<Id>()
+  var moving = Set<Int>(), to_stop = List<Id>(), to_spare = List<Id>(), traced = List<Id>()
   for member in members {
     if moving.has(member.parent) {
       moving.add(member.id.pid)
@@ -298,19 +351,24 @@ fn Attempts.survey(self, members: [Member]) -> Survey {
       traced.push(member.id)
     } else if not @is_at_rest(member.id) {
       moving.add(member.id.pid)
-      if not @by_id.has(member.id) { to_stop.push(member.id) }
+      if @by_id.has(member.id) { continue }
+      if @sheltering.has(member.parent) {
+        to_spare.push(member.id)
+      } else {
+        to_stop.push(member.id)
+      }
     }
   }
 
-  Survey { is_at_rest: moving.is_empty(), to_stop, traced }
+  Survey { is_at_rest: moving.is_empty(), to_stop, to_spare, traced }
 }
 
 fn Attempts.is_at_rest(self, id: Id) -> Bool {
   match (processes.activity(id), @by_id.get(id)) {
     (:stopped | :ended, _) => true
     (:blocked, some(:sent(at))) => Clock.monotonic() - at >= blocked_patience
-    // One that's traced or another user's isn't stopped, and only its total is read.
-    (_, some(:refused | :traced)) => true
+    // One that's traced, spared or another user's isn't stopped.
+    (_, some(:refused | :traced | :spared)) => true
     else => false
   }
 }
@@ -320,7 +378,7 @@ spec fn Attempts.was_seen_still(self, id: Id) -> Bool {
   processes.activity(id) returned :stopped
     or processes.activity(id) returned :ended
     or (processes.activity(id) returned :blocked and @by_id.get(id) is some(:sent(_)))
-    or @by_id.get(id) is some(:refused | :traced)
+    or @by_id.get(id) is some(:refused | :traced | :spared)
 }
 
 spec fn was_seen_moving(id: Id) -> Bool {

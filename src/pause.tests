@@ -26,8 +26,9 @@ test "whatever the processes do, all are resumed, and a snapshot is of one momen
   // A process that somebody else stopped stays so.
   for at, (quirk, _) in shape { expect fake.all[at].quirk == quirk }
 
-  is_spoiled = shape.any(((quirk, _)) => {
-    quirk is :never_stops | :resumed_while_read | :replaced_while_read | :fails_when_read
+  is_spoiled = fake.all.any(process => {
+    process.quirk is :replaced_while_read | :fails_when_read
+      or (process.quirk is :never_stops | :resumed_while_read and not fake.is_stop_harmful(process))
   })
 
   expect (taken is none) == (is_spoiled or shape.is_empty())
@@ -47,6 +48,20 @@ test "wherever a write is waiting, no stop cuts it short" (shape: Shape) {
   }
 
   expect not fake.was_write_cut_short
+}
+
+test "a writer keeps its regions if its memory holds still, or soon does" {
+  sim.set_max_delay(0ms)
+  start = Clock.monotonic()
+  climb_ms = each(0, 15, 200)
+  changes = List.filled_by(climb_ms + 1, ms => (start + ms * 1ms, Size((ms + 1) * mib)))
+  all = [FakeProcess { pid: 100, changes, quirk: :writing }]
+  with Processes = FakeProcesses { all, smaps_time: 2ms } {
+    taken = take_snapshot(each(Count.all)).snapshot else panic("nothing spoils it")
+    expect Processes.stop never called
+    expect taken.processes[0].regions[0].kind == if climb_ms < 25 { :heap } else { :unreadable }
+    if climb_ms < 25 { expect taken.total() == (climb_ms + 1) * mib }
+  }
 }
 
 test "parents stop first and resume last"

@@ -1,5 +1,6 @@
 // The command's processes, as the rest of the program sees them. src/linux provides the real ones.
 import io
+import ./calls { Call }
 import ./procfs { Activity, MachineUsage }
 
 // A process ID can be reused, but not with the same start time.
@@ -33,6 +34,20 @@ pub fn Usage.mapped(self) -> Int { @resident - @anonymous }
 // Whether two readings may be of the same memory, which a child of vfork touched in between.
 pub fn are_alike(first: Size, second: Size) -> Bool { (first - second).abs() <= 64 << 10 }
 
+// Whether any of a process's threads is waiting in a write. If none is, these are the running ones.
+pub type Writes = waiting | running(List<Int>)
+
+// What one thread is doing, and has done so far.
+pub data Effort {
+  call: Call,
+  // How often it has had to wait, and its processor time.
+  waits: Int = 0,
+  time: Duration = 0s,
+  page_faults: Int = 0,
+  // This is its whole process's.
+  anonymous: Size = 0,
+}
+
 pub port Processes {
   // Lists the command and all its living descendants, each after its parent.
   list() within forever -> ok(List<Member>) | failed(io.Error)
@@ -52,14 +67,24 @@ pub port Processes {
   // Whether any of its threads has a tracer, such as a debugger.
   is_traced(id: Id) within forever -> ok(Bool) | failed(io.Error)
 
+  // A thread that's asleep in a call that Linux hides is taken to be writing.
+  writes(id: Id) within forever -> ok(Writes) | failed(io.Error)
+
+  // None once the thread has ended.
+  effort(id: Id, thread: Int) within forever -> ok(Effort?) | failed(io.Error)
+
+  // Whether it catches SIGCHLD or keeps it to read later, and so learns when a child stops.
+  heeds_children(id: Id) within forever -> ok(Bool) | failed(io.Error)
+
   // Its smaps file, which is empty if it can't be read. This is the costly call.
   smaps(id: Id) within forever -> ok(List<u8>) | failed(io.Error)
 
   // The offset of each descriptor that it has open to read the file with this inode.
   offsets(id: Id, inode: Int) within forever -> ok(List<Size>) | failed(io.Error)
 
-  // Asks it to stop, which takes a moment. Refused if it has ended or is another user's.
-  stop(id: Id) within forever -> sent | refused
+  // Asks it to stop, which takes a moment. Refused if it has ended or is another user's. It isn't
+  // asked if a last look finds it waiting in a write.
+  stop(id: Id) within forever -> sent | refused | writing
   resume(id: Id) within forever -> done
 }
 
@@ -108,6 +133,30 @@ pub fn activity(id: Id) -> Activity {
 
 pub fn is_traced(id: Id) -> Bool {
   match Processes.is_traced(id) {
+    :ok(found) => found
+    :failed(cause) => fail cause
+    :timed_out | :canceled | :malformed => unanswered()
+  }
+}
+
+pub fn writes(id: Id) -> Writes {
+  match Processes.writes(id) {
+    :ok(found) => found
+    :failed(cause) => fail cause
+    :timed_out | :canceled | :malformed => unanswered()
+  }
+}
+
+pub fn effort(id: Id, thread: Int) -> Effort? {
+  match Processes.effort(id, thread) {
+    :ok(found) => found
+    :failed(cause) => fail cause
+    :timed_out | :canceled | :malformed => unanswered()
+  }
+}
+
+pub fn heeds_children(id: Id) -> Bool {
+  match Processes.heeds_children(id) {
     :ok(found) => found
     :failed(cause) => fail cause
     :timed_out | :canceled | :malformed => unanswered()

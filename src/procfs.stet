@@ -1,4 +1,5 @@
 // Parses the files that Linux keeps for each process in /proc. See proc(5).
+import unix
 import ./snapshot { FileId, Kind, Region }
 
 // What a thread is doing, from least to most active. A blocked one is in a wait that signals don't
@@ -8,6 +9,8 @@ pub type Activity = ended | stopped | blocked | running
 pub data Stat {
   name: Text,
   activity: Activity,
+  // True if it has a processor or wants one. `running` also covers a thread that's merely asleep.
+  is_runnable: Bool,
   parent: Int,
   group: Int,
   session: Int,
@@ -56,6 +59,7 @@ pub fn parse_stat(stat: [u8]) -> Stat? {
   Stat {
     name: name.utf8_lossy(),
     activity: activity_of(letter),
+    is_runnable: letter == 'R',
     parent: try parent.to_int(),
     group: try group.to_int(),
     session: try session.to_int(),
@@ -85,6 +89,24 @@ pub fn anonymous_total(status: [u8]) -> Size? { kibibytes(try field(status, "Rss
 // Whether a thread's status file names a tracer, such as a debugger.
 pub fn has_tracer(status: [u8]) -> Bool {
   field(status, "TracerPid") is some(pid) and pid != "0".bytes
+}
+
+// How often a thread has had to wait, by its status file.
+pub fn waits(status: [u8]) -> Int? { (try field(status, "voluntary_ctxt_switches")).to_int() }
+
+// Parses /proc/PID/task/TID/schedstat.
+pub fn processor_time(schedstat: [u8]) -> Duration? {
+  1us * ((try schedstat.cut(' ').0.to_int()) / 1000)
+}
+
+// Whether a status file shows that SIGCHLD is caught, or blocked, as it is for a signalfd.
+pub fn heeds_sigchld(status: [u8]) -> Bool {
+  has_sigchld(status, "SigCgt") or has_sigchld(status, "SigBlk")
+}
+
+fn has_sigchld(status: [u8], mask_name: Str) -> Bool {
+  mask = parse_hex(field(status, mask_name) else return false) else return false
+  (mask >> (unix.SignalKind.chld.number - 1)) & 1 == 1
 }
 
 // Finds the value on the line "NAME: value".
@@ -170,21 +192,21 @@ fn parse_mapping(line: [u8]) -> Region? {
   Region {
     kind: kind_of(name),
     name,
-    start: try parse_address(start),
-    end: try parse_address(end),
+    start: try parse_hex(start),
+    end: try parse_hex(end),
     file: FileId { device: device.utf8_lossy(), inode: try inode.to_u64() },
-    offset: try parse_address(offset),
+    offset: try parse_hex(offset),
   }
 }
 
 // The kernel's own addresses don't fit in an Int.
-fn parse_address(digits: [u8]) -> u64? {
-  var address: u64 = 0
+fn parse_hex(digits: [u8]) -> u64? {
+  var number: u64 = 0
   for digit in digits {
-    address = (try address.checked_mul(16)) | u64(try digit.to_digit(16))
+    number = (try number.checked_mul(16)) | u64(try digit.to_digit(16))
   }
 
-  address
+  number
 }
 
 // Shared memory is shown as a file with one of these names.

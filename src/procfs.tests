@@ -5,6 +5,7 @@ test "a stat line is read, whatever the process calls itself" {
   expect parse_stat("80 ({name}) S 77 77 {stat_tail}") == Stat {
     name,
     activity: :running,
+    is_runnable: false,
     parent: 77,
     group: 77,
     session: 1423,
@@ -23,6 +24,12 @@ test "a stopped job in the background" {
 
 expect parse_stat("") is none
 expect parse_stat("80 (cat) S 77 80 1423 0 -1") is none
+
+expect heeds_sigchld("SigBlk:\t0000000000010000\nSigCgt:\t0000000000000000\n")
+expect heeds_sigchld("SigBlk:\t0000000000000000\nSigCgt:\tfffffffe7ffbfeff\n")
+expect not heeds_sigchld("SigBlk:\t0000000000028000\nSigIgn:\t0000000000010000\n")
+expect waits("nonvoluntary_ctxt_switches:\t9\nvoluntary_ctxt_switches:\t4\n") == 4
+expect processor_time("1287358 0 1\n") == 1287us
 
 test "the totals are read from a status file" {
   status = "Name:\tVmRSS: 9 kB\nVmSize:\t  3060 kB\nVmHWM:\t  1736 kB\nVmRSS:\t  1500 kB\n"
