@@ -39,6 +39,11 @@ pub data FakeProcess {
   pid: Int,
   start_time: Int = 0,
   parent: Int = 1,
+  // The keeper is process 1, and is in group 1 and session 1.
+  group: Int = 1,
+  session: Int = 1,
+  // It has let go of its memory, so it isn't listed, and goes at `ends`.
+  is_ending: Bool = false,
   resident: Size = 0,
   // What it has resident from each of these times on.
   changes: List<(MonotonicTime, Size)> = [],
@@ -100,6 +105,7 @@ pub data FakeProcesses {
   was_stop_seen_by_parent: Bool = false,
   was_signal_seen_by_tracer: Bool = false,
   was_write_cut_short: Bool = false,
+  was_hangup_risked: Bool = false,
 }
 
 pub fn id_of(pid: Int) -> Id { Id { pid, start_time: 0 } }
@@ -147,6 +153,30 @@ fn FakeProcesses.is_running(self, pid: Int) -> Bool {
   })
 }
 
+// Linux hangs up on a group that has a stopped process, when it loses its last member whose parent
+// is in another group of its session. Any process may end while it isn't at rest. In the keeper's
+// own session, the keeper takes the place of a parent that ends.
+fn FakeProcesses.check_for_hangup(edit self) {
+  living = @all.filter(process => process.is_alive())
+  for held in living.filter(process => process.stop_sent_at is not none and process.session != 1) {
+    var is_tied = false, is_tied_fast = false
+    for member in living.filter(process => process.group == held.group) {
+      parent = living.first_where(process => process.pid == member.parent) else continue
+      if parent.session != member.session or parent.group == member.group { continue }
+      is_tied = true
+      if parent.is_kept_still() and (member.pid == held.pid or member.is_kept_still()) {
+        is_tied_fast = true
+      }
+    }
+
+    if is_tied and not is_tied_fast { @was_hangup_risked = true }
+  }
+}
+
+fn FakeProcess.is_kept_still(self) -> Bool {
+  @quirk == :already_stopped or (@stop_sent_at is not none and @activity() != :running)
+}
+
 fn FakeProcesses.smaps_of(self, process: FakeProcess) -> Text {
   var proportional = process.resident - process.inherited(), shared = 0, from = 0
   grids = @all.filter(other => other.is_alive()).map(other => other.inherited()).sorted()
@@ -170,7 +200,7 @@ pub FakeProcesses is Processes {
   fn list(edit self) -> Processes.list {
     for at in 0..@all.size { @read_totals(at) }
 
-    :ok(@all.filter(process => process.is_alive()).map(process => Member {
+    :ok(@all.filter(process => process.is_alive() and not process.is_ending).map(process => Member {
       id: Id { pid: process.pid, start_time: process.start_time },
       parent: process.parent,
       name: "job{process.pid}",
@@ -269,6 +299,7 @@ pub FakeProcesses is Processes {
     if @is_running(@all[at].parent) { @was_stop_seen_by_parent = true }
     if @all[at].quirk.is_traced() { @was_signal_seen_by_tracer = true }
     @all[at].stop_sent_at = Clock.monotonic()
+    @check_for_hangup()
     if @all[at].quirk == :forks_as_it_stops {
       @all.push(FakeProcess { pid: id.pid + 10_000, parent: id.pid, resident: mib })
     }
@@ -281,6 +312,7 @@ pub FakeProcesses is Processes {
     if process.quirk.is_traced() { @was_signal_seen_by_tracer = true }
     process.stop_sent_at = none
     if process.quirk == :already_stopped { process.quirk = :ordinary }
+    @check_for_hangup()
     :done
   }
 }

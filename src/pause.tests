@@ -50,6 +50,38 @@ test "wherever a write is waiting, no stop cuts it short" (shape: Shape) {
   expect not fake.was_write_cut_short
 }
 
+// Where a process goes once it has been started, and what becomes of it.
+type Move = stays | own_group | own_session | joins_latest_group
+type Fate = ordinary | slow_to_stop | writing | traced | ending | orphaned
+type Groups = List<(u8, Move, Fate)> where it.size <= 6
+
+test "a pause never leaves a stopped group to a parent that may end" (groups: Groups) {
+  var all: List<FakeProcess> = [FakeProcess { pid: 100, group: 100, session: 100, resident: mib }]
+  for (choice, move, fate) in groups {
+    (pid, parent) = (100 + all.size, copy all[choice % all.size])
+    latest = all.last_where(other => other.session == parent.session and other.group == other.pid)
+    all.push(FakeProcess {
+      pid,
+      parent: if fate == :orphaned { 1 } else { parent.pid },
+      group: match move {
+        :stays => parent.group
+        :own_group | :own_session => pid
+        :joins_latest_group => latest?.group else panic("a session has a leader")
+      },
+      session: if move == :own_session { pid } else { parent.session },
+      resident: mib,
+      quirk: Quirk.from_name(fate.name) else :ordinary,
+      is_ending: fate == :ending,
+      ends: if fate == :ending { Clock.monotonic() + 30ms } else { none },
+    })
+  }
+
+  var fake = FakeProcesses { all }
+  taken = with Processes = edit fake { take_snapshot(each(Count.all)).snapshot }
+  expect not fake.was_hangup_risked and not fake.is_any_held()
+  expect taken?.total() == all.count(process => not process.is_ending) * mib
+}
+
 test "a writer keeps its regions if its memory holds still, or soon does" {
   sim.set_max_delay(0ms)
   start = Clock.monotonic()
