@@ -99,6 +99,7 @@ The command is resumed, isn't hung up, and runs to its end. `peak` has some smal
 - The mark may be too low for a very small command. The kernel's final one isn't known unless it's above `peak`'s own memory, which is about 4 MiB, or 60 after reading 60,000 regions. Below that, a peak after the last sample goes unreported.
 - Under `--programs`, a program that's too brief to be sampled is left out, and a peak after a process's last sample may be missed. The mark that the kernel gives at the end goes to no program, so it may be above them all.
 - Linux cuts a process's name to 15 bytes, so programs that begin alike may share a line. A process that renames itself takes its mark along. One that calls exec starts afresh, though if that's just as it's being sampled, the new program's first mark may go to the old name.
+- If the command has made a session of its own, and a launcher there is killed with SIGKILL during a pause, Linux may hang up on a group that it started.
 - If `peak` leads a terminal's session, as under `ssh -t`, killing it hangs up the terminal's foreground.
 - Pages that the kernel has merged within one process (KSM) count as they do in its resident total.
 - A job that you stopped, as with Ctrl-Z, stays stopped if `peak` is then killed.

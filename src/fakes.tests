@@ -1,6 +1,7 @@
 // A stand-in for the command's processes, in simulated time.
 import io
 import tasks
+import ./groups { Kin }
 import ./processes { Effort, Id, Member, Processes, Usage }
 import ./procfs { Activity, MachineUsage }
 
@@ -200,13 +201,27 @@ pub FakeProcesses is Processes {
   fn list(edit self) -> Processes.list {
     for at in 0..@all.size { @read_totals(at) }
 
-    :ok(@all.filter(process => process.is_alive() and not process.is_ending).map(process => Member {
+    living = @all.filter(process => process.is_alive())
+    holders = groups.holders(
+      living.map(process => {
+        Kin {
+          pid: process.pid,
+          parent: process.parent,
+          group: process.group,
+          session: process.session,
+        }
+      }),
+      home: 1,
+    )
+
+    :ok(living.filter(process => not process.is_ending).map(process => Member {
       id: Id { pid: process.pid, start_time: process.start_time },
       parent: process.parent,
       name: "job{process.pid}",
       resident: process.resident,
       mark: process.resident,
       mirrors_parent: process.mirrors_parent,
+      holder: holders.get(process.pid),
     }))
   }
 

@@ -2,6 +2,7 @@
 import io
 import unix
 import ./calls { Call }
+import ./groups { Kin }
 import ./guardian { Guardian }
 import ./keeper { Keeper }
 import ./processes { Effort, Id, Member, Processes, Usage, Writes }
@@ -170,9 +171,13 @@ fn walk(own_pid: Int, outsiders: [Id], keeper: Id? = none, anchor: Id? = none) -
   }
 
   var found = List<Member>(), visited = Set<Int>(), queue = Deque<Pending>()
-  var roots: List<Int> = [own_pid]
-  if keeper is some(Id { pid, start_time }) and read_stat(pid, pid)?.start_time == start_time {
+  var roots: List<Int> = [own_pid], kin = List<Kin>()
+  var home: Int? = none
+  if keeper is some(Id { pid, start_time })
+      and read_stat(pid, pid) is some(stat)
+      and stat.start_time == start_time {
     roots.insert(0, pid)
+    home = stat.session
   }
 
   for root in roots {
@@ -197,6 +202,11 @@ fn walk(own_pid: Int, outsiders: [Id], keeper: Id? = none, anchor: Id? = none) -
       queue.push_back(Pending { child, parent_totals: totals })
     }
 
+    // One that's ending has no memory, but is still a parent, and in its group.
+    if stat.activity != :ended or thread_ids.size > 1 {
+      kin.push(Kin { pid, parent: stat.parent, group: stat.group, session: stat.session })
+    }
+
     own = totals else continue
     found.push(Member {
       id,
@@ -209,6 +219,8 @@ fn walk(own_pid: Int, outsiders: [Id], keeper: Id? = none, anchor: Id? = none) -
     })
   }
 
+  holders = groups.holders(kin, home else read_stat(own_pid, own_pid)?.session)
+  for edit member in found { member.holder = holders.get(member.id.pid) }
   found
 }
 

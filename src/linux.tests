@@ -11,6 +11,7 @@ data FakeThread {
   cpu_ticks: Int = 0,
   tracer: Int = 0,
   group: Int = 9,
+  session: Int = 9,
   // The number of the system call that it's in, unless that's hidden.
   call: Int? = 0,
 }
@@ -22,7 +23,7 @@ fn add_process(pid: Int, parent: Int, resident: Int, all: [FakeThread]) {
     id = pid + 1000 * at
     folder = "/proc/{pid}/task/{id}"
     flags = if thread.has_own_program { 0x400000 } else { 0x400040 }
-    stat = "{id} (job) {thread.state} {parent} {thread.group} 9 0 -1 {flags} 0 0 0 0 0 {thread.cpu_ticks} 0 0"
+    stat = "{id} (job) {thread.state} {parent} {thread.group} {thread.session} 0 -1 {flags} 0 0 0 0 0 {thread.cpu_ticks} 0 0"
       + " 20 0 1 0 {pid} 0 0\n"
     Fs.write_file("{folder}/stat", stat)
     if at == 0 {
@@ -158,6 +159,16 @@ test "the child of an anchor that was killed isn't taken for one of the command'
   add_process(100, own_pid, mib, [FakeThread { group: each(9, 100) }])
   anchor = Id { pid: 60, start_time: 60 }
   expect walk(own_pid, [anchor], none, anchor).map(member => member.id.pid) == [100]
+}
+
+test "a parent that's ending still holds a group in another session, until it has ended" {
+  state = each('R', 'Z')
+  add_process(own_pid, 1, mib, [FakeThread { children: [100] }])
+  add_process(100, own_pid, mib, [FakeThread { state, children: [101], group: 100, session: 100 }])
+  Fs.write_file("/proc/100/task/100/status", "Name:\tjob\n")
+  add_process(101, 100, mib, [FakeThread { group: 101, session: 100 }])
+  expect walk(own_pid, []).map(member => member.holder)
+    == [if state == 'R' { some(100) } else { none }]
 }
 
 test "a process lives as long as any of its threads" {

@@ -66,7 +66,8 @@ pub fn take_snapshot(count: Count) -> Pause {
     none
   }
 
-  // Children go first. A parent such as a shell then never finds one of them stopped.
+  // Children go first. A parent such as a shell then never finds one of them stopped, and no group
+  // is still stopped when its holder can end.
   for at, id in reverse held {
     invariant every i in at..held.size { Processes.resume(held[i]) called }
 
@@ -285,7 +286,8 @@ fn Dump.parse(self) -> ProcessMemory {
   ProcessMemory { id, name, regions }
 }
 
-// A process is spared if stopping it might cut short a write. It's read if its memory holds still.
+// A process is spared if stopping it might cut short a write, or get it hung up. It's read if its
+// memory holds still.
 type Attempt = sent(at: MonotonicTime) | refused | traced | spared
 
 // The processes that this pause has tried to stop, or found that it mustn't.
@@ -352,15 +354,29 @@ fn Attempts.survey(self, members: [Member]) -> Survey {
     } else if not @is_at_rest(member.id) {
       moving.add(member.id.pid)
       if @by_id.has(member.id) { continue }
-      if @sheltering.has(member.parent) {
-        to_spare.push(member.id)
-      } else {
-        to_stop.push(member.id)
+      match @clearance(member, members) {
+        :stop => to_stop.push(member.id)
+        :spare => to_spare.push(member.id)
+        :wait => {}
       }
     }
   }
 
   Survey { is_at_rest: moving.is_empty(), to_stop, to_spare, traced }
+}
+
+type Clearance = stop | spare | wait
+
+// Whether a process can be stopped without harm to its parent or its group.
+fn Attempts.clearance(self, member: Member, members: [Member]) -> Clearance {
+  if @sheltering.has(member.parent) { return :spare }
+  pid = member.holder else return :stop
+
+  // One that isn't listed is ending.
+  holder = members.first_where(other => other.id.pid == pid) else return :wait
+  if @is_excused(holder.id) { return :spare }
+  is_held = @is_at_rest(holder.id) and processes.activity(holder.id) != :ended
+  if is_held { :stop } else { :wait }
 }
 
 fn Attempts.is_at_rest(self, id: Id) -> Bool {

@@ -15,6 +15,8 @@ pub data Member {
   mark: Size,
   // True if it seems to have only its parent's memory. Between vfork and exec it's the very same.
   mirrors_parent: Bool = false,
+  // The process whose end would get this one hung up, if it were stopped then. See src/groups.
+  holder: Int? = none,
 }
 
 // The counters that say how a process's memory is changing, in bytes.
