@@ -4,43 +4,8 @@ set -eu
 . "$(dirname "$0")/helpers.sh"
 
 PYTHONPATH="$(dirname "$0")" python3 -B - <<'PYTHON'
-import contextlib, os, pty, re, select, shlex, signal, sys, time
+import os, signal, sys, time
 from jobs import *
-
-class Terminal:
-    def __init__(self, command, env):
-        self.leader, self.master = pty.fork()
-        if self.leader == 0:
-            for key in (signal.SIGHUP, signal.SIGINT, signal.SIGTSTP, signal.SIGTTIN):
-                signal.signal(key, signal.SIG_DFL)
-            os.execvpe(command[0], command, {**env, "PS1": "prompt> ", "ENV": ""})
-        self.shown = ""
-
-    def type(self, keys): os.write(self.master, keys.encode())
-
-    def expect(self, pattern):
-        while not (found := re.search(pattern, self.shown)):
-            assert select.select([self.master], [], [], 30)[0], f"no {pattern} in: {self.shown}"
-            self.shown += os.read(self.master, 4096).decode(errors="replace")
-        self.shown = self.shown[found.end():]
-        return found
-
-    def start(self, work, line="{}"):
-        """Has the shell run Python under the program, and returns the pids of both."""
-        with open("work", "w") as file: file.write(work)
-        self.expect("prompt> ")
-        announced = ["sh", "-c", 'echo peak $$ >&2; exec "$@"', "-"]
-        self.type(line.format(shlex.join([*announced, *PEAK, "-n", "50", sys.executable, "work"])) + "\n")
-        return int(self.expect(r"peak (\d+)\r")[1]), int(self.expect(r"worker (\d+)\r")[1])
-
-@contextlib.contextmanager
-def shell(case):
-    with leaving_nothing(case) as env:
-        terminal = Terminal(["sh", "-i"], env)
-        yield terminal
-        os.close(terminal.master)
-        os.kill(terminal.leader, signal.SIGKILL)
-        os.waitpid(terminal.leader, 0)
 
 def suspend(terminal, peak, worker):
     terminal.type("\x1a")
