@@ -4,7 +4,7 @@ set -eu
 . "$(dirname "$0")/helpers.sh"
 
 PYTHONPATH="$(dirname "$0")" python3 -B - <<'PYTHON'
-import os, shlex, time
+import contextlib, os, shlex, signal, sys, time
 from jobs import *
 
 def start_inner_shell(terminal):
@@ -25,4 +25,60 @@ with shell("a read after the shell has ended") as terminal:
     assert has_finished()
     eventually(terminal.is_alone, "no process is left")
     assert "exited with 0" in open("report").read()
+
+# work ACT SHELL DELAY: does that, so long after the shell has ended.
+with open("work", "w") as file: file.write("""
+import os, select, signal, sys, termios, time
+act, shell, delay = sys.argv[1:]
+terminal, ending = os.open("/dev/tty", os.O_RDWR), os.pidfd_open(int(shell))
+for stop in signal.SIGTTIN, signal.SIGTTOU: signal.signal(stop, signal.SIG_DFL)
+print("worker", os.getpid(), file=sys.stderr)
+if act == "is suspended": os.killpg(0, signal.SIGTSTP)
+if act != "reads too soon": select.select([ending], [], [])
+time.sleep(float(delay))
+try:
+    if act == "sets modes": termios.tcsetattr(terminal, termios.TCSANOW, termios.tcgetattr(terminal))
+    else: os.read(terminal, 1)
+except (OSError, termios.error): open("out", "w").write("finished\\n")
+""")
+
+def finishes(line, runner, act, delay):
+    with contextlib.suppress(FileNotFoundError): os.remove("out")
+    with shell((line, runner, act, delay)) as terminal:
+        start_inner_shell(terminal)
+        work = f"{sys.executable} work '{act}' $SHELL_PID {delay}"
+        terminal.type(f"export SHELL_PID=$$; {line.format(shlex.join(runner), work)} &\n")
+        worker = int(terminal.expect(r"worker (\d+)\r")[1])
+        if act in ("is suspended", "reads too soon"):
+            eventually(lambda: state(worker) == "T", "the job is stopped")
+            time.sleep(1)
+        terminal.type("kill -KILL $$\n")
+        eventually(terminal.is_alone, f"no process is left: {line} {act} {delay}")
+    return has_finished()
+
+lines = ["{} {}", "{} {} | cat", 'sh -c "{} {}; true"', "{} timeout 60 {}"]
+cases = [(line, "reads", delay) for line in lines for delay in (0, 0.002, 0.3)]
+cases += [(lines[0], act, 0) for act in ("sets modes", "is suspended", "reads too soon")]
+for line, act, delay in cases:
+    without, under = (finishes(line, runner, act, delay) for runner in ([], [*PEAK, "-o", "report"]))
+    assert under == without == (act in ("reads", "sets modes")), (line, act, delay, without, under)
+
+# A script that left the program behind still ties the group, and may end in a pause.
+with open("grow", "w") as file: file.write(GROW + "print('finished')")
+for linger in "0", "0.3":
+    with shell(f"a script's end, {linger}") as terminal:
+        terminal.expect("prompt> ")
+        os.mkfifo("end")
+        job = shlex.join([*PEAK, "-n", "50", sys.executable, "grow"])
+        script = f"({job} & echo peak $!; sleep {linger}); read _ < end"
+        terminal.type(shlex.join(["sh", "-c", script]) + "\n")
+        peak, worker = (int(terminal.expect(name + r" (\d+)\r")[1]) for name in ("peak", "worker"))
+        time.sleep(0.5)
+        freeze_in_pause(peak, worker)
+        open("end", "w").close()
+        terminal.expect("prompt> ")
+        open("go", "w").close()
+        with contextlib.suppress(ProcessLookupError): os.kill(peak, signal.SIGCONT)
+        terminal.expect("finished")
+        for name in "go", "end": os.remove(name)
 PYTHON
