@@ -10,7 +10,7 @@
 4. The moment shown as the highest is the highest that was captured.
 5. If the kernel's high-water mark beats the capture, I'm told by how much.
 6. My command gets its own arguments, input and output, and I get its exit status.
-7. Neither a pause nor the death of `peak` ends my command or leaves it stopped.
+7. Running under `peak` neither gets my command hung up nor leaves it stopped, where it would have finished without. Nor does the death of `peak` end it.
 8. A later run doesn't waste its last pause far below a peak that it knows, and that holds for 100 ms.
 9. Under `--count once`, a capture never counts a page twice among the processes that it can read, and is never below its largest process's resident total. Where a process maps a page twice, the second wins.
 10. Runs with different counts never aim each other.
@@ -49,7 +49,7 @@ Rules 1 to 8 and 11 to 13 hold under both counts.
 - If `peak` is killed in a pause, the command is resumed within 300 ms, and usually at once. A job that I stopped, as with Ctrl-Z, stays stopped until `kill -CONT`.
 - Killing `peak` while it leads a terminal's session is a real hangup, so there the command needs `nohup`.
 - The command's parent is the keeper, so a signal to its `$PPID` doesn't reach `peak`. If the keeper or the anchor is killed, the run goes on, but may be hung up if `peak` is then killed in a pause.
-- If a background job's shell ends while the terminal stays open, and the job then reads the terminal, it's stopped and so hung up.
+- When a job's shell ends, the keeper leaves the session, so that reading the terminal fails as it does without `peak`. If any of the job's group, or the first process's, is stopped just then, that group is resumed. A job that was already stopped is hung up, unless reading the terminal or SIGSTOP stopped it within the last 250 ms.
 - A script with no `#!` line isn't run, and the exit code is 126.
 - The command doesn't get variables whose names begin with `STET_`, and SIGPIPE isn't ignored in it even if it was in `peak`'s caller.
 - The input is recognized by its inode number, among the descriptors that are open to read, so a file on another disk with that number is taken for it. Its position is the furthest offset, and 100% once it has been closed. A file that's only mapped has no position to follow, and then later runs go by time and height.

@@ -88,7 +88,7 @@ The command is resumed, isn't hung up, and runs to its end. `peak` has some smal
 
 - The **guardian** is told of each stop, and resumes whatever is left stopped.
 - The **keeper** is the command's parent. Without it, Linux would send SIGHUP to a paused group that the command had made.
-- The **anchor** does the same for the job's own group, if a shell started one. It shows as `timeout 0`, with one child.
+- The **anchor** does the same for the job's own group, if a shell started one. It shows as `timeout 0`, with one child. If that shell ends, it has the keeper leave the session, so a background job fares as it would without `peak`.
 
 ## Limits
 - Under `--count once`, a peak of 100 ms may be seen too late from about 2 GiB resident in one of several processes, or from about 200 processes. A reading without a pause takes up to 30 ms for each GiB of a process, and no sample is taken meanwhile.

@@ -3,12 +3,16 @@
 // The command has to stay in that group, for the terminal's keys and for pipelines. If the watcher
 // were the group's only tie to its shell, its death in a pause would bring SIGHUP (see src/keeper).
 // So the anchor starts the keeper in the group, and then moves to a group of its own.
+//
+// Once the shell has ended, that tie has to go too, or a read of the terminal would stop the job.
 import io
 import tasks
 import unix
 import ./command
 import ./keeper
 import ./lineage
+import ./processes { Id }
+import ./procfs
 
 // The argument that makes this program the anchor. The keeper's own arguments follow it.
 pub const argument = "--be-anchor"
@@ -18,24 +22,52 @@ pub const hold_argument = "--hold-anchor"
 
 const shell_check_interval = 250ms
 
+// A signal to the job has stopped all that it's going to in this time.
+const stop_time = 100ms
+
+const leave_check_interval = 1ms
+
+// How long the keeper is given to leave the session, which usually takes a few milliseconds.
+const keeper_patience = 2s
+
 // What ties the process's group to a shell, which is to say a parent elsewhere in the session.
-// That's the process itself, or a script above it. A group with no tie can't be hung up in this
-// way, and mustn't be anchored, since Ctrl-Z would then stop it with nobody to resume it.
+// That's the process itself, a script above it, or one that has left it behind. A group with no tie
+// can't be hung up in this way, and mustn't be anchored, since Ctrl-Z would then stop it with
+// nobody to resume it.
 pub fn tie_to_shell(pid: Int) -> Int? {
-  var tie = pid, below = try lineage.stat(pid)
+  own = try living(pid)
+  var tie = pid, below = copy own
   while below.parent > 0 {
     // One that's hidden may well be a shell.
     above = lineage.stat(below.parent) else return tie
     if above.group != below.group {
-      return if above.session == below.session { tie } else { none }
+      if above.session == below.session { return tie } else { break }
     }
 
     tie = below.parent
     below = above
   }
 
-  none
+  // No shell starts a job in the group of its session's leader.
+  if own.group == own.session { return none }
+  lineage.group(own.group).first_where(member => is_shells_child(member))
 }
+
+// An anchor doesn't count as a shell. It's known by having a parent in the group.
+fn is_shells_child(pid: Int) -> Bool {
+  child = living(pid) else return false
+  parent = lineage.stat(child.parent) else return false
+  parent.session == child.session
+    and parent.group != child.group
+    and lineage.stat(parent.parent)?.group != child.group
+}
+
+fn living(pid: Int) -> procfs.Stat? {
+  stat = try lineage.stat(pid)
+  if stat.activity == :ended { none } else { stat }
+}
+
+fn is_stopped(pid: Int) -> Bool { lineage.stat(pid)?.activity == :stopped }
 
 // The anchor's own work.
 pub fn serve(watcher: Int, words: [Text]) {
@@ -49,17 +81,74 @@ pub fn serve(watcher: Int, words: [Text]) {
 
 // The anchor lasts until this returns.
 pub fn hold(watcher: Int, keeper_pid: Int) {
-  claim never uses ProcessControl except [ProcessControl.wait_for_exit]
+  // It never stops a process, so it can't add a pause.
+  claim before ProcessControl.signal_exact(_, _, signal) { signal is :cont | :winch }
+  claim before ProcessControl.signal_group(_, signal) { signal == :cont }
+  claim never uses ProcessControl except [
+    ProcessControl.signal_exact,
+    ProcessControl.signal_group,
+    ProcessControl.wait_for_exit,
+  ]
 
   id = lineage.id_of(keeper_pid) else return
-  loop {
-    waited = tasks.limit_waits(
-      shell_check_interval,
-      () => ProcessControl.wait_for_exit(id.pid, id.start_time),
-    )
-    if waited is :exited | :failed(_) { return }
+  tasks.cancel_when(
+    () => outlast_shell(watcher, id),
+    () => keeper.await_exit(id.pid, id.start_time),
+  )
+}
 
-    // A job that's stopped, and has lost its shell, is due a real hangup.
-    if tie_to_shell(watcher) is none and lineage.stat(watcher)?.activity == :stopped { return }
+// Returns only if it's canceled, or the anchor's end has to orphan the job's group.
+fn outlast_shell(watcher: Int, keeper_id: Id) {
+  var was_stopped = false
+  loop {
+    is_stopped_now = is_stopped(watcher)
+    tie = tie_to_shell(watcher) else break
+    was_stopped = is_stopped_now
+    await_untying(tie)
+    if tasks.is_canceled() { return }
   }
+
+  // A job that was stopped when it lost its shell is due a real hangup. One that has only just been
+  // stopped for using the terminal isn't. That stops the keeper too, which Ctrl-Z doesn't.
+  if is_stopped(watcher) { _ = tasks.sleep(stop_time) }
+  if is_stopped(watcher) and (was_stopped or not is_stopped(keeper_id.pid)) { return }
+  if living(watcher) is some(stat) and not cast_off(keeper_id, stat) { return }
+  _ = tasks.sleep(forever)
+}
+
+// Returns once the process or its parent has ended, or it's time to look again.
+fn await_untying(tie: Int) {
+  _ = tasks.limit_waits(shell_check_interval, () => {
+    tasks.race(() => await_end(tie), () => await_end(lineage.stat(tie)?.parent else tie))
+  })
+}
+
+fn await_end(pid: Int) {
+  if living(pid) is some(stat) { return keeper.await_exit(pid, stat.start_time) }
+  _ = tasks.sleep(forever)
+}
+
+// Has the keeper leave the session. That orphans the job's group, as the shell's end should have,
+// so a read of the terminal then fails. It sends no SIGHUP, even in a pause. Returns whether it
+// left.
+fn cast_off(keeper_id: Id, watcher: procfs.Stat) -> Bool {
+  Id { pid, start_time } = keeper_id
+  deadline = Clock.monotonic() + keeper_patience
+  while living(pid)?.session == watcher.session {
+    if Clock.monotonic() > deadline { return false }
+    _ = ProcessControl.signal_exact(pid, start_time, if is_stopped(pid) { :cont } else { :winch })
+    _ = tasks.sleep(leave_check_interval)
+  }
+
+  // A read that came before that has stopped its group. The command may have made its own.
+  first = lineage.stat(lineage.children(pid).first() else pid)
+  var groups: List<Int> = [watcher.group]
+  if first is some(stat) and stat.session == watcher.session { groups.push_unique(stat.group) }
+  for group in groups {
+    if group > 1 and lineage.group(group).any(member => is_stopped(member)) {
+      _ = ProcessControl.signal_group(group, :cont)
+    }
+  }
+
+  true
 }

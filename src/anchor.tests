@@ -23,3 +23,14 @@ test "a container's first process has no shell, but one with a hidden parent may
   add_process(40, 20, 40, 10)
   expect tie_to_shell(30) is none and tie_to_shell(40) == 40
 }
+
+test "a script that left it behind still ties the group, but an anchor doesn't" {
+  add_process(1, 0, 1, 1)
+  add_process(20, 1, 20, 10)
+  add_process(31, 1, 30, 10)
+  add_process(32, 31, 32, 10)
+  add_process(33, 32, 30, 10)
+  expect tie_to_shell(31) is none
+  add_process(30, 20, 30, 10)
+  expect tie_to_shell(31) == 30
+}

@@ -18,6 +18,10 @@ import ./processes { Id }
 // The argument that makes this program the keeper. The watcher's pid and the command follow it.
 pub const argument = "--be-keeper"
 
+// The argument that makes it go on as the keeper, in a session of its own. The watcher's pid and
+// the command's follow it.
+pub const apart_argument = "--keep-apart"
+
 const poll_interval = 100us
 
 // Once it has started the command, it only pages in a little more of its code.
@@ -109,10 +113,18 @@ pub fn serve(watcher_pid: Int, program: Str, arguments: [Text]) {
   await_anchor(watcher_pid)
 
   // It's in the job's group, whose signals are for the watcher and the command to answer.
-  sockets.receive_signals(command.caught_signals + [:cont, :tstp], signals => {
+  sockets.receive_signals(command.caught_signals + [:cont, :tstp, :winch], signals => {
     command.adopt_orphans()
     child = command.spawn(program, arguments)
-    tasks.cancel_when(() => keep(child, signals), () => await_exit(watcher_pid, watcher.start_time))
+    is_cast_off = tasks.cancel_when(
+      () => keep(child, watcher_pid, signals),
+      () => await_exit(watcher_pid, watcher.start_time),
+    )
+
+    if is_cast_off {
+      again: List<Text> = [apart_argument, "{watcher_pid}", "{Exec.pid(child)}"]
+      command.become("setsid", ["/proc/{watcher_pid}/exe"] + again)
+    }
 
     // A script that ran the watcher may end just after it, which would bring SIGHUP too.
     if tie_start_time is some(start_time) {
@@ -138,17 +150,44 @@ fn await_anchor(watcher_pid: Int) {
   }
 }
 
-// Returns once the command has ended, and the watcher knows which process that is.
-fn keep(child: exec.ChildId, signals: sockets.SignalQueue) {
+// Returns once the command has ended, and the watcher knows which process that is. Returns true,
+// and sooner, if it's to leave the session because the job's shell has ended.
+fn keep(child: exec.ChildId, watcher_pid: Int, signals: sockets.SignalQueue) -> Bool {
   var is_acknowledged = false
   while not (is_acknowledged and Exec.has_ended(child)) {
     match signals.next() {
-      none => return
+      none => break
       some(:cont) => is_acknowledged = true
       some(:chld) => reap_orphans()
+      // The anchor asks it to leave by a signal that's harmless if it comes once too often.
+      some(:winch) if is_acknowledged and has_lost_shell(watcher_pid) => return true
       some(_) => {}
     }
   }
+
+  false
+}
+
+fn has_lost_shell(watcher_pid: Int) -> Bool {
+  is_anchored = Process.identity().parent != watcher_pid
+  is_anchored and anchor.tie_to_shell(watcher_pid) is none
+}
+
+// The keeper's work once it has left the job's session. It's still the command's parent, but no
+// longer has a handle on it, and its own end can't hang anything up.
+pub fn serve_apart(watcher_pid: Int, command_pid: Int) {
+  claim never uses ProcessControl except [ProcessControl.wait_for_exit]
+
+  watcher = lineage.stat(watcher_pid) else return
+  sockets.receive_signals(command.caught_signals, signals => {
+    command.adopt_orphans()
+    tasks.cancel_when(
+      () => {
+        while not reap_all_but(command_pid) and signals.next() is not none {}
+      },
+      () => await_exit(watcher_pid, watcher.start_time),
+    )
+  })
 }
 
 // Returns once the command has ended.
@@ -156,14 +195,19 @@ fn stay(child: exec.ChildId, signals: sockets.SignalQueue) {
   while not Exec.has_ended(child) and signals.next() is not none { reap_orphans() }
 }
 
-fn await_exit(pid: Int, start_time: Int) {
+pub fn await_exit(pid: Int, start_time: Int) {
   if ProcessControl.wait_for_exit(pid, start_time) is :failed(_) { _ = tasks.sleep(forever) }
 }
 
 // Their marks reach the watcher in the one that the kernel gives for the keeper.
-fn reap_orphans() {
-  :ok(pids) = Exec.unreaped() else return
+fn reap_orphans() { _ = reap_all_but(none) }
+
+// Returns whether that one has ended.
+fn reap_all_but(kept: Int?) -> Bool {
+  :ok(pids) = Exec.unreaped() else return false
   for pid in pids {
-    if Exec.take_adopted(pid) is :ok(orphan) { _ = exec.wait_for_end(orphan) }
+    if pid != kept and Exec.take_adopted(pid) is :ok(orphan) { _ = exec.wait_for_end(orphan) }
   }
+
+  pids.any(pid => pid == kept)
 }

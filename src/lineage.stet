@@ -22,3 +22,9 @@ pub fn children(pid: Int) -> List<Int> {
   listed = io.read("/proc/{pid}/task/{pid}/children") catch _ { return [] }
   listed.words().filter_map(word => word.to_int())
 }
+
+// The members of a process group. This looks at every process, so it's slow.
+pub fn group(id: Int) -> List<Int> {
+  names = io.list_names("/proc") catch _ { return [] }
+  names.filter_map(name => name.to_int()).filter(pid => stat(pid)?.group == id)
+}

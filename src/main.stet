@@ -35,6 +35,7 @@ claim never uses ProcessControl except [
   Processes.resume,
   guardian.serve,
   keeper.serve,
+  keeper.serve_apart,
   anchor.hold,
   keeper.Keeper.acknowledge,
   command.Running.wait,
@@ -270,6 +271,9 @@ fn serve_as_helper(words: [Text]) -> u8? {
     }
     [role, watcher, program, ..] if role == anchor.argument => {
       anchor.serve(try watcher.to_int(), words[2..]) catch e { return report_refusal(program, e) }
+    }
+    [role, watcher, kept] if role == keeper.apart_argument => {
+      keeper.serve_apart(try watcher.to_int(), try kept.to_int()) catch _ { return own_failure }
     }
     [role, watcher, kept] if role == anchor.hold_argument =>
       anchor.hold(try watcher.to_int(), try kept.to_int())

@@ -65,20 +65,26 @@ for line, act, delay in cases:
 
 # A script that left the program behind still ties the group, and may end in a pause.
 with open("grow", "w") as file: file.write(GROW + "print('finished')")
-for linger in "0", "0.3":
-    with shell(f"a script's end, {linger}") as terminal:
+for linger, is_killed in (0, False), (0.3, False), (0, True):
+    with shell(("a script's end", linger, is_killed)) as terminal:
         terminal.expect("prompt> ")
         os.mkfifo("end")
-        job = shlex.join([*PEAK, "-n", "50", sys.executable, "grow"])
+        job = shlex.join([*PEAK, "-n", "500", sys.executable, "grow"])
         script = f"({job} & echo peak $!; sleep {linger}); read _ < end"
         terminal.type(shlex.join(["sh", "-c", script]) + "\n")
         peak, worker = (int(terminal.expect(name + r" (\d+)\r")[1]) for name in ("peak", "worker"))
-        time.sleep(0.5)
-        freeze_in_pause(peak, worker)
+        time.sleep(2 * linger)
+        if not is_killed: eventually(lambda: state(worker) == "T", "a pause")
         open("end", "w").close()
         terminal.expect("prompt> ")
+        keeper = int(open(f"/proc/{worker}/stat").read().split()[3])
+        eventually(lambda: os.getsid(keeper) == keeper, "the keeper has left the session")
+
+        # The command still outlives the program.
+        if is_killed:
+            freeze_in_pause(peak, worker)
+            os.kill(peak, signal.SIGKILL)
         open("go", "w").close()
-        with contextlib.suppress(ProcessLookupError): os.kill(peak, signal.SIGCONT)
         terminal.expect("finished")
         for name in "go", "end": os.remove(name)
 PYTHON
