@@ -83,10 +83,15 @@ A stop makes a long write return early, and some programs don't write the rest. 
 - A large read, as from /dev/zero or /dev/urandom, or with `MSG_WAITALL`. So `dd if=/dev/zero of=big bs=500M count=1` may write much less, unless it has `iflag=fullblock`.
 - Any other long call that a signal ends early, such as `getrandom`.
 
+## A parent that stops itself
+Some parents, such as `script`, stop themselves when they hear that their child was stopped. The rule is: **a parent that stops itself within 250 ms of its child's pause is resumed, unless one of its children is stopped too, or it has none left.** If it leaves its SIGCHLD unread, the 250 ms count from when it reads it.
+
+So a parent that means to stop itself just then is resumed too. Somebody else's stop stays, if Linux shows that it found the parent in some other call, as it usually does on x86. Ctrl-Z and `fg` work as they always do.
+
 ## If `peak` is killed
 The command is resumed, isn't hung up, and runs to its end. `peak` has some small processes for that, which aren't counted in the report and are gone once the command has ended:
 
-- The **guardian** is told of each stop, and resumes whatever is left stopped.
+- The **guardian** is told of each stop, and resumes whatever is left stopped, and any parent that then stops itself.
 - The **keeper** is the command's parent. Without it, Linux would send SIGHUP to a paused group that the command had made.
 - The **anchor** does the same for the job's own group, if a shell started one. It shows as `timeout 0`, with one child. If that shell ends, it has the keeper leave the session, so a background job fares as it would without `peak`.
 
@@ -95,6 +100,7 @@ The command is resumed, isn't hung up, and runs to its end. `peak` has some smal
 - It may be too late from about 1 GiB of resident totals added up, if other programs are rapidly taking or freeing memory, or /proc/vmstat is hidden. That's only for a peak that's made by overwriting, or by filling shared memory or mapping files, which then has to wait for a reading of every process.
 - A pause neither stops nor resumes a process that's being traced, as by `gdb` or `strace`. It counts with its total alone, as "not readable", so its regions are lost. The other processes are paused and read as usual. A tracer that attaches during a pause may still see it, and so may a traced shell with job control, when its child is paused.
 - A command may notice a pause. It gets SIGCONT, and a call such as `epoll_wait` may return EINTR. A parent gets SIGCHLD, and may hang if it takes that to mean that a child has ended.
+- `script` can miss the end of a command that ends within a few milliseconds of a pause, and then waits for good. That has only been seen on an overloaded machine. `--pauses 0` avoids it.
 - Where Linux hides which call a thread is in, as with Yama's `ptrace_scope` at 2 or 3, any process with a sleeping thread is treated as writing. Little is paused then, and only memory that holds still gets its regions.
 - The mark may be too low for a very small command. The kernel's final one isn't known unless it's above `peak`'s own memory, which is about 4 MiB, or 60 after reading 60,000 regions. Below that, a peak after the last sample goes unreported.
 - Under `--programs`, a program that's too brief to be sampled is left out, and a peak after a process's last sample may be missed. The mark that the kernel gives at the end goes to no program, so it may be above them all.

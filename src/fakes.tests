@@ -277,9 +277,15 @@ pub FakeProcesses is Processes {
     )
   }
 
-  fn heeds_children(self, id: Id) -> Processes.heeds_children {
-    :ok(@all[@index_of(id)].quirk == :writing_and_heeding_children)
+  fn heed(self, id: Id) -> Processes.heed {
+    :ok(
+      if @all[@index_of(id)].quirk == :writing_and_heeding_children { :catches } else { :ignores }
+    )
   }
+
+  fn expect_echo(self, _parent: Id) -> Processes.expect_echo { :done }
+
+  fn undo_echoes(self) -> Processes.undo_echoes { :done }
 
   fn smaps(edit self, id: Id) -> Processes.smaps {
     if @all.any(process => @is_running(process.pid)) { @was_read_in_motion = true }

@@ -6,6 +6,7 @@ import net
 import tasks
 import unix
 import ./command { NotStarted }
+import ./echoes { Echoes }
 import ./processes { Id }
 
 // The argument that makes this program the guardian.
@@ -36,6 +37,10 @@ pub fn Guardian.will_stop(self, id: Id) { @send(stop_line(id)) }
 
 pub fn Guardian.has_resumed(self, id: Id) { @send(resumed_line(id)) }
 
+pub fn Guardian.expects_echo(self, id: Id) { @send("echo {id.pid} {id.start_time}\n") }
+
+pub fn Guardian.expects_no_echo(self, id: Id) { @send("quiet {id.pid} {id.start_time}\n") }
+
 fn keeper_line(id: Id) -> Text { "keeper {id.pid} {id.start_time}\n" }
 
 fn stop_line(id: Id) -> Text { "stop {id.pid} {id.start_time}\n" }
@@ -53,10 +58,10 @@ pub fn serve() {
   claim before ProcessControl.signal_exact(_, _, signal) { signal == :cont }
   claim never uses ProcessControl except [ProcessControl.signal_exact, ProcessControl.wait_for_exit]
 
-  var held = List<Id>(), keeper: Id? = none
+  var held = List<Id>(), keeper: Id? = none, echoes = Echoes.new()
 
   // However the input ends, what's still held has to be resumed.
-  io.each_stdin_line(line => note(edit held, edit keeper, line)) catch _ {}
+  io.each_stdin_line(line => note(edit held, edit keeper, edit echoes, line)) catch _ {}
 
   // Until the keeper has left, a command that read the terminal would be stopped, with no shell to
   // resume it. The keeper may have been stopped with the job.
@@ -70,27 +75,30 @@ pub fn serve() {
 
   for id in reverse held {
     _ = ProcessControl.signal_exact(id.pid, id.start_time, :cont)
+    echoes.settle(id)
   }
+
+  echoes.see_out()
 }
 
-fn note(edit held: List<Id>, edit keeper: Id?, line: [u8]) {
+fn note(edit held: List<Id>, edit keeper: Id?, edit echoes: Echoes, line: [u8]) {
   [verb, pid_text, start_text] = line.words().list() else return
   (some(pid), some(start_time)) = (pid_text.to_int(), start_text.to_int()) else return
   if pid <= 1 { return }
   id = Id { pid, start_time }
-  if verb == "keeper".bytes {
-    keeper = id
-  } else if verb == "stop".bytes {
-    held.push(id)
-  } else {
-    held.retain(other => other != id)
+  match verb.utf8_lossy() {
+    "keeper" => keeper = id
+    "stop" => held.push(id)
+    "echo" => echoes.expect_from(id)
+    "quiet" => echoes.forget(id)
+    else => held.retain(other => other != id)
   }
 }
 
 test "only a process that's still stopped is held" {
-  var held = List<Id>(), keeper: Id? = none
+  var held = List<Id>(), keeper: Id? = none, echoes = Echoes.new()
   for line in ["stop 10 5", "stop 11 6", "resumed 11 6", "resumed 10 4", "stop 1 0", "stop 12"] {
-    note(edit held, edit keeper, line)
+    note(edit held, edit keeper, edit echoes, line)
   }
 
   expect held == [Id { pid: 10, start_time: 5 }]

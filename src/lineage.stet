@@ -13,18 +13,32 @@ pub fn id_of(pid: Int) -> Id? {
   Id { pid, start_time: (try stat(pid)).start_time }
 }
 
-pub fn totals(pid: Int) -> procfs.Totals? {
-  procfs.parse_status(io.read("/proc/{pid}/status") catch _ { return none })
+pub fn status(pid: Int) -> List<u8> {
+  io.read("/proc/{pid}/status") catch _ { [] }
 }
 
+pub fn totals(pid: Int) -> procfs.Totals? { procfs.parse_status(status(pid)) }
+
+pub fn syscall(pid: Int, thread: Int) -> List<u8> {
+  io.read("/proc/{pid}/task/{thread}/syscall") catch _ { [] }
+}
+
+pub fn threads(pid: Int) -> List<Int> { numbered_entries("/proc/{pid}/task") }
+
 // Those that its main thread started or adopted, oldest first.
-pub fn children(pid: Int) -> List<Int> {
-  listed = io.read("/proc/{pid}/task/{pid}/children") catch _ { return [] }
+pub fn children(pid: Int) -> List<Int> { children_of(pid, pid) }
+
+pub fn children_of(pid: Int, thread: Int) -> List<Int> {
+  listed = io.read("/proc/{pid}/task/{thread}/children") catch _ { return [] }
   listed.words().filter_map(word => word.to_int())
 }
 
 // The members of a process group. This looks at every process, so it's slow.
 pub fn group(id: Int) -> List<Int> {
-  names = io.list_names("/proc") catch _ { return [] }
-  names.filter_map(name => name.to_int()).filter(pid => stat(pid)?.group == id)
+  numbered_entries("/proc").filter(pid => stat(pid)?.group == id)
+}
+
+fn numbered_entries(folder: Path) -> List<Int> {
+  names = io.list_names(folder) catch _ { return [] }
+  names.filter_map(name => name.to_int())
 }

@@ -2,10 +2,11 @@
 import io
 import unix
 import ./calls { Call }
+import ./echoes { Echoes }
 import ./groups { Kin }
 import ./guardian { Guardian }
 import ./keeper { Keeper }
-import ./processes { Effort, Id, Member, Processes, Usage, Writes }
+import ./processes { Effort, Heed, Id, Member, Processes, Usage, Writes }
 import ./procfs
 
 pub type Linux {
@@ -19,6 +20,7 @@ pub type Linux {
   outsiders: List<Id>,
   keeper: Id? = none,
   anchor: Id? = none,
+  echoes: Echoes = Echoes.new(),
 }
 
 // Call this just before the command starts.
@@ -30,14 +32,13 @@ pub fn Linux.new() -> Linux {
 
   // Where there's no smaps, every process counts whole, and the size isn't used.
   page_size = procfs.page_size(read_smaps(own_pid)) else 4096
-  :ok(machine) = Process.uname(:machine) else panic("Linux always answers")
   guardian = Guardian.start()
   var outsiders = List<Id>()
   for Child { pid, .. } in children(own_pid, threads(own_pid)) {
     if read_stat(pid, pid) is some(stat) { outsiders.push(Id { pid, start_time: stat.start_time }) }
   }
 
-  Linux { own_pid, page_size, machine, guardian, outsiders }
+  Linux { own_pid, page_size, machine: calls.machine(), guardian, outsiders }
 }
 
 // Call this once the command has started.
@@ -90,9 +91,9 @@ pub Linux is Processes {
     :ok(effort)
   }
 
-  fn heeds_children(self, id: Id) -> Processes.heeds_children {
-    heeds = any_status(id.pid, status => procfs.heeds_sigchld(status)) catch e { return :failed(e) }
-    :ok(heeds)
+  fn heed(self, id: Id) -> Processes.heed {
+    heed = read_heed(id.pid, @machine) catch e { return :failed(e) }
+    :ok(heed)
   }
 
   fn smaps(self, id: Id) -> Processes.smaps {
@@ -152,6 +153,18 @@ pub Linux is Processes {
     // Whoever may stop a process may resume it, so this only fails if it has ended.
     _ = ProcessControl.signal_exact(id.pid, id.start_time, :cont)
     @guardian.has_resumed(id)
+    @echoes.settle(id)
+    :done
+  }
+
+  fn expect_echo(edit self, parent: Id) -> Processes.expect_echo {
+    @guardian.expects_echo(parent)
+    @echoes.expect_from(parent)
+    :done
+  }
+
+  fn undo_echoes(edit self) -> Processes.undo_echoes {
+    for parent in @echoes.undo() { @guardian.expects_no_echo(parent) }
     :done
   }
 }
@@ -342,10 +355,17 @@ fn busiest_activity(pid: Int) -> procfs.Activity {
 }
 
 // A tracer attaches to one thread at a time, and a stop reaches them all.
-fn has_traced_thread(pid: Int) -> Bool { any_status(pid, status => procfs.has_tracer(status)) }
+fn has_traced_thread(pid: Int) -> Bool {
+  threads(pid).any(thread => procfs.has_tracer(read_if_there("/proc/{pid}/task/{thread}/status")))
+}
 
-fn any_status(pid: Int, test: fn([u8]) -> Bool) -> Bool {
-  threads(pid).any(thread => test(read_if_there("/proc/{pid}/task/{thread}/status")))
+// All its threads catch the same signals, and one that's to be read has to be blocked in them all.
+fn read_heed(pid: Int, machine: Str) -> Heed {
+  status = read_if_there("/proc/{pid}/task/{pid}/status")
+  if procfs.catches_sigchld(status) { return :catches }
+  if not procfs.keeps_sigchld(status) { return :ignores }
+  is_away = read_stat(pid, pid)?.activity == :stopped or read_call(pid, pid, machine) == :sleep
+  if is_away { :puts_off } else { :reads }
 }
 
 fn find_writes(pid: Int, machine: Str) -> Writes {

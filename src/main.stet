@@ -33,6 +33,7 @@ claim never uses Processes.resume except [pause.take_snapshot]
 claim never uses ProcessControl except [
   Processes.stop,
   Processes.resume,
+  Processes.undo_echoes,
   guardian.serve,
   keeper.serve,
   keeper.serve_apart,
@@ -203,7 +204,7 @@ fn observe(
   var machine = Linux.new()
   var running = command.start(options.words())
   machine.follow(running.keeper)
-  var record = with Processes = machine {
+  var record = with Processes = take machine {
     watch.watch(
       options.pauses,
       options.count,

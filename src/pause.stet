@@ -113,6 +113,7 @@ fn stop_and_read(edit held: List<Id>) -> List<Dump>? {
     survey = attempts.survey(members)
     for id in survey.traced { attempts.note_traced(id) }
     for id in survey.to_spare { attempts.spare(id) }
+    for id in attempts.parents_of(survey.to_stop, members) { _ = Processes.expect_echo(id) }
     var lookout = Lookout.new(survey.to_stop)
     while lookout.next() is some(Finding { id, is_writing }) {
       if is_writing {
@@ -286,8 +287,8 @@ fn Dump.parse(self) -> ProcessMemory {
   ProcessMemory { id, name, regions }
 }
 
-// A process is spared if stopping it might cut short a write, or get it hung up. It's read if its
-// memory holds still.
+// A process is spared if stopping it might cut short a write, get it hung up, or confuse its
+// parent. It's read if its memory holds still.
 type Attempt = sent(at: MonotonicTime) | refused | traced | spared
 
 // The processes that this pause has tried to stop, or found that it mustn't.
@@ -297,15 +298,24 @@ data Attempts {
   sheltering: Set<Int> = Set(),
 }
 
-// Any signal interrupts a traced process, even one that it ignores.
+// Any signal interrupts a traced process's write, even one that it ignores. Nor could its echo be
+// undone.
 fn Attempts.note_traced(edit self, id: Id) {
   @by_id[id] = :traced
-  if Lookout.new([id]).next()?.is_writing == true { @sheltering.add(id.pid) }
+  is_writing = Lookout.new([id]).next()?.is_writing == true
+  if is_writing or processes.heed(id) is :reads | :puts_off { @sheltering.add(id.pid) }
 }
 
 fn Attempts.spare(edit self, id: Id) {
   @by_id[id] = :spared
-  if processes.heeds_children(id) { @sheltering.add(id.pid) }
+  if processes.heed(id) != :ignores { @sheltering.add(id.pid) }
+}
+
+// It leaves out any that somebody else has stopped.
+fn Attempts.parents_of(self, ids: [Id], members: [Member]) -> List<Id> {
+  children = Set.of(ids)
+  parents = Set.of(members.filter(member => children.has(member.id)).map(member => member.parent))
+  @by_id.keys().filter(id => parents.has(id.pid))
 }
 
 // Whether it goes unstopped.
@@ -345,15 +355,21 @@ fn Attempts.survey(self, members: [Member]) -> Survey {
   }
 
   var moving = Set<Int>(), to_stop = List<Id>(), to_spare = List<Id>(), traced = List<Id>()
+  parents = Set.of(members.map(member => member.parent))
   for member in members {
+    is_new = not @by_id.has(member.id)
     if moving.has(member.parent) {
       moving.add(member.id.pid)
-    } else if not @by_id.has(member.id) and processes.is_traced(member.id) {
+    } else if is_new and processes.is_traced(member.id) {
       moving.add(member.id.pid)
       traced.push(member.id)
+    } else if is_new and parents.has(member.id.pid) and processes.heed(member.id) == :puts_off {
+      // While the news of a child's stop lies unread, that of its end would be lost.
+      moving.add(member.id.pid)
+      to_spare.push(member.id)
     } else if not @is_at_rest(member.id) {
       moving.add(member.id.pid)
-      if @by_id.has(member.id) { continue }
+      if not is_new { continue }
       match @clearance(member, members) {
         :stop => to_stop.push(member.id)
         :spare => to_spare.push(member.id)

@@ -107,6 +107,15 @@ test "parents stop first and resume last"
   expect Processes.resume.calls.map(call => call.args.id.pid) == [101, 100]
 }
 
+test "an echo is expected from a parent, unless somebody else has stopped it" {
+  quirk: Quirk = each(:ordinary, :writing, :already_stopped)
+  with Processes = family([(quirk, 0), (:ordinary, 0)]) {
+    _ = take_snapshot(each(Count.all))
+    expect Processes.expect_echo.calls.map(call => call.args.parent.pid)
+      == if quirk == :already_stopped { [] } else { [100] }
+  }
+}
+
 test "a failure is passed on after the resume" with Processes = family([(:fails_when_read, 0)]) {
   expect take_snapshot(each(Count.all)) fails io.Error { reason: :too_many, .. }
   expect not Processes.is_any_held()

@@ -50,6 +50,13 @@ pub data Effort {
   anonymous: Size = 0,
 }
 
+// What a process does with the SIGCHLD that says that a child has stopped.
+pub type Heed =
+  | ignores
+  | catches
+  | reads
+  | puts_off  // It reads them, but is stopped or in a timed sleep.
+
 pub port Processes {
   // Lists the command and all its living descendants, each after its parent.
   list() within forever -> ok(List<Member>) | failed(io.Error)
@@ -75,8 +82,7 @@ pub port Processes {
   // None once the thread has ended.
   effort(id: Id, thread: Int) within forever -> ok(Effort?) | failed(io.Error)
 
-  // Whether it catches SIGCHLD or keeps it to read later, and so learns when a child stops.
-  heeds_children(id: Id) within forever -> ok(Bool) | failed(io.Error)
+  heed(id: Id) within forever -> ok(Heed) | failed(io.Error)
 
   // Its smaps file, which is empty if it can't be read. This is the costly call.
   smaps(id: Id) within forever -> ok(List<u8>) | failed(io.Error)
@@ -88,6 +94,12 @@ pub port Processes {
   // asked if a last look finds it waiting in a write.
   stop(id: Id) within forever -> sent | refused | writing
   resume(id: Id) within forever -> done
+
+  // Says that a child of this process is about to be stopped. See src/echoes.
+  expect_echo(parent: Id) within forever -> done
+
+  // Resumes each such parent that has since stopped itself. Call it between pauses.
+  undo_echoes() within forever -> done
 }
 
 // Nothing cancels a watch or gives it a deadline, so a call that waits always gets its answer.
@@ -157,8 +169,8 @@ pub fn effort(id: Id, thread: Int) -> Effort? {
   }
 }
 
-pub fn heeds_children(id: Id) -> Bool {
-  match Processes.heeds_children(id) {
+pub fn heed(id: Id) -> Heed {
+  match Processes.heed(id) {
     :ok(found) => found
     :failed(cause) => fail cause
     :timed_out | :canceled | :malformed => unanswered()

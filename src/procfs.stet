@@ -99,10 +99,14 @@ pub fn processor_time(schedstat: [u8]) -> Duration? {
   1us * ((try schedstat.cut(' ').0.to_int()) / 1000)
 }
 
-// Whether a status file shows that SIGCHLD is caught, or blocked, as it is for a signalfd.
-pub fn heeds_sigchld(status: [u8]) -> Bool {
-  has_sigchld(status, "SigCgt") or has_sigchld(status, "SigBlk")
+pub fn catches_sigchld(status: [u8]) -> Bool { has_sigchld(status, "SigCgt") }
+
+// Whether a status file shows that SIGCHLD is kept to be read, as by a signalfd.
+pub fn keeps_sigchld(status: [u8]) -> Bool {
+  has_sigchld(status, "SigBlk") and not catches_sigchld(status)
 }
+
+pub fn is_sigchld_pending(status: [u8]) -> Bool { has_sigchld(status, "ShdPnd") }
 
 fn has_sigchld(status: [u8], mask_name: Str) -> Bool {
   mask = parse_hex(field(status, mask_name) else return false) else return false

@@ -25,9 +25,10 @@ test "a stopped job in the background" {
 expect parse_stat("") is none
 expect parse_stat("80 (cat) S 77 80 1423 0 -1") is none
 
-expect heeds_sigchld("SigBlk:\t0000000000010000\nSigCgt:\t0000000000000000\n")
-expect heeds_sigchld("SigBlk:\t0000000000000000\nSigCgt:\tfffffffe7ffbfeff\n")
-expect not heeds_sigchld("SigBlk:\t0000000000028000\nSigIgn:\t0000000000010000\n")
+expect keeps_sigchld("SigBlk:\t0000000000010000\nSigCgt:\t0000000000000000\n")
+expect catches_sigchld("SigBlk:\t0000000000000000\nSigCgt:\tfffffffe7ffbfeff\n")
+expect not keeps_sigchld("SigBlk:\t0000000000010000\nSigCgt:\t0000000000010000\n")
+expect not keeps_sigchld("SigBlk:\t0000000000028000\nSigIgn:\t0000000000010000\n")
 expect waits("nonvoluntary_ctxt_switches:\t9\nvoluntary_ctxt_switches:\t4\n") == 4
 expect processor_time("1287358 0 1\n") == 1287us
 

@@ -4,7 +4,7 @@ import ./forecast { Forecast }
 import ./input { InputFile, Place, Tracker }
 import ./pause
 import ./plan { Plan, Reason, Sample }
-import ./processes { Member }
+import ./processes { Member, Processes }
 import ./programs { Programs }
 import ./sampler { Sampler }
 import ./snapshot { Count, Snapshot }
@@ -92,6 +92,7 @@ pub fn watch(
     invariant is_highest_sampled(record.kernel_mark)
     invariant are_peaks_sampled(record.programs) and record.programs.are_within(record.kernel_mark)
 
+    _ = Processes.undo_echoes()
     members = processes.members()
     total = totals.total(members)
     time = Clock.monotonic() - start

@@ -1,7 +1,6 @@
 import sim
 import tasks
 import ./fakes { FakeProcess, FakeProcesses, Quirk, mib }
-import ./processes { Processes }
 
 type Totals = List<u16> where it.size <= 6
 type Allowance = Int where 0 <= it <= 4
