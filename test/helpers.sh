@@ -34,3 +34,10 @@ eventually() {
   done
   fail "this never came true: $*"
 }
+
+# expect_no_size_above REPORT MOST: in the chart, the aim, the captures or "Between captures", in MiB.
+expect_no_size_above() {
+  grep -E '│|^(Aimed by|Highest capture|Between captures)' "$1" | grep -oE '[0-9.]+ [MG]iB' |
+    awk -v most="$2" '$2 == "GiB" || $1 > most { exit 1 }' ||
+    fail "expected no figure above $2 MiB, but got: $(cat "$1")"
+}
