@@ -55,6 +55,10 @@ pub data FakeProcess {
   churning: Work? = none,
   copied: Size = 0,
   wasted: Size = 0,
+  // The file that it has mapped from each of these times on, and has now. File 0 is none.
+  remaps: List<(MonotonicTime, Int)> = [],
+  file: Int = 0,
+  file_faults: Size = 0,
   born: MonotonicTime? = none,
   ends: MonotonicTime? = none,
   mirrors_parent: Bool = false,
@@ -68,6 +72,13 @@ fn FakeProcess.is_alive(self) -> Bool {
   now = Clock.monotonic()
   (@born else now) <= now and not (@ends is some(end) and end <= now)
 }
+
+// Files 1 to 6 are alike in size, so the counters don't show a swap of one for another.
+pub fn file_size(file: Int) -> Size {
+  Size(if file == 0 { 0 } else { max(file - 5, 1) * 100 * mib })
+}
+
+fn FakeProcess.whole(self) -> Size { @resident + file_size(@file) }
 
 fn FakeProcess.inherited(self) -> Int { @grid - @copied }
 
@@ -124,6 +135,11 @@ fn FakeProcess.catch_up(edit self) {
   if @stop_sent_at is not none or not @is_alive() { return }
   now = Clock.monotonic()
   if @changes.last_where(((from, _)) => from <= now) is some(change) { @resident = change.1 }
+
+  // One fault maps a whole MiB.
+  remapped = @remaps.filter(((from, _)) => from <= now).map(remap => remap.1)
+  @file = remapped.last() else 0
+  @file_faults = Size(remapped.sum(file => file_size(file)) / mib * 4096)
   @copied = @overwriting?.done() else 0
   @wasted = @churning?.done() else 0
 }
@@ -134,6 +150,12 @@ pub fn FakeProcesses.true_total(edit self) -> Int {
   living = @all.filter(process => process.is_alive())
   living.sum(process => process.resident - process.inherited())
     + (living.map(process => process.inherited()).max() else 0)
+    + @distinct_files()
+}
+
+fn FakeProcesses.distinct_files(self) -> Size {
+  files = Set.of(@all.filter(process => process.is_alive()).map(process => process.file))
+  Size(files.keys().sum(file => file_size(file)))
 }
 
 // Whether its stop would cut short a write. The SIGCHLD would interrupt some parents.
@@ -191,6 +213,14 @@ fn FakeProcesses.smaps_of(self, process: FakeProcess) -> Text {
 
   "1000-2000 rw-p 0 00:00 0 [heap]\nRss: {process.resident / 1024} kB\n"
     + "Anonymous: {process.resident / 1024} kB\nPss: {proportional / 1024} kB\nShared_Dirty: {shared / 1024} kB\n"
+    + @file_smaps(process.file)
+}
+
+fn FakeProcesses.file_smaps(self, file: Int) -> Text {
+  users = @all.count(other => other.is_alive() and other.file == file)
+  size = file_size(file) / 1024
+  "10000000-{(0x10000000 + file_size(file)).hex(1)} r--s 0 fe:00 {file} /tile{file}\nRss: {size} kB\n"
+    + "Pss: {size / users} kB\nShared_Clean: {if users > 1 { size } else { 0 }} kB\n"
 }
 
 pub fn FakeProcesses.is_any_held(self) -> Bool {
@@ -218,8 +248,8 @@ pub FakeProcesses is Processes {
       id: Id { pid: process.pid, start_time: process.start_time },
       parent: process.parent,
       name: "job{process.pid}",
-      resident: process.resident,
-      mark: process.resident,
+      resident: process.whole(),
+      mark: process.whole(),
       mirrors_parent: process.mirrors_parent,
       holder: holders.get(process.pid),
     }))
@@ -228,18 +258,18 @@ pub FakeProcesses is Processes {
   fn resident(edit self, id: Id) -> Processes.resident {
     at = @index_of(id)
     @read_totals(at)
-    :ok(if @all[at].is_alive() { @all[at].resident } else { 0 })
+    :ok(if @all[at].is_alive() { @all[at].whole() } else { 0 })
   }
 
   fn usage(edit self, id: Id) -> Processes.usage {
     at = @index_of(id)
     @read_totals(at)
     if not @all[at].is_alive() { return :ok(none) }
-    FakeProcess { resident, born, copied, wasted, .. } = @all[at]
+    FakeProcess { resident, born, copied, wasted, file_faults, .. } = @all[at]
     :ok(Usage {
-      resident,
+      resident: @all[at].whole(),
       anonymous: resident,
-      faulted: copied + wasted,
+      faulted: copied + wasted + file_faults,
       has_own_program: born is none,
     })
   }
@@ -247,9 +277,10 @@ pub FakeProcesses is Processes {
   fn machine_usage(edit self) -> Processes.machine_usage {
     if not @has_machine_counters { return :ok(none) }
     outside = @outsider?.done() else 0
-    anonymous = Size(@true_total() + outside)
-    faulted = @all.sum(process => process.copied + process.wasted) + outside
-    :ok(MachineUsage { anonymous, mapped: 0, faulted })
+    total = @true_total()
+    mapped = @distinct_files()
+    faulted = @all.sum(process => process.copied + process.wasted + process.file_faults) + outside
+    :ok(MachineUsage { anonymous: Size(total - mapped + outside), mapped, faulted })
   }
 
   fn activity(self, id: Id) -> Processes.activity { :ok(@all[@index_of(id)].activity()) }

@@ -79,6 +79,50 @@ test "a sample is never above the truth, nor below the largest process" (drawn: 
   for sample in sample_for(520ms, edit fake) { expect grid <= sample.total <= sample.truth }
 }
 
+// After so many milliseconds, a worker maps this file in place of its last, and has so many MiB of
+// its own beside the grid.
+data Turn { wait: u8, file: u8, mesh: u8 }
+type Turns = List<Turn> where it.size <= 4
+type Mappers = List<Turns> where 1 <= it.size <= 3
+
+fn mapping_pool(mappers: [Turns]) -> FakeProcesses {
+  var fake = pool_of(List.filled(mappers.size, Worker { born: 0, life: 9999 }))
+  fake.all[0].remaps = [(Clock.monotonic(), 1)]
+  for at, turns in mappers {
+    edit worker = fake.all[at + 1]
+    var time = Clock.monotonic()
+    for Turn { wait, file, mesh } in turns {
+      time += Int(wait) * 1ms
+      worker.remaps.push((time, [2, 1, 3, 1, 0, 7][file % 6]))
+      worker.changes.push((time, Size(grid + Int(mesh) * mib)))
+    }
+  }
+
+  fake
+}
+
+test "however workers map files and drop them, a sample is never above the truth" (
+  mappers: Mappers,
+) {
+  var fake = mapping_pool(mappers)
+  fake.outsider = Work { from: Clock.monotonic(), length: 1s, bytes: each(0, 900 << 20) }
+  fake.has_machine_counters = each(true, false)
+  for sample in sample_for(1050ms, edit fake) { expect sample.total <= sample.truth }
+}
+
+test "a swap of files that the counters don't show is soon followed, up or down" {
+  wait = each(100, 155, 210)
+  var fake = mapping_pool(List.filled_by(3, at => {
+    own = Turn { wait: u8(wait), file: u8(at + 2), mesh: 0 }
+    common = Turn { wait: u8(wait), file: 1, mesh: 50 }
+    [Turn { ..common, wait: 0 }, own, common, own]
+  }))
+
+  for sample in sample_for(4 * wait * 1ms, edit fake) {
+    if sample.ms % wait >= 60 { expect 0 <= sample.truth - sample.total < sample.truth / 20 }
+  }
+}
+
 test "overwriting is followed as it goes on, even amid other faults" {
   var fake = pool_of(List.filled(8, Worker {
     born: each(20, 150),
