@@ -69,7 +69,7 @@ With `--count resident`, the resident totals are added up, so a shared page coun
 ## How it aims
 It reads each process's resident total from /proc every 10 ms, and every millisecond while memory climbs or a peak is due. A pause is a SIGSTOP to each process, a reading of smaps, and a SIGCONT.
 
-When several processes are counted once, the samples are estimates that err low. They start from a reading of smaps that's made now and then without a pause. From there they follow each process's counters, and learn of overwritten pages from the machine's own in /proc/vmstat. They also come less often, down to every 20 and 10 ms from 9 processes on. A busy pool of 8 workers that share 300 MiB is slowed by about 2% on 4 cores.
+When several processes are counted once, the samples are estimates that err low. They start from a reading of smaps that's made now and then without a pause. From there they follow each process's counters, and learn of overwritten pages, and of files that were mapped or swapped for others, from the machine's own in /proc/vmstat. They also come less often, down to every 20 and 10 ms from 9 processes on. A busy pool of 8 workers that share 300 MiB is slowed by about 2% on 4 cores.
 
 - **A first run** pauses when a climb levels off, and as a precaution each time that memory doubles. One pause goes to a typical moment.
 - **A later run on an input of the same size,** or with none, knows the peak's height. It keeps half its pauses for that, and spends them as memory nears it. If that peak held, it waits for memory to get there.
@@ -126,7 +126,7 @@ The proofs cover runs in which `peak` doesn't panic, and take the kernel's answe
 - Checked at every pause: all the processes were at rest before and after the reading, and none came or went. Otherwise the reading is dropped, and the report says so. It's proved that no capture skips this check. A process that's traced or can't be stopped, such as another user's, is excused from resting, and one that was told to stop while blocked in the kernel counts as at rest.
 - Proved: every thread that's listed is asked what it's doing, and for its children. A process isn't at rest while one of them runs.
 - Proved: the tables are worked out from one whole capture for each column, and in each table a column's rows add up to that capture's total.
-- Only tested: that the chart, the line "Between captures" and the totals of processes that go unstopped don't add memory from different moments. They come from running processes, so they can still be too high if a process's memory falls and rises again between two readings. Under `once`, so can they if another program takes many pages with each fault while the command has faults that add nothing.
+- Only tested: that the chart, the line "Between captures" and the totals of processes that go unstopped don't add memory from different moments. They come from running processes, so they can still be too high if a process's memory falls and rises again between two readings. Under `once`, so can they if another program takes many pages with each fault while the command has faults that add nothing, or maps a large file just as a worker swaps its own file for a shared one.
 - Only tested: parsing /proc, walking the tree of processes, recognizing a child of vfork, which row a region goes in, and printing the tables with their lines of totals.
 
 **Shared pages**

@@ -5,19 +5,26 @@
 // fork, an exit nor sharing can raise it. What the counters can't settle is kept as doubt.
 import ./processes { Id, Member, Usage }
 import ./sharing
-import ./snapshot { ProcessMemory }
+import ./snapshot { FileId, ProcessMemory }
 
-// `credit` is as of `since`, and `last` is from the latest balance.
-data Account { credit: Int, since: Usage, last: Usage }
+data Account {
+  // For anonymous memory, as of `since`.
+  credit: Int,
+  // For files and shared memory. What it maps later may be another's, so this only ever falls.
+  mapped_credit: Int,
+  // The least that it has had of those since then.
+  least_mapped: Int,
+  since: Usage,
+  // From the latest balance.
+  last: Usage,
+}
 
-fn Account.new(credit: Int, since: Usage) -> Account { Account { credit, since, last: since } }
+fn Account.new(since: Usage, credit: Int = 0, mapped_credit: Int = 0) -> Account {
+  Account { credit, mapped_credit, least_mapped: since.mapped(), since, last: since }
+}
 
 // This is negative if the process has let go of more than it was credited with.
 fn Account.credit_at(self, now: Usage) -> Int { @credit + now.anonymous - @since.anonymous }
-
-fn Account.held(self, now: Usage) -> Int {
-  (@credit_at(now) + min(now.mapped() - @since.mapped(), 0)).clamp(0, now.resident)
-}
 
 // Each page fault that no growth accounts for may have copied an inherited page.
 fn Account.maybe_copied(self, now: Usage) -> Int {
@@ -25,8 +32,22 @@ fn Account.maybe_copied(self, now: Usage) -> Int {
   max(now.faulted - @since.faulted - grown + min(@credit_at(now), 0), 0)
 }
 
-// A page of a file or of shared memory may be one that no other process had.
-fn Account.maybe_new(self, now: Usage) -> Int { max(now.mapped() - @since.mapped(), 0) }
+// Takes what it has unmapped off its credit, and adds its part to `all`.
+fn Account.follow_mappings(edit self, now: Usage, edit all: Mappings) {
+  fallen = max(@last.mapped() - now.mapped(), 0)
+  debited = min(fallen, @mapped_credit)
+  @mapped_credit -= debited
+  @least_mapped = min(@least_mapped, now.mapped())
+  all.bytes += now.mapped() - @least_mapped
+  all.credit += @mapped_credit
+  all.risen += max(now.mapped() - @last.mapped(), 0)
+  all.fallen += fallen
+  all.debited += debited
+  if now.faulted > @last.faulted {
+    all.swappable += min(now.mapped(), @last.mapped())
+    all.swappable_credit += @mapped_credit
+  }
+}
 
 // Pages that may have been added since the reading.
 pub data Doubt {
@@ -40,6 +61,22 @@ fn Doubt.add(edit self, last: Int, now: Int) {
   @lapsed += max(last - now, 0)
 }
 
+// The processes' files and shared memory.
+pub data Mappings {
+  // What they may have that isn't credited, since it was mapped or taken off after the reading.
+  bytes: Int = 0,
+  credit: Int = 0,
+  // Since the last balance: what they were seen to map and unmap, and the credit that was taken
+  // off.
+  risen: Int = 0,
+  fallen: Int = 0,
+  debited: Int = 0,
+  // A process that has had a page fault may also have swapped pages for as many others, unseen.
+  // This is what those processes have, and their credit for it.
+  swappable: Int = 0,
+  swappable_credit: Int = 0,
+}
+
 pub data Balance {
   // The least that the processes hold.
   held: Int = 0,
@@ -47,8 +84,8 @@ pub data Balance {
   resident: Int = 0,
   largest: Int = 0,
   copies: Doubt = Doubt {},
-  mappings: Doubt = Doubt {},
-  // Credit that was taken off, for pages that another process may still have.
+  mappings: Mappings = Mappings {},
+  // Credit that was taken off, for anonymous pages that another process may still have.
   maybe_kept: Int = 0,
   // Since the last balance: their page faults, and the change in their credit for anonymous memory.
   faulted: Int = 0,
@@ -59,6 +96,8 @@ pub type Ledger {
   accounts: Map<Id, Account> = Map(),
   // The credit of the processes that have since ended or called exec.
   closed: Int = 0,
+  // All that has been taken off the credit for files and shared memory.
+  debited: Int = 0,
   // How much the reading may have counted twice.
   excess: Int = 0,
   // The process that had everything to itself when the ledger began.
@@ -77,40 +116,61 @@ pub fn Ledger.renewed(
 ) -> Ledger {
   // One that began too late to be read has only what it took itself, and goes on as it was.
   var ledger = Ledger { accounts: @accounts }, steady = List<ProcessMemory>()
-  ledger.accounts.retain((_, account) => account.credit == 0)
+  ledger.accounts.retain((_, account) => account.credit == 0 and account.mapped_credit == 0)
   for process in reading {
     now = after.get(process.id) else continue
 
     // If it let go of shared pages meanwhile, those that were read later were given its share too.
     if now.resident < process.regions.sum(region => region.shared) {
-      ledger.accounts[process.id] = Account.new(0, Usage { ..now, faulted: 0 })
+      ledger.accounts[process.id] = Account.new(Usage { ..now, faulted: 0 })
     } else {
       steady.push(process)
     }
   }
 
   counted = sharing.count_once(steady)
-  for at, credit in credits(counted) {
+  ledger.excess = beyond_their_files(counted)
+  for at, (credit, mapped_credit) in credits(counted) {
     process = counted[at]
     anonymous = Size(process.regions.sum(region => region.anonymous))
 
     // If it mapped a page meanwhile, one that was read earlier may have been given all of that.
     newly_mapped = max(process.resident() - anonymous - before[process.id].mapped(), 0)
     ledger.excess += newly_mapped
-    ledger.accounts[process.id] = Account.new(credit, Usage {
-      resident: Size(process.resident() - newly_mapped),
+    since = Usage {
+      resident: Size(process.resident()),
       anonymous,
       faulted: before[process.id].faulted,
       has_own_program: after[process.id].has_own_program,
-    })
+    }
+
+    ledger.accounts[process.id] = Account {
+      ..Account.new(since, credit, mapped_credit),
+      least_mapped: since.mapped() - newly_mapped,
+    }
   }
 
   ledger
 }
 
+// A page that changed hands during a reading can be in it twice. That shows if a file then counts
+// for more than the part of it that's mapped.
+fn beyond_their_files(counted: [ProcessMemory]) -> Int {
+  regions = counted.flat_map(process => process.regions.filter(region => region.file != FileId {}))
+  var beyond = 0
+  for _, same in regions.group_by(region => copy region.file) {
+    from = same.map(region => i128(region.offset)).min() else 0
+    to = same.map(region => i128(region.offset) + region.end - region.start).max() else 0
+    pages = same.sum(region => max(region.counted() - region.anonymous, 0))
+    beyond += Int(max(pages - (to - from), 0))
+  }
+
+  beyond
+}
+
 // The shared pages of an inherited region go to the eldest that have it, so that the total doesn't
-// dip whenever a worker ends.
-fn credits(counted: [ProcessMemory]) -> List<Int> {
+// dip whenever a worker ends. Each process's credit is for anonymous memory, and for the rest.
+fn credits(counted: [ProcessMemory]) -> List<(Int, Int)> {
   var unclaimed = Map<(Text, u64), Int>()
   for process in counted {
     for region in process.regions {
@@ -118,17 +178,19 @@ fn credits(counted: [ProcessMemory]) -> List<Int> {
     }
   }
 
-  var all = List<Int>()
+  var all = List<(Int, Int)>()
   for process in counted {
-    var credit = 0
+    var anonymous = 0, mapped = 0
     for region in process.regions {
       edit left = unclaimed.get_or_insert((region.name, region.end), 0)
       claimed = min(left, region.shared)
       left -= claimed
-      credit += region.resident - region.shared + claimed
+      credit = region.resident - region.shared + claimed
+      anonymous += min(credit, region.anonymous)
+      mapped += max(credit - region.anonymous, 0)
     }
 
-    all.push(credit)
+    all.push((anonymous, mapped))
   }
 
   all
@@ -149,7 +211,7 @@ pub fn Ledger.balance(edit self, listed: [Member], usages: Map<Id, Usage>) -> Ba
         _ = earlier.swap_remove(member.id)
         kept
       }
-      none if @founder == member.id => Account.new(counters.resident, counters)
+      none if @founder == member.id => Account.new(counters, counters.anonymous, counters.mapped())
       else => first_account(counters, bequests.get(member.parent))
     }
 
@@ -168,31 +230,33 @@ pub fn Ledger.balance(edit self, listed: [Member], usages: Map<Id, Usage>) -> Ba
       balance.largest = max(balance.largest, lesser)
     }
 
-    held = account.held(now)
-    balance.held += max(held - (now.resident - lesser), 0)
-    balance.maybe_kept += max(account.credit - held, 0)
+    account.follow_mappings(now, edit balance.mappings)
+    anonymous = max(account.credit_at(now), 0)
+    balance.held += max(anonymous + account.mapped_credit - (now.resident - lesser), 0)
+    balance.maybe_kept += max(account.credit - anonymous, 0)
     balance.copies.add(account.maybe_copied(account.last), account.maybe_copied(now))
-    balance.mappings.add(account.maybe_new(account.last), account.maybe_new(now))
     balance.faulted += now.faulted - account.last.faulted
-    balance.credited += max(account.credit_at(now), 0) - max(account.credit_at(account.last), 0)
+    balance.credited += anonymous - max(account.credit_at(account.last), 0)
     account.last = now
     @accounts[member.id] = account
   }
 
-  for _, gone in earlier {
+  for _, edit gone in earlier {
     @closed += gone.credit
     balance.copies.add(gone.maybe_copied(gone.last), 0)
-    balance.mappings.add(gone.maybe_new(gone.last), 0)
+    gone.follow_mappings(Usage {}, edit balance.mappings)
   }
 
   @founder = none
+  @debited += balance.mappings.debited
+  balance.mappings.bytes += @debited
   balance.maybe_kept += @closed
   balance
 }
 
 // A child of fork begins with no faults, and with no more than its parent had.
 fn first_account(now: Usage, bequest: Size?) -> Account {
-  if now.has_own_program { return Account.new(0, Usage { has_own_program: true }) }
+  if now.has_own_program { return Account.new(Usage { has_own_program: true }) }
   own = min(max(now.anonymous - (bequest else now.anonymous), 0), now.faulted)
-  Account.new(0, Usage { resident: Size(now.resident - own), anonymous: Size(now.anonymous - own) })
+  Account.new(Usage { resident: Size(now.resident - own), anonymous: Size(now.anonymous - own) })
 }

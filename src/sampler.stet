@@ -32,6 +32,7 @@ data Reading {
   is_routine: Bool,
   before: Map<Id, Usage>,
   copied_before: Int,
+  dropped_before: Int,
   unread: Deque<Member>,
   found: List<ProcessMemory> = [],
   spent: Duration = 0s,
@@ -84,7 +85,12 @@ pub fn Sampler.total(edit self, members: [Member]) -> Size {
   (start, known) = (@now(), balance.held + @unseen.found())
   @begin(@ledger.renewed(done.found, done.before, usages))
   fresh = @ledger.balance(members, usages)
-  @unseen.carry_over(fresh, known - fresh.held, @unseen.copies.found - done.copied_before)
+  @unseen.carry_over(
+    fresh,
+    known - fresh.held,
+    @unseen.copies.found - done.copied_before,
+    @unseen.mappings.dropped - done.dropped_before,
+  )
   if done.is_routine { @next_routine_reading += (@now() - start) * rest_factor }
   @estimate(fresh)
 }
@@ -120,7 +126,8 @@ fn Sampler.consider_reading(
   (now, total) = (@now(), @estimate(balance))
   anonymous = balance.copies.bytes + balance.maybe_kept
   @anonymous_doubt.add(now, Size(anonymous))
-  @mapped_doubt.add(now, Size(balance.mappings.bytes))
+  mapped = balance.mappings.bytes + @unseen.mappings.suspected
+  @mapped_doubt.add(now, Size(mapped))
 
   // Where next to nothing can be shared, there's nothing to learn.
   room = balance.resident - total
@@ -128,7 +135,7 @@ fn Sampler.consider_reading(
   is_routine = now >= @next_routine_reading
   is_due = [
     (anonymous - @unseen.copies.found, @anonymous_doubt),
-    (balance.mappings.bytes - @unseen.mappings.found, @mapped_doubt),
+    (mapped - @unseen.mappings.found, @mapped_doubt),
   ].any(((doubt, growth)) => {
     min(doubt, room) > total / 32 and not growth.is_climbing(now, trend.least_patience)
   })
@@ -145,7 +152,13 @@ fn Sampler.consider_reading(
     if usages.has(member.id) and not member.mirrors_parent { unread.push_back(member) }
   }
 
-  @reading = Reading { is_routine, before: usages, copied_before: @unseen.copies.found, unread }
+  @reading = Reading {
+    is_routine,
+    before: usages,
+    copied_before: @unseen.copies.found,
+    dropped_before: @unseen.mappings.dropped,
+    unread,
+  }
 }
 
 fn Reading.go_on(edit self, slice: Duration) {

@@ -31,7 +31,7 @@ fn after_steps(steps: [Step], off_by: fn(Int) -> Int) -> Unseen {
     balance = Balance {
       faulted,
       copies: Doubt { bytes: copies },
-      mappings: Doubt { bytes: mappings },
+      mappings: Mappings { bytes: mappings, risen: (Int(step.newly_mapped) + step.shared) * mib },
     }
 
     unseen.follow(balance, shown, shown)
