@@ -1,7 +1,7 @@
 # Notes
 
 ## Open questions
-- **Should the last line of `--programs` add up the others?** The ticket has `--top` work as in the tables, where the rest are added. But programs peak at different moments, so a sum would break rule 3, and could be above the kernel's mark. The line gives the highest of their figures.
+None.
 
 ## Rules that must always hold
 1. My command is never paused more often than I allowed.
@@ -27,7 +27,7 @@ Rules 1 to 8 and 11 to 13 hold under both counts.
 - Watching a busy pool of 8 workers that share 300 MiB slows it by 5% at most, apart from the pauses, and rule 8 holds at that size for a peak that's made by overwriting.
 - Under `once`, a process loses its credit for mapped files as soon as it unmaps anything, or the machine's counters show that it swapped them for shared ones. A reading that was made while they may have changed only raises the estimate once a second agrees.
 - The high-water mark is the largest resident total of any one process, under either count. So with several processes, what's reported as missed is the least that was missed. "That process peaked at another moment" compares resident totals too.
-- With `--programs`, the report ends with each program's highest sampled mark, and the process that got there first. Within one sample, a parent comes before its children. The order goes by bytes and then by name, so two figures that are printed alike may not be a tie.
+- With `--programs`, the report ends with each program's highest sampled mark, and the process that got there first. Within one sample, a parent comes before its children. The order goes by bytes and then by name, so two figures that are printed alike may not be a tie. The others' line gives their highest figure, never a sum.
 - That list leaves out a child for as long as samples do, since one of vfork shows its parent's mark. It also leaves out a mark of 0, which a program may show as it starts.
 - A pause that gives no reading still counts against the allowance. It's given up if the processes haven't stopped within half a second, plus a millisecond for each.
 - If somebody else stops the command during a pause, that pause's resume undoes their stop. README.md has the rule for a parent that stops itself just after one.
@@ -42,6 +42,7 @@ Rules 1 to 8 and 11 to 13 hold under both counts.
 - "Typical" means at rest and within 15% (or 512 KiB) of the usual level, which is the median by time. If no capture is, the nearest is shown as "Other".
 - Times in the report leave out the pauses.
 - The chart and "Between captures" come from samples of running processes. Where there are several, each is read twice and counts with the lesser amount. Under `once`, they may fall short of a capture at the same moment. The mark at the command's end has no time, so it's reported but not drawn.
+- Under `once`, processes that have the very same memory are one process in the report, named after the one that had it first. If only some of them are traced or spared, it keeps its regions if it holds still. `--programs` still lists each.
 - A child of vfork isn't counted until it calls exec. Samples also leave out a child of fork while it runs for its first 10 ms of CPU time, or while its parent is blocked and has much the same memory. So does a capture, if the parent goes unstopped.
 - Watching ends when the command's first process does. Orphans are followed until then, and are left running.
 - A child that `peak` inherits, as with `job & exec peak COMMAND`, isn't the command's, and nor is its mark. An orphan that it leaves during the run can't be told from the command's.

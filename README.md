@@ -62,6 +62,7 @@ By default a moment's total counts each page once, however many of the command's
 - **Processes** divides each shared page among its users. The resident totals added up are under "total".
 - **Regions** gives one row to what several processes have, as in `9 processes: anonymous at 0x7f3ecb2e1000`, with their overwritten copies.
 - **The same region** is a file or shared memory with the same name, or other memory that starts or ends at the same address. So blocks that workers each made at the same address share a row too.
+- **Processes with the very same memory** count as one, even if they're traced. A leak checker starts such a process at exit.
 - **Programs outside the command** take their share of a page that they use too. But a file's shared pages never count for less than the most that one of the command's processes has of them, and nor do anonymous ones.
 
 With `--count resident`, the resident totals are added up, so a shared page counts in every process. A history keeps each count's runs apart, and one that an earlier version saved has `resident` runs.
@@ -107,6 +108,7 @@ The command is resumed, isn't hung up, and runs to its end. `peak` has some smal
 - Linux cuts a process's name to 15 bytes, so programs that begin alike may share a line. A process that renames itself takes its mark along. One that calls exec starts afresh, though if that's just as it's being sampled, the new program's first mark may go to the old name.
 - If the command has made a session of its own, and a launcher there is killed with SIGKILL during a pause, Linux may hang up on a group that it started.
 - If `peak` leads a terminal's session, as under `ssh -t`, killing it hangs up the terminal's foreground.
+- Linux's /proc doesn't say that two processes have the very same memory, so `peak` infers it by comparing a new child with its parent. They count twice if their regions are hidden, as another user's are, or if one isn't the other's parent when it's first seen. So they may if the parent is itself a forked worker, and the child has already had many page faults by then.
 - Pages that the kernel has merged within one process (KSM) count as they do in its resident total.
 - A job that you stopped, as with Ctrl-Z, stays stopped if `peak` is then killed.
 

@@ -62,6 +62,7 @@ pub data FakeProcess {
   born: MonotonicTime? = none,
   ends: MonotonicTime? = none,
   mirrors_parent: Bool = false,
+  twin_of: Id? = none,
   offsets: List<Size> = [],
   quirk: Quirk = :ordinary,
   stop_sent_at: MonotonicTime? = none,
@@ -251,6 +252,7 @@ pub FakeProcesses is Processes {
       resident: process.whole(),
       mark: process.whole(),
       mirrors_parent: process.mirrors_parent,
+      twin_of: process.twin_of,
       holder: holders.get(process.pid),
     }))
   }

@@ -19,6 +19,10 @@ pub fn status(pid: Int) -> List<u8> {
 
 pub fn totals(pid: Int) -> procfs.Totals? { procfs.parse_status(status(pid)) }
 
+pub fn smaps(pid: Int) -> List<u8> {
+  io.read("/proc/{pid}/smaps") catch _ { [] }
+}
+
 pub fn syscall(pid: Int, thread: Int) -> List<u8> {
   io.read("/proc/{pid}/task/{thread}/syscall") catch _ { [] }
 }

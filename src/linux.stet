@@ -8,6 +8,8 @@ import ./guardian { Guardian }
 import ./keeper { Keeper }
 import ./processes { Effort, Heed, Id, Member, Processes, Usage, Writes }
 import ./procfs
+import ./snapshot { Count }
+import ./twins { Twins }
 
 pub type Linux {
   own_pid: Int,
@@ -21,10 +23,12 @@ pub type Linux {
   keeper: Id? = none,
   anchor: Id? = none,
   echoes: Echoes = Echoes.new(),
+  // None if each process is to count with its resident total, whoever else has that memory.
+  twins: Twins?,
 }
 
 // Call this just before the command starts.
-pub fn Linux.new() -> Linux {
+pub fn Linux.new(count: Count) -> Linux {
   own_pid = Process.pid()
 
   // A kernel without these files would otherwise show every command as having no processes.
@@ -38,7 +42,8 @@ pub fn Linux.new() -> Linux {
     if read_stat(pid, pid) is some(stat) { outsiders.push(Id { pid, start_time: stat.start_time }) }
   }
 
-  Linux { own_pid, page_size, machine: calls.machine(), guardian, outsiders }
+  twins = if count == :once { some(Twins.new()) } else { none }
+  Linux { own_pid, page_size, machine: calls.machine(), guardian, outsiders, twins }
 }
 
 // Call this once the command has started.
@@ -51,8 +56,9 @@ pub fn Linux.follow(edit self, keeper: Keeper) {
 }
 
 pub Linux is Processes {
-  fn list(self) -> Processes.list {
-    members = walk(@own_pid, @outsiders, @keeper, @anchor) catch e { return :failed(e) }
+  fn list(edit self) -> Processes.list {
+    var members = walk(@own_pid, @outsiders, @keeper, @anchor) catch e { return :failed(e) }
+    if edit @twins is some(twins) { twins.mark(edit members) }
     :ok(members)
   }
 

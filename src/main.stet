@@ -201,7 +201,7 @@ fn observe(
 
   claim if succeeds { result.0.programs.are_within(result.0.kernel_mark) }
 
-  var machine = Linux.new()
+  var machine = Linux.new(options.count)
   var running = command.start(options.words())
   machine.follow(running.keeper)
   var record = with Processes = take machine {

@@ -164,23 +164,33 @@ fn read_memory(members: [Member], attempts: Attempts) -> List<Dump>? {
 
   claim if succeeds and result is some(dumps) {
     every member in members {
-      member.mirrors_parent or any dump in dumps { dump.member == member }
+      member.mirrors_parent
+        or member.twin_of is not none
+        or any dump in dumps { dump.member == member }
     }
   }
 
   claim if succeeds and result is some(dumps) {
     every dump in dumps {
-      was_read(dump) or attempts.by_id.get(dump.member.id) is some(:refused | :traced | :spared)
+      dump.member.twin_of is none
+        and (was_read(dump) or any member in members {
+          member.owner() == dump.member.id
+            and attempts.by_id.get(member.id) is some(:refused | :traced | :spared)
+        })
     }
   }
 
-  ids = members.map(member => member.id)
-  still = read_once_still(ids.filter(id => attempts.by_id.get(id) is some(:spared)))
-  unstopped = processes.held_by_each(ids.filter(id => attempts.is_excused(id)))
+  // A memory may be changing if any process that has it goes unstopped. Its regions are still
+  // tried, unless all that have it are traced or another user's.
+  running = owners(members.filter(member => attempts.is_excused(member.id)))
+  readable =
+    owners(members.filter(member => attempts.by_id.get(member.id) is not some(:refused | :traced)))
+  still = read_once_still(running.intersection(readable).keys())
+  unstopped = processes.held_by_each(running.keys())
   var dumps = List<Dump>()
   for member in members {
-    if borrows_memory(member, members, attempts) { continue }
-    is_running = attempts.is_excused(member.id)
+    if member.twin_of is not none or borrows_memory(member, members, attempts) { continue }
+    is_running = running.has(member.id)
     dumps.push(
       if is_running {
         Dump { member, resident: unstopped[member.id], smaps: still.get(member.id) else [] }
@@ -194,6 +204,8 @@ fn read_memory(members: [Member], attempts: Attempts) -> List<Dump>? {
   is_one_moment = attempts.survey(members).is_at_rest and are_same(processes.members(), members)
   if is_one_moment and not dumps.is_empty() { dumps } else { none }
 }
+
+fn owners(members: [Member]) -> Set<Id> { Set.of(members.map(member => member.owner())) }
 
 // The smaps of those of these running processes whose memory held still while all were read.
 fn read_once_still(ids: [Id]) -> Map<Id, List<u8>> {

@@ -164,6 +164,26 @@ test "memory that a vfork child borrows is counted once" {
   }
 }
 
+test "twins count once, and keep their regions unless both are traced" {
+  quirks: List<Quirk> = [each(:ordinary, :traced, :writing), each(:ordinary, :traced, :writing)]
+  all = [
+    FakeProcess { pid: 100, resident: mib, quirk: quirks[0] },
+    FakeProcess {
+      pid: 101,
+      parent: 100,
+      resident: mib,
+      quirk: quirks[1],
+      twin_of: fakes.id_of(100),
+    },
+  ]
+
+  with Processes = FakeProcesses { all } {
+    taken = take_snapshot(:once).snapshot else panic("nothing spoils it")
+    expect taken.total() == mib and taken.quick_total == mib
+    expect (taken.processes[0].regions[0].kind == :unreadable) == (quirks == [:traced, :traced])
+  }
+}
+
 test "a child whose total isn't its parent's is counted, even if the parent is blocked" {
   var fake = family([(:blocked, 0)])
   fake.all.push(FakeProcess { pid: 101, parent: 100, resident: 2 * mib, mirrors_parent: true })

@@ -17,7 +17,12 @@ pub data Member {
   mirrors_parent: Bool = false,
   // The process whose end would get this one hung up, if it were stopped then. See src/groups.
   holder: Int? = none,
+  // Another member whose very memory it has. That's only looked for when pages count once.
+  twin_of: Id? = none,
 }
+
+// The member that its memory counts under.
+pub fn Member.owner(self) -> Id { @twin_of else @id }
 
 // The counters that say how a process's memory is changing, in bytes.
 pub data Usage {

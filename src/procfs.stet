@@ -21,6 +21,8 @@ pub data Stat {
   // True if it has had less than a tick of CPU time, and is neither asleep nor stopped by a signal.
   is_starting: Bool,
   page_faults: Int,
+  // Where its first stack began, or 0 if that's hidden.
+  stack: u64,
 }
 
 // The kernel's PF_FORKNOEXEC.
@@ -68,6 +70,7 @@ pub fn parse_stat(stat: [u8]) -> Stat? {
     has_own_program: (try flags.to_int()) & forked_without_exec == 0,
     is_starting: letter is 'R' | 'D' | 't' and user_time == "0".bytes and system_time == "0".bytes,
     page_faults: try (try minor_faults.to_int()).checked_add(try major_faults.to_int()),
+    stack: fields.get(25)?.to_u64() else 0,
   }
 }
 
@@ -173,6 +176,10 @@ pub fn parse_smaps(smaps: [u8]) -> List<Region>? {
       region.shared = try Size.of(region.shared + try kibibytes(value))
     } else if line.strip_prefix("Anonymous:") is some(value) {
       (try regions.last()).anonymous = try kibibytes(value)
+    } else if line.strip_prefix("Referenced:") is some(value) {
+      (try regions.last()).referenced = try kibibytes(value)
+    } else if line.strip_prefix("AnonHugePages:") is some(value) {
+      (try regions.last()).huge = try kibibytes(value)
     } else if line.first() is some('0'..='9' | 'a'..='f') {
       regions.push(try parse_mapping(line))
     }

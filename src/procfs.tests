@@ -1,4 +1,5 @@
-const stat_tail = "1423 34816 77 4194304 94 700 3 50 0 0 0 0 20 0 1 0 5150 3133440 434\n"
+const stat_tail = "1423 34816 77 4194304 94 700 3 50 0 0 0 0 20 0 1 0 5150 3133440 434"
+  + " 18446744073709551615 93932108873728 93932108893609 140728056458672 0 0\n"
 
 test "a stat line is read, whatever the process calls itself" {
   name = each("cat", "a) T 1 (b", "", "two\nlines")
@@ -14,6 +15,7 @@ test "a stat line is read, whatever the process calls itself" {
     has_own_program: true,
     is_starting: false,
     page_faults: 97,
+    stack: 140728056458672,
   }
 }
 

@@ -54,9 +54,10 @@ pub type Sampler {
 
 pub fn Sampler.new(count: Count) -> Sampler { Sampler { count, start: Clock.monotonic() } }
 
-// `members` have just been listed.
-pub fn Sampler.total(edit self, members: [Member]) -> Size {
-  if @count == :resident { return processes.held_together(members) }
+// `listed` have just been listed.
+pub fn Sampler.total(edit self, listed: [Member]) -> Size {
+  if @count == :resident { return processes.held_together(listed) }
+  members = listed.filter(member => member.twin_of is none)
   if members.size < 2 {
     @begin(Ledger.new(members.first()?.id))
     @unseen = Unseen.new()

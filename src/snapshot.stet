@@ -34,6 +34,9 @@ pub data Region {
   shared: Size = 0,
   // How much of `resident` is neither a file's nor shared memory.
   anonymous: Size = 0,
+  // How much of `resident` is marked as used, and how much is in anonymous huge pages.
+  referenced: Size = 0,
+  huge: Size = 0,
   // How much of `resident` the moment's total leaves to other regions, or to other programs.
   elsewhere: Size = 0,
 } where elsewhere <= resident
