@@ -24,13 +24,33 @@ pub data Finding { id: Id, is_writing: Bool }
 
 pub type Lookout { unseen: List<Id>, watched: List<Watched> = [], deadline: MonotonicTime }
 
+pub spec fn Lookout.has(self, id: Id) -> Bool {
+  @unseen.has(id) or any process in @watched { process.id == id }
+}
+
 pub fn Lookout.new(ids: [Id]) -> Lookout {
+  claim every id: Id {
+    if result.has(id) { ids.has(id) }
+  }
+
   Lookout { unseen: ids.reversed(), deadline: Clock.monotonic() + patience }
 }
 
 // Gives each process once, as soon as there's an answer, so that a climb doesn't wait for the rest.
 pub fn Lookout.next(edit self) -> Finding? {
+  // It only gives the processes that it was asked about.
+  claim if succeeds and result is some(found) { (old self).has(found.id) }
+  claim if succeeds {
+    every id: Id {
+      if @has(id) { (old self).has(id) }
+    }
+  }
+
   while @unseen.pop() is some(id) {
+    invariant every other: Id {
+      if @has(other) { (old self).has(other) }
+    }
+
     :running(threads) = processes.writes(id) else return Finding { id, is_writing: true }
     runners =
       threads.filter_map(thread => Runner { thread, since: try processes.effort(id, thread) })
@@ -39,6 +59,10 @@ pub fn Lookout.next(edit self) -> Finding? {
   }
 
   while not @watched.is_empty() {
+    invariant every other: Id {
+      if @has(other) { (old self).has(other) }
+    }
+
     var next = @watched.remove(0)
     is_writing = next.look_again()
     is_late = next.looks >= least_looks and Clock.monotonic() > @deadline
@@ -55,6 +79,8 @@ pub fn Lookout.next(edit self) -> Finding? {
 
 // Returns whether a thread is waiting in a write, and drops those that are doing something else.
 fn Watched.look_again(edit self) -> Bool {
+  claim @id == old @id
+
   @looks += 1
   for Runner { thread, since } in replace(edit @runners, []) {
     now = processes.effort(@id, thread) else continue

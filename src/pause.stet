@@ -110,12 +110,29 @@ fn stop_and_read(edit held: List<Id>) -> List<Dump>? {
   var members = processes.members(), attempts = Attempts {}
   deadline = Clock.monotonic() + settle_limit + settle_limit_per_process * members.size
   while not members.is_empty() {
+    invariant attempts.is_truthful()
+
     survey = attempts.survey(members)
-    for id in survey.traced { attempts.note_traced(id) }
-    for id in survey.to_spare { attempts.spare(id) }
+    for id in survey.traced {
+      invariant attempts.is_truthful()
+
+      attempts.note_traced(id)
+    }
+
+    for id in survey.to_spare {
+      invariant attempts.is_truthful()
+
+      attempts.spare(id)
+    }
+
     for id in attempts.parents_of(survey.to_stop, members) { _ = Processes.expect_echo(id) }
     var lookout = Lookout.new(survey.to_stop)
     while lookout.next() is some(Finding { id, is_writing }) {
+      invariant attempts.is_truthful()
+      invariant every other: Id {
+        if lookout.has(other) { survey.to_stop.has(other) }
+      }
+
       if is_writing {
         attempts.spare(id)
         continue
@@ -187,8 +204,16 @@ fn read_memory(members: [Member], attempts: Attempts) -> List<Dump>? {
     owners(members.filter(member => attempts.by_id.get(member.id) is not some(:refused | :traced)))
   still = read_once_still(running.intersection(readable).keys())
   unstopped = processes.held_by_each(running.keys())
+  prove every id in running {
+    any member in members { member.owner() == id and attempts.is_excused(member.id) }
+  }
+
   var dumps = List<Dump>()
   for member in members {
+    invariant every dump in dumps {
+      dump.member.twin_of is none and (was_read(dump) or running.has(dump.member.id))
+    }
+
     if member.twin_of is not none or borrows_memory(member, members, attempts) { continue }
     is_running = running.has(member.id)
     dumps.push(
@@ -205,7 +230,13 @@ fn read_memory(members: [Member], attempts: Attempts) -> List<Dump>? {
   if is_one_moment and not dumps.is_empty() { dumps } else { none }
 }
 
-fn owners(members: [Member]) -> Set<Id> { Set.of(members.map(member => member.owner())) }
+fn owners(members: [Member]) -> Set<Id> {
+  claim every id in result {
+    any member in members { member.owner() == id }
+  }
+
+  Set.of(members.map(member => member.owner()))
+}
 
 // The smaps of those of these running processes whose memory held still while all were read.
 fn read_once_still(ids: [Id]) -> Map<Id, List<u8>> {
