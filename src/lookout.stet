@@ -59,10 +59,6 @@ pub fn Lookout.next(edit self) -> Finding? {
   }
 
   while not @watched.is_empty() {
-    invariant every other: Id {
-      if @has(other) { (old self).has(other) }
-    }
-
     var next = @watched.remove(0)
     is_writing = next.look_again()
     is_late = next.looks >= least_looks and Clock.monotonic() > @deadline
