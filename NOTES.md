@@ -32,7 +32,7 @@ Rules 1 to 8 and 11 to 13 hold under both counts.
 - A pause that gives no reading still counts against the allowance. It's given up if the processes haven't stopped within half a second, plus a millisecond for each.
 - If somebody else stops the command during a pause, that pause's resume undoes their stop. README.md has the rule for a parent that stops itself just after one.
 - A process that can't be stopped or read, such as another user's, counts with its whole resident total, as "not readable". So does one that has a traced thread, whose children are paused as usual. Those that go unstopped are each read twice, and count with the lesser amount.
-- A process is spared, and goes unstopped, if a stop might cut short a write. It keeps its regions if its totals and page faults are the same before and after the reading, which is tried for 25 ms. Otherwise it's "not readable".
+- A process is spared, and goes unstopped, if a stop might cut short a write. It keeps its regions if its totals and page faults are the same before and after the reading, which is tried for 25 ms. If it moves on from its write meanwhile, it's stopped after all. Otherwise it's "not readable".
 - A running thread is watched for up to 25 ms before its process is stopped, until it waits or is clearly doing something other than a write. A sleeping thread whose call Linux hides is taken to be writing.
 - Outside the keeper's session, a group is only stopped once the parent that ties it to its session is at rest. A pause waits for one that's ending, and spares the group if that parent goes unstopped.
 - The children of a spared process are spared too if it catches or blocks SIGCHLD. So are those of a traced process that's writing, or that reads its SIGCHLD, as `script` does. One that reads it is itself spared while it's stopped or in a timed sleep.

@@ -44,9 +44,9 @@ pub fn Echoes.undo(edit self) -> List<Id> {
 // Goes on undoing them for one window.
 pub fn Echoes.see_out(edit self) {
   deadline = Clock.monotonic() + window
-  while @expected.size > 0 and Clock.monotonic() < deadline {
+  while Clock.monotonic() < deadline {
     _ = @undo()
-    if tasks.sleep(patience) is not :woke { return }
+    if @expected.size == 0 or tasks.sleep(patience) is not :woke { return }
   }
 }
 

@@ -67,6 +67,8 @@ pub data FakeProcess {
   quirk: Quirk = :ordinary,
   stop_sent_at: MonotonicTime? = none,
   looks: Int = 0,
+  // When its write is over, and it becomes an ordinary process.
+  write_ends: MonotonicTime? = none,
 }
 
 fn FakeProcess.is_alive(self) -> Bool {
@@ -289,8 +291,10 @@ pub FakeProcesses is Processes {
 
   fn is_traced(self, id: Id) -> Processes.is_traced { :ok(@all[@index_of(id)].quirk.is_traced()) }
 
-  fn writes(self, id: Id) -> Processes.writes {
-    quirk = @all[@index_of(id)].quirk
+  fn writes(edit self, id: Id) -> Processes.writes {
+    edit process = @all[@index_of(id)]
+    if process.write_ends is some(end) and end <= Clock.monotonic() { process.quirk = :ordinary }
+    quirk = process.quirk
     :ok(if quirk.is_writing() and quirk != :streaming { :waiting } else { :running([id.pid]) })
   }
 

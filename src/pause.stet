@@ -17,7 +17,7 @@ const blocked_patience = 50ms
 const settle_limit = 500ms
 const settle_limit_per_process = 1ms
 
-// A process that's spared is given this long for its memory to hold still.
+// A process that's spared is given this long to hold still, or to become one that can be stopped.
 const spared_patience = 25ms
 
 // There's no snapshot unless the processes were all at rest for the whole reading, since it would
@@ -49,7 +49,7 @@ pub fn take_snapshot(count: Count) -> Pause {
   // The snapshot is what one reading found, process for process.
   claim read_memory.calls.size <= 1
   claim if succeeds and result.snapshot is some(taken) {
-    any read_memory(_, _) returned some(dumps) {
+    any read_memory(_, _, _) returned some(dumps) {
       taken.processes.size == dumps.size
         and every at in 0..dumps.size { taken.processes[at].is_reading_of(dumps[at].parse()) }
     }
@@ -93,21 +93,21 @@ fn stop_and_read(edit held: List<Id>) -> List<Dump>? {
   claim every id in held { (old held).has(id) or Processes.stop(id) returned :sent }
 
   // The reading begins with every process at rest, and with totals that were read since.
-  claim before read_memory(resting, _) {
+  claim before read_memory(resting, _, _) {
     last Attempts.survey(_, surveyed) returned survey
       and survey.is_at_rest
       and are_same(resting, surveyed)
   }
 
-  claim before read_memory(resting, _) {
+  claim before read_memory(resting, _, _) {
     after Attempts.survey(_, _) returned _ { processes.members returned resting }
   }
 
   // A process is only excused from stopping if it's traced, couldn't be sent the signal, or is
   // spared.
-  claim before read_memory(_, attempts) { attempts.is_truthful() }
+  claim before read_memory(_, attempts, _) { attempts.is_truthful() }
 
-  var members = processes.members(), attempts = Attempts {}
+  var members = processes.members(), attempts = Attempts {}, given_until: MonotonicTime? = none
   deadline = Clock.monotonic() + settle_limit + settle_limit_per_process * members.size
   while not members.is_empty() {
     invariant attempts.is_truthful()
@@ -151,7 +151,19 @@ fn stop_and_read(edit held: List<Id>) -> List<Dump>? {
     // A process may have forked just before it stopped, so the list is checked again.
     if survey.is_at_rest {
       resting = processes.members()
-      if are_same(resting, members) { return read_memory(resting, attempts) }
+      if are_same(resting, members) {
+        unstopped = attempts.worth_reading(resting)
+        still = read_if_still(unstopped)
+        last_try = given_until else (Clock.monotonic() + spared_patience)
+        given_until = last_try
+        if still.size == unstopped.size or Clock.monotonic() > last_try {
+          return read_memory(resting, attempts, still)
+        }
+
+        // One that's on the move may have finished its write.
+        attempts.reconsider(unstopped.filter(id => not still.has(id)))
+        prove attempts.is_truthful()
+      }
     }
 
     if Clock.monotonic() > deadline { return none }
@@ -162,7 +174,8 @@ fn stop_and_read(edit held: List<Id>) -> List<Dump>? {
   none
 }
 
-fn read_memory(members: [Member], attempts: Attempts) -> List<Dump>? {
+// `still` has the smaps of those that go unstopped, where they could be had.
+fn read_memory(members: [Member], attempts: Attempts, still: Map<Id, List<u8>>) -> List<Dump>? {
   // It only counts if, once the last was read, the same processes were still at rest.
   claim if succeeds and result is not none {
     after Processes.smaps(_) returned _ {
@@ -197,19 +210,21 @@ fn read_memory(members: [Member], attempts: Attempts) -> List<Dump>? {
     }
   }
 
-  // A memory may be changing if any process that has it goes unstopped. Its regions are still
-  // tried, unless all that have it are traced or another user's.
+  // A memory may be changing if any process that has it goes unstopped.
   running = owners(members.filter(member => attempts.is_excused(member.id)))
-  readable =
-    owners(members.filter(member => attempts.by_id.get(member.id) is not some(:refused | :traced)))
-  still = read_once_still(running.intersection(readable).keys())
   unstopped = processes.held_by_each(running.keys())
   prove every id in running {
     any member in members { member.owner() == id and attempts.is_excused(member.id) }
   }
 
   var dumps = List<Dump>()
-  for member in members {
+  for at, member in members {
+    invariant every earlier in members[..at] {
+      earlier.mirrors_parent
+        or earlier.twin_of is not none
+        or any dump in dumps { dump.member == earlier }
+    }
+
     invariant every dump in dumps {
       dump.member.twin_of is none and (was_read(dump) or running.has(dump.member.id))
     }
@@ -238,20 +253,16 @@ fn owners(members: [Member]) -> Set<Id> {
   Set.of(members.map(member => member.owner()))
 }
 
-// The smaps of those of these running processes whose memory held still while all were read.
-fn read_once_still(ids: [Id]) -> Map<Id, List<u8>> {
-  deadline = Clock.monotonic() + spared_patience
-  loop {
-    before = ids.map(id => processes.usage(id))
-    found = ids.map(id => processes.smaps(id))
-    var still = Map<Id, List<u8>>()
-    for at, id in ids {
-      if processes.usage(id) == before[at] { still[id] = found[at] }
-    }
-
-    if still.size == ids.size or Clock.monotonic() > deadline { return still }
-    _ = tasks.sleep(poll_interval)
+// The smaps of each of these running processes, if its memory held still while all were read.
+fn read_if_still(ids: [Id]) -> Map<Id, List<u8>> {
+  before = ids.map(id => processes.usage(id))
+  found = ids.map(id => processes.smaps(id))
+  var still = Map<Id, List<u8>>()
+  for at, id in ids {
+    if processes.usage(id) == before[at] { still[id] = found[at] }
   }
+
+  still
 }
 
 spec fn was_read(dump: Dump) -> Bool {
@@ -352,6 +363,23 @@ fn Attempts.note_traced(edit self, id: Id) {
 fn Attempts.spare(edit self, id: Id) {
   @by_id[id] = :spared
   if processes.heed(id) != :ignores { @sheltering.add(id.pid) }
+}
+
+fn Attempts.reconsider(edit self, ids: [Id]) {
+  claim every id, attempt in @by_id { (old @by_id).get(id) == attempt }
+
+  @by_id.retain((id, attempt) => attempt is not :spared or not ids.has(id))
+  for id in ids {
+    if not @by_id.has(id) { _ = @sheltering.swap_remove(id.pid) }
+  }
+}
+
+// The owners of the memories that may be changing, except where all that have one are traced or
+// another user's.
+fn Attempts.worth_reading(self, members: [Member]) -> List<Id> {
+  running = owners(members.filter(member => @is_excused(member.id)))
+  readable = owners(members.filter(member => @by_id.get(member.id) is not some(:refused | :traced)))
+  running.intersection(readable).keys()
 }
 
 // It leaves out any that somebody else has stopped.

@@ -96,6 +96,19 @@ test "a writer keeps its regions if its memory holds still, or soon does" {
   }
 }
 
+test "a writer that goes on climbing is stopped once its write is over, so its grid counts once" {
+  sim.set_max_delay(0ms)
+  start = Clock.monotonic()
+  var fake = family([(:ordinary, 0), (:writing, 0)])
+  for edit process in fake.all { process.grid = 1 << 20 }
+  fake.all[1].changes = List.filled_by(200, ms => (start + ms * 1ms, Size((ms + 2) * mib)))
+  fake.all[1].write_ends = start + 10ms
+  fake.smaps_time = 2ms
+  taken = with Processes = edit fake { take_snapshot(:once).snapshot }
+  expect taken?.total() == fake.all[1].resident
+  expect not fake.was_write_cut_short and not fake.is_any_held()
+}
+
 test "parents stop first and resume last"
     with Processes = family([(:ordinary, 0), (:ordinary, 0)]) {
   expect take_snapshot(each(Count.all)).snapshot is not none
