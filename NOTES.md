@@ -1,7 +1,7 @@
 # Notes
 
 ## Open questions
-None.
+- **Should `peak timeout 9 cat` be able to read the terminal?** A command that moves to a group of its own leaves the terminal's foreground, and a read then stops it, against rule 7. Without `peak` it would have led the job, so the move would do nothing. It fares the same in a script or under `/usr/bin/time`, so that's left as it is.
 
 ## Rules that must always hold
 1. My command is never paused more often than I allowed.

@@ -99,7 +99,7 @@ The command is resumed, isn't hung up, and runs to its end. `peak` has some smal
 ## Limits
 - Under `--count once`, a peak of 100 ms may be seen too late from about 2 GiB resident in one of several processes, or from about 200 processes. A reading without a pause takes up to 30 ms for each GiB of a process, and no sample is taken meanwhile.
 - It may be too late from about 1 GiB of resident totals added up, if other programs are rapidly taking or freeing memory, or /proc/vmstat is hidden. That's only for a peak that's made by overwriting, or by filling shared memory or mapping files, which then has to wait for a reading of every process.
-- A pause neither stops nor resumes a process that's being traced, as by `gdb` or `strace`. It counts with its total alone, as "not readable", so its regions are lost. The other processes are paused and read as usual. A tracer that attaches during a pause may still see it, and so may a traced shell with job control, when its child is paused.
+- A pause neither stops nor resumes a process that's being traced, as by `gdb` or `strace`. It counts with its total alone, as "not readable", so its regions are lost. The other processes are paused and read as usual, unless a stop would disturb the traced one, as when it's writing. A tracer that attaches during a pause may still see it, and so may a traced shell with job control, when its child is paused.
 - A command may notice a pause. It gets SIGCONT, and a call such as `epoll_wait` may return EINTR. A parent gets SIGCHLD, and may hang if it takes that to mean that a child has ended.
 - `script` can miss the end of a command that ends within a few milliseconds of a pause, and then waits for good. That has only been seen on an overloaded machine. `--pauses 0` avoids it.
 - Where Linux hides which call a thread is in, as with Yama's `ptrace_scope` at 2 or 3, any process with a sleeping thread is treated as writing. Little is paused then, and only memory that holds still gets its regions.
@@ -110,30 +110,37 @@ The command is resumed, isn't hung up, and runs to its end. `peak` has some smal
 - If `peak` leads a terminal's session, as under `ssh -t`, killing it hangs up the terminal's foreground.
 - Linux's /proc doesn't say that two processes have the very same memory, so `peak` infers it by comparing a new child with its parent. They count twice if their regions are hidden, as another user's are, or if one isn't the other's parent when it's first seen. So they may if the parent is itself a forked worker, and the child has already had many page faults by then.
 - Pages that the kernel has merged within one process (KSM) count as they do in its resident total.
+- A command that moves to a group of its own, as `timeout` does, is stopped if it reads the terminal, as it is in a script. `timeout --foreground` avoids that.
 - A job that you stopped, as with Ctrl-Z, stays stopped if `peak` is then killed.
 
 ## What's proved, and what's only tested
-The proofs cover runs in which `peak` doesn't panic, and take the kernel's answers as given. They end where the report's text is handed over, so writing it out is only tested. They cover what `peak` does, and not how the command reacts to a pause: some commands lose output or stay stopped (see REVIEWS.md).
+The proofs cover runs in which `peak` doesn't panic, and take the kernel's answers as given. They end where the report's text is handed over, so writing it out is only tested. They cover what `peak` does, and not how the command reacts to a pause.
 
 **The allowance**
 - Proved: the command is never paused more often than `--pauses` allows.
 
 **Resuming**
-- Proved: each process that a pause stops is then sent SIGCONT, even if the reading fails, and no other is. A pause only stops a process that it has found running or blocked, and with no tracer.
+- Proved: each process that a pause stops is then resumed, even if the reading fails, and the pause resumes no other. A pause only stops a process that it has found running or blocked, and with no tracer.
 - Proved: the message to the guardian is sent before each SIGSTOP. It's only withdrawn after the SIGCONT, or if the stop was refused.
 - Only tested: that those messages arrive, what the guardian does with them, recognizing a tracer, and that the command isn't hung up when `peak` is killed.
+- Proved: a parent that has stopped itself is only ever sent SIGCONT, and the anchor never sends a stop. Recognizing such a parent, and resuming it in time, are only tested.
+- Only tested: that a pause gets no group hung up, against a model of Linux's rule, and that a job whose shell ends fares as it does without `peak`.
+
+**Writes**
+- Proved: no SIGSTOP is sent unless each of the process's listed threads has just been asked for its call, and none was taken for a write.
+- Only tested: which calls are writes, and only with x86-64 programs. So are watching a running thread, and sparing a writer's children.
 
 **One moment in each column**
-- Proved: each capture is one reading, made within one pause. It has each listed process at most once, and only leaves out one that seems to borrow its parent's memory. Its total is the sum of what counts of those processes' regions.
-- Checked at every pause: all the processes were at rest before and after the reading, and none came or went. Otherwise the reading is dropped, and the report says so. It's proved that no capture skips this check. A process that's traced or can't be stopped, such as another user's, is excused from resting, and one that was told to stop while blocked in the kernel counts as at rest.
+- Proved: each capture is one reading, made within one pause. It has each listed process at most once, and only leaves out one that seems to borrow its parent's memory, or to have the very same as another. Its total is the sum of what counts of those processes' regions.
+- Checked at every pause: all the processes were at rest before and after the reading, and none came or went. Otherwise the reading is dropped, and the report says so. It's proved that no capture skips this check. A process that's traced or can't be stopped, such as another user's, is excused from resting, and one that was told to stop while blocked in the kernel counts as at rest. One that's spared, such as a writer, is excused too. Which are spared, and that their regions are only kept if their memory held still, are only tested.
 - Proved: every thread that's listed is asked what it's doing, and for its children. A process isn't at rest while one of them runs.
 - Proved: the tables are worked out from one whole capture for each column, and in each table a column's rows add up to that capture's total.
 - Only tested: that the chart, the line "Between captures" and the totals of processes that go unstopped don't add memory from different moments. They come from running processes, so they can still be too high if a process's memory falls and rises again between two readings. Under `once`, so can they if another program takes many pages with each fault while the command has faults that add nothing, or maps a large file just as a worker swaps its own file for a shared one.
-- Only tested: parsing /proc, walking the tree of processes, recognizing a child of vfork, which row a region goes in, and printing the tables with their lines of totals.
+- Only tested: parsing /proc, walking the tree of processes, recognizing a child of vfork or two processes with the very same memory, which row a region goes in, and printing the tables with their lines of totals.
 
 **Shared pages**
 - Proved: under `once`, a capture is never below its largest process's resident total, and no region counts for more than it has resident. Under `resident`, or with a lone process, every region counts whole.
-- Only tested: that no page counts twice, and that none is left out, apart from rounding, unless an outside program has it too. That's compared with a model that knows which pages are the same. It doesn't hold for processes that are "not readable", or that have the very same memory (see REVIEWS.md). The samples' estimates and the cost of watching are only tested too, partly by slow/pool.sh, which needs a quiet machine and isn't in the gate.
+- Only tested: that no page counts twice, and that none is left out, apart from rounding, unless an outside program has it too. That's compared with a model that knows which pages are the same. It doesn't hold for processes that are "not readable", or whose very same memory isn't recognized (see Limits). The samples' estimates and the cost of watching are only tested too, partly by slow/pool.sh, which needs a quiet machine and isn't in the gate.
 - Proved: a run's forecast only comes from an earlier run of the same count, and a run is saved with its own. The list that's saved keeps every run of the other count. Reading and writing the file is only tested.
 
 **The highest moment**
