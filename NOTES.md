@@ -25,7 +25,7 @@ Rules 1 to 8 and 11 to 13 hold under both counts.
 - The pauses, the choice of captures, the usual level, the chart and the aim all go by that total. Under `once`, samples estimate it: sharing, a fork or an exit is no climb, and overwriting inherited pages is one.
 - Under `once`, Processes divides each shared page among its users, and Regions has one row for a file or an inherited region that several have, with their overwritten copies. Its label has the larger number of processes from the two columns.
 - Watching a busy pool of 8 workers that share 300 MiB slows it by 5% at most, apart from the pauses, and rule 8 holds at that size for a peak that's made by overwriting.
-- Under `once`, a process loses its credit for mapped files as soon as it unmaps anything, or the machine's counters show that it swapped them for shared ones. A reading that was made while they may have changed only raises the estimate once a second agrees.
+- Where workers swap mapped files, the samples err low until a reading settles it, so the chart may dip for a moment.
 - The high-water mark is the largest resident total of any one process, under either count. So with several processes, what's reported as missed is the least that was missed. "That process peaked at another moment" compares resident totals too.
 - With `--programs`, the report ends with each program's highest sampled mark, and the process that got there first. Within one sample, a parent comes before its children. The order goes by bytes and then by name, so two figures that are printed alike may not be a tie. The others' line gives their highest figure, never a sum.
 - That list leaves out a child for as long as samples do, since one of vfork shows its parent's mark. It also leaves out a mark of 0, which a program may show as it starts.

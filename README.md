@@ -98,7 +98,7 @@ The command is resumed, isn't hung up, and runs to its end. `peak` has some smal
 
 ## Limits
 - Under `--count once`, a peak of 100 ms may be seen too late from about 2 GiB resident in one of several processes, or from about 200 processes. A reading without a pause takes up to 30 ms for each GiB of a process, and no sample is taken meanwhile.
-- It may be too late from about 1 GiB of resident totals added up, if other programs are rapidly taking or freeing memory, or /proc/vmstat is hidden. That's only for a peak that's made by overwriting, or by filling shared memory or mapping files, which then has to wait for a reading of every process.
+- It may be too late from about 1 GiB of resident totals added up, if other programs are rapidly taking, mapping or freeing memory, or /proc/vmstat is hidden. That's only for a peak that's made by overwriting, or by filling shared memory or mapping files, which then has to wait for a reading of every process.
 - A pause neither stops nor resumes a process that's being traced, as by `gdb` or `strace`. It counts with its total alone, as "not readable", so its regions are lost. The other processes are paused and read as usual, unless a stop would disturb the traced one, as when it's writing. A tracer that attaches during a pause may still see it, and so may a traced shell with job control, when its child is paused.
 - A command may notice a pause. It gets SIGCONT, and a call such as `epoll_wait` may return EINTR. A parent gets SIGCHLD, and may hang if it takes that to mean that a child has ended.
 - `script` can miss the end of a command that ends within a few milliseconds of a pause, and then waits for good. That has only been seen on an overloaded machine. `--pauses 0` avoids it.

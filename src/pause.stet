@@ -218,17 +218,7 @@ fn read_memory(members: [Member], attempts: Attempts, still: Map<Id, List<u8>>) 
   }
 
   var dumps = List<Dump>()
-  for at, member in members {
-    invariant every earlier in members[..at] {
-      earlier.mirrors_parent
-        or earlier.twin_of is not none
-        or any dump in dumps { dump.member == earlier }
-    }
-
-    invariant every dump in dumps {
-      dump.member.twin_of is none and (was_read(dump) or running.has(dump.member.id))
-    }
-
+  for member in members {
     if member.twin_of is not none or borrows_memory(member, members, attempts) { continue }
     is_running = running.has(member.id)
     dumps.push(

@@ -3,7 +3,7 @@
 // The machine counts each page once, but has other programs' pages too. They can't take a page
 // without a fault, so all that their faults could have added is taken off, and what's left is the
 // command's. On a busy machine that may be less than it really added, which the next reading puts
-// right.
+// right. For mapped files, they also show a fall that the processes' own counters hide.
 import ./ledger { Balance, Doubt, Mappings }
 import ./procfs { MachineUsage }
 
