@@ -85,15 +85,17 @@ done
 for who in thread parent "catching parent"; do expect_whole pipe write "$who"; done
 if strace -o trace true; then expect_whole pipe write parent 'strace -o trace'; fi
 
-# A reader that keeps up a little wakes the writer all the time, so it's often found running.
+# A reader that keeps up a little wakes the writer all the time, so it's often found running. The climb
+# comes once the write is under way, since one that begins just as a pause does can't be foreseen.
 cat > streamer.py <<'PYTHON'
-import os
-text = os.urandom(1 << 19).hex() * 8
-mesh = b"m" * (100 << 20)
-print(text)
+import os, threading
+text, meshes = os.urandom(1 << 19).hex().encode() * 8 + b"\n", []
+threading.Timer(0.05, lambda: meshes.append(b"m" * (100 << 20))).start()
+os.write(1, text)
 PYTHON
 
 for _ in 1 2 3; do
   expect_exit 0 "$PROGRAM" --no-history sh -c 'python3 -u streamer.py | gzip | gunzip | wc -c'
   [ "$(cat out)" = 8388609 ] || fail "$(cat out) bytes came through gzip, of 8388609"
+  expect_text err '^Pauses: [1-9]'
 done
