@@ -106,6 +106,8 @@ pub type Unseen {
   faulted: Int = 0,
   credited: Int = 0,
   last: MachineUsage? = none,
+  // The command's faults that came after `last` was read, and were in that same balance.
+  faults_ahead: Int = 0,
 }
 
 pub fn Unseen.new() -> Unseen { Unseen {} }
@@ -122,11 +124,12 @@ pub fn Unseen.follow(edit self, balance: Balance, before: MachineUsage?, after: 
   if (replace(edit @last, before), before, after) is (some(last), some(first), some(second))
       and balance.faulted <= second.faulted - last.faulted {
     anonymous = (@anonymous_surplus(first), @anonymous_surplus(second))
-    others_faults = max(first.faulted - last.faulted - balance.faulted, 0)
+    others_faults = first.faulted - last.faulted - balance.faulted - @faults_ahead
+    @faults_ahead = (-others_faults).clamp(0, second.faulted - first.faulted)
     mapped = Levels {
       before: first.mapped,
       after: second.mapped,
-      by_others: others_faults * pages_per_file_fault,
+      by_others: max(others_faults, 0) * pages_per_file_fault,
     }
   }
 
