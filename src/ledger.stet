@@ -75,6 +75,8 @@ pub data Mappings {
   // This is what those processes have, and their credit for it.
   swappable: Int = 0,
   swappable_credit: Int = 0,
+  // What has been mapped by children that aren't counted yet. It's in a later balance's `risen`.
+  deferred: Int = 0,
 }
 
 pub data Balance {
@@ -231,6 +233,7 @@ pub fn Ledger.balance(edit self, listed: [Member], usages: Map<Id, Usage>) -> Ba
     }
 
     account.follow_mappings(now, edit balance.mappings)
+    balance.mappings.deferred += max(counters.mapped() - now.mapped(), 0)
     anonymous = max(account.credit_at(now), 0)
     balance.held += max(anonymous + account.mapped_credit - (now.resident - lesser), 0)
     balance.maybe_kept += max(account.credit - anonymous, 0)

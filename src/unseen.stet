@@ -80,7 +80,7 @@ fn Remapping.follow(edit self, seen: Mappings, levels: Levels?) {
   // What's left over belongs to other programs, unless it came too late for the command's counters
   // to show. Small falls are left to add up.
   slack = if has_fallen { 0 } else { wobble }
-  next = (mark + change).clamp(min(before, after), max(before, after) + slack)
+  next = (mark + change).clamp(min(before, after) - seen.deferred, max(before, after) + slack)
   @suspected += min(max(next - mark - change - by_others, 0), seen.swappable)
   @mark = next
 }

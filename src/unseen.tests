@@ -64,6 +64,16 @@ test "another program's free only hides what's copied meanwhile" {
   expect after_steps(steps, _ => 0).found() == 100 * mib - wobble
 }
 
+test "what a child maps before it's counted is found once it is" {
+  var unseen = after_steps([], _ => 0)
+  var machine = unseen.last else panic("it has been followed")
+  machine.mapped += 40 * mib
+  unseen.follow(Balance { mappings: Mappings { deferred: 40 * mib } }, machine, machine)
+  expect unseen.found() == 0
+  unseen.follow(Balance { mappings: Mappings { risen: 40 * mib } }, machine, machine)
+  expect unseen.found() == 40 * mib
+}
+
 test "a wobble in the machine's counters doesn't add up" {
   expect after_steps(List.filled(100, Step { wasted: 20 }), at => at % 2 * 3 * mib).found()
     == 3 * mib
