@@ -1,8 +1,5 @@
 # Notes
 
-## Open questions
-- **Should `peak timeout 9 cat` be able to read the terminal?** A command that moves to a group of its own leaves the terminal's foreground, and a read then stops it, against rule 7. Without `peak` it would have led the job, so the move would do nothing. It fares the same in a script or under `/usr/bin/time`, so that's left as it is.
-
 ## Rules that must always hold
 1. My command is never paused more often than I allowed.
 2. Every pause ends in a resume, and a process that somebody else stopped stays stopped.
@@ -10,7 +7,7 @@
 4. The moment shown as the highest is the highest that was captured.
 5. If the kernel's high-water mark beats the capture, I'm told by how much.
 6. My command gets its own arguments, input and output, and I get its exit status.
-7. Running under `peak` neither gets my command hung up nor leaves it stopped, where it would have finished without. Nor does the death of `peak` end it.
+7. Running under `peak` neither gets my command hung up nor leaves it stopped, where it would have finished without. Nor does the death of `peak` end it. The exception is a command that moves to a group of its own and then reads the terminal: `peak timeout 9 cat` is stopped, as it is in a script.
 8. A later run doesn't waste its last pause far below a peak that it knows, and that holds for 100 ms.
 9. Under `--count once`, a capture never counts a page twice among the processes that it can read, and is never below its largest process's resident total. Where a process maps a page twice, the second wins.
 10. Runs with different counts never aim each other.
@@ -18,44 +15,51 @@
 12. Asking for the list of programs changes nothing else: not the pauses, the history, the rest of the report or the exit code.
 13. A pause never cuts short a write that it finds waiting, in any thread.
 
-Rules 1 to 8 and 11 to 13 hold under both counts.
-
 ## Other rules
-- Under `--count once`, the default, a moment's total counts each page once, however many of the command's processes share it, and their resident totals (RSS) added up are given beside it. Under `--count resident`, the total is that sum, and the one that divides shared pages among their users (PSS) is given beside it.
-- The pauses, the choice of captures, the usual level, the chart and the aim all go by that total. Under `once`, samples estimate it: sharing, a fork or an exit is no climb, and overwriting inherited pages is one.
-- Under `once`, Processes divides each shared page among its users, and Regions has one row for a file or an inherited region that several have, with their overwritten copies. Its label has the larger number of processes from the two columns.
-- Watching a busy pool of 8 workers that share 300 MiB slows it by 5% at most, apart from the pauses, and rule 8 holds at that size for a peak that's made by overwriting.
-- Where workers swap mapped files, the samples err low until a reading settles it, so the chart may dip for a moment.
-- The high-water mark is the largest resident total of any one process, under either count. So with several processes, what's reported as missed is the least that was missed. "That process peaked at another moment" compares resident totals too.
-- With `--programs`, the report ends with each program's highest sampled mark, and the process that got there first. Within one sample, a parent comes before its children. The order goes by bytes and then by name, so two figures that are printed alike may not be a tie. The others' line gives their highest figure, never a sum.
-- That list leaves out a child for as long as samples do, since one of vfork shows its parent's mark. It also leaves out a mark of 0, which a program may show as it starts.
-- A pause that gives no reading still counts against the allowance. It's given up if the processes haven't stopped within half a second, plus a millisecond for each.
-- If somebody else stops the command during a pause, that pause's resume undoes their stop. README.md has the rule for a parent that stops itself just after one.
-- A process that can't be stopped or read, such as another user's, counts with its whole resident total, as "not readable". So does one that has a traced thread, whose children are paused as usual. Those that go unstopped are each read twice, and count with the lesser amount.
-- A process is spared, and goes unstopped, if a stop might cut short a write. It keeps its regions if its totals and page faults are the same before and after the reading, which is tried for 25 ms. If it moves on from its write meanwhile, it's stopped after all. Otherwise it's "not readable".
-- A running thread is watched for up to 25 ms before its process is stopped, until it waits or is clearly doing something other than a write. A sleeping thread whose call Linux hides is taken to be writing.
-- Outside the keeper's session, a group is only stopped once the parent that ties it to its session is at rest. A pause waits for one that's ending, and spares the group if that parent goes unstopped.
-- The children of a spared process are spared too if it catches or blocks SIGCHLD. So are those of a traced process that's writing, or that reads its SIGCHLD, as `script` does. One that reads it is itself spared while it's stopped or in a timed sleep.
-- A process that's blocked in the kernel counts as at rest 50 ms after it was told to stop.
-- A first run keeps its last pause for a crest that beats its best capture by half, so it may end with that pause unspent and a miss reported.
-- A later run on an input of the same size keeps its last pause for the peak until it's past the peak's position, and a quarter longer than the peak took to come, plus 250 ms. A history from a version that didn't record how long the peak held aims less surely, for one run.
+These are the ones that neither SPEC.md nor README.md gives.
+
+### Totals and the report
+- The pauses, the choice of captures, the usual level, the chart and the aim all go by the total that `--count` chooses. Under `once`, sharing, a fork or an exit is no climb, and overwriting inherited pages is one. Under `resident`, the total that divides shared pages among their users (PSS) is given beside it.
+- The chart and "Between captures" come from samples. Under `once`, they may fall short of a capture at the same moment, and may dip while workers swap mapped files. The mark at the command's end has no time, so it's reported but not drawn.
+- Where several processes are running as they're read, in a sample or unstopped in a pause, each is read twice and counts with the lesser amount.
+- With several processes, what's reported as missed is the least that was missed, since the mark is one process's. "That process peaked at another moment" compares resident totals too.
 - "Typical" means at rest and within 15% (or 512 KiB) of the usual level, which is the median by time. If no capture is, the nearest is shown as "Other".
 - Times in the report leave out the pauses.
-- The chart and "Between captures" come from samples of running processes. Where there are several, each is read twice and counts with the lesser amount. Under `once`, they may fall short of a capture at the same moment. The mark at the command's end has no time, so it's reported but not drawn.
-- Under `once`, processes that have the very same memory are one process in the report, named after the one that had it first. If only some of them are traced or spared, it keeps its regions if it holds still. `--programs` still lists each.
-- A child of vfork isn't counted until it calls exec. Samples also leave out a child of fork while it runs for its first 10 ms of CPU time, or while its parent is blocked and has much the same memory. So does a capture, if the parent goes unstopped.
+- The label of a region that several processes have gives the larger number of them from the two columns.
+- The list of programs goes by bytes and then by name, so two figures that are printed alike may not be a tie. Within one sample, a parent gets to a mark before its children. A mark of 0, which a program may show as it starts, is left out.
+
+### Which processes count
 - Watching ends when the command's first process does. Orphans are followed until then, and are left running.
 - A child that `peak` inherits, as with `job & exec peak COMMAND`, isn't the command's, and nor is its mark. An orphan that it leaves during the run can't be told from the command's.
-- A signal that would end `peak`, such as SIGTERM or SIGUSR1, is passed to the command's first process, and the report still follows. SIGKILL, SIGXCPU and the signals for faults, such as SIGABRT, aren't. Ctrl-C and Ctrl-\ reach the command once, even if it has left `peak`'s group.
-- While `peak` and the command are both in a terminal's foreground, SIGINT and SIGQUIT are taken for keys and aren't passed on, so `kill -INT` of `peak` alone does nothing there. Another signal that's sent to the whole job may reach the first process twice.
-- If `peak` is killed in a pause, the command is resumed within 300 ms, and usually at once. A job that I stopped, as with Ctrl-Z, stays stopped until `kill -CONT`.
-- Killing `peak` while it leads a terminal's session is a real hangup, so there the command needs `nohup`.
-- The command's parent is the keeper, so a signal to its `$PPID` doesn't reach `peak`. If the keeper or the anchor is killed, the run goes on, but may be hung up if `peak` is then killed in a pause.
-- When a job's shell ends, the keeper leaves the session, so that reading the terminal fails as it does without `peak`. If any of the job's group, or the first process's, is stopped just then, that group is resumed. A job that was already stopped is hung up, unless reading the terminal or SIGSTOP stopped it within the last 250 ms.
+- A child of vfork isn't counted until it calls exec. Samples and the list of programs also leave out a child of fork while it runs for its first 10 ms of CPU time, or while its parent is blocked and has much the same memory. So does a capture, if the parent goes unstopped.
+- Processes that count as one, since they have the very same memory, are named after the one that had it first. If only some of them are traced or spared, it keeps its regions if it holds still. `--programs` still lists each.
+- A process that can't be stopped or read, such as another user's, or that has any traced thread, counts with its whole resident total, as "not readable".
+
+### Pauses
+- A pause that gives no reading still counts against the allowance. It's given up if the processes haven't stopped within half a second, plus a millisecond for each. One that's blocked in the kernel counts as at rest 50 ms after it was told to stop.
+- If somebody else stops the command during a pause, that pause's resume undoes their stop.
+- A running thread is watched for up to 25 ms before its process is stopped, until it waits or is clearly doing something other than a write.
+- Besides a writer, these are spared, which means that they go unstopped but may be read:
+  - A parent that reads its SIGCHLD, as `script` does, while it's stopped or in a timed sleep.
+  - The children of a spared process that catches or blocks SIGCHLD, and those of a traced process that's writing or that reads its SIGCHLD.
+  - A group outside the keeper's session, if the parent that ties it to its session goes unstopped. Otherwise such a group is only stopped once that parent is at rest, and a pause waits for one that's ending.
+- A spared process keeps its regions if its totals and page faults are the same before and after the reading, which is tried for 25 ms. If it moves on from its write meanwhile, it's stopped after all.
+- A first run keeps its last pause for a crest that beats its best capture by half, so it may end with that pause unspent and a miss reported.
+- A later run that keeps its last pause for a known peak does so until it's past the peak's position, and a quarter longer than the peak took to come, plus 250 ms. A history from a version that didn't record how long the peak held aims less surely, for one run.
+- Watching a busy pool of 8 workers that share 300 MiB slows it by 5% at most, apart from the pauses, and rule 8 holds at that size for a peak that's made by overwriting.
+
+### Starting, signals and jobs
 - A script with no `#!` line isn't run, and the exit code is 126.
 - The command doesn't get variables whose names begin with `STET_`, and SIGPIPE isn't ignored in it even if it was in `peak`'s caller.
+- A signal that would end `peak`, such as SIGTERM or SIGUSR1, is passed to the command's first process, and the report still follows. SIGKILL, SIGXCPU and the signals for faults, such as SIGABRT, aren't. One that's sent to the whole job may reach the first process twice.
+- Ctrl-C and Ctrl-\ reach the command once, even if it has left `peak`'s group. While both are in a terminal's foreground, SIGINT and SIGQUIT are taken for those keys and aren't passed on, so `kill -INT` of `peak` alone does nothing there.
+- If `peak` is killed in a pause, the command is resumed within 300 ms, and usually at once.
+- A signal to the command's `$PPID` goes to the keeper, and doesn't reach `peak`. If the keeper or the anchor is killed, the run goes on, but may be hung up if `peak` is then killed in a pause.
+- When a job's shell ends, reading the terminal fails. If any of the job's group, or the first process's, is stopped just then, that group is resumed. A job that was already stopped is hung up, unless reading the terminal or SIGSTOP stopped it within the last 250 ms.
+
+### Files
 - The input is recognized by its inode number, among the descriptors that are open to read, so a file on another disk with that number is taken for it. Its position is the furthest offset, and 100% once it has been closed. A file that's only mapped has no position to follow, and then later runs go by time and height.
-- Runs share a history if they have the same working folder and words, apart from words that are named after the `--input` file. For each count, it keeps the latest run for each of 8 input sizes, and a run that was saved with no count is a `resident` one. Sizes within 1% count as the same when aiming. Runs with an input and runs with none, or an empty one, don't aim each other.
+- Runs share a history if they have the same working folder and words, apart from words that are named after the `--input` file. For each count, it keeps the latest run for each of 8 input sizes. Sizes within 1% count as the same when aiming. Runs with an input and runs with none, or an empty one, don't aim each other.
 - A run that fails is saved only if there was no earlier one of its count, or it reached 90% of the expected peak.
 - A history that can't be read or saved gives a warning, is left as it is, and doesn't change the exit code.
 - A report that can't be saved goes to standard error, and the exit code is 125.
