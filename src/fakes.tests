@@ -1,9 +1,12 @@
-// A stand-in for the command's processes, in simulated time.
+// Stand-ins for the command's processes, in simulated time, and for a capture of them.
 import io
 import tasks
 import ./groups { Kin }
+import ./plan { Reason }
 import ./processes { Effort, Id, Member, Processes, Usage }
 import ./procfs { Activity, MachineUsage }
+import ./snapshot { ProcessMemory, Region, Snapshot }
+import ./watch { Capture }
 
 pub const mib = 1 << 20
 
@@ -124,6 +127,18 @@ pub data FakeProcesses {
 }
 
 pub fn id_of(pid: Int) -> Id { Id { pid, start_time: 0 } }
+
+// A capture of processes whose heaps have these sizes, in MiB.
+pub fn capture_of(time: Duration, sizes: [Int], reason: Reason = :crest) -> Capture {
+  processes = List.filled_by(sizes.size, at => {
+    resident = Size(sizes[at] * mib)
+    heap = Region { kind: :heap, name: "[heap]", resident, proportional: resident / 2 }
+    ProcessMemory { id: id_of(100 + at), name: "job", regions: [heap] }
+  })
+
+  snapshot = Snapshot { processes, quick_total: Size(sizes.sum() * mib) }
+  Capture { time, reason, snapshot }
+}
 
 fn FakeProcesses.index_of(self, id: Id) -> Int {
   @all.find_where(process => process.pid == id.pid) else panic("it was listed")

@@ -1,55 +1,8 @@
 import system { FakeDisk }
+import ./fake_proc { FakeThread, add_process, input_inode }
 import ./fakes { mib }
 
 const own_pid = 50
-const input_inode = 77
-
-data FakeThread {
-  state: Char = 'S',
-  children: List<Int> = [],
-  has_own_program: Bool = true,
-  cpu_ticks: Int = 0,
-  tracer: Int = 0,
-  group: Int = 9,
-  session: Int = 9,
-  // The number of the system call that it's in, unless that's hidden.
-  call: Int? = 0,
-}
-
-// Writes a process's files in /proc. Its first thread is the main one, and its pid is its start
-// time and its offset in the input too. Each thread has had one page fault.
-fn add_process(pid: Int, parent: Int, resident: Int, all: [FakeThread]) {
-  for at, thread in all {
-    id = pid + 1000 * at
-    folder = "/proc/{pid}/task/{id}"
-    flags = if thread.has_own_program { 0x400000 } else { 0x400040 }
-    stat = "{id} (job) {thread.state} {parent} {thread.group} {thread.session} 0 -1 {flags} 0 0 0 0 0 {thread.cpu_ticks} 0 0"
-      + " 20 0 1 0 {pid} 0 0\n"
-    Fs.write_file("{folder}/stat", stat)
-    if at == 0 {
-      Fs.write_file("/proc/{pid}/stat", stat.replace("{flags} 0", "{flags} {all.size}"))
-    }
-
-    Fs.write_file("{folder}/children", thread.children.map(child => "{child} ").join(""))
-
-    if thread.call is some(number) {
-      call = if thread.state == 'R' { "running" } else { "{number} 0x7ffdcdd0ab08 0x7f229ad9b2ad" }
-      Fs.write_file("{folder}/syscall", call)
-    }
-
-    // A thread that has ended shows no memory.
-    size = resident / 1024
-    totals = "TracerPid:\t{thread.tracer}\n"
-      + "VmSize:\t{4 * size} kB\nVmHWM:\t{2 * size} kB\nVmRSS:\t{size} kB\nRssAnon:\t{size / 2} kB\n"
-    Fs.write_file("{folder}/status", if thread.state == 'Z' { "Name:\tjob\n" } else { totals })
-    Fs.write_file("{folder}/smaps", if thread.state == 'Z' { "" } else { "regions of {pid}" })
-
-    // Nor has it any descriptors.
-    if thread.state != 'Z' {
-      Fs.write_file("{folder}/fdinfo/3", "pos:\t{pid}\nflags:\t0100000\nino:\t{input_inode}\n")
-    }
-  }
-}
 
 with Fs, Disk, FileInfo, FileControl = FakeDisk.new()
 

@@ -1,9 +1,8 @@
 // These play made-up memory curves to the plan, and see how near to the top its readings get.
 import ./curve { Curve, Plateau, Point }
+import ./fakes { mib }
 import ./forecast { EarlierRun }
 import ./input { Position }
-
-const mib = 1 << 20
 
 // Memory goes in a straight line to each of these totals, in MiB, in so many milliseconds.
 type Course = List<(Int, Int)>

@@ -1,20 +1,8 @@
 import ./curve { Point }
-import ./fakes { id_of, mib }
+import ./fakes { capture_of, id_of, mib }
 import ./processes { Member }
 import ./sharing
 import ./snapshot { ProcessMemory, Region }
-
-// A capture of processes whose heaps have these sizes, in MiB.
-fn capture_of(time: Duration, sizes: [Int]) -> Capture {
-  processes = List.filled_by(sizes.size, at => {
-    resident = Size(sizes[at] * mib)
-    heap = Region { kind: :heap, name: "[heap]", resident, proportional: resident / 2 }
-    ProcessMemory { id: id_of(100 + at), name: "job", regions: [heap] }
-  })
-
-  snapshot = Snapshot { processes, quick_total: Size(sizes.sum() * mib) }
-  Capture { time, reason: :crest, snapshot }
-}
 
 // A run of six seconds that's usually at 40 MiB.
 fn run_of(take captures: List<Capture>, top: Int, mark: Int) -> Run {

@@ -1,4 +1,4 @@
-const mib = 1 << 20
+import ./fakes { mib }
 
 // Feeds in one total for each millisecond up to `end`.
 fn trend_until(end: Int, total_at: fn(Int) -> Int) -> Trend {

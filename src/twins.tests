@@ -1,4 +1,5 @@
 import system { FakeDisk }
+import ./fake_proc { FakeThread, add_small_process }
 import ./fakes { id_of }
 
 with Fs, Disk, FileInfo, FileControl = FakeDisk.new()
@@ -12,11 +13,9 @@ data Shown {
   referenced: Int = 65536,
 }
 
-fn add_process(pid: Int, shown: Shown) {
+fn show(pid: Int, shown: Shown) {
   Shown { has_own_program, stack, faults, library, referenced } = shown
-  flags = if has_own_program { 0 } else { 0x40 }
-  stat = "{pid} (job) S 1 9 9 0 -1 {flags} {faults} 0 0 0 0 0 0 0 20 0 1 0 0 0 0 0 0 0 {stack} 0\n"
-  Fs.write_file("/proc/{pid}/stat", stat)
+  add_small_process(pid, 1, FakeThread { has_own_program, stack, page_faults: faults })
   resident = 65536 + library
   status = "VmSize: 99999 kB\nVmHWM: {resident} kB\nVmRSS: {resident} kB\nRssAnon: 65536 kB\n"
   Fs.write_file("/proc/{pid}/status", status)
@@ -51,21 +50,21 @@ test "a child is its parent's twin unless there's a sign of fork or exec" {
     (true, Shown { has_own_program: true }, false),
   )
 
-  add_process(100, Shown { has_own_program })
-  add_process(101, child)
+  show(100, Shown { has_own_program })
+  show(101, child)
   var twins = Twins.new()
   expect twins.owners([(100, 1), (101, 100)]) == [100, if is_twin_expected { 100 } else { 101 }]
 }
 
 test "twins stay one when their founder leaves, and part at exec" {
-  for pid in [100, 101, 102, 103] { add_process(pid, Shown { has_own_program: pid == 100 }) }
+  for pid in [100, 101, 102, 103] { show(pid, Shown { has_own_program: pid == 100 }) }
   var twins = Twins.new()
   family: List<(Int, Int)> = [(100, 1), (101, 100), (102, 100), (103, 101)]
   expect twins.owners(family) == [100, 100, 100, 100]
   expect twins.owners([(103, 1), (100, 1), (101, 100), (102, 100)]) == [100, 100, 100, 100]
-  add_process(102, Shown { has_own_program: true })
+  show(102, Shown { has_own_program: true })
   expect twins.owners(family) == [100, 100, 102, 100]
-  add_process(100, Shown { has_own_program: true, stack: 8000 })
+  show(100, Shown { has_own_program: true, stack: 8000 })
   expect twins.owners(family) == [100, 101, 102, 101]
   expect twins.owners([(103, 1), (101, 1)]) == [103, 103]
 }
