@@ -21,22 +21,17 @@ expect_text err 'Missed: 3[01][0-9]\.. MiB \(100\.0%\)'
 # A peak after the last sample shows in the mark that the kernel gives at the end. The program is
 # frozen from before the peak until the command has ended, so that no sample can see it.
 cat > unseen <<'PYTHON'
-import os, signal, subprocess, sys, time
-
-def await_state(pid, state):
-    deadline = time.monotonic() + 20
-    while open(f"/proc/{pid}/stat").read().rpartition(")")[2].split()[0] != state:
-        assert time.monotonic() < deadline
-        time.sleep(0.01)
+import os, signal, subprocess, sys
+from jobs import *
 
 command = [os.environ["PROGRAM"], "--pauses", "0", "sh", "-c", "echo $$; read _; " + sys.argv[1]]
 peak = subprocess.Popen(command, stdin=subprocess.PIPE, stdout=subprocess.PIPE)
 try:
     shell = int(peak.stdout.readline())
     peak.send_signal(signal.SIGSTOP)
-    await_state(peak.pid, "T")
+    eventually(lambda: state(peak.pid) == "T", "the program is frozen")
     peak.stdin.close()
-    await_state(shell, "Z")
+    eventually(lambda: state(shell) == "Z", "the command has ended")
 finally:
     peak.send_signal(signal.SIGCONT)
 sys.exit(peak.wait())
@@ -45,7 +40,7 @@ PYTHON
 # It may be in the first process, in a child, or in one that nobody has waited for.
 unwaited="python3 -c 'import os, sys; os.waitid(os.P_PID, int(sys.argv[1]), os.WEXITED | os.WNOWAIT)'"
 for work in "exec $spike" "$spike; true" "(sleep 0.2; exec $spike) & exec $unwaited \$!"; do
-  expect_exit 0 python3 unseen "$work"
+  expect_exit 0 python_with_jobs unseen "$work"
   expect_text err 'high-water mark: 3[01][0-9]\.. MiB\. Missed: 3[01][0-9]\.. MiB'
 done
 

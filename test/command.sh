@@ -149,7 +149,6 @@ assert code in (-signal.SIGINT, 128 + signal.SIGINT), f"exit code {code} after C
 PYTHON
 
 # As a job, it learns how the command started and ended, and its orphans' marks, through an anchor.
-as_job() { python3 -c 'import os, sys; os.setpgrp(); os.execv(sys.argv[1], sys.argv[1:])' "$PROGRAM" "$@"; }
 expect_exit 127 as_job ./missing
 expect_text err 'no such program'
 expect_exit 126 as_job ./in

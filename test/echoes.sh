@@ -62,7 +62,7 @@ for line in \
   expect_done "$line" 60 64
 done
 
-PYTHONPATH="$(dirname "$0")" python3 -B - <<'PYTHON'
+python_with_jobs - <<'PYTHON'
 import contextlib, os, signal, subprocess, time
 from jobs import *
 

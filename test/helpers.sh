@@ -26,6 +26,12 @@ expect_size() {
     fail "expected $3 to $4 MiB on the line with '$2', but got: $(cat "$1")"
 }
 
+# Runs Python, which can then import jobs.py.
+python_with_jobs() { PYTHONPATH="$(dirname "$0")" python3 -B "$@"; }
+
+# Runs the program as the leader of a job, so that it has an anchor.
+as_job() { python3 -c 'import os, sys; os.setpgrp(); os.execv(sys.argv[1], sys.argv[1:])' "$PROGRAM" "$@"; }
+
 # Waits for up to 20 seconds until a command succeeds.
 eventually() {
   for _ in $(seq 400); do

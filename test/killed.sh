@@ -3,8 +3,9 @@
 set -eu
 . "$(dirname "$0")/helpers.sh"
 
-python3 - <<'PYTHON'
-import os, signal, subprocess, time
+python_with_jobs - <<'PYTHON'
+import os, signal, subprocess
+from jobs import *
 
 # So many regions take a while to read, which leaves time to strike.
 work = """
@@ -17,22 +18,12 @@ time.sleep(2)
 print('finished', flush=True)
 """
 
-def is_stopped(pid):
-    with open(f"/proc/{pid}/stat") as stat:
-        return stat.read().rpartition(")")[2].split()[0] == "T"
-
 def output_if_killed_in_pause(command, kill, **options):
-    command = [os.environ["PROGRAM"], "--no-history", *command]
-    peak = subprocess.Popen(command, stdout=subprocess.PIPE, text=True, **options)
+    peak = subprocess.Popen([*PEAK, *command], stdout=subprocess.PIPE, text=True, **options)
     worker = int(peak.stdout.readline())
     try:
         # The program is frozen first, to be sure that the pause is still on when it's killed.
-        while True:
-            while not is_stopped(worker): pass
-            peak.send_signal(signal.SIGSTOP)
-            time.sleep(0.05)
-            if is_stopped(worker): break
-            peak.send_signal(signal.SIGCONT)
+        freeze_in_pause(peak.pid, worker)
         kill(peak.pid, signal.SIGKILL)
         return peak.communicate(timeout=30)[0]
     except BaseException:

@@ -65,7 +65,6 @@ expect_text list "^sh \($(cat out)\) peaked at ([0-9.]+ KiB|[0-9]\.. MiB)"
 
 # The helpers aren't listed, even if one is killed. In a job of its own, it has the most of them.
 for action in : 'kill -KILL $PPID' 'read _ _ _ anchor _ < /proc/$PPID/stat; kill -KILL $anchor'; do
-  expect_exit 0 python3 -c 'import os, sys; os.setpgrp(); os.execv(sys.argv[1], sys.argv[1:])' \
-    "$PROGRAM" --programs --no-history sh -c "sleep 0.5; $action; sleep 0.5"
+  expect_exit 0 as_job --programs --no-history sh -c "sleep 0.5; $action; sleep 0.5"
   expect_list err '^(sh sleep|sleep sh)$'
 done

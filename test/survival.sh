@@ -4,7 +4,7 @@
 set -eu
 . "$(dirname "$0")/helpers.sh"
 
-PYTHONPATH="$(dirname "$0")" python3 -B - <<'PYTHON'
+python_with_jobs - <<'PYTHON'
 import itertools, os, signal, subprocess, sys, time
 from jobs import *
 

@@ -3,7 +3,7 @@
 set -eu
 . "$(dirname "$0")/helpers.sh"
 
-PYTHONPATH="$(dirname "$0")" python3 -B - <<'PYTHON'
+python_with_jobs - <<'PYTHON'
 import os, signal, sys, time
 from jobs import *
 

@@ -83,18 +83,18 @@ expect_text err '^ 2[3-6][0-9]\.. MiB │'
 expect_text err 'Highest capture \(H\): 2[0-6][0-9]\.. MiB'
 
 # A child of fork has memory of its own, even if it does just what its parent does.
-cat > twins <<'PYTHON'
+cat > forks <<'PYTHON'
 import os, time
 if os.fork(): os._exit(os.wait()[1])
 os.fork()
 block = b"x" * (100 << 20)
 time.sleep(3)
 PYTHON
-expect_exit 0 "$PROGRAM" --count resident --no-history python3 twins
+expect_exit 0 "$PROGRAM" --count resident --no-history python3 forks
 expect_text err 'usual level was 2[0-4][0-9]\.. MiB|Typical capture \(T\): 2[0-4][0-9]\.. MiB'
 expect_text err '^ 2[0-4][0-9]\.. MiB │'
-expect_exit 0 "$PROGRAM" --history twin_runs python3 twins
-expect_text twin_runs '"usual_bytes":2[1-5][0-9]{7},'
+expect_exit 0 "$PROGRAM" --history fork_runs python3 forks
+expect_text fork_runs '"usual_bytes":2[1-5][0-9]{7},'
 expect_text err '^ 2[0-4][0-9]\.. MiB │'
 
 # A process that another thread started is paused and counted. It gets SIGCONT after each pause.
@@ -124,7 +124,7 @@ expect_text err 'Highest capture \(H\): 1[01][0-9]\.. MiB'
 
 # The program's own helpers are in neither the tables nor the mark, and have ended when it has. In a
 # job of its own, it has the most of them.
-PYTHONPATH="$(dirname "$0")" python3 -B - <<'PYTHON'
+python_with_jobs - <<'PYTHON'
 import re, subprocess
 from jobs import *
 
