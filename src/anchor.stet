@@ -8,9 +8,9 @@
 import io
 import tasks
 import unix
+import ./best_effort
 import ./command
 import ./keeper
-import ./lineage
 import ./processes { Id }
 import ./procfs
 
@@ -39,7 +39,7 @@ pub fn tie_to_shell(pid: Int) -> Int? {
   var tie = pid, below = copy own
   while below.parent > 0 {
     // One that's hidden may well be a shell.
-    above = lineage.stat(below.parent) else return tie
+    above = best_effort.stat(below.parent) else return tie
     if above.group != below.group {
       if above.session == below.session { return tie } else { break }
     }
@@ -50,24 +50,24 @@ pub fn tie_to_shell(pid: Int) -> Int? {
 
   // No shell starts a job in the group of its session's leader.
   if own.group == own.session { return none }
-  lineage.group(own.group).first_where(member => is_shells_child(member))
+  best_effort.group(own.group).first_where(member => is_shells_child(member))
 }
 
 // An anchor doesn't count as a shell. It's known by having a parent in the group.
 fn is_shells_child(pid: Int) -> Bool {
   child = living(pid) else return false
-  parent = lineage.stat(child.parent) else return false
+  parent = best_effort.stat(child.parent) else return false
   parent.session == child.session
     and parent.group != child.group
-    and lineage.stat(parent.parent)?.group != child.group
+    and best_effort.stat(parent.parent)?.group != child.group
 }
 
 fn living(pid: Int) -> procfs.Stat? {
-  stat = try lineage.stat(pid)
+  stat = try best_effort.stat(pid)
   if stat.activity == :ended { none } else { stat }
 }
 
-fn is_stopped(pid: Int) -> Bool { lineage.stat(pid)?.activity == :stopped }
+fn is_stopped(pid: Int) -> Bool { best_effort.stat(pid)?.activity == :stopped }
 
 // The anchor's own work.
 pub fn serve(watcher: Int, words: [Text]) {
@@ -90,7 +90,7 @@ pub fn hold(watcher: Int, keeper_pid: Int) {
     ProcessControl.wait_for_exit,
   ]
 
-  id = lineage.id_of(keeper_pid) else return
+  id = best_effort.id_of(keeper_pid) else return
   tasks.cancel_when(
     () => outlast_shell(watcher, id),
     () => keeper.await_exit(id.pid, id.start_time),
@@ -119,7 +119,7 @@ fn outlast_shell(watcher: Int, keeper_id: Id) {
 // Returns once the process or its parent has ended, or it's time to look again.
 fn await_untying(tie: Int) {
   _ = tasks.limit_waits(shell_check_interval, () => {
-    tasks.race(() => await_end(tie), () => await_end(lineage.stat(tie)?.parent else tie))
+    tasks.race(() => await_end(tie), () => await_end(best_effort.stat(tie)?.parent else tie))
   })
 }
 
@@ -141,11 +141,11 @@ fn cast_off(keeper_id: Id, watcher: procfs.Stat) -> Bool {
   }
 
   // A read that came before that has stopped its group. The command may have made its own.
-  first = lineage.stat(lineage.children(pid).first() else pid)
+  first = best_effort.stat(best_effort.children(pid).first() else pid)
   var groups: List<Int> = [watcher.group]
   if first is some(stat) and stat.session == watcher.session { groups.push_unique(stat.group) }
   for group in groups {
-    if group > 1 and lineage.group(group).any(member => is_stopped(member)) {
+    if group > 1 and best_effort.group(group).any(member => is_stopped(member)) {
       _ = ProcessControl.signal_group(group, :cont)
     }
   }

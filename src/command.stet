@@ -2,8 +2,8 @@
 import exec
 import sockets
 import unix { SignalKind }
+import ./best_effort
 import ./keeper { Keeper }
-import ./lineage
 
 // SIGCHLD says that a child may have ended. The rest would end this program, and are the command's
 // to answer. SIGXCPU is left out because it's about this program's own time.
@@ -163,7 +163,7 @@ fn has_from_keyboard(signal: SignalKind, command_pid: Int) -> Bool {
 
   if signal is not :int | :quit { return false }
   (some(own), some(command)) =
-    (lineage.stat(Process.pid()), lineage.stat(command_pid)) else return false
+    (best_effort.stat(Process.pid()), best_effort.stat(command_pid)) else return false
   own.is_in_foreground and command.group == own.group
 }
 

@@ -4,8 +4,8 @@
 // to be read after the resume. Its own stop is the pause's echo. The guardian uses this module too.
 import tasks
 import unix
+import ./best_effort
 import ./calls
-import ./lineage
 import ./processes { Id }
 import ./procfs
 
@@ -32,7 +32,7 @@ pub fn Echoes.undo(edit self) -> List<Id> {
   for id in @expected.keys() {
     if @expected[id] is none or has_unread_news(id) { @expected[id] = now + window }
     undo_echo(id)
-    stat = lineage.stat(id.pid)
+    stat = best_effort.stat(id.pid)
     has_ended = stat?.start_time != id.start_time or stat?.activity == :ended
     if has_ended or (@expected[id] is some(end) and now > end) { over.push(id) }
   }
@@ -53,9 +53,9 @@ pub fn Echoes.see_out(edit self) {
 // Call this once a process has been resumed, and before its own parent is. A shell with job control
 // would take an echo for Ctrl-Z.
 pub fn Echoes.settle(self, id: Id) {
-  if not @expected.has(id) or not procfs.keeps_sigchld(lineage.status(id.pid)) { return }
+  if not @expected.has(id) or not procfs.keeps_sigchld(best_effort.status(id.pid)) { return }
   deadline = Clock.monotonic() + patience
-  while lineage.stat(id.pid)?.is_runnable == true and Clock.monotonic() < deadline {
+  while best_effort.stat(id.pid)?.is_runnable == true and Clock.monotonic() < deadline {
     _ = tasks.sleep(poll_interval)
   }
 
@@ -63,7 +63,7 @@ pub fn Echoes.settle(self, id: Id) {
 }
 
 fn has_unread_news(id: Id) -> Bool {
-  status = lineage.status(id.pid)
+  status = best_effort.status(id.pid)
   procfs.keeps_sigchld(status) and procfs.is_sigchld_pending(status)
 }
 
@@ -83,17 +83,17 @@ fn undo_echo(id: Id) {
 
 // Whether it has stopped itself, though it has children and none of them is stopped.
 fn is_echoing(pid: Int) -> Bool {
-  if lineage.stat(pid)?.activity != :stopped { return false }
-  if procfs.has_tracer(lineage.status(pid)) { return false }
-  threads = lineage.threads(pid)
-  children = threads.flat_map(thread => lineage.children_of(pid, thread))
-  if children.is_empty() or children.any(child => lineage.stat(child)?.activity == :stopped) {
+  if best_effort.stat(pid)?.activity != :stopped { return false }
+  if procfs.has_tracer(best_effort.status(pid)) { return false }
+  threads = best_effort.threads(pid)
+  children = threads.flat_map(thread => best_effort.children_of(pid, thread))
+  if children.is_empty() or children.any(child => best_effort.stat(child)?.activity == :stopped) {
     return false
   }
 
   // Somebody else's stop finds it in some other call, if Linux shows one.
   threads.any(thread => {
-    call = calls.parse(lineage.syscall(pid, thread), calls.machine())
+    call = calls.parse(best_effort.syscall(pid, thread), calls.machine())
     call is none | some(:signal | :outside)
   })
 }

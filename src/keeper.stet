@@ -11,8 +11,8 @@ import sockets
 import tasks
 import unix
 import ./anchor
+import ./best_effort
 import ./command { NotStarted }
-import ./lineage
 import ./processes { Id }
 
 // The argument that makes this program the keeper. The watcher's pid and the command follow it.
@@ -42,11 +42,11 @@ pub data Refused { exit_code: u8 }
 
 pub fn Keeper.start(words: [Text]) -> Keeper {
   own_pid = Process.pid()
-  earlier = lineage.children(own_pid)
+  earlier = best_effort.children(own_pid)
   is_anchored = anchor.tie_to_shell(own_pid) is not none
   role = if is_anchored { anchor.argument } else { argument }
   child = command.spawn_copy([role, "{own_pid}"] + words)
-  child_id = lineage.id_of(Exec.pid(child)) else fail lost()
+  child_id = best_effort.id_of(Exec.pid(child)) else fail lost()
   if not is_anchored { return Keeper { id: child_id, child } }
 
   // The keeper is the anchor's first child. While an anchor is ending, it may be in neither list.
@@ -60,7 +60,7 @@ pub fn Keeper.start(words: [Text]) -> Keeper {
 }
 
 fn first_child(parent: Int, others: [Int]) -> Id? {
-  lineage.id_of(try lineage.children(parent).first_where(pid => not others.has(pid)))
+  best_effort.id_of(try best_effort.children(parent).first_where(pid => not others.has(pid)))
 }
 
 fn lost() -> NotStarted {
@@ -69,8 +69,11 @@ fn lost() -> NotStarted {
 
 // Waits until the command has started, and returns its pid.
 pub fn Keeper.find_command(self) -> Int {
-  while lineage.stat(@id.pid) is some(stat) and stat.activity != :ended {
-    if lineage.children(@id.pid).first() is some(pid) and has_started(pid, @id.pid) { return pid }
+  while best_effort.stat(@id.pid) is some(stat) and stat.activity != :ended {
+    if best_effort.children(@id.pid).first() is some(pid) and has_started(pid, @id.pid) {
+      return pid
+    }
+
     _ = tasks.sleep(poll_interval)
   }
 
@@ -86,12 +89,14 @@ pub fn Keeper.find_command(self) -> Int {
 
 // Until it has called exec, it may yet fail to. One that's hidden has become another user's.
 fn has_started(pid: Int, parent: Int) -> Bool {
-  lineage.stat(pid)?.has_own_program else lineage.children(parent).has(pid)
+  best_effort.stat(pid)?.has_own_program else best_effort.children(parent).has(pid)
 }
 
 // The most that it may use. The kernel counts that in the command's final mark too. Call this once
 // the command has started.
-pub fn Keeper.most_memory(self) -> Size { (lineage.totals(@id.pid)?.mark else 0) + room_to_grow }
+pub fn Keeper.most_memory(self) -> Size {
+  (best_effort.totals(@id.pid)?.mark else 0) + room_to_grow
+}
 
 // Tells it that the command has been found, and so can be handed over once it ends.
 pub fn Keeper.acknowledge(self) {
@@ -107,9 +112,9 @@ pub fn serve(watcher_pid: Int, program: Str, arguments: [Text]) {
   claim never uses ProcessControl except [ProcessControl.wait_for_exit]
 
   // In a container it may be process 1, which has no Id.
-  watcher = lineage.stat(watcher_pid) else return
+  watcher = best_effort.stat(watcher_pid) else return
   tie = anchor.tie_to_shell(watcher_pid) else watcher_pid
-  tie_start_time = lineage.stat(tie)?.start_time
+  tie_start_time = best_effort.stat(tie)?.start_time
   await_anchor(watcher_pid)
 
   // It's in the job's group, whose signals are for the watcher and the command to answer.
@@ -145,7 +150,10 @@ fn await_anchor(watcher_pid: Int) {
   deadline = Clock.monotonic() + anchor_patience
   while Clock.monotonic() < deadline {
     own = Process.identity()
-    if own.parent == watcher_pid or lineage.stat(own.parent)?.group != own.process_group { return }
+    if own.parent == watcher_pid or best_effort.stat(own.parent)?.group != own.process_group {
+      return
+    }
+
     _ = tasks.sleep(poll_interval)
   }
 }
@@ -178,7 +186,7 @@ fn has_lost_shell(watcher_pid: Int) -> Bool {
 pub fn serve_apart(watcher_pid: Int, command_pid: Int) {
   claim never uses ProcessControl except [ProcessControl.wait_for_exit]
 
-  watcher = lineage.stat(watcher_pid) else return
+  watcher = best_effort.stat(watcher_pid) else return
   sockets.receive_signals(command.caught_signals, signals => {
     command.adopt_orphans()
     tasks.cancel_when(

@@ -1,11 +1,11 @@
 // Reads the command's processes through /proc, and pauses them with signals.
-import io
 import unix
 import ./calls { Call }
 import ./echoes { Echoes }
 import ./groups { Kin }
 import ./guardian { Guardian }
 import ./keeper { Keeper }
+import ./proc
 import ./processes { Effort, Heed, Id, Member, Processes, Usage, Writes }
 import ./procfs
 import ./snapshot { Count }
@@ -30,16 +30,14 @@ pub type Linux {
 // Call this just before the command starts.
 pub fn Linux.new(count: Count) -> Linux {
   own_pid = Process.pid()
-
-  // A kernel without these files would otherwise show every command as having no processes.
-  _ = io.read("/proc/{own_pid}/task/{own_pid}/children")
+  proc.check_children_are_listed(own_pid)
 
   // Where there's no smaps, every process counts whole, and the size isn't used.
   page_size = procfs.page_size(read_smaps(own_pid)) else 4096
   guardian = Guardian.start()
   var outsiders = List<Id>()
-  for Child { pid, .. } in children(own_pid, threads(own_pid)) {
-    if read_stat(pid, pid) is some(stat) { outsiders.push(Id { pid, start_time: stat.start_time }) }
+  for Child { pid, .. } in children(own_pid, proc.threads(own_pid)) {
+    if proc.stat(pid, pid) is some(stat) { outsiders.push(Id { pid, start_time: stat.start_time }) }
   }
 
   twins = if count == :once { some(Twins.new()) } else { none }
@@ -73,7 +71,7 @@ pub Linux is Processes {
   }
 
   fn machine_usage(self) -> Processes.machine_usage {
-    vmstat = read_if_there("/proc/vmstat") catch e { return :failed(e) }
+    vmstat = proc.vmstat() catch e { return :failed(e) }
     :ok(procfs.parse_vmstat(vmstat, @page_size))
   }
 
@@ -186,21 +184,21 @@ data Pending { child: Child, parent_totals: procfs.Totals? }
 fn walk(own_pid: Int, outsiders: [Id], keeper: Id? = none, anchor: Id? = none) -> List<Member> {
   // Any thread can start a process, so every one is asked for its children.
   claim before children(parent, asked) {
-    any threads(pid) returned all { pid == parent and all == asked }
+    any proc.threads(pid) returned all { pid == parent and all == asked }
   }
 
   var found = List<Member>(), visited = Set<Int>(), queue = Deque<Pending>()
   var roots: List<Int> = [own_pid], kin = List<Kin>()
   var home: Int? = none
   if keeper is some(Id { pid, start_time })
-      and read_stat(pid, pid) is some(stat)
+      and proc.stat(pid, pid) is some(stat)
       and stat.start_time == start_time {
     roots.insert(0, pid)
     home = stat.session
   }
 
   for root in roots {
-    for child in children(root, threads(root)) {
+    for child in children(root, proc.threads(root)) {
       queue.push_back(Pending { child, parent_totals: none })
     }
   }
@@ -208,15 +206,15 @@ fn walk(own_pid: Int, outsiders: [Id], keeper: Id? = none, anchor: Id? = none) -
   while queue.pop_front() is some(Pending { child: Child { pid, starter }, parent_totals }) {
     // A process is listed twice if it gets a new parent during the walk.
     if not visited.add(pid) { continue }
-    stat = read_stat(pid, pid) else continue
+    stat = proc.stat(pid, pid) else continue
     id = Id { pid, start_time: stat.start_time }
     if outsiders.has(id) { continue }
 
     // If the anchor is killed, this program adopts its child, which is alone in the anchor's group.
     if anchor?.pid == stat.group { continue }
 
-    thread_ids = threads(pid)
-    totals = read_totals(pid, thread_ids)
+    thread_ids = proc.threads(pid)
+    totals = proc.totals(pid, thread_ids)
     for child in children(pid, thread_ids) {
       queue.push_back(Pending { child, parent_totals: totals })
     }
@@ -238,7 +236,7 @@ fn walk(own_pid: Int, outsiders: [Id], keeper: Id? = none, anchor: Id? = none) -
     })
   }
 
-  holders = groups.holders(kin, home else read_stat(own_pid, own_pid)?.session)
+  holders = groups.holders(kin, home else proc.stat(own_pid, own_pid)?.session)
   for edit member in found { member.holder = holders.get(member.id.pid) }
   found
 }
@@ -256,10 +254,10 @@ fn seems_to_borrow(
   // The starter is blocked during a vfork, but not at its very start and end. A child of fork that
   // has hardly run has next to nothing of its own either.
   if child.is_starting { return true }
-  if read_stat(child.parent, starter)?.activity != :blocked { return false }
+  if proc.stat(child.parent, starter)?.activity != :blocked { return false }
 
   // It may be blocked for a disk instead.
-  later = read_totals(child.parent, [starter]) else return false
+  later = proc.totals(child.parent, [starter]) else return false
   may_be_same_memory(earlier, own, later)
 }
 
@@ -272,26 +270,16 @@ fn may_be_same_memory(earlier: procfs.Totals, own: procfs.Totals, later: procfs.
   earlier.mark - slack <= own.mark <= later.mark + slack
 }
 
-// The main thread may have ended before the others, and then only they show the memory.
-fn read_totals(pid: Int, thread_ids: [Int]) -> procfs.Totals? {
-  for thread in thread_ids {
-    totals = procfs.parse_status(read_if_there("/proc/{pid}/task/{thread}/status"))
-    if totals is not none { return totals }
-  }
-
-  none
-}
-
 // Listing the threads costs as much as a reading, so the main one is tried first.
 fn read_resident(pid: Int) -> Size {
-  (read_totals(pid, [pid]) else read_totals(pid, threads(pid)))?.resident else 0
+  (proc.totals(pid, [pid]) else proc.totals(pid, proc.threads(pid)))?.resident else 0
 }
 
 fn read_usage(pid: Int, page_size: Int) -> Usage? {
   // This has the faults of all its threads. It's read first, so that what a child had before exec
   // is never taken for its own program's.
-  stat = try procfs.parse_stat(read_if_there("/proc/{pid}/stat"))
-  (resident, anonymous) = try (read_makeup(pid, [pid]) else read_makeup(pid, threads(pid)))
+  stat = try proc.stat(pid)
+  (resident, anonymous) = try (read_makeup(pid, [pid]) else read_makeup(pid, proc.threads(pid)))
   Usage {
     resident,
     anonymous,
@@ -303,7 +291,7 @@ fn read_usage(pid: Int, page_size: Int) -> Usage? {
 // Its resident total, and the anonymous part of that.
 fn read_makeup(pid: Int, thread_ids: [Int]) -> (Size, Size)? {
   for thread in thread_ids {
-    status = read_if_there("/proc/{pid}/task/{thread}/status")
+    status = proc.status(pid, thread)
     totals = procfs.parse_status(status) else continue
     return (totals.resident, try procfs.anonymous_total(status))
   }
@@ -312,8 +300,8 @@ fn read_makeup(pid: Int, thread_ids: [Int]) -> (Size, Size)? {
 }
 
 fn read_smaps(pid: Int) -> List<u8> {
-  for thread in threads(pid) {
-    smaps = read_if_there("/proc/{pid}/task/{thread}/smaps")
+  for thread in proc.threads(pid) {
+    smaps = proc.smaps(pid, thread)
     if not smaps.is_empty() { return smaps }
   }
 
@@ -321,12 +309,11 @@ fn read_smaps(pid: Int) -> List<u8> {
 }
 
 fn read_offsets(pid: Int, inode: Int) -> List<Size> {
-  for thread in threads(pid) {
-    folder: Path = "/proc/{pid}/task/{thread}/fdinfo"
-    descriptors = numbered_entries(folder)
+  for thread in proc.threads(pid) {
+    descriptors = proc.descriptors(pid, thread)
     if descriptors.is_empty() { continue }
     return descriptors.filter_map(descriptor => {
-      procfs.read_offset(read_if_there("{folder}/{descriptor}"), inode)
+      procfs.read_offset(proc.fdinfo(pid, thread, descriptor), inode)
     })
   }
 
@@ -336,24 +323,24 @@ fn read_offsets(pid: Int, inode: Int) -> List<Size> {
 fn busiest_activity(pid: Int) -> procfs.Activity {
   // Every thread is looked at, and a process isn't at rest while one of them runs or is blocked.
   claim if succeeds {
-    any threads(listed) returned all {
-      listed == pid and every thread in all { read_stat(pid, thread) called }
+    any proc.threads(listed) returned all {
+      listed == pid and every thread in all { proc.stat(pid, thread) called }
     }
   }
 
   claim if succeeds {
-    every read_stat(_, _) returned stat {
+    every proc.stat(_, _) returned stat {
       (stat?.activity != :running or result == :running)
         and (stat?.activity != :blocked or result is :blocked | :running)
     }
   }
 
-  thread_ids = threads(pid)
+  thread_ids = proc.threads(pid)
   var busiest: procfs.Activity = :ended
   for at, thread in thread_ids {
-    invariant every earlier in thread_ids[..at] { read_stat(pid, earlier) called }
+    invariant every earlier in thread_ids[..at] { proc.stat(pid, earlier) called }
 
-    stat = read_stat(pid, thread) else continue
+    stat = proc.stat(pid, thread) else continue
     if Int(stat.activity) > Int(busiest) { busiest = stat.activity }
   }
 
@@ -362,27 +349,27 @@ fn busiest_activity(pid: Int) -> procfs.Activity {
 
 // A tracer attaches to one thread at a time, and a stop reaches them all.
 fn has_traced_thread(pid: Int) -> Bool {
-  threads(pid).any(thread => procfs.has_tracer(read_if_there("/proc/{pid}/task/{thread}/status")))
+  proc.threads(pid).any(thread => procfs.has_tracer(proc.status(pid, thread)))
 }
 
 // All its threads catch the same signals, and one that's to be read has to be blocked in them all.
 fn read_heed(pid: Int, machine: Str) -> Heed {
-  status = read_if_there("/proc/{pid}/task/{pid}/status")
+  status = proc.status(pid, pid)
   if procfs.catches_sigchld(status) { return :catches }
   if not procfs.keeps_sigchld(status) { return :ignores }
-  is_away = read_stat(pid, pid)?.activity == :stopped or read_call(pid, pid, machine) == :sleep
+  is_away = proc.stat(pid, pid)?.activity == :stopped or read_call(pid, pid, machine) == :sleep
   if is_away { :puts_off } else { :reads }
 }
 
 fn find_writes(pid: Int, machine: Str) -> Writes {
   // Every thread is asked, unless one is found waiting in a write.
   claim if succeeds and result is :running(_) {
-    (any threads(listed) returned all {
+    (any proc.threads(listed) returned all {
       listed == pid and every thread in all { read_call(pid, thread, _) called }
     }) and every read_call(_, _, _) returned call { call != :write }
   }
 
-  thread_ids = threads(pid)
+  thread_ids = proc.threads(pid)
   var running = List<Int>()
   for at, thread in thread_ids {
     invariant every earlier in thread_ids[..at] { read_call(pid, earlier, _) called }
@@ -396,11 +383,11 @@ fn find_writes(pid: Int, machine: Str) -> Writes {
 }
 
 fn read_call(pid: Int, thread: Int, machine: Str) -> Call {
-  syscall = read_if_there("/proc/{pid}/task/{thread}/syscall")
+  syscall = proc.syscall(pid, thread)
   if calls.parse(syscall, machine) is some(call) { return call }
 
   // It's hidden, unless the thread has ended.
-  stat = read_stat(pid, thread) else return :other
+  stat = proc.stat(pid, thread) else return :other
   if stat.is_runnable {
     :running
   } else if stat.activity is :ended | :stopped {
@@ -412,59 +399,32 @@ fn read_call(pid: Int, thread: Int, machine: Str) -> Call {
 
 fn read_effort(pid: Int, thread: Int, machine: Str) -> Effort? {
   call = read_call(pid, thread, machine)
-  status = read_if_there("/proc/{pid}/task/{thread}/status")
+  status = proc.status(pid, thread)
   Effort {
     call,
     waits: try procfs.waits(status),
     // Not every kernel keeps this.
-    time: procfs.processor_time(read_if_there("/proc/{pid}/task/{thread}/schedstat")) else 0s,
-    page_faults: (try read_stat(pid, thread)).page_faults,
+    time: procfs.processor_time(proc.schedstat(pid, thread)) else 0s,
+    page_faults: (try proc.stat(pid, thread)).page_faults,
     anonymous: try procfs.anonymous_total(status),
   }
 }
 
-fn read_stat(pid: Int, thread: Int) -> procfs.Stat? {
-  procfs.parse_stat(read_if_there("/proc/{pid}/task/{thread}/stat"))
-}
-
-fn threads(pid: Int) -> List<Int> { numbered_entries("/proc/{pid}/task") }
-
 fn children(pid: Int, thread_ids: [Int]) -> List<Child> {
   claim if succeeds {
-    every thread in thread_ids { read_children(pid, thread) called }
+    every thread in thread_ids { proc.children(pid, thread) called }
   }
 
   claim if succeeds {
-    every read_children(_, _) returned listed {
-      every child in listed { result.has(child) }
+    every proc.children(_, starter) returned listed {
+      every child in listed { result.has(Child { pid: child, starter }) }
     }
   }
 
   var found = List<Child>()
-  for thread in thread_ids { found.append(read_children(pid, thread)) }
+  for starter in thread_ids {
+    found.append(proc.children(pid, starter).map(child => Child { pid: child, starter }))
+  }
+
   found
 }
-
-fn read_children(pid: Int, thread: Int) -> List<Child> {
-  listed = read_if_there("/proc/{pid}/task/{thread}/children")
-  listed.words().filter_map(word => Child { pid: try word.to_int(), starter: thread })
-}
-
-fn numbered_entries(folder: Path) -> List<Int> {
-  names = io.list_names(folder) catch e {
-    if is_out_of_reach(e) { return [] } else { fail e }
-  }
-
-  names.filter_map(name => name.to_int())
-}
-
-// Returns no bytes for a file that's out of reach.
-fn read_if_there(file: Path) -> List<u8> {
-  io.read(file) catch e {
-    if is_out_of_reach(e) { [] } else { fail e }
-  }
-}
-
-// A process may end at any moment, or become another user's. If it ends once its file is open, the
-// error is ESRCH, which arrives as :other.
-fn is_out_of_reach(error: io.Error) -> Bool { error.reason is :missing | :denied | :other }

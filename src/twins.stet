@@ -3,7 +3,7 @@
 // Stet has no call for kcmp, which would say so. So each new child that hasn't called exec is
 // compared with its parent, once. A child of fork begins with none of its files mapped and none of
 // its pages marked as used, and has to catch up by page faults of its own.
-import ./lineage
+import ./best_effort
 import ./processes { Id, Member }
 import ./procfs { Stat }
 import ./snapshot { FileId, Region }
@@ -51,12 +51,12 @@ pub fn Twins.mark(edit self, edit members: [Member]) {
 }
 
 fn is_in(id: Id, memory: Memory) -> Bool {
-  stat = lineage.stat(id.pid) else return false
+  stat = best_effort.stat(id.pid) else return false
   stat.stack == memory.stack and (id == memory.founder or not stat.has_own_program)
 }
 
 fn Twins.compare(edit self, child: Member, parent: Id?) {
-  stat = lineage.stat(child.id.pid) else return
+  stat = best_effort.stat(child.id.pid) else return
 
   // It's left out of samples anyway, and if it's a child of vfork, it's about to call exec.
   if child.mirrors_parent and stat.activity != :stopped { return }
@@ -71,20 +71,20 @@ fn Twins.compare(edit self, child: Member, parent: Id?) {
 
 fn is_twin(pid: Int, stat: Stat, parent_pid: Int) -> Bool {
   if stat.has_own_program { return false }
-  parent = lineage.stat(parent_pid) else return false
+  parent = best_effort.stat(parent_pid) else return false
   if parent.stack != stat.stack { return false }
   if not List.filled(tries, pid).any(child => have_like_totals(child, parent_pid)) { return false }
   [some(before), some(own), some(after)] = [parent_pid, pid, parent_pid].map(
-    each => procfs.parse_smaps(lineage.smaps(each))
+    each => procfs.parse_smaps(best_effort.smaps(each))
   ) else return false
-  faults = lineage.stat(pid)?.page_faults else return false
+  faults = best_effort.stat(pid)?.page_faults else return false
 
   if not are_used_alike(before, own, after) { return false }
 
   // A parent that's a child of fork itself may have done just what its child has. But a child of
   // fork pays for its own pages, and can't add to its parent's.
   has_grown_idly = anonymous_in(after) > anonymous_in(before)
-    and lineage.stat(parent_pid)?.page_faults == parent.page_faults
+    and best_effort.stat(parent_pid)?.page_faults == parent.page_faults
   parent.has_own_program or faults < least_faults(own) or has_grown_idly
 }
 
@@ -102,7 +102,7 @@ fn have_like_totals(pid: Int, parent_pid: Int) -> Bool {
 data Totals { files: Int, mark: Int }
 
 fn totals(pid: Int) -> Totals? {
-  status = lineage.status(pid)
+  status = best_effort.status(pid)
   procfs.Totals { resident, mark, .. } = try procfs.parse_status(status)
   Totals { files: resident - try procfs.anonymous_total(status), mark }
 }
