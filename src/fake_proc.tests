@@ -4,6 +4,9 @@ import ./fakes { mib }
 
 with Fs, Disk, FileInfo, FileControl = FakeDisk.new()
 
+// The pid that the tests give this program.
+pub const own_pid = 50
+
 // Each process has the file with this inode open.
 pub const input_inode = 77
 

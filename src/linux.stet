@@ -1,8 +1,8 @@
-// Reads the command's processes through /proc, and pauses them with signals.
+// Provides the real Processes. It answers from /proc, and pauses with signals.
 import unix
 import ./calls { Call }
+import ./descendants { Child }
 import ./echoes { Echoes }
-import ./groups { Kin }
 import ./guardian { Guardian }
 import ./keeper { Keeper }
 import ./proc
@@ -36,7 +36,7 @@ pub fn Linux.new(count: Count) -> Linux {
   page_size = procfs.page_size(read_smaps(own_pid)) else 4096
   guardian = Guardian.start()
   var outsiders = List<Id>()
-  for Child { pid, .. } in children(own_pid, proc.threads(own_pid)) {
+  for Child { pid, .. } in descendants.children(own_pid, proc.threads(own_pid)) {
     if proc.stat(pid, pid) is some(stat) { outsiders.push(Id { pid, start_time: stat.start_time }) }
   }
 
@@ -55,7 +55,10 @@ pub fn Linux.follow(edit self, keeper: Keeper) {
 
 pub Linux is Processes {
   fn list(edit self) -> Processes.list {
-    var members = walk(@own_pid, @outsiders, @keeper, @anchor) catch e { return :failed(e) }
+    var members = descendants.walk(@own_pid, @outsiders, @keeper, @anchor) catch e {
+      return :failed(e)
+    }
+
     if edit @twins is some(twins) { twins.mark(edit members) }
     :ok(members)
   }
@@ -171,103 +174,6 @@ pub Linux is Processes {
     for parent in @echoes.undo() { @guardian.expects_no_echo(parent) }
     :done
   }
-}
-
-// `starter` is the thread of its parent that lists it.
-data Child { pid: Int, starter: Int }
-
-// A process that has yet to be visited, with the memory of the one that listed it.
-data Pending { child: Child, parent_totals: procfs.Totals? }
-
-// Orphans are adopted by the keeper, or by this program once that has gone, so the walk finds them
-// too.
-fn walk(own_pid: Int, outsiders: [Id], keeper: Id? = none, anchor: Id? = none) -> List<Member> {
-  // Any thread can start a process, so every one is asked for its children.
-  claim before children(parent, asked) {
-    any proc.threads(pid) returned all { pid == parent and all == asked }
-  }
-
-  var found = List<Member>(), visited = Set<Int>(), queue = Deque<Pending>()
-  var roots: List<Int> = [own_pid], kin = List<Kin>()
-  var home: Int? = none
-  if keeper is some(Id { pid, start_time })
-      and proc.stat(pid, pid) is some(stat)
-      and stat.start_time == start_time {
-    roots.insert(0, pid)
-    home = stat.session
-  }
-
-  for root in roots {
-    for child in children(root, proc.threads(root)) {
-      queue.push_back(Pending { child, parent_totals: none })
-    }
-  }
-
-  while queue.pop_front() is some(Pending { child: Child { pid, starter }, parent_totals }) {
-    // A process is listed twice if it gets a new parent during the walk.
-    if not visited.add(pid) { continue }
-    stat = proc.stat(pid, pid) else continue
-    id = Id { pid, start_time: stat.start_time }
-    if outsiders.has(id) { continue }
-
-    // If the anchor is killed, this program adopts its child, which is alone in the anchor's group.
-    if anchor?.pid == stat.group { continue }
-
-    thread_ids = proc.threads(pid)
-    totals = proc.totals(pid, thread_ids)
-    for child in children(pid, thread_ids) {
-      queue.push_back(Pending { child, parent_totals: totals })
-    }
-
-    // One that's ending has no memory, but is still a parent, and in its group.
-    if stat.activity != :ended or thread_ids.size > 1 {
-      kin.push(Kin { pid, parent: stat.parent, group: stat.group, session: stat.session })
-    }
-
-    own = totals else continue
-    found.push(Member {
-      id,
-      parent: stat.parent,
-      name: stat.name,
-      resident: own.resident,
-      mark: own.mark,
-      mirrors_parent: parent_totals is some(earlier)
-        and seems_to_borrow(stat, own, starter, earlier),
-    })
-  }
-
-  holders = groups.holders(kin, home else proc.stat(own_pid, own_pid)?.session)
-  for edit member in found { member.holder = holders.get(member.id.pid) }
-  found
-}
-
-// Whether a child seems to be using its parent's very memory, as it does from vfork until exec.
-// `earlier` is the parent's totals from before `own` was read.
-fn seems_to_borrow(
-  child: procfs.Stat,
-  own: procfs.Totals,
-  starter: Int,
-  earlier: procfs.Totals,
-) -> Bool {
-  if child.has_own_program { return false }
-
-  // The starter is blocked during a vfork, but not at its very start and end. A child of fork that
-  // has hardly run has next to nothing of its own either.
-  if child.is_starting { return true }
-  if proc.stat(child.parent, starter)?.activity != :blocked { return false }
-
-  // It may be blocked for a disk instead.
-  later = proc.totals(child.parent, [starter]) else return false
-  may_be_same_memory(earlier, own, later)
-}
-
-// Compares a child's totals with its parent's from just before and just after.
-fn may_be_same_memory(earlier: procfs.Totals, own: procfs.Totals, later: procfs.Totals) -> Bool {
-  if earlier == later { return processes.are_alike(own.resident, later.resident) }
-
-  // Another thread is changing the memory, and only its mark moves steadily enough to compare.
-  slack = later.mark / 10
-  earlier.mark - slack <= own.mark <= later.mark + slack
 }
 
 // Listing the threads costs as much as a reading, so the main one is tried first.
@@ -408,23 +314,4 @@ fn read_effort(pid: Int, thread: Int, machine: Str) -> Effort? {
     page_faults: (try proc.stat(pid, thread)).page_faults,
     anonymous: try procfs.anonymous_total(status),
   }
-}
-
-fn children(pid: Int, thread_ids: [Int]) -> List<Child> {
-  claim if succeeds {
-    every thread in thread_ids { proc.children(pid, thread) called }
-  }
-
-  claim if succeeds {
-    every proc.children(_, starter) returned listed {
-      every child in listed { result.has(Child { pid: child, starter }) }
-    }
-  }
-
-  var found = List<Child>()
-  for starter in thread_ids {
-    found.append(proc.children(pid, starter).map(child => Child { pid: child, starter }))
-  }
-
-  found
 }
