@@ -177,32 +177,23 @@ pub Linux is Processes {
 }
 
 // Listing the threads costs as much as a reading, so the main one is tried first.
-fn read_resident(pid: Int) -> Size {
-  (proc.totals(pid, [pid]) else proc.totals(pid, proc.threads(pid)))?.resident else 0
+fn read_totals(pid: Int) -> procfs.Totals? {
+  proc.totals(pid, [pid]) else proc.totals(pid, proc.threads(pid))
 }
+
+fn read_resident(pid: Int) -> Size { read_totals(pid)?.resident else 0 }
 
 fn read_usage(pid: Int, page_size: Int) -> Usage? {
   // This has the faults of all its threads. It's read first, so that what a child had before exec
   // is never taken for its own program's.
   stat = try proc.stat(pid)
-  (resident, anonymous) = try (read_makeup(pid, [pid]) else read_makeup(pid, proc.threads(pid)))
+  totals = try read_totals(pid)
   Usage {
-    resident,
-    anonymous,
+    resident: totals.resident,
+    anonymous: try totals.anonymous,
     faulted: Size(stat.page_faults * page_size),
     has_own_program: stat.has_own_program,
   }
-}
-
-// Its resident total, and the anonymous part of that.
-fn read_makeup(pid: Int, thread_ids: [Int]) -> (Size, Size)? {
-  for thread in thread_ids {
-    status = proc.status(pid, thread)
-    totals = procfs.parse_status(status) else continue
-    return (totals.resident, try procfs.anonymous_total(status))
-  }
-
-  none
 }
 
 fn read_smaps(pid: Int) -> List<u8> {
@@ -312,6 +303,6 @@ fn read_effort(pid: Int, thread: Int, machine: Str) -> Effort? {
     // Not every kernel keeps this.
     time: procfs.processor_time(proc.schedstat(pid, thread)) else 0s,
     page_faults: (try proc.stat(pid, thread)).page_faults,
-    anonymous: try procfs.anonymous_total(status),
+    anonymous: try procfs.parse_status(status)?.anonymous,
   }
 }

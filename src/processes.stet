@@ -6,6 +6,19 @@ import ./procfs { Activity, MachineUsage }
 // A process ID can be reused, but not with the same start time.
 pub data Id { pid: Int, start_time: Int } where pid > 1
 
+// A member may show memory that's really another's, in two ways:
+//
+// - `mirrors_parent` is a cheap guess, made afresh for each list under either count, that it's a
+//   child of vfork. A child of fork that has hardly run passes for one too. See src/vfork.
+// - `twin_of` is a lasting verdict from comparing regions, made only when pages count once, that it
+//   was started in another's memory and runs beside it. See src/twins.
+//
+// A pause stops both kinds, and the kernel's mark takes in both. Otherwise:
+//
+//                      A mirror is                            A twin is
+//   In a sample        left out                               left out
+//   In a capture       left out if `borrows_memory` agrees    left out
+//   Among programs     left out                               listed
 pub data Member {
   id: Id,
   parent: Int,
@@ -13,11 +26,9 @@ pub data Member {
   resident: Size,
   // The kernel's high-water mark for this one process.
   mark: Size,
-  // True if it seems to have only its parent's memory. Between vfork and exec it's the very same.
   mirrors_parent: Bool = false,
   // The process whose end would get this one hung up, if it were stopped then. See src/groups.
   holder: Int? = none,
-  // Another member whose very memory it has. That's only looked for when pages count once.
   twin_of: Id? = none,
 }
 

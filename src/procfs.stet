@@ -74,20 +74,40 @@ pub fn parse_stat(stat: [u8]) -> Stat? {
   }
 }
 
-// In bytes. `mark` is the kernel's high-water mark: the most that has been resident at once.
-pub data Totals { mapped: Size, resident: Size, mark: Size }
+// A process's memory, in bytes.
+pub data Totals {
+  // The size of all its regions, whether or not they're resident.
+  address_space: Size,
+  resident: Size,
+  // How much of that is neither a file's nor shared memory, if the kernel says.
+  anonymous: Size? = none,
+  // The kernel's high-water mark: the most that has been resident at once.
+  mark: Size,
+}
+
+// What it has resident of files and shared memory.
+pub fn Totals.mapped(self) -> Int? { @resident - try @anonymous }
+
+// Whether these may be a reading of the same memory as the two that were made on each side of it.
+// One memory's mark should only rise. But the kernel takes it from counters that lag, and only
+// stores it when memory is freed, so a reading can be a little above a later one. A tenth is a
+// loose allowance for that, and not a bound that Linux gives.
+pub fn Totals.has_mark_between(self, earlier: Totals, later: Totals) -> Bool {
+  slack = later.mark / 10
+  earlier.mark - slack <= @mark <= later.mark + slack
+}
 
 // Parses /proc/PID/status. Returns none for a thread that has ended, which has no memory.
 pub fn parse_status(status: [u8]) -> Totals? {
+  // This is called for every sample, so the lines above those on memory are skipped just once.
+  lines = status[(status.find_bytes("\nVmSize:") else 0)..]
   Totals {
-    mapped: try kibibytes(try field(status, "VmSize")),
-    resident: try kibibytes(try field(status, "VmRSS")),
-    mark: try kibibytes(try field(status, "VmHWM")),
+    address_space: try size_field(lines, "VmSize"),
+    resident: try size_field(lines, "VmRSS"),
+    anonymous: size_field(lines, "RssAnon"),
+    mark: try size_field(lines, "VmHWM"),
   }
 }
-
-// How much of the resident total in a status file is neither a file's nor shared memory.
-pub fn anonymous_total(status: [u8]) -> Size? { kibibytes(try field(status, "RssAnon")) }
 
 // Whether a thread's status file names a tracer, such as a debugger.
 pub fn has_tracer(status: [u8]) -> Bool {
@@ -124,6 +144,8 @@ fn field(lines: [u8], name: Str) -> [u8]? {
 
   none
 }
+
+fn size_field(lines: [u8], name: Str) -> Size? { kibibytes(try field(lines, name)) }
 
 // Converts "12 kB" to bytes.
 fn kibibytes(value: [u8]) -> Size? {
@@ -189,7 +211,7 @@ pub fn parse_smaps(smaps: [u8]) -> List<Region>? {
   regions
 }
 
-pub fn page_size(smaps: [u8]) -> Size? { kibibytes(try field(smaps, "KernelPageSize")) }
+pub fn page_size(smaps: [u8]) -> Size? { size_field(smaps, "KernelPageSize") }
 
 // Parses "START-END PERMISSIONS OFFSET DEVICE INODE   NAME", where the name may have spaces in it.
 fn parse_mapping(line: [u8]) -> Region? {

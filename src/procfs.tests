@@ -36,7 +36,10 @@ expect processor_time("1287358 0 1\n") == 1287us
 
 test "the totals are read from a status file" {
   status = "Name:\tVmRSS: 9 kB\nVmSize:\t  3060 kB\nVmHWM:\t  1736 kB\nVmRSS:\t  1500 kB\n"
-  expect parse_status(status) == Totals { mapped: 3_133_440, resident: 1_536_000, mark: 1_777_664 }
+  totals = Totals { address_space: 3_133_440, resident: 1_536_000, mark: 1_777_664 }
+  expect parse_status(status) == totals
+  expect parse_status(status + "RssAnon:\t   500 kB\n") == Totals { ..totals, anonymous: 512_000 }
+  expect Totals { ..totals, anonymous: 512_000 }.mapped() == 1_024_000
 }
 
 expect parse_status("Name:\tcat\nState:\tZ (zombie)\nThreads:\t1\n") is none

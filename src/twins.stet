@@ -93,18 +93,10 @@ fn anonymous_in(regions: [Region]) -> Int { regions.sum(region => region.anonymo
 // This is cheap, and rules out nearly every child of fork.
 fn have_like_totals(pid: Int, parent_pid: Int) -> Bool {
   [some(before), some(own), some(after)] =
-    [parent_pid, pid, parent_pid].map(each => totals(each)) else return false
-  slack = after.mark / 10
-  min(before.files, after.files) <= own.files <= max(before.files, after.files)
-    and before.mark - slack <= own.mark <= after.mark + slack
-}
-
-data Totals { files: Int, mark: Int }
-
-fn totals(pid: Int) -> Totals? {
-  status = best_effort.status(pid)
-  procfs.Totals { resident, mark, .. } = try procfs.parse_status(status)
-  Totals { files: resident - try procfs.anonymous_total(status), mark }
+    [parent_pid, pid, parent_pid].map(each => best_effort.totals(each)) else return false
+  (some(first), some(mapped), some(last)) =
+    (before.mapped(), own.mapped(), after.mapped()) else return false
+  min(first, last) <= mapped <= max(first, last) and own.has_mark_between(before, after)
 }
 
 // Compares the child's regions with those that were the same in its parent just before and after.

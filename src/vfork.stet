@@ -5,8 +5,8 @@ import ./proc
 import ./processes
 import ./procfs { Stat, Totals }
 
-// `starter` is the parent's thread that lists the child.
-// `earlier` is the parent's totals from before `own` was read.
+// `starter` is the parent's thread that lists the child, and `earlier` is the parent's totals from
+// before `own` was read.
 pub fn seems_to_borrow(child: Stat, own: Totals, starter: Int, earlier: Totals) -> Bool {
   if child.has_own_program { return false }
 
@@ -22,9 +22,11 @@ pub fn seems_to_borrow(child: Stat, own: Totals, starter: Int, earlier: Totals) 
 
 // Compares a child's totals with its parent's from just before and just after.
 fn may_be_same_memory(earlier: Totals, own: Totals, later: Totals) -> Bool {
-  if earlier == later { return processes.are_alike(own.resident, later.resident) }
+  has_held_still = earlier.address_space == later.address_space
+    and earlier.resident == later.resident
+    and earlier.mark == later.mark
+  if has_held_still { return processes.are_alike(own.resident, later.resident) }
 
   // Another thread is changing the memory, and only its mark moves steadily enough to compare.
-  slack = later.mark / 10
-  earlier.mark - slack <= own.mark <= later.mark + slack
+  own.has_mark_between(earlier, later)
 }

@@ -57,7 +57,7 @@ test "memory is borrowed from vfork until exec and at no other time, whatever th
 
 fn reading(resident: Int, mark: Int) -> Totals {
   Totals {
-    mapped: Size(4 * resident * mib),
+    address_space: Size(4 * resident * mib),
     resident: Size(resident * mib),
     mark: Size(mark * mib),
   }
@@ -79,5 +79,10 @@ expect not may_be_same_memory(reading(100, 100), reading(50, 50), reading(101, 1
 
 test "a block may be unmapped and mapped again between two readings of the parent" {
   steady = reading(100, 140)
-  expect may_be_same_memory(steady, Totals { ..steady, mapped: 360 << 20 }, steady)
+  expect may_be_same_memory(steady, Totals { ..steady, address_space: 360 << 20 }, steady)
+}
+
+test "a parent holds still if its totals do, whatever they're made of" {
+  steady = reading(100, 140)
+  expect not may_be_same_memory(steady, reading(50, 140), Totals { ..steady, anonymous: 4096 })
 }
