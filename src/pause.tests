@@ -137,7 +137,7 @@ test "a failure is passed on after the resume" with Processes = family([(:fails_
 test "another user's process counts with its total" with Processes = family([(:another_users, 0)]) {
   taken = take_snapshot(each(Count.all)).snapshot else panic("nothing spoils it")
   expect taken.processes[0].regions
-    == [Region { kind: :unreadable, resident: mib, proportional: mib }]
+    == [snapshot.Region { kind: :unreadable, resident: mib, proportional: mib }]
 }
 
 test "processes that go unstopped don't add up memory that they held in turn" {

@@ -35,6 +35,31 @@ pub data Member {
 // The member that its memory counts under.
 pub fn Member.owner(self) -> Id { @twin_of else @id }
 
+pub fn owners(members: [Member]) -> Set<Id> {
+  claim every id in result {
+    any member in members { member.owner() == id }
+  }
+
+  Set.of(members.map(member => member.owner()))
+}
+
+// Whether no process came or went between two lists.
+pub fn are_same(first: [Member], second: [Member]) -> Bool {
+  claim if result {
+    every one in first {
+      any other in second { one.id == other.id }
+    }
+  }
+
+  claim if result {
+    every other in second {
+      any one in first { one.id == other.id }
+    }
+  }
+
+  Set.of(first.map(member => member.id)) == Set.of(second.map(member => member.id))
+}
+
 // The counters that say how a process's memory is changing, in bytes.
 pub data Usage {
   resident: Size = 0,
