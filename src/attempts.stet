@@ -1,4 +1,5 @@
-// Decides which processes a pause stops, and when.
+// Decides which processes a pause stops, and when. `Excuse` lists why one may go unstopped, and
+// `Attempts.verdict` chooses.
 import ./lookout { Lookout }
 import ./processes { Id, Member, Processes, owners }
 
@@ -6,75 +7,39 @@ import ./processes { Id, Member, Processes, owners }
 // which lets a parent that waits in vfork stop properly.
 const blocked_patience = 50ms
 
-// A process is spared if stopping it might cut short a write, get it hung up, or confuse its
-// parent. It's read if its memory holds still.
-pub type Attempt = sent(at: MonotonicTime) | refused | traced | spared
+// Why a process runs on during a pause. One that's spared keeps its regions if its memory holds
+// still, and is otherwise considered again. The others count with their totals alone.
+pub table Excuse | is_spared: Bool {
+  // The signal couldn't be sent, since it has ended or is another user's.
+  refused        | false
+  // Its tracer would see the signal.
+  traced         | false
+  // A stop would cut its write short. That's looked for last, just before the signal is sent.
+  writing        | true
+  // It's a parent that puts off reading its SIGCHLD. While the news of a child's stop lay unread,
+  // that of the child's end would be lost.
+  puts_off_news  | true
+  // Its parent runs on, and mustn't be sent SIGCHLD.
+  sheltered      | true
+  // Its holder runs on, and would get it hung up by ending.
+  holder_runs_on | true
+}
+
+pub type Attempt = sent(at: MonotonicTime) | excused(Excuse)
 
 // The processes that this pause has tried to stop, or found that it mustn't.
 pub data Attempts {
   by_id: Map<Id, Attempt> = Map(),
-  // The pids of those that run on, and mustn't be sent SIGCHLD. So their children are spared.
+  // The pids of those whose children are sheltered.
   sheltering: Set<Int> = Set(),
 }
 
-// Any signal interrupts a traced process's write, even one that it ignores. Nor could its echo be
-// undone.
-pub fn Attempts.note_traced(edit self, id: Id) {
-  @by_id[id] = :traced
-  is_writing = Lookout.new([id]).next()?.is_writing == true
-  if is_writing or processes.heed(id) is :reads | :puts_off { @sheltering.add(id.pid) }
-}
+// What's to be done next about each of the processes.
+pub data Survey { is_at_rest: Bool, to_stop: List<Id>, to_excuse: List<(Id, Excuse)> }
 
-pub fn Attempts.spare(edit self, id: Id) {
-  @by_id[id] = :spared
-  if processes.heed(id) != :ignores { @sheltering.add(id.pid) }
-}
+type Verdict = at_rest | wait | stop | excuse(Excuse)
 
-pub fn Attempts.reconsider(edit self, ids: [Id]) {
-  claim every id, attempt in @by_id { (old @by_id).get(id) == attempt }
-
-  @by_id.retain((id, attempt) => attempt is not :spared or not ids.has(id))
-  for id in ids {
-    if not @by_id.has(id) { _ = @sheltering.swap_remove(id.pid) }
-  }
-}
-
-// The owners of the memories that may be changing, except where all that have one are traced or
-// another user's.
-pub fn Attempts.worth_reading(self, members: [Member]) -> List<Id> {
-  running = owners(members.filter(member => @is_excused(member.id)))
-  readable = owners(members.filter(member => @by_id.get(member.id) is not some(:refused | :traced)))
-  running.intersection(readable).keys()
-}
-
-// It leaves out any that somebody else has stopped.
-pub fn Attempts.parents_of(self, ids: [Id], members: [Member]) -> List<Id> {
-  children = Set.of(ids)
-  parents = Set.of(members.filter(member => children.has(member.id)).map(member => member.parent))
-  @by_id.keys().filter(id => parents.has(id.pid))
-}
-
-// Whether it goes unstopped.
-pub fn Attempts.is_excused(self, id: Id) -> Bool {
-  @by_id.get(id) is some(:refused | :traced | :spared)
-}
-
-pub spec fn Attempts.is_truthful(self) -> Bool {
-  every id, attempt in @by_id {
-    if attempt is :traced {
-      processes.is_traced(id) returned true
-    } else if attempt is not :spared {
-      any Processes.stop(asked) returned answer {
-        asked == id and (answer is :sent) == (attempt is :sent(_))
-      }
-    }
-  }
-}
-
-pub data Survey { is_at_rest: Bool, to_stop: List<Id>, to_spare: List<Id>, traced: List<Id> }
-
-// A process is only stopped once its parent is at rest, so that the parent doesn't notice. One that
-// somebody else has stopped is left alone.
+// A process is only considered once its parent is at rest, so that the parent doesn't notice.
 pub fn Attempts.survey(self, members: [Member]) -> Survey {
   claim if succeeds and result.is_at_rest {
     every member in members { @was_seen_still(member.id) }
@@ -87,57 +52,132 @@ pub fn Attempts.survey(self, members: [Member]) -> Survey {
   }
 
   claim if succeeds {
-    every id in result.traced { processes.is_traced(id) returned true }
-  }
-
-  var moving = Set<Int>(), to_stop = List<Id>(), to_spare = List<Id>(), traced = List<Id>()
-  parents = Set.of(members.map(member => member.parent))
-  for member in members {
-    is_new = not @by_id.has(member.id)
-    if moving.has(member.parent) {
-      moving.add(member.id.pid)
-    } else if is_new and processes.is_traced(member.id) {
-      moving.add(member.id.pid)
-      traced.push(member.id)
-    } else if is_new and parents.has(member.id.pid) and processes.heed(member.id) == :puts_off {
-      // While the news of a child's stop lies unread, that of its end would be lost.
-      moving.add(member.id.pid)
-      to_spare.push(member.id)
-    } else if not @is_at_rest(member.id) {
-      moving.add(member.id.pid)
-      if not is_new { continue }
-      match @clearance(member, members) {
-        :stop => to_stop.push(member.id)
-        :spare => to_spare.push(member.id)
-        :wait => {}
-      }
+    every (id, why) in result.to_excuse {
+      why != :refused and (why != :traced or processes.is_traced(id) returned true)
     }
   }
 
-  Survey { is_at_rest: moving.is_empty(), to_stop, to_spare, traced }
+  var moving = Set<Int>(), to_stop = List<Id>(), to_excuse = List<(Id, Excuse)>()
+  parents = Set.of(members.map(member => member.parent))
+  for member in members {
+    verdict = if moving.has(member.parent) {
+      Verdict.wait
+    } else {
+      @verdict(member, members, is_parent: parents.has(member.id.pid))
+    }
+
+    match verdict {
+      :at_rest => continue
+      :wait => {}
+      :stop => to_stop.push(member.id)
+      :excuse(why) => to_excuse.push((member.id, why))
+    }
+
+    moving.add(member.id.pid)
+  }
+
+  Survey { is_at_rest: moving.is_empty(), to_stop, to_excuse }
 }
 
-type Clearance = stop | spare | wait
+fn Attempts.verdict(self, member: Member, members: [Member], is_parent: Bool) -> Verdict {
+  id = member.id
+  if @by_id.has(id) {
+    return if @is_at_rest(id) { :at_rest } else { :wait }
+  }
 
-// Whether a process can be stopped without harm to its parent or its group.
-fn Attempts.clearance(self, member: Member, members: [Member]) -> Clearance {
-  if @sheltering.has(member.parent) { return :spare }
-  pid = member.holder else return :stop
+  if processes.is_traced(id) { return :excuse(:traced) }
+  if is_parent and processes.heed(id) == :puts_off { return :excuse(:puts_off_news) }
 
-  // One that isn't listed is ending.
-  holder = members.first_where(other => other.id.pid == pid) else return :wait
-  if @is_excused(holder.id) { return :spare }
+  // One that somebody else has stopped is left alone.
+  if @is_at_rest(id) { return :at_rest }
+  if @sheltering.has(member.parent) { return :excuse(:sheltered) }
+  holder_pid = member.holder else return :stop
+
+  // A holder that isn't listed is ending.
+  holder = members.first_where(other => other.id.pid == holder_pid) else return :wait
+  if @is_excused(holder.id) { return :excuse(:holder_runs_on) }
   is_held = @is_at_rest(holder.id) and processes.activity(holder.id) != :ended
   if is_held { :stop } else { :wait }
 }
 
+// Whether the pause has no need to wait for it.
 fn Attempts.is_at_rest(self, id: Id) -> Bool {
   match (processes.activity(id), @by_id.get(id)) {
     (:stopped | :ended, _) => true
     (:blocked, some(:sent(at))) => Clock.monotonic() - at >= blocked_patience
-    // One that's traced, spared or another user's isn't stopped.
-    (_, some(:refused | :traced | :spared)) => true
-    else => false
+    else => @is_excused(id)
+  }
+}
+
+pub fn Attempts.is_excused(self, id: Id) -> Bool { @excuse_of(id) is not none }
+
+fn Attempts.excuse_of(self, id: Id) -> Excuse? {
+  if @by_id.get(id) is some(:excused(why)) { why } else { none }
+}
+
+pub fn Attempts.note_sent(edit self, id: Id) { @by_id[id] = :sent(Clock.monotonic()) }
+
+pub fn Attempts.excuse(edit self, id: Id, why: Excuse) {
+  @by_id[id] = :excused(why)
+  if shelters_children(id, why) { @sheltering.add(id.pid) }
+}
+
+// Whether a process that runs on would be harmed by the SIGCHLD from a child's stop.
+fn shelters_children(id: Id, why: Excuse) -> Bool {
+  match why {
+    :refused => false
+    // Any signal interrupts a traced process's write, even one that it ignores. Nor could its echo
+    // be undone.
+    :traced =>
+      Lookout.new([id]).next()?.is_writing == true or processes.heed(id) is :reads | :puts_off
+    :writing | :puts_off_news | :sheltered | :holder_runs_on => processes.heed(id) != :ignores
+  }
+}
+
+// Forgets those of these processes that were spared, so that the next survey decides afresh.
+pub fn Attempts.reconsider(edit self, ids: [Id]) {
+  claim every id, attempt in @by_id { (old @by_id).get(id) == attempt }
+
+  @by_id.retain((id, attempt) => not (attempt is :excused(why) and why.is_spared and ids.has(id)))
+  for id in ids {
+    if not @by_id.has(id) { _ = @sheltering.swap_remove(id.pid) }
+  }
+}
+
+// The owners of the memories that may be changing, except where all that have one are traced or
+// another user's.
+pub fn Attempts.worth_reading(self, members: [Member]) -> List<Id> {
+  running = owners(members.filter(member => @is_excused(member.id)))
+  readable = owners(members.filter(member => @excuse_of(member.id)?.is_spared else true))
+  running.intersection(readable).keys()
+}
+
+// It leaves out any that somebody else has stopped.
+pub fn Attempts.parents_of(self, ids: [Id], members: [Member]) -> List<Id> {
+  children = Set.of(ids)
+  parents = Set.of(members.filter(member => children.has(member.id)).map(member => member.parent))
+  @by_id.keys().filter(id => parents.has(id.pid))
+}
+
+pub spec fn Attempts.is_truthful(self) -> Bool {
+  every id, attempt in @by_id { is_borne_out(id, attempt) }
+}
+
+// The same, of only what has been noted since `earlier`.
+pub spec fn Attempts.is_truthful_since(self, earlier: Attempts) -> Bool {
+  every id, attempt in @by_id {
+    earlier.by_id.get(id) == attempt or is_borne_out(id, attempt)
+  }
+}
+
+// Whether what it says of a tracer or a signal is what Linux answered.
+spec fn is_borne_out(id: Id, attempt: Attempt) -> Bool {
+  if attempt is :excused(:traced) {
+    processes.is_traced(id) returned true
+  } else if attempt is :sent(_) | :excused(:refused) {
+    any Processes.stop(asked) returned answer {
+      asked == id and (answer is :sent) == (attempt is :sent(_))
+    }
   }
 }
 
@@ -146,7 +186,7 @@ spec fn Attempts.was_seen_still(self, id: Id) -> Bool {
   processes.activity(id) returned :stopped
     or processes.activity(id) returned :ended
     or (processes.activity(id) returned :blocked and @by_id.get(id) is some(:sent(_)))
-    or @by_id.get(id) is some(:refused | :traced | :spared)
+    or @by_id.get(id) is some(:excused(_))
 }
 
 pub spec fn was_seen_moving(id: Id) -> Bool {

@@ -38,8 +38,7 @@ pub fn read_memory(members: [Member], attempts: Attempts, still: Map<Id, List<u8
     every dump in dumps {
       dump.member.twin_of is none
         and (was_read(dump) or any member in members {
-          member.owner() == dump.member.id
-            and attempts.by_id.get(member.id) is some(:refused | :traced | :spared)
+          member.owner() == dump.member.id and attempts.by_id.get(member.id) is some(:excused(_))
         })
     }
   }
@@ -52,7 +51,11 @@ pub fn read_memory(members: [Member], attempts: Attempts, still: Map<Id, List<u8
   }
 
   var dumps = List<Dump>()
-  for member in members {
+  for at, member in members {
+    invariant every id: Id {
+      dumps.count(dump => dump.member.id == id) <= members[..at].count(other => other.id == id)
+    }
+
     if member.twin_of is not none or borrows_memory(member, members, attempts) { continue }
     is_running = running.has(member.id)
     dumps.push(

@@ -6,7 +6,7 @@ import tasks
 import ./attempts { Attempts, was_seen_moving }
 import ./dumps { Dump, is_fully_counted, parse_all, read_if_still, read_memory }
 import ./lookout { Finding, Lookout }
-import ./processes { Id, Processes, are_same }
+import ./processes { Id, Member, Processes, are_same }
 import ./snapshot { Count, Snapshot }
 
 const poll_interval = 100us
@@ -102,62 +102,37 @@ fn stop_and_read(edit held: List<Id>) -> List<Dump>? {
   // spared.
   claim before read_memory(_, attempts, _) { attempts.is_truthful() }
 
-  var members = processes.members(), attempts = Attempts {}, given_until: MonotonicTime? = none
+  rest = try bring_to_rest(edit held)
+  read_memory(rest.members, rest.attempts, rest.still)
+}
+
+// The processes, once each is stopped or excused. `still` has the smaps of those that run on, where
+// they could be had.
+data Rest { members: List<Member>, attempts: Attempts, still: Map<Id, List<u8>> }
+
+// Goes down the generations, a round for each. Returns none if it's given up.
+fn bring_to_rest(edit held: List<Id>) -> Rest? {
+  var members = processes.members(), attempts = Attempts {}, spared_until: MonotonicTime? = none
   deadline = Clock.monotonic() + settle_limit + settle_limit_per_process * members.size
   while not members.is_empty() {
     invariant attempts.is_truthful()
 
     survey = attempts.survey(members)
-    for id in survey.traced {
+    for (id, why) in survey.to_excuse {
       invariant attempts.is_truthful()
 
-      attempts.note_traced(id)
-    }
-
-    for id in survey.to_spare {
-      invariant attempts.is_truthful()
-
-      attempts.spare(id)
+      attempts.excuse(id, why)
     }
 
     for id in attempts.parents_of(survey.to_stop, members) { _ = Processes.expect_echo(id) }
-    var lookout = Lookout.new(survey.to_stop)
-    while lookout.next() is some(Finding { id, is_writing }) {
-      invariant attempts.is_truthful()
-      invariant every other: Id {
-        if lookout.has(other) { survey.to_stop.has(other) }
-      }
-
-      if is_writing {
-        attempts.spare(id)
-        continue
-      }
-
-      match Processes.stop(id) {
-        :sent => {
-          held.push(id)
-          attempts.by_id[id] = :sent(Clock.monotonic())
-        }
-        :writing => attempts.spare(id)
-        else => attempts.by_id[id] = :refused
-      }
-    }
+    stop_each(survey.to_stop, edit attempts, edit held)
 
     // A process may have forked just before it stopped, so the list is checked again.
     if survey.is_at_rest {
       resting = processes.members()
-      if are_same(resting, members) {
-        unstopped = attempts.worth_reading(resting)
-        still = read_if_still(unstopped)
-        last_try = given_until else (Clock.monotonic() + spared_patience)
-        given_until = last_try
-        if still.size == unstopped.size or Clock.monotonic() > last_try {
-          return read_memory(resting, attempts, still)
-        }
-
-        // One that's on the move may have finished its write.
-        attempts.reconsider(unstopped.filter(id => not still.has(id)))
-        prove attempts.is_truthful()
+      if are_same(resting, members)
+          and read_spared(resting, edit attempts, edit spared_until) is some(still) {
+        return Rest { members: resting, attempts, still }
       }
     }
 
@@ -166,5 +141,52 @@ fn stop_and_read(edit held: List<Id>) -> List<Dump>? {
     members = processes.members()
   }
 
+  none
+}
+
+// Stops each of these processes that isn't waiting in a write.
+fn stop_each(ids: [Id], edit attempts: Attempts, edit held: List<Id>) {
+  claim attempts.is_truthful_since(old attempts)
+
+  var lookout = Lookout.new(ids)
+  while lookout.next() is some(Finding { id, is_writing }) {
+    invariant attempts.is_truthful_since(old attempts)
+    invariant every other: Id {
+      if lookout.has(other) { ids.has(other) }
+    }
+
+    if is_writing {
+      attempts.excuse(id, :writing)
+      continue
+    }
+
+    match Processes.stop(id) {
+      :sent => {
+        held.push(id)
+        attempts.note_sent(id)
+      }
+      :writing => attempts.excuse(id, :writing)
+      else => attempts.excuse(id, :refused)
+    }
+  }
+}
+
+// The smaps of the spared processes that held still. Returns none if it's worth another round for
+// the rest, which it is until the deadline that the first call sets.
+fn read_spared(
+  resting: [Member],
+  edit attempts: Attempts,
+  edit deadline: MonotonicTime?,
+) -> Map<Id, List<u8>>? {
+  claim every id, attempt in attempts.by_id { (old attempts).by_id.get(id) == attempt }
+
+  unstopped = attempts.worth_reading(resting)
+  still = read_if_still(unstopped)
+  last_try = deadline else (Clock.monotonic() + spared_patience)
+  deadline = last_try
+  if still.size == unstopped.size or Clock.monotonic() > last_try { return still }
+
+  // One that's on the move may have finished its write.
+  attempts.reconsider(unstopped.filter(id => not still.has(id)))
   none
 }
