@@ -32,20 +32,22 @@ fn Account.maybe_copied(self, now: Usage) -> Int {
   max(now.faulted - @since.faulted - grown + min(@credit_at(now), 0), 0)
 }
 
-// Takes what it has unmapped off its credit, and adds its part to `all`.
-fn Account.follow_mappings(edit self, now: Usage, edit all: Mappings) {
+// Takes what it has unmapped off its credit, and adds its part to the balance.
+fn Account.follow_mappings(edit self, now: Usage, edit balance: Balance) {
   fallen = max(@last.mapped() - now.mapped(), 0)
   debited = min(fallen, @mapped_credit)
   @mapped_credit -= debited
   @least_mapped = min(@least_mapped, now.mapped())
-  all.bytes += now.mapped() - @least_mapped
-  all.credit += @mapped_credit
-  all.risen += max(now.mapped() - @last.mapped(), 0)
-  all.fallen += fallen
-  all.debited += debited
+  balance.mapped.in_doubt += now.mapped() - @least_mapped
+  balance.mapped.credit += @mapped_credit
+
+  edit changes = balance.mapped_changes
+  changes.risen += max(now.mapped() - @last.mapped(), 0)
+  changes.fallen += fallen
+  changes.debited += debited
   if now.faulted > @last.faulted {
-    all.swappable += min(now.mapped(), @last.mapped())
-    all.swappable_credit += @mapped_credit
+    changes.swappable += min(now.mapped(), @last.mapped())
+    changes.swappable_credit += @mapped_credit
   }
 }
 
@@ -61,23 +63,30 @@ fn Doubt.add(edit self, last: Int, now: Int) {
   @lapsed += max(last - now, 0)
 }
 
-// The processes' files and shared memory.
-pub data Mappings {
-  // What they may have that isn't credited, since it was mapped or taken off after the reading.
-  bytes: Int = 0,
+// What the processes have of files and shared memory, as of one balance.
+pub data MappedLevels {
   credit: Int = 0,
-  // Since the last balance: what they were seen to map and unmap, and the credit that was taken
-  // off.
+  // What they may have that isn't credited, since it was mapped or taken off after the reading.
+  in_doubt: Int = 0,
+  // What has been mapped by children that aren't counted yet, since they mirror their parents. The
+  // machine shows it already, but it's only in `risen` once they're counted.
+  uncounted: Int = 0,
+}
+
+// What became of their files and shared memory between the last balance and this one.
+pub data MappedChanges {
+  // What they were seen to map and unmap, and the credit that was taken off.
   risen: Int = 0,
   fallen: Int = 0,
   debited: Int = 0,
   // A process that has had a page fault may also have swapped pages for as many others, unseen.
-  // This is what those processes have, and their credit for it.
+  // This is the most that they can have swapped, and their credit for that.
   swappable: Int = 0,
   swappable_credit: Int = 0,
-  // What has been mapped by children that aren't counted yet. It's in a later balance's `risen`.
-  deferred: Int = 0,
 }
+
+// The most that they can have unmapped, seen or not.
+pub fn MappedChanges.most_dropped(self) -> Int { @fallen + @swappable }
 
 pub data Balance {
   // The least that the processes hold.
@@ -86,7 +95,8 @@ pub data Balance {
   resident: Int = 0,
   largest: Int = 0,
   copies: Doubt = Doubt {},
-  mappings: Mappings = Mappings {},
+  mapped: MappedLevels = MappedLevels {},
+  mapped_changes: MappedChanges = MappedChanges {},
   // Credit that was taken off, for anonymous pages that another process may still have.
   maybe_kept: Int = 0,
   // Since the last balance: their page faults, and the change in their credit for anonymous memory.
@@ -232,8 +242,8 @@ pub fn Ledger.balance(edit self, listed: [Member], usages: Map<Id, Usage>) -> Ba
       balance.largest = max(balance.largest, lesser)
     }
 
-    account.follow_mappings(now, edit balance.mappings)
-    balance.mappings.deferred += max(counters.mapped() - now.mapped(), 0)
+    account.follow_mappings(now, edit balance)
+    balance.mapped.uncounted += max(counters.mapped() - now.mapped(), 0)
     anonymous = max(account.credit_at(now), 0)
     balance.held += max(anonymous + account.mapped_credit - (now.resident - lesser), 0)
     balance.maybe_kept += max(account.credit - anonymous, 0)
@@ -247,12 +257,12 @@ pub fn Ledger.balance(edit self, listed: [Member], usages: Map<Id, Usage>) -> Ba
   for _, edit gone in earlier {
     @closed += gone.credit
     balance.copies.add(gone.maybe_copied(gone.last), 0)
-    gone.follow_mappings(Usage {}, edit balance.mappings)
+    gone.follow_mappings(Usage {}, edit balance)
   }
 
   @founder = none
-  @debited += balance.mappings.debited
-  balance.mappings.bytes += @debited
+  @debited += balance.mapped_changes.debited
+  balance.mapped.in_doubt += @debited
   balance.maybe_kept += @closed
   balance
 }

@@ -79,7 +79,7 @@ test "overwriting, mapping and letting go of what's shared are in doubt" {
   balance =
     ledger.balance_of([(100, usage(100)), (101, usage(300, 40)), (102, usage(300, faulted: 70))])
   expect balance.held == 100 * mib and balance.maybe_kept == 200 * mib
-  expect balance.mappings.bytes == 40 * mib and balance.copies.bytes == 70 * mib
+  expect balance.mapped.in_doubt == 40 * mib and balance.copies.bytes == 70 * mib
   expect ledger.balance_of(pool[1..]).maybe_kept == 300 * mib
 }
 
@@ -119,7 +119,7 @@ test "a file isn't counted again for a process that mapped it during the reading
   after = [(100, usage(0, 300)), (101, usage(0, 300))]
   var ledger = Ledger.new(none).renewed(reading, by_id([after[0], (101, usage(0))]), by_id(after))
   balance = ledger.balance_of(after)
-  expect balance.held == 300 * mib and balance.mappings.bytes == 300 * mib
+  expect balance.held == 300 * mib and balance.mapped.in_doubt == 300 * mib
 }
 
 test "what a worker took before it was seen counts, once it's known not to be its parent's" {

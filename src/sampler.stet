@@ -127,7 +127,7 @@ fn Sampler.consider_reading(
   (now, total) = (@now(), @estimate(balance))
   anonymous = balance.copies.bytes + balance.maybe_kept
   @anonymous_doubt.add(now, Size(anonymous))
-  mapped = balance.mappings.bytes + @unseen.mappings.suspected
+  mapped = balance.mapped.in_doubt + @unseen.mappings.suspected
   @mapped_doubt.add(now, Size(mapped))
 
   // Where next to nothing can be shared, there's nothing to learn.

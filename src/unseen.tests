@@ -14,10 +14,12 @@ data Step {
   freed: u8 = 0,
 }
 
+const at_start = MachineUsage { anonymous: 1 << 40, mapped: 1 << 40, faulted: 0 }
+
 // `off_by` is how far the machine's count of anonymous memory lags at each step.
 fn after_steps(steps: [Step], off_by: fn(Int) -> Int) -> Unseen {
   var unseen = Unseen.new(), copies = 0, mappings = 0
-  var machine = MachineUsage { anonymous: 1 << 40, mapped: 1 << 40, faulted: 0 }
+  var machine = at_start
   for _ in 0..2 { unseen.follow(Balance {}, machine, machine) }
   for at, step in steps {
     faulted = (Int(step.copied) + step.wasted + step.newly_mapped + step.shared) * mib
@@ -31,7 +33,8 @@ fn after_steps(steps: [Step], off_by: fn(Int) -> Int) -> Unseen {
     balance = Balance {
       faulted,
       copies: Doubt { bytes: copies },
-      mappings: Mappings { bytes: mappings, risen: (Int(step.newly_mapped) + step.shared) * mib },
+      mapped: MappedLevels { in_doubt: mappings },
+      mapped_changes: MappedChanges { risen: (Int(step.newly_mapped) + step.shared) * mib },
     }
 
     unseen.follow(balance, shown, shown)
@@ -66,11 +69,10 @@ test "another program's free only hides what's copied meanwhile" {
 
 test "what a child maps before it's counted is found once it is" {
   var unseen = after_steps([], _ => 0)
-  var machine = unseen.last else panic("it has been followed")
-  machine.mapped += 40 * mib
-  unseen.follow(Balance { mappings: Mappings { deferred: 40 * mib } }, machine, machine)
+  machine = MachineUsage { ..at_start, mapped: Size(at_start.mapped + 40 * mib) }
+  unseen.follow(Balance { mapped: MappedLevels { uncounted: 40 * mib } }, machine, machine)
   expect unseen.found() == 0
-  unseen.follow(Balance { mappings: Mappings { risen: 40 * mib } }, machine, machine)
+  unseen.follow(Balance { mapped_changes: MappedChanges { risen: 40 * mib } }, machine, machine)
   expect unseen.found() == 40 * mib
 }
 
@@ -87,11 +89,10 @@ test "what was found goes when its doubt lapses" {
 
 test "the old faults of a process that a listing missed aren't taken for copies" {
   var unseen = after_steps([], _ => 0)
-  machine = unseen.last
   unseen.follow(
     Balance { faulted: 200 * mib, copies: Doubt { bytes: 200 * mib } },
-    machine,
-    machine,
+    at_start,
+    at_start,
   )
   expect unseen.found() == 0
 }
