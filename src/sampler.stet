@@ -27,9 +27,12 @@ const interval_per_process = 1250us
 // for each process, or enough to read one.
 const slice_per_process = 150us
 
+// An extra reading is for when the doubt stops growing, which may be the top of an unseen climb.
+type Occasion = routine | extra
+
 // A reading that's under way.
 data Reading {
-  is_routine: Bool,
+  occasion: Occasion,
   before: Map<Id, Usage>,
   copied_before: Int,
   dropped_before: Int,
@@ -69,31 +72,8 @@ pub fn Sampler.total(edit self, listed: [Member]) -> Size {
   machine_later = processes.machine_usage()
   balance = @ledger.balance(members, usages)
   @unseen.follow(balance, machine, machine_later)
-  if @reading is none { @consider_reading(members, usages, balance) }
-  if edit @reading is some(reading) and not reading.unread.is_empty() {
-    reading.go_on(slice_per_process * members.size)
-
-    // It may never be finished, if all but one of the processes end.
-    if reading.is_routine {
-      @next_routine_reading = Clock.monotonic() - @start + reading.spent * rest_factor
-    }
-
-    return @estimate(balance)
-  }
-
-  // These counters are from after the last process was read.
-  done = @reading.take() else return @estimate(balance)
-  (start, known) = (@now(), balance.held + @unseen.found())
-  @begin(@ledger.renewed(done.found, done.before, usages))
-  fresh = @ledger.balance(members, usages)
-  @unseen.carry_over(
-    fresh,
-    known - fresh.held,
-    @unseen.copies.found - done.copied_before,
-    @unseen.mappings.dropped - done.dropped_before,
-  )
-  if done.is_routine { @next_routine_reading += (@now() - start) * rest_factor }
-  @estimate(fresh)
+  renewed = @advance_reading(members, usages, balance)
+  @estimate(renewed else balance)
 }
 
 // How long to wait after a sample of these processes.
@@ -117,13 +97,22 @@ fn Sampler.estimate(self, balance: Balance) -> Size {
   Size(min(max(balance.held + @unseen.found(), balance.largest), balance.resident))
 }
 
-// An extra reading is for when the doubt stops growing, which may be the top of an unseen climb.
-fn Sampler.consider_reading(
+// Starts a reading if one is due, and takes the one that's under way a step further. If that
+// finishes it, this returns the sample's balance in the new ledger.
+fn Sampler.advance_reading(
   edit self,
   members: [Member],
   usages: Map<Id, Usage>,
   balance: Balance,
-) {
+) -> Balance? {
+  reading = @reading.take() else @start_reading(try @follow_doubt(balance), members, usages)
+  if reading.unread.is_empty() { return @finish_reading(reading, members, usages, balance) }
+  @continue_reading(reading, slice_per_process * members.size)
+  none
+}
+
+// Notes how the doubt has grown, and returns the occasion for a reading, if there is one.
+fn Sampler.follow_doubt(edit self, balance: Balance) -> Occasion? {
   (now, total) = (@now(), @estimate(balance))
   anonymous = balance.copies.bytes + balance.maybe_kept
   @anonymous_doubt.add(now, Size(anonymous))
@@ -132,20 +121,27 @@ fn Sampler.consider_reading(
 
   // Where next to nothing can be shared, there's nothing to learn.
   room = balance.resident - total
-  if room <= total / 100 { return }
-  is_routine = now >= @next_routine_reading
-  is_due = [
+  if room <= total / 100 { return none }
+  if now >= @next_routine_reading { return :routine }
+  has_leveled_off = [
     (anonymous - @unseen.copies.found, @anonymous_doubt),
     (mapped - @unseen.mappings.found, @mapped_doubt),
   ].any(((doubt, growth)) => {
     min(doubt, room) > total / 32 and not growth.is_climbing(now, trend.least_patience)
   })
 
-  if not is_routine and not (is_due and @extra_readings > 0) { return }
-  @extra_readings = if is_routine {
-    min(@extra_readings + 1, most_extra_readings)
-  } else {
-    @extra_readings - 1
+  if has_leveled_off and @extra_readings > 0 { :extra } else { none }
+}
+
+fn Sampler.start_reading(
+  edit self,
+  occasion: Occasion,
+  members: [Member],
+  usages: Map<Id, Usage>,
+) -> Reading {
+  @extra_readings = match occasion {
+    :routine => min(@extra_readings + 1, most_extra_readings)
+    :extra => @extra_readings - 1
   }
 
   var unread = Deque<Member>()
@@ -153,13 +149,45 @@ fn Sampler.consider_reading(
     if usages.has(member.id) and not member.mirrors_parent { unread.push_back(member) }
   }
 
-  @reading = Reading {
-    is_routine,
+  Reading {
+    occasion,
     before: usages,
     copied_before: @unseen.copies.found,
     dropped_before: @unseen.mappings.dropped,
     unread,
   }
+}
+
+fn Sampler.continue_reading(edit self, take reading: Reading, slice: Duration) {
+  reading.go_on(slice)
+
+  // It may never be finished, if all but one of the processes end.
+  if reading.occasion == :routine {
+    @next_routine_reading = Clock.monotonic() - @start + reading.spent * rest_factor
+  }
+
+  @reading = reading
+}
+
+// Begins a new ledger from it. `usages` and `balance` are from after the last process was read.
+fn Sampler.finish_reading(
+  edit self,
+  done: Reading,
+  members: [Member],
+  usages: Map<Id, Usage>,
+  balance: Balance,
+) -> Balance {
+  (start, known) = (@now(), balance.held + @unseen.found())
+  @begin(@ledger.renewed(done.found, done.before, usages))
+  fresh = @ledger.balance(members, usages)
+  @unseen.carry_over(
+    fresh,
+    known - fresh.held,
+    @unseen.copies.found - done.copied_before,
+    @unseen.mappings.dropped - done.dropped_before,
+  )
+  if done.occasion == :routine { @next_routine_reading += (@now() - start) * rest_factor }
+  fresh
 }
 
 fn Reading.go_on(edit self, slice: Duration) {
