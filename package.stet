@@ -5,5 +5,5 @@ limits src/main.stet
   may read /proc, $--input, .
   may edit $--report, $--history, $XDG_STATE_HOME/peak, $HOME/.local/state/peak
   may run anything
-  only src/command may use exec.any_program
-  only src/linux, src/guardian, src/keeper, src/anchor, src/command, src/echoes may use ProcessControl
+  only src/launch may use exec.any_program
+  only src/linux, src/guardian, src/keeper, src/anchor, src/command, src/launch, src/echoes may use ProcessControl

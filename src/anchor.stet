@@ -9,16 +9,10 @@ import io
 import tasks
 import unix
 import ./best_effort
-import ./command
-import ./keeper
+import ./launch
 import ./processes { Id }
 import ./procfs
-
-// The argument that makes this program the anchor. The keeper's own arguments follow it.
-pub const argument = "--be-anchor"
-
-// The argument that makes it the anchor's child. The watcher's pid and the keeper's follow it.
-pub const hold_argument = "--hold-anchor"
+import ./ties
 
 const shell_check_interval = 250ms
 
@@ -30,52 +24,15 @@ const leave_check_interval = 1ms
 // How long the keeper is given to leave the session, which usually takes a few milliseconds.
 const keeper_patience = 2s
 
-// What ties the process's group to a shell, which is to say a parent elsewhere in the session.
-// That's the process itself, a script above it, or one that has left it behind. A group with no tie
-// can't be hung up in this way, and mustn't be anchored, since Ctrl-Z would then stop it with
-// nobody to resume it.
-pub fn tie_to_shell(pid: Int) -> Int? {
-  own = try living(pid)
-  var tie = pid, below = copy own
-  while below.parent > 0 {
-    // One that's hidden may well be a shell.
-    above = best_effort.stat(below.parent) else return tie
-    if above.group != below.group {
-      if above.session == below.session { return tie } else { break }
-    }
-
-    tie = below.parent
-    below = above
-  }
-
-  // No shell starts a job in the group of its session's leader.
-  if own.group == own.session { return none }
-  best_effort.group(own.group).first_where(member => is_shells_child(member))
-}
-
-// An anchor doesn't count as a shell. It's known by having a parent in the group.
-fn is_shells_child(pid: Int) -> Bool {
-  child = living(pid) else return false
-  parent = best_effort.stat(child.parent) else return false
-  parent.session == child.session
-    and parent.group != child.group
-    and best_effort.stat(parent.parent)?.group != child.group
-}
-
-fn living(pid: Int) -> procfs.Stat? {
-  stat = try best_effort.stat(pid)
-  if stat.activity == :ended { none } else { stat }
-}
-
 fn is_stopped(pid: Int) -> Bool { best_effort.stat(pid)?.activity == :stopped }
 
 // The anchor's own work.
-pub fn serve(watcher: Int, words: [Text]) {
-  child = command.spawn_copy([keeper.argument, "{watcher}"] + words)
+pub fn serve(watcher: Int, program: Str, arguments: [Text]) {
+  keeper = launch.spawn_helper(:keeper(watcher, program, arguments))
 
   // Stet has no call for setpgid. With a limit of 0, timeout just moves, runs a child and waits.
-  holder: List<Text> = ["/proc/{watcher}/exe", hold_argument, "{watcher}", "{Exec.pid(child)}"]
-  command.become("timeout", ["0"] + holder)
+  child = launch.helper_command(watcher, :anchors_child(watcher, Exec.pid(keeper)))
+  launch.become("timeout", ["0"] + child)
   io.print_error("peak: with no timeout program, the command may be hung up if peak is killed")
 }
 
@@ -93,7 +50,7 @@ pub fn hold(watcher: Int, keeper_pid: Int) {
   id = best_effort.id_of(keeper_pid) else return
   tasks.cancel_when(
     () => outlast_shell(watcher, id),
-    () => keeper.await_exit(id.pid, id.start_time),
+    () => launch.await_exit(id.pid, id.start_time),
   )
 }
 
@@ -102,7 +59,7 @@ fn outlast_shell(watcher: Int, keeper_id: Id) {
   var was_stopped = false
   loop {
     is_stopped_now = is_stopped(watcher)
-    tie = tie_to_shell(watcher) else break
+    tie = ties.tie_to_shell(watcher) else break
     was_stopped = is_stopped_now
     await_untying(tie)
     if tasks.is_canceled() { return }
@@ -112,7 +69,7 @@ fn outlast_shell(watcher: Int, keeper_id: Id) {
   // stopped for using the terminal isn't. That stops the keeper too, which Ctrl-Z doesn't.
   if is_stopped(watcher) { _ = tasks.sleep(stop_time) }
   if is_stopped(watcher) and (was_stopped or not is_stopped(keeper_id.pid)) { return }
-  if living(watcher) is some(stat) and not cast_off(keeper_id, stat) { return }
+  if best_effort.living(watcher) is some(stat) and not cast_off(keeper_id, stat) { return }
   _ = tasks.sleep(forever)
 }
 
@@ -124,7 +81,7 @@ fn await_untying(tie: Int) {
 }
 
 fn await_end(pid: Int) {
-  if living(pid) is some(stat) { return keeper.await_exit(pid, stat.start_time) }
+  if best_effort.living(pid) is some(stat) { return launch.await_exit(pid, stat.start_time) }
   _ = tasks.sleep(forever)
 }
 
@@ -134,7 +91,7 @@ fn await_end(pid: Int) {
 fn cast_off(keeper_id: Id, watcher: procfs.Stat) -> Bool {
   Id { pid, start_time } = keeper_id
   deadline = Clock.monotonic() + keeper_patience
-  while living(pid)?.session == watcher.session {
+  while best_effort.living(pid)?.session == watcher.session {
     if Clock.monotonic() > deadline { return false }
     _ = ProcessControl.signal_exact(pid, start_time, if is_stopped(pid) { :cont } else { :winch })
     _ = tasks.sleep(leave_check_interval)

@@ -11,6 +11,12 @@ pub fn stat(pid: Int) -> Stat? {
   proc.stat(pid) catch _ { none }
 }
 
+// Returns none for one that has ended too, even if it hasn't been reaped.
+pub fn living(pid: Int) -> Stat? {
+  found = try stat(pid)
+  if found.activity == :ended { none } else { found }
+}
+
 pub fn id_of(pid: Int) -> Id? {
   if pid <= 1 { return none }
   Id { pid, start_time: (try stat(pid)).start_time }

@@ -4,12 +4,7 @@ import sockets
 import unix { SignalKind }
 import ./best_effort
 import ./keeper { Keeper }
-
-// SIGCHLD says that a child may have ended. The rest would end this program, and are the command's
-// to answer. SIGXCPU is left out because it's about this program's own time.
-pub const caught_signals: List<SignalKind> = SignalKind.all.filter(signal => {
-  signal.can_be_received and signal is not :cont | :tstp | :winch | :xcpu
-})
+import ./launch { NotStarted }
 
 pub type Ending = exited(u8) | killed(Int)
 
@@ -30,8 +25,6 @@ pub data Outcome {
   kernel_mark: Size,
 }
 
-pub data NotStarted { exit_code: u8, reason: Text }
-
 pub unique type Running {
   pid: Int,
   pub readonly keeper: Keeper,
@@ -44,10 +37,10 @@ pub unique type Running {
   orphans_mark: Size = 0,
 }
 
-pub fn start(words: [Text]) -> Running {
+pub fn start(program: Str, arguments: [Text]) -> Running {
   claim if succeeds { result.orphans_mark == 0 }
 
-  adopt_orphans()
+  launch.adopt_orphans()
 
   // In this order, one that ends meanwhile is still listed.
   (:ok(living), :ok(ended)) = (Exec.adopted(), Exec.unreaped()) else fail NotStarted {
@@ -55,57 +48,11 @@ pub fn start(words: [Text]) -> Running {
     reason: "its orphans can't be told from other processes",
   }
 
-  keeper = Keeper.start(words)
+  keeper = Keeper.start(program, arguments)
   pid = keeper.find_command()
   keeper_memory = keeper.most_memory()
   keeper.acknowledge()
   Running { pid, keeper, keeper_memory, outsiders: Set.of(living + ended) }
-}
-
-// Otherwise a process whose parent ends would drop out of sight.
-pub fn adopt_orphans() {
-  if Exec.adopt_orphans() is :failed(cause) {
-    fail NotStarted { exit_code: 125, reason: "its orphans can't be followed: {cause}" }
-  }
-}
-
-// Starts a program in this one's group, with all that this one inherited.
-pub fn spawn(program: Str, arguments: [Text]) -> exec.ChildId {
-  options = exec.Start {
-    input: :inherit,
-    output: :inherit,
-    error: :inherit,
-    group: :inherit,
-    passes_inherited_fds: true,
-  }
-
-  // It's detached so that hours of its work aren't lost if this program is killed.
-  match exec.start_detached(exec.any_program(program, arguments), options) {
-    :started(child) => child
-    :not_runnable => fail NotStarted { exit_code: 126, reason: "it isn't a program" }
-    :failed(:missing) => fail NotStarted { exit_code: 127, reason: "no such program" }
-    :failed(cause) => fail NotStarted { exit_code: 126, reason: "{cause}" }
-  }
-}
-
-pub fn spawn_copy(arguments: [Text]) -> exec.ChildId {
-  spawn("/proc/self/exe", arguments) catch e {
-    fail NotStarted { exit_code: 125, reason: "its keeper didn't start: {e.reason}" }
-  }
-}
-
-// Turns this process into one of the system's tools, with no streams. Returns only if there's none.
-pub fn become(tool: Str, arguments: [Text]) {
-  options = exec.Start {
-    input: :discard,
-    output: :discard,
-    error: :discard,
-    settings: [exec.unset("*")],
-  }
-
-  for program in ["/usr/bin/{tool}", tool] {
-    _ = exec.replace(exec.any_program(program, arguments), options)
-  }
 }
 
 // Waits for up to `time`, and returns whether the command is still running.

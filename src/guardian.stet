@@ -5,12 +5,9 @@ import io
 import net
 import tasks
 import unix
-import ./command { NotStarted }
 import ./echoes { Echoes }
+import ./launch { NotStarted }
 import ./processes { Id }
-
-// The argument that makes this program the guardian.
-pub const argument = "--be-guardian"
 
 // How long a resume waits for the keeper to leave. That takes a few milliseconds, unless a script
 // that ran this program runs on, and then the terminal is still the job's.
@@ -19,7 +16,8 @@ const keeper_patience = 300ms
 pub unique type Guardian { child: exec.ChildId, pipe: net.ConnId } cleanup dismiss(child, pipe)
 
 pub fn Guardian.start() -> Guardian {
-  // In a session of its own, it's spared by a signal to this program's group.
+  // In a session of its own, it's spared by a signal to this program's group. Only src/launch may
+  // run a command line that isn't written out, so this one repeats the role's word.
   options = exec.Start { input: :pipe, input_permit: exec.any_input(), group: :new_session }
   :started(child) = exec.start_detached("/proc/self/exe --be-guardian", options)
     else fail NotStarted { exit_code: 125, reason: "the guardian of its pauses didn't start" }

@@ -10,17 +10,10 @@ import exec
 import sockets
 import tasks
 import unix
-import ./anchor
 import ./best_effort
-import ./command { NotStarted }
+import ./launch { NotStarted }
 import ./processes { Id }
-
-// The argument that makes this program the keeper. The watcher's pid and the command follow it.
-pub const argument = "--be-keeper"
-
-// The argument that makes it go on as the keeper, in a session of its own. The watcher's pid and
-// the command's follow it.
-pub const apart_argument = "--keep-apart"
+import ./ties
 
 const poll_interval = 100us
 
@@ -40,12 +33,18 @@ pub type Keeper {
 // The keeper couldn't start the command, and has said why.
 pub data Refused { exit_code: u8 }
 
-pub fn Keeper.start(words: [Text]) -> Keeper {
+pub fn Keeper.start(program: Str, arguments: [Text]) -> Keeper {
   own_pid = Process.pid()
   earlier = best_effort.children(own_pid)
-  is_anchored = anchor.tie_to_shell(own_pid) is not none
-  role = if is_anchored { anchor.argument } else { argument }
-  child = command.spawn_copy([role, "{own_pid}"] + words)
+  is_anchored = ties.tie_to_shell(own_pid) is not none
+  child = launch.spawn_helper(
+    if is_anchored {
+      :anchor(own_pid, program, arguments)
+    } else {
+      :keeper(own_pid, program, arguments)
+    }
+  )
+
   child_id = best_effort.id_of(Exec.pid(child)) else fail lost()
   if not is_anchored { return Keeper { id: child_id, child } }
 
@@ -113,32 +112,32 @@ pub fn serve(watcher_pid: Int, program: Str, arguments: [Text]) {
 
   // In a container it may be process 1, which has no Id.
   watcher = best_effort.stat(watcher_pid) else return
-  tie = anchor.tie_to_shell(watcher_pid) else watcher_pid
+  tie = ties.tie_to_shell(watcher_pid) else watcher_pid
   tie_start_time = best_effort.stat(tie)?.start_time
   await_anchor(watcher_pid)
 
   // It's in the job's group, whose signals are for the watcher and the command to answer.
-  sockets.receive_signals(command.caught_signals + [:cont, :tstp, :winch], signals => {
-    command.adopt_orphans()
-    child = command.spawn(program, arguments)
+  sockets.receive_signals(launch.caught_signals + [:cont, :tstp, :winch], signals => {
+    launch.adopt_orphans()
+    child = launch.spawn(program, arguments)
     is_cast_off = tasks.cancel_when(
       () => keep(child, watcher_pid, signals),
-      () => await_exit(watcher_pid, watcher.start_time),
+      () => launch.await_exit(watcher_pid, watcher.start_time),
     )
 
     if is_cast_off {
-      again: List<Text> = [apart_argument, "{watcher_pid}", "{Exec.pid(child)}"]
-      command.become("setsid", ["/proc/{watcher_pid}/exe"] + again)
+      apart = launch.helper_command(watcher_pid, :keeper_apart(watcher_pid, Exec.pid(child)))
+      launch.become("setsid", apart)
     }
 
     // A script that ran the watcher may end just after it, which would bring SIGHUP too.
     if tie_start_time is some(start_time) {
-      tasks.cancel_when(() => stay(child, signals), () => await_exit(tie, start_time))
+      tasks.cancel_when(() => stay(child, signals), () => launch.await_exit(tie, start_time))
     }
 
     // Stet has no call for setsid. The tool is given nothing that it can run, so it ends once it
     // has moved, having used little memory.
-    command.become("setsid", ["/"])
+    launch.become("setsid", ["/"])
 
     // It couldn't leave safely, so it stays.
     stay(child, signals)
@@ -178,7 +177,7 @@ fn keep(child: exec.ChildId, watcher_pid: Int, signals: sockets.SignalQueue) -> 
 
 fn has_lost_shell(watcher_pid: Int) -> Bool {
   is_anchored = Process.identity().parent != watcher_pid
-  is_anchored and anchor.tie_to_shell(watcher_pid) is none
+  is_anchored and ties.tie_to_shell(watcher_pid) is none
 }
 
 // The keeper's work once it has left the job's session. It's still the command's parent, but no
@@ -187,13 +186,13 @@ pub fn serve_apart(watcher_pid: Int, command_pid: Int) {
   claim never uses ProcessControl except [ProcessControl.wait_for_exit]
 
   watcher = best_effort.stat(watcher_pid) else return
-  sockets.receive_signals(command.caught_signals, signals => {
-    command.adopt_orphans()
+  sockets.receive_signals(launch.caught_signals, signals => {
+    launch.adopt_orphans()
     tasks.cancel_when(
       () => {
-        while not reap_all_but(command_pid) and signals.next() is not none {}
+        while not launch.reap_all_but(command_pid) and signals.next() is not none {}
       },
-      () => await_exit(watcher_pid, watcher.start_time),
+      () => launch.await_exit(watcher_pid, watcher.start_time),
     )
   })
 }
@@ -203,19 +202,5 @@ fn stay(child: exec.ChildId, signals: sockets.SignalQueue) {
   while not Exec.has_ended(child) and signals.next() is not none { reap_orphans() }
 }
 
-pub fn await_exit(pid: Int, start_time: Int) {
-  if ProcessControl.wait_for_exit(pid, start_time) is :failed(_) { _ = tasks.sleep(forever) }
-}
-
 // Their marks reach the watcher in the one that the kernel gives for the keeper.
-fn reap_orphans() { _ = reap_all_but(none) }
-
-// Returns whether that one has ended.
-fn reap_all_but(kept: Int?) -> Bool {
-  :ok(pids) = Exec.unreaped() else return false
-  for pid in pids {
-    if pid != kept and Exec.take_adopted(pid) is :ok(orphan) { _ = exec.wait_for_end(orphan) }
-  }
-
-  pids.any(pid => pid == kept)
-}
+fn reap_orphans() { _ = launch.reap_all_but(none) }

@@ -12,10 +12,12 @@ import ./guardian
 import ./history
 import ./input { InputFile }
 import ./keeper
+import ./launch
 import ./linux { Linux }
 import ./pause
 import ./processes { Processes }
 import ./report
+import ./roles { Role }
 import ./snapshot { Count }
 import ./watch
 
@@ -130,7 +132,7 @@ fn run(options: Options) -> command.Ending {
     none
   }
 
-  (record, ending) = sockets.receive_signals(command.caught_signals, signals => {
+  (record, ending) = sockets.receive_signals(launch.caught_signals, signals => {
     observe(options, file, expected, signals)
   })
 
@@ -202,7 +204,7 @@ fn observe(
   claim if succeeds { result.0.programs.are_within(result.0.kernel_mark) }
 
   var machine = Linux.new(options.count)
-  var running = command.start(options.words())
+  var running = command.start(options.program.text(), options.arguments.texts())
   machine.follow(running.keeper)
   var record = with Processes = take machine {
     watch.watch(
@@ -256,29 +258,25 @@ fn deliver(text: Str, file: Path?) {
   }
 }
 
-fn report_refusal(program: Str, refusal: command.NotStarted) -> u8 {
+fn report_refusal(program: Str, refusal: launch.NotStarted) -> u8 {
   reason = system.unquoted_line(refusal.reason)
   io.report(refusal.exit_code, "peak: can't run {program}: {reason}")
 }
 
-// Does the work of one of this program's other processes, if that's what it was started as.
-fn serve_as_helper(words: [Text]) -> u8? {
-  match words {
-    [role] if role == guardian.argument => guardian.serve()
-    [role, watcher, program, ..] if role == keeper.argument => {
-      keeper.serve(try watcher.to_int(), program, words[3..]) catch e {
-        return report_refusal(program, e)
-      }
+// Does the work of one of this program's other processes.
+fn serve_as(role: Role) -> u8 {
+  match role {
+    :guardian => guardian.serve()
+    :anchor(watcher, program, arguments) => {
+      anchor.serve(watcher, program, arguments) catch e { return report_refusal(program, e) }
     }
-    [role, watcher, program, ..] if role == anchor.argument => {
-      anchor.serve(try watcher.to_int(), words[2..]) catch e { return report_refusal(program, e) }
+    :anchors_child(watcher, keeper_pid) => anchor.hold(watcher, keeper_pid)
+    :keeper(watcher, program, arguments) => {
+      keeper.serve(watcher, program, arguments) catch e { return report_refusal(program, e) }
     }
-    [role, watcher, kept] if role == keeper.apart_argument => {
-      keeper.serve_apart(try watcher.to_int(), try kept.to_int()) catch _ { return own_failure }
+    :keeper_apart(watcher, command_pid) => {
+      keeper.serve_apart(watcher, command_pid) catch _ { return own_failure }
     }
-    [role, watcher, kept] if role == anchor.hold_argument =>
-      anchor.hold(try watcher.to_int(), try kept.to_int())
-    else => return none
   }
 
   0
@@ -288,12 +286,12 @@ fn main() -> u8 {
   // Unless this program itself fails, its exit code is the command's.
   claim every run(_) returned ending { result == ending.exit_code() }
 
-  if serve_as_helper(Env.args().map(word => copy word.text())) is some(code) { return code }
+  if roles.parse(Env.args().map(word => copy word.text())) is some(role) { return serve_as(role) }
 
   options = cli.read<Options>("peak") catch e { return cli.report(e) }
   ending = run(options) catch e {
     return match e {
-      command.NotStarted(refusal) => report_refusal(options.program.text(), refusal)
+      launch.NotStarted(refusal) => report_refusal(options.program.text(), refusal)
       keeper.Refused(refusal) => refusal.exit_code
       Overwrite(clash) => cli.report(cli.invalid("peak", clash.message))
       io.Error(cause) => io.report(own_failure, "peak: {cause}")
