@@ -6,4 +6,4 @@ limits src/main.stet
   may edit $--report, $--history, $XDG_STATE_HOME/peak, $HOME/.local/state/peak
   may run anything
   only src/launch may use exec.any_program
-  only src/linux, src/guardian, src/keeper, src/anchor, src/command, src/launch, src/echoes may use ProcessControl
+  only src/linux, src/guardian, src/keeper, src/handover, src/command, src/launch, src/echoes may use ProcessControl

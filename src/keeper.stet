@@ -11,6 +11,7 @@ import sockets
 import tasks
 import unix
 import ./best_effort
+import ./handover
 import ./launch { NotStarted }
 import ./processes { Id }
 import ./ties
@@ -117,18 +118,15 @@ pub fn serve(watcher_pid: Int, program: Str, arguments: [Text]) {
   await_anchor(watcher_pid)
 
   // It's in the job's group, whose signals are for the watcher and the command to answer.
-  sockets.receive_signals(launch.caught_signals + [:cont, :tstp, :winch], signals => {
+  sockets.receive_signals(launch.caught_signals + [:cont, :tstp, handover.request], signals => {
     launch.adopt_orphans()
     child = launch.spawn(program, arguments)
-    is_cast_off = tasks.cancel_when(
+    is_asked_to_leave = tasks.cancel_when(
       () => keep(child, watcher_pid, signals),
       () => launch.await_exit(watcher_pid, watcher.start_time),
     )
 
-    if is_cast_off {
-      apart = launch.helper_command(watcher_pid, :keeper_apart(watcher_pid, Exec.pid(child)))
-      launch.become("setsid", apart)
-    }
+    if is_asked_to_leave { handover.leave(watcher_pid, child) }
 
     // A script that ran the watcher may end just after it, which would bring SIGHUP too.
     if tie_start_time is some(start_time) {
@@ -166,35 +164,11 @@ fn keep(child: exec.ChildId, watcher_pid: Int, signals: sockets.SignalQueue) -> 
       none => break
       some(:cont) => is_acknowledged = true
       some(:chld) => reap_orphans()
-      // The anchor asks it to leave by a signal that's harmless if it comes once too often.
-      some(:winch) if is_acknowledged and has_lost_shell(watcher_pid) => return true
-      some(_) => {}
+      some(other) => if is_acknowledged and handover.is_request(other, watcher_pid) { return true }
     }
   }
 
   false
-}
-
-fn has_lost_shell(watcher_pid: Int) -> Bool {
-  is_anchored = Process.identity().parent != watcher_pid
-  is_anchored and ties.tie_to_shell(watcher_pid) is none
-}
-
-// The keeper's work once it has left the job's session. It's still the command's parent, but no
-// longer has a handle on it, and its own end can't hang anything up.
-pub fn serve_apart(watcher_pid: Int, command_pid: Int) {
-  claim never uses ProcessControl except [ProcessControl.wait_for_exit]
-
-  watcher = best_effort.stat(watcher_pid) else return
-  sockets.receive_signals(launch.caught_signals, signals => {
-    launch.adopt_orphans()
-    tasks.cancel_when(
-      () => {
-        while not launch.reap_all_but(command_pid) and signals.next() is not none {}
-      },
-      () => launch.await_exit(watcher_pid, watcher.start_time),
-    )
-  })
 }
 
 // Returns once the command has ended.

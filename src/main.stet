@@ -9,6 +9,7 @@ import ./anchor
 import ./command
 import ./forecast { EarlierRun, Forecast }
 import ./guardian
+import ./handover
 import ./history
 import ./input { InputFile }
 import ./keeper
@@ -38,7 +39,7 @@ claim never uses ProcessControl except [
   Processes.undo_echoes,
   guardian.serve,
   keeper.serve,
-  keeper.serve_apart,
+  handover.serve_apart,
   anchor.hold,
   keeper.Keeper.acknowledge,
   command.Running.wait,
@@ -275,7 +276,7 @@ fn serve_as(role: Role) -> u8 {
       keeper.serve(watcher, program, arguments) catch e { return report_refusal(program, e) }
     }
     :keeper_apart(watcher, command_pid) => {
-      keeper.serve_apart(watcher, command_pid) catch _ { return own_failure }
+      handover.serve_apart(watcher, command_pid) catch _ { return own_failure }
     }
   }
 

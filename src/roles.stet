@@ -7,7 +7,7 @@
 //      │  └─ the command
 //      └─ anchor's child    Keeps the anchor alive, and waits for the job's shell to end.
 //
-// If that shell ends, the keeper goes on as `keeper_apart`.
+// If that shell ends, the keeper goes on as `keeper_apart`. See src/handover.
 
 // `watcher`, `keeper` and `command` are pids.
 pub type Role =
