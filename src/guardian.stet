@@ -29,25 +29,36 @@ fn dismiss(child: exec.ChildId, pipe: net.ConnId) {
   _ = exec.wait_for_end(child)
 }
 
-pub fn Guardian.knows_keeper(self, id: Id) { @send(keeper_line(id)) }
+// What it's told of a process, on the line "NEWS PID START_TIME".
+type News =
+  | keeper
+  | stop     // It's about to be stopped.
+  | resumed  // It has been resumed, or wasn't stopped after all.
+  | echo     // It may stop itself, since a child of its is about to be stopped.
+  | quiet    // The time for that is over.
 
-pub fn Guardian.will_stop(self, id: Id) { @send(stop_line(id)) }
+pub fn Guardian.knows_keeper(self, id: Id) { @send(:keeper, id) }
 
-pub fn Guardian.has_resumed(self, id: Id) { @send(resumed_line(id)) }
+pub fn Guardian.will_stop(self, id: Id) { @send(:stop, id) }
 
-pub fn Guardian.expects_echo(self, id: Id) { @send("echo {id.pid} {id.start_time}\n") }
+pub fn Guardian.has_resumed(self, id: Id) { @send(:resumed, id) }
 
-pub fn Guardian.expects_no_echo(self, id: Id) { @send("quiet {id.pid} {id.start_time}\n") }
+pub fn Guardian.expects_echo(self, id: Id) { @send(:echo, id) }
 
-fn keeper_line(id: Id) -> Text { "keeper {id.pid} {id.start_time}\n" }
-
-fn stop_line(id: Id) -> Text { "stop {id.pid} {id.start_time}\n" }
-
-fn resumed_line(id: Id) -> Text { "resumed {id.pid} {id.start_time}\n" }
+pub fn Guardian.expects_no_echo(self, id: Id) { @send(:quiet, id) }
 
 // If someone has killed the guardian, this program still resumes what it stops.
-fn Guardian.send(self, line: Str) {
-  @pipe.add(line) catch _ {}
+fn Guardian.send(self, news: News, id: Id) {
+  @pipe.add(line_of(news, id)) catch _ {}
+}
+
+fn line_of(news: News, id: Id) -> Text { "{news.name} {id.pid} {id.start_time}\n" }
+
+fn parse(line: [u8]) -> (News, Id)? {
+  [name, pid_text, start_text] = line.words().list() else return none
+  pid = try pid_text.to_int()
+  if pid <= 1 { return none }
+  (try News.from_name(try name.utf8()), Id { pid, start_time: try start_text.to_int() })
 }
 
 // The guardian's own work.
@@ -80,22 +91,20 @@ pub fn serve() {
 }
 
 fn note(edit held: List<Id>, edit keeper: Id?, edit echoes: Echoes, line: [u8]) {
-  [verb, pid_text, start_text] = line.words().list() else return
-  (some(pid), some(start_time)) = (pid_text.to_int(), start_text.to_int()) else return
-  if pid <= 1 { return }
-  id = Id { pid, start_time }
-  match verb.utf8_lossy() {
-    "keeper" => keeper = id
-    "stop" => held.push(id)
-    "echo" => echoes.expect_from(id)
-    "quiet" => echoes.forget(id)
-    else => held.retain(other => other != id)
+  (news, id) = parse(line) else return
+  match news {
+    :keeper => keeper = id
+    :stop => held.push(id)
+    :resumed => held.retain(other => other != id)
+    :echo => echoes.expect_from(id)
+    :quiet => echoes.forget(id)
   }
 }
 
 test "only a process that's still stopped is held" {
   var held = List<Id>(), keeper: Id? = none, echoes = Echoes.new()
-  for line in ["stop 10 5", "stop 11 6", "resumed 11 6", "resumed 10 4", "stop 1 0", "stop 12"] {
+  told: List<Text> = ["stop 10 5", "stop 11 6", "resumed 11 6", "resumed 10 4"]
+  for line in told + ["stop 1 0", "stop 12", "unknown 10 5"] {
     note(edit held, edit keeper, edit echoes, line)
   }
 

@@ -17,10 +17,10 @@ test "wherever its input ends, the guardian resumes just what's stopped, childre
   for choice in choices {
     id = ids[choice]
     if stopped.find(id) is some(at) {
-      told += resumed_line(id)
+      told += line_of(:resumed, id)
       stopped.remove(at)
     } else {
-      told += stop_line(id)
+      told += line_of(:stop, id)
       stopped.push(id)
     }
   }
@@ -38,7 +38,7 @@ test "wherever its input ends, the guardian resumes just what's stopped, childre
 test "the command is resumed after the wait for the keeper, however that ends" {
   for _ in 0..2 { ProcessControl.signal_exact.answer_next(:done) }
   ProcessControl.wait_for_exit.answer_next(each(:exited, :timed_out, :failed(:denied)))
-  with Stdin = FakeStdin.new(keeper_line(ids[2]) + stop_line(ids[0])) { serve() }
+  with Stdin = FakeStdin.new(line_of(:keeper, ids[2]) + line_of(:stop, ids[0])) { serve() }
   expect ProcessControl.wait_for_exit.calls.map(call => call.args.pid) == [ids[2].pid]
   expect ProcessControl.signal_exact.calls.map(call => call.args.pid) == [ids[2].pid, ids[0].pid]
 }
