@@ -11,11 +11,18 @@ import ./procfs { Stat, Totals }
 
 // A whole process's has the page faults of all its threads, and the state of its main one.
 pub fn stat(pid: Int, thread: Int? = none) -> Stat? {
-  procfs.parse_stat(read_if_there("{folder(pid, thread)}/stat"))
+  file: Path = if thread is some(id) { "/proc/{pid}/task/{id}/stat" } else { "/proc/{pid}/stat" }
+  procfs.parse_stat(read_if_there(file))
 }
 
 pub fn status(pid: Int, thread: Int? = none) -> List<u8> {
-  read_if_there("{folder(pid, thread)}/status")
+  file: Path = if thread is some(id) {
+    "/proc/{pid}/task/{id}/status"
+  } else {
+    "/proc/{pid}/status"
+  }
+
+  read_if_there(file)
 }
 
 // The main thread may have ended before the others, and then only they show the memory. So this
@@ -30,34 +37,37 @@ pub fn totals(pid: Int, thread_ids: [Int]) -> Totals? {
 }
 
 pub fn smaps(pid: Int, thread: Int? = none) -> List<u8> {
-  read_if_there("{folder(pid, thread)}/smaps")
+  file: Path = if thread is some(id) { "/proc/{pid}/task/{id}/smaps" } else { "/proc/{pid}/smaps" }
+  read_if_there(file)
 }
 
-pub fn syscall(pid: Int, thread: Int) -> List<u8> { read_if_there("{folder(pid, thread)}/syscall") }
+pub fn syscall(pid: Int, thread: Int) -> List<u8> {
+  read_if_there("/proc/{pid}/task/{thread}/syscall")
+}
 
 pub fn schedstat(pid: Int, thread: Int) -> List<u8> {
-  read_if_there("{folder(pid, thread)}/schedstat")
+  read_if_there("/proc/{pid}/task/{thread}/schedstat")
 }
 
 pub fn descriptors(pid: Int, thread: Int) -> List<Int> {
-  numbered_entries("{folder(pid, thread)}/fdinfo")
+  numbered_entries("/proc/{pid}/task/{thread}/fdinfo")
 }
 
 pub fn fdinfo(pid: Int, thread: Int, descriptor: Int) -> List<u8> {
-  read_if_there("{folder(pid, thread)}/fdinfo/{descriptor}")
+  read_if_there("/proc/{pid}/task/{thread}/fdinfo/{descriptor}")
 }
 
 pub fn threads(pid: Int) -> List<Int> { numbered_entries("/proc/{pid}/task") }
 
 // Those that this thread started or adopted, oldest first.
 pub fn children(pid: Int, thread: Int) -> List<Int> {
-  listed = read_if_there("{folder(pid, thread)}/children")
+  listed = read_if_there("/proc/{pid}/task/{thread}/children")
   listed.words().filter_map(word => word.to_int())
 }
 
 // Fails on a kernel without those lists, where every command would seem to have no processes.
 pub fn check_children_are_listed(own_pid: Int) {
-  _ = io.read("{folder(own_pid, own_pid)}/children")
+  _ = io.read("/proc/{own_pid}/task/{own_pid}/children")
 }
 
 // Those of the whole machine.
@@ -65,12 +75,8 @@ pub fn pids() -> List<Int> { numbered_entries("/proc") }
 
 pub fn vmstat() -> List<u8> { read_if_there("/proc/vmstat") }
 
-fn folder(pid: Int, thread: Int?) -> Path {
-  if thread is some(id) { "/proc/{pid}/task/{id}" } else { "/proc/{pid}" }
-}
-
-fn numbered_entries(listed: Path) -> List<Int> {
-  names = io.list_names(listed) catch e {
+fn numbered_entries(folder: Path) -> List<Int> {
+  names = io.list_names(folder) catch e {
     if is_out_of_reach(e) { return [] } else { fail e }
   }
 
