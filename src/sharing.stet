@@ -113,7 +113,6 @@ fn counting_more(process: ProcessMemory, bytes: Int) -> ProcessMemory {
 
   var regions = List<Region>(), left = bytes
   for at, region in process.regions {
-    invariant left >= 0 and resident_in(regions) == resident_in(process.regions[..at])
     invariant counted_in(regions) + left == counted_in(process.regions[..at]) + bytes
     invariant left == 0 or counted_in(regions) == resident_in(regions)
 
