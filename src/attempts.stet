@@ -21,7 +21,7 @@ pub table Excuse | is_spared: Bool {
   puts_off_news  | true
   // Its parent runs on, and mustn't be sent SIGCHLD.
   sheltered      | true
-  // Its holder runs on, and would get it hung up by ending.
+  // Its holder runs on, and would get it hung up by ending. See src/groups.
   holder_runs_on | true
 }
 

@@ -171,8 +171,8 @@ fn stop_each(ids: [Id], edit attempts: Attempts, edit held: List<Id>) {
   }
 }
 
-// The smaps of the spared processes that held still. Returns none if it's worth another round for
-// the rest, which it is until the deadline that the first call sets.
+// The smaps of the spared processes that held still. If any didn't, this returns none, to ask for
+// another round. It does so until the deadline, which the first call sets.
 fn read_spared(
   resting: [Member],
   edit attempts: Attempts,
