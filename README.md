@@ -90,6 +90,7 @@ If `peak` is killed, the command is resumed and runs to its end. Up to four smal
 - Under `--count once`, a peak of 100 ms may be seen too late from about 200 processes, or from about 2 GiB in one of several. The estimate needs an occasional reading, which holds up the samples for up to 30 ms for each GiB of a process.
 - So may one from about 1 GiB in all, if it's made by overwriting, filling shared memory or mapping files, while /proc/vmstat is hidden or other programs are rapidly taking, mapping or freeing memory.
 - Where Linux hides which call a thread is in, as with Yama's `ptrace_scope` at 2 or 3, any process with a sleeping thread is taken to be writing. Little is paused then, and only memory that holds still gets its regions.
+- If a process goes unstopped, and its climb ends just as a pause gives up waiting for it to hold still, the highest capture may show it as "not readable". No later pause is spent on getting its regions.
 - A peak after the last sample goes unreported if it's below `peak`'s own memory, which is about 4 MiB, or 60 after reading 60,000 regions.
 - Under `--programs`, a program that's too brief to be sampled is left out, and a peak after a process's last sample goes to no program. So the mark may be above them all.
 
